@@ -1,0 +1,80 @@
+import random
+import ./geometry { all_views }
+
+type SmallSize = Int where 1 <= it <= 9
+type FewSlices = Int where 1 <= it <= 35
+type FewAngles = Int where 1 <= it <= 12
+
+// Visits every entry of the projection matrix, one at a time.
+fn each_weight(size: Int, views: [View], visit: fn(Int, Int, Int, Int)) {
+  for y in 0..size {
+    for x in 0..size {
+      for index, view in views {
+        for detector in 0..detector_count(size) {
+          weight = view.weight(x, y, detector)
+          if weight != 0 { visit(x, y, index * detector_count(size) + detector, weight) }
+        }
+      }
+    }
+  }
+}
+
+// The sums by ray and then by slice. Unlike the real pass, this scatters each voxel to its rays.
+fn slow_project(volume: Volume, views: [View]) -> List<Int> {
+  var sums = List.filled(views.size * detector_count(volume.size) * volume.slices, 0)
+  each_weight(volume.size, views, (x, y, ray, weight) => {
+    for z in 0..volume.slices { sums[ray * volume.slices + z] += weight * volume.at(x, y, z) }
+  })
+
+  sums
+}
+
+fn without_padding(sums: [Sums], slices: Int) -> List<Int> {
+  sums.chunks(depth(slices)).list().flat_map(column => {
+    List.filled_by(slices, z => Int(column[z / lanes][z % lanes]))
+  })
+}
+
+fn fast_project(volume: Volume, views: [View]) -> List<Int> {
+  rays = views.size * detector_count(volume.size)
+  var out = List.filled(rays * depth(volume.slices), [i32(0); lanes])
+  project(volume, views, edit out, (_, sums, edit place) => place.copy_from(sums))
+  without_padding(out, volume.slices)
+}
+
+fn random_volume(size: Int, slices: Int, seed: u32) -> Volume {
+  Volume.filled_by(size, slices, (x, y, z) => {
+    var rng = random.stream(seed, (z * size + y) * size + x)
+    i16(rng.between(0, max_density))
+  })
+}
+
+test "projecting agrees with the slow version" (
+  size: SmallSize,
+  slices: FewSlices,
+  angles: FewAngles,
+  seed: u32,
+) {
+  volume = random_volume(size, slices, seed)
+  views = all_views(size, angles)
+  expect fast_project(volume, views) == slow_project(volume, views)
+}
+
+test "projecting agrees with the slow version at each of the finest angles" {
+  volume = random_volume(4, 1, 1)
+  views = all_views(4, 1024)
+  expect fast_project(volume, views) == slow_project(volume, views)
+}
+
+test "projecting a slice of the usual size agrees with the slow version" {
+  volume = random_volume(128, 1, 1)
+  views = [View(128, 7, 100), View(128, 88, 100)]
+  expect fast_project(volume, views) == slow_project(volume, views)
+}
+
+test "the longest ray through the densest volume doesn't overflow" {
+  var volume = Volume.empty(1024, 1)
+  volume.blocks.fill([max_density; lanes])
+  longest = fast_project(volume, [View(1024, 0, 4)]).max()
+  expect longest == 1024 * 181 * max_density
+}
