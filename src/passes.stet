@@ -6,7 +6,13 @@ import ./volume { Block, Volume, depth, lanes, max_density }
 // One sum of weighted values for each slice of a block.
 pub type Sums = [i32; lanes]
 
-// The two neighbors that a sum takes from one line of voxels, as the indexes of their first blocks.
+// What one ray hands back to its voxels, for each slice of a block.
+pub type Corrections = [i16; lanes]
+
+// The most views that one back-projection takes. Their weights all stay in registers.
+pub const max_views = 4
+
+// Two neighboring voxels or rays that go into a sum, as the indexes of their first blocks.
 data Tap { near: u32, far: u32, near_weight: Weight, far_weight: Weight }
 
 // Neighboring rays read the same voxels, so it pays to give them to one thread.
@@ -85,5 +91,74 @@ simd fn sum_voxels(voxels: [Block], taps: [Tap], edit sums: [Sums]) {
     }
 
     sums[block] = total
+  }
+}
+
+// Sums, for each voxel, the corrections of the rays that saw it. They're in the order of `project`.
+// `finish` gets the sums of one row of voxels, and the part of `out` that belongs to that row.
+pub fn back_project<T>(
+  corrections: [Corrections],
+  views: [View],
+  blocks: Int,
+  edit out: [T],
+  finish: pure fn([Sums], edit [T]),
+) {
+  require 1 <= views.size <= max_views, views.all(view => view.size == views[0].size)
+  require corrections.size == views.size * detector_count(views[0].size) * blocks
+  require out.size == views[0].size * views[0].size * blocks
+
+  row_size = views[0].size * blocks
+  out.parallel_chunks(row_size, (start, edit row) => {
+    var sums = List.filled(row_size, [i32(0); lanes])
+    sum_rays(corrections, views, start / row_size, blocks, edit sums)
+    finish(sums, edit row)
+  })
+}
+
+// In each view, only the two rays on either side of a voxel's center can have any weight.
+simd fn sum_rays(
+  corrections: [Corrections],
+  views: [View],
+  y: Int,
+  blocks: Int,
+  edit sums: [Sums],
+) {
+  require 1 <= views.size <= max_views
+
+  size = views[0].size
+  var positions = [0; max_views]
+  for index, view in views {
+    positions[index] = view.position(0, y) + index * detector_count(size) * one
+  }
+
+  // The taps of any views that are missing keep their weights of zero.
+  var taps = [Tap { near: 0, far: 0, near_weight: 0, far_weight: 0 }; max_views]
+  for x in 0..size {
+    for index, view in views {
+      position = u32(positions[index])
+      (ray, gap) = (position / one, position % one)
+      taps[index] = Tap {
+        near: u32(ray * blocks),
+        far: u32((ray + 1) * blocks),
+        near_weight: view.weight_at(gap),
+        far_weight: view.weight_at(one - gap),
+      }
+
+      positions[index] += view.cos
+    }
+
+    for block in 0..blocks {
+      var total = [i32(0); lanes]
+      for index in 0..max_views {
+        tap = taps[index]
+        near = corrections[tap.near + block]
+        far = corrections[tap.far + block]
+        for k in 0..lanes {
+          total[k] += i32(near[k]) * i32(tap.near_weight) + i32(far[k]) * i32(tap.far_weight)
+        }
+      }
+
+      sums[x * blocks + block] = total
+    }
   }
 }

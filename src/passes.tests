@@ -78,3 +78,64 @@ test "the longest ray through the densest volume doesn't overflow" {
   longest = fast_project(volume, [View(1024, 0, 4)]).max()
   expect longest == 1024 * 181 * max_density
 }
+
+// The sums by voxel and then by slice. Unlike the real pass, this scatters each ray to its voxels.
+fn slow_back_project(corrections: [Corrections], views: [View], slices: Int) -> List<Int> {
+  size = views[0].size
+  var sums = List.filled(size * size * slices, 0)
+  each_weight(size, views, (x, y, ray, weight) => {
+    for z in 0..slices {
+      correction = corrections[ray * depth(slices) + z / lanes][z % lanes]
+      sums[(y * size + x) * slices + z] += weight * correction
+    }
+  })
+
+  sums
+}
+
+fn fast_back_project(corrections: [Corrections], views: [View], slices: Int) -> List<Int> {
+  var out = List.filled(views[0].size * views[0].size * depth(slices), [i32(0); lanes])
+  back_project(corrections, views, depth(slices), edit out, (sums, edit row) => row.copy_from(sums))
+  without_padding(out, slices)
+}
+
+fn random_corrections(views: [View], slices: Int, seed: u32) -> List<Corrections> {
+  var rng = random.new(seed)
+  List.filled_by(views.size * detector_count(views[0].size) * depth(slices), _ => {
+    var block = [i16(0); lanes]
+    for edit value in block { value = i16(rng.between(-32_768, 32_767)) }
+    block
+  })
+}
+
+test "back-projecting agrees with the slow version" (
+  size: SmallSize,
+  slices: FewSlices,
+  angles: FewAngles,
+  seed: u32,
+) {
+  for views in all_views(size, angles).chunks(max_views) {
+    corrections = random_corrections(views, slices, seed)
+    expect fast_back_project(corrections, views, slices)
+      == slow_back_project(corrections, views, slices)
+  }
+}
+
+test "back-projecting agrees with the slow version at each of the finest angles" {
+  for views in all_views(4, 1024).chunks(max_views) {
+    corrections = random_corrections(views, 1, 1)
+    expect fast_back_project(corrections, views, 1) == slow_back_project(corrections, views, 1)
+  }
+}
+
+test "back-projecting a slice of the usual size agrees with the slow version" {
+  views = [View(128, 7, 100), View(128, 88, 100)]
+  corrections = random_corrections(views, 1, 1)
+  expect fast_back_project(corrections, views, 1) == slow_back_project(corrections, views, 1)
+}
+
+test "the largest corrections don't overflow" {
+  views = List.filled(max_views, View(3, 0, 4))
+  corrections = List.filled(max_views * detector_count(3), [i16(-32_768); lanes])
+  expect fast_back_project(corrections, views, 1) == slow_back_project(corrections, views, 1)
+}
