@@ -1,0 +1,30 @@
+fn cube() -> Volume { Volume.filled_by(8, 32, (_, _, _) => 2000) }
+
+// The spread of the readings of an empty scanner.
+fn noise(photons: Photons) -> F64 {
+  readings = scan(Volume.empty(8, 32), 10, photons, 1).readings
+  squares = readings.sum(block => block.sum(reading => F64(reading) * F64(reading)))
+  (squares / F64(readings.size * lanes)).sqrt()
+}
+
+test "with enough light, a reading is the sum along its ray" {
+  readings = scan(cube(), 4, Int.max_value(), 1).readings
+  central_ray_along_the_grid = detector_count(8) + detector_count(8) / 2
+  expect readings[central_ray_along_the_grid * depth(32)] == [8 * 2000 * 128; lanes]
+}
+
+test "a hundred times the photons give a tenth of the noise" {
+  expect (noise(10_000) / opaque_sum).is_near(0.01, 0.0005)
+  expect (noise(1_000_000) / opaque_sum).is_near(0.001, 0.00005)
+}
+
+test "the seed chooses the noise" {
+  expect scan(cube(), 3, 1000, 1) == scan(cube(), 3, 1000, 1)
+  expect scan(cube(), 3, 1000, 1) != scan(cube(), 3, 1000, 2)
+}
+
+test "the darkest and brightest readings fit" {
+  densest_sum: i32 = 1024 * 181 * 4095
+  reading = measure(each(0, densest_sum), each(1, Int.max_value()), each(-40.0, 0.0, 40.0))
+  expect -100_000_000 < reading < 1_200_000_000
+}
