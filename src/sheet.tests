@@ -1,0 +1,32 @@
+import ./scroll { Roll }
+import ./volume { Volume }
+
+fn section_of(density: pure fn(F64, F64) -> Bool) -> Section {
+  volume =
+    Volume.filled_by(40, 1, (x, y, _) => if density(F64(x - 20), F64(y - 20)) { 2000 } else { 0 })
+  Section(volume, 0, 1)
+}
+
+test "the whole sheet is followed, along its middle, from the outside in" (seed: u64) {
+  roll = Roll(64, 22, seed)
+  section = Section(roll.written([]), 11, 12)
+  points = follow(section)
+  expect F64(points.size).is_near(roll.length(), 3.0)
+  expect points[2..points.size - 2].all(point => section.at(point) > 1600.0)
+
+  axis = Point { x: 32.0, y: 32.0 }
+  expect points[0].from(axis).length() > 20.0
+  expect points[points.size - 1].from(axis).length() < 13.0
+  for at in 1..points.size {
+    expect points[at].from(points[at - 1]).length().is_near(1.0, 0.02)
+  }
+}
+
+test "air has no sheet, and nor does a speck" {
+  expect follow(section_of((_, _) => false)) fails :no_sheet
+  expect follow(section_of((x, y) => x.hypot(y) < 2.0)) fails :no_sheet
+}
+
+test "a closed ring has no end" {
+  expect follow(section_of((x, y) => (x.hypot(y) - 12.0).abs() < 1.3)) fails :no_end
+}
