@@ -12,16 +12,17 @@ pub const letter_height = glyph_height * stroke
 pub const cells_per_line = 13
 pub const column_width = cells_per_line * cell_width
 
-// The blank sheet at each end, and the blank rows above and below each line.
+// The blank sheet at each end, at the top and the bottom, and between lines.
 pub const end_margin = 12
+const edge_margin = 8
 pub const line_gap = 4
 
 const line_pitch = letter_height + line_gap
-pub const min_slices = line_pitch + line_gap
+pub const min_slices = letter_height + 2 * edge_margin
 
 // The first slice of each line of a column. The lines are centered, to the nearest stroke.
 pub fn line_tops(slices: Size) -> List<Int> {
-  lines = max(slices - line_gap, 0) / line_pitch
+  lines = max(slices - 2 * edge_margin + line_gap, 0) / line_pitch
   spare = slices - (lines * line_pitch - line_gap)
   List.filled_by(lines, line => spare / 2 / stroke * stroke + line * line_pitch)
 }

@@ -23,9 +23,9 @@ test "unwrapping gives back the words" (lengths: List<u8>) {
 
 test "every line has blank rows above and below it" {
   expect line_tops(min_slices - 1) == []
-  expect line_tops(min_slices) == [4]
+  expect line_tops(min_slices) == [8]
   expect line_tops(48) == [8, 26]
   for slices in 0..200 {
-    expect line_tops(slices).all(top => line_gap <= top <= slices - letter_height - line_gap)
+    expect line_tops(slices).all(top => 8 <= top <= slices - letter_height - 8)
   }
 }

@@ -20,11 +20,11 @@ test "the page stays on the sheet, from the top of a tall scroll to its bottom" 
 }
 
 test "a letter comes out upright and not mirrored, whichever way the scroll is rolled" {
-  roll = Roll(64, 22, u64(each(1..=6)))
+  roll = Roll(64, 30, u64(each(1..=6)))
   (inked, blank) = (unroll(roll.written(['L'])), unroll(roll.written([])))
 
   // Each is a patch of the letter's cell, whose left edge is near column 12.
-  [stem, foot, upper_right] = [(10, 4, 6, 10), (16, 16, 4, 2), (17, 4, 6, 10)].map(patch => {
+  [stem, foot, upper_right] = [(10, 8, 6, 10), (16, 20, 4, 2), (17, 8, 6, 10)].map(patch => {
     (left, top, width, height) = patch
     mean_density(inked, left, top, width, height) - mean_density(blank, left, top, width, height)
   }) else panic("there are three patches")

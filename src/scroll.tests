@@ -12,11 +12,11 @@ test "the smallest scroll has room for a line" (seed: u64) {
 }
 
 test "a slice holds the whole sheet, and none of it touches the sides" {
-  roll = Roll(64, 22, each(1, 2, 3))
+  roll = Roll(64, 30, each(1, 2, 3))
   volume = roll.written([])
   expected = roll.length() * thickness * papyrus_density
-  expect (F64(total_density(volume, 11)) / expected).is_near(1.0, 0.04)
-  for z in 0..22 {
+  expect (F64(total_density(volume, 15)) / expected).is_near(1.0, 0.04)
+  for z in 0..30 {
     for k in 0..64 {
       for (x, y) in [(0, k), (63, k), (k, 0), (k, 63)] { expect volume.at(x, y, z) == 0 }
     }
@@ -24,11 +24,11 @@ test "a slice holds the whole sheet, and none of it touches the sides" {
 }
 
 test "ink is slightly denser than the sheet, and only where the line is" {
-  roll = Roll(64, 22, 1)
+  roll = Roll(64, 30, 1)
   blank = roll.written([])
   inked = roll.written(['E', 'E', 'E'])
-  for z in 0..22 {
-    expect (total_density(inked, z) > total_density(blank, z)) == (4 <= z < 18)
+  for z in 0..30 {
+    expect (total_density(inked, z) > total_density(blank, z)) == (8 <= z < 22)
     for y in 0..64 {
       for x in 0..64 {
         expect blank.at(x, y, z) <= inked.at(x, y, z) <= Int(blank.at(x, y, z)) * 112 / 100 + 2
@@ -38,6 +38,6 @@ test "ink is slightly denser than the sheet, and only where the line is" {
 }
 
 test "the seed chooses the scroll" {
-  expect Roll(64, 22, 1).written([]) == Roll(64, 22, 1).written([])
-  expect Roll(64, 22, 1).written([]) != Roll(64, 22, 2).written([])
+  expect Roll(64, 30, 1).written([]) == Roll(64, 30, 1).written([])
+  expect Roll(64, 30, 1).written([]) != Roll(64, 30, 2).written([])
 }

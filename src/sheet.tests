@@ -8,8 +8,8 @@ fn section_of(density: pure fn(F64, F64) -> Bool) -> Section {
 }
 
 test "the whole sheet is followed, along its middle, from the outside in" (seed: u64) {
-  roll = Roll(64, 22, seed)
-  section = Section(roll.written([]), 11, 12)
+  roll = Roll(64, 30, seed)
+  section = Section(roll.written([]), 15, 16)
   points = follow(section)
   expect F64(points.size).is_near(roll.length(), 3.0)
   expect points[2..points.size - 2].all(point => section.at(point) > 1600.0)
