@@ -114,13 +114,30 @@ fn Roll.sheet_at(self, x: Int, y: Int, z: Int) -> (F64, F64)? {
   stretch = @stretch(fraction, z)
   layer = (east.hypot(north) / stretch - core_radius) / @pitch
   turns = fraction + (layer - fraction).round()
-  share = min(thickness / 2.0 + 0.5 - (layer - turns).abs() * @pitch * stretch, 1.0)
+  share = covered_share(thickness / 2.0 - (layer - turns).abs() * @pitch * stretch, angle)
   steps = turns * F64(steps_per_turn)
   if share <= 0.0 or steps < 0.0 or steps >= F64(@lengths.size - 1) { return none }
 
   step = round(steps.floor())
   from_core = @lengths[step] + (@lengths[step + 1] - @lengths[step]) * (steps - F64(step))
   (@length() - from_core, share)
+}
+
+// The share of a square voxel that's under a flat surface, if the surface faces this angle and the
+// voxel's center is this deep. A plain ramp would put a moiré pattern on the diagonal stretches.
+fn covered_share(depth: F64, angle: F64) -> F64 {
+  (across, down) = (angle.cos().abs(), angle.sin().abs())
+  (wide, narrow) = (max(across, down), min(across, down))
+  corner = (wide + narrow) / 2.0 - depth.abs()
+  cut_off = if corner <= 0.0 {
+    0.0
+  } else if corner < narrow {
+    corner * corner / (2.0 * wide * narrow)
+  } else {
+    (corner - narrow / 2.0) / wide
+  }
+
+  if depth > 0.0 { 1.0 - cut_off } else { cut_off }
 }
 
 // The fire has left the sheet blotchy, and its top and bottom edges ragged.

@@ -41,3 +41,11 @@ test "the seed chooses the scroll" {
   expect Roll(64, 30, 1).written([]) == Roll(64, 30, 1).written([])
   expect Roll(64, 30, 1).written([]) != Roll(64, 30, 2).written([])
 }
+
+test "a surface covers the right share of a voxel" {
+  expect covered_share(0.25, 0.0) == 0.75
+  expect covered_share(0.0, 1.0).is_near(0.5, 1e-9)
+  expect covered_share(-0.5 / 2.0.sqrt(), tau / 8.0).is_near(0.125, 1e-9)
+  expect covered_share(-0.8, 1.0) == 0.0
+  expect covered_share(0.8, 1.0) == 1.0
+}
