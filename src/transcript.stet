@@ -1,0 +1,124 @@
+// Reads the letters on a page, by comparing its ink with each letter of the alphabet.
+import parallel
+import ./alphabet { Letter, glyph_height, has_ink, letters }
+import ./ink { InkLine }
+import ./layout { cell_width, cells_per_line, end_margin, stroke }
+
+// This stands for a cell that can't be read for sure.
+pub const doubtful: u8 = '?'
+
+// A letter is sure if it fits better than any other by this many times the variance of what's left
+// over. It's high because neighboring errors aren't independent.
+const sure_margin = 30.0
+
+// The sheet's length isn't measured exactly, so a cell may be a column wider or narrower than it
+// should be. That has to improve the fit by this much.
+const slip_cost = 2.0
+
+// `left` is the page's column at which the cell starts. `symbol` is a Letter, or `doubtful`.
+pub data Cell { left: Int, symbol: u8 }
+
+// The ink of a letter in its cell, as a scan would blur it, and the sum of its squares.
+data Template { letter: Letter, columns: List<[F64; glyph_height]>, energy: F64 }
+
+const templates: List<Template> = letters.map(letter => template(letter))
+
+// A cell starts one column before its letter, so that the letter is centered.
+fn template(letter: Letter) -> Template {
+  columns = List.filled_by(cell_width, x => {
+    var column = [0.0; glyph_height]
+    for dot in 0..glyph_height {
+      for (shift, share) in [(-1, 0.2), (0, 0.6), (1, 0.2)] {
+        if has_ink(letter, (x - 1 + shift).floor_div(stroke), dot) { column[dot] += share }
+      }
+    }
+
+    column
+  })
+
+  Template { letter, columns, energy: overlap(columns, columns) }
+}
+
+fn overlap(a: [[F64; glyph_height]], b: [[F64; glyph_height]]) -> F64 {
+  require a.size == b.size
+
+  var totals = [0.0; glyph_height]
+  for x in 0..a.size {
+    for dot in 0..glyph_height { totals[dot] += a[x][dot] * b[x][dot] }
+  }
+
+  totals.sum(total => total)
+}
+
+// How much of the cell's squared ink each letter accounts for. A space accounts for none.
+fn fits(line: InkLine, left: Int) -> List<F64> {
+  cell = line.columns[left..left + cell_width]
+  templates.map(template => 2.0 * overlap(cell, template.columns) - template.energy)
+}
+
+// The cells of each line, from the sheet's outer end to its inner one.
+pub fn read_cells(lines: [InkLine]) -> List<List<Cell>> {
+  parallel.map(lines, line => find_cells(line)
+    .map(left => Cell { left, symbol: symbol_at(line, left) }))
+}
+
+// Finds where the cells start, as the chain of places whose letters fit best in total.
+fn find_cells(line: InkLine) -> List<Int> {
+  first = end_margin - 1 - (cell_width / 2 - 1)
+  last = line.columns.size - end_margin / 2 - cell_width
+  if last < end_margin { return [] }
+
+  // These are the total of the best chain that ends at each place, and that chain's place before.
+  var totals = List.filled(last + 1, -F64.infinity()), previous = List<Int?>.filled(last + 1, none)
+  for left in first..=last {
+    if left < first + cell_width - 1 {
+      totals[left] = if left == end_margin - 1 { 0.0 } else { -slip_cost }
+    } else {
+      for (width, cost) in [
+        (cell_width, 0.0),
+        (cell_width - 1, slip_cost),
+        (cell_width + 1, slip_cost),
+      ] {
+        if left >= width and totals[left - width] - cost > totals[left] {
+          (totals[left], previous[left]) = (totals[left - width] - cost, left - width)
+        }
+      }
+    }
+
+    totals[left] += fits(line, left).max() else panic("the alphabet isn't empty")
+  }
+
+  var end = last
+  for left in last - cell_width + 1..last {
+    if totals[left] > totals[end] { end = left }
+  }
+
+  var chain: List<Int> = [end]
+  while previous[chain[chain.size - 1]] is some(left) { chain.push(left) }
+  chain.reversed()
+}
+
+fn symbol_at(line: InkLine, left: Int) -> u8 {
+  fit = fits(line, left)
+  ranked = List.filled_by(fit.size, index => index).sorted_by(index => -fit[index])
+  cell = line.columns[left..left + cell_width]
+  variance = (overlap(cell, cell) - fit[ranked[0]]) / F64(cell_width * glyph_height)
+  is_sure = fit[ranked[0]] - fit[ranked[1]] > sure_margin * variance
+  if is_sure { templates[ranked[0]].letter } else { doubtful }
+}
+
+// Calls `visit` with each line of each column, in reading order, as a line's number and its cells.
+pub fn each_column_line(lines: [List<Cell>], visit: fn(Int, [Cell])) {
+  longest = lines.map(cells => cells.size).max() else return
+  for start in 0..longest by cells_per_line {
+    for number, cells in lines {
+      visit(number, cells[min(start, cells.size)..].first_items(cells_per_line))
+    }
+  }
+}
+
+pub fn words(lines: [List<Cell>]) -> Text {
+  var symbols = List<u8>()
+  each_column_line(lines, (_, cells) => symbols.extend(cells.map(cell => cell.symbol)))
+  layout.unwrap(symbols)
+}

@@ -1,0 +1,45 @@
+import ./page
+import ./scroll { Roll }
+
+fn spelled(text: Str) -> List<Letter> {
+  layout.spell(text) else panic("the tests only use letters")
+}
+
+// A line that has these letters, in cells of this width.
+fn line_of(text: Str, width: Int) -> InkLine {
+  var columns = List.filled(end_margin - 1, [0.0; glyph_height])
+  for letter in spelled(text) {
+    columns.extend(template(letter).columns.first_items(width))
+    columns.grow_by(max(width - cell_width, 0), [0.0; glyph_height])
+  }
+
+  columns.grow_by(end_margin, [0.0; glyph_height])
+  InkLine { columns }
+}
+
+test "every letter is read, even from a sheet that has stretched or shrunk" {
+  text = "PACK MY BOX WITH FIVE DOZEN LIQUOR JUGS"
+  expect words(read_cells([line_of(text, each(11, 12, 13))])) == text
+}
+
+test "a letter that's halfway between two others is doubtful" {
+  var line = line_of("TEE", cell_width)
+  other = line_of("TFE", cell_width)
+  for x, edit column in line.columns {
+    for dot in 0..glyph_height { column[dot] = (column[dot] + other.columns[x][dot]) / 2.0 }
+  }
+
+  expect words(read_cells([line])) == "T?E"
+}
+
+test "a blank line of any length has no words" {
+  line = InkLine { columns: List.filled(each(0..80), [0.0; glyph_height]) }
+  expect words(read_cells([line, line])) == ""
+  expect words([]) == ""
+}
+
+test "the columns of a scroll are read in order" {
+  text = "THE QUICK BROWN FOX JUMPS OVER THE LAZY DOG"
+  volume = Roll(80, 48, each(1, 2, 3)).written(layout.wrap(spelled(text)))
+  expect words(read_cells(ink.lines(page.unroll(volume)))) == text
+}
