@@ -6,6 +6,7 @@ import ./section { Point, Section }
 pub table Lost | message: LogLine {
   no_sheet     | "there's no sheet to follow in this scan"
   no_end       | "the sheet can't be followed to its end"
+  incomplete   | "only part of the sheet can be followed"
 }
 
 // The sheet has ended where it's less dense than this share of its densest part.
@@ -13,6 +14,9 @@ const end_share = 0.4
 
 // A ridge that's shorter than this is a speck or a streak.
 const min_length = 32
+
+// This many dense voxels away from the path are enough sheet to hold a letter.
+const max_stray_voxels = 24
 
 // Points along the middle of the sheet, one voxel apart, starting from its outer end.
 pub fn follow(section: Section) -> List<Point> {
@@ -24,6 +28,9 @@ pub fn follow(section: Section) -> List<Point> {
   path = backward.reversed() + [start] + walk(section, start, direction, threshold)
   var points = evenly_spaced(smoothed(path))
   if points.size < min_length { fail Lost.no_sheet }
+
+  // A walk that stopped early or skipped a layer would otherwise give a page with words missing.
+  if stray_voxels(section, points, 1.25 * threshold) > max_stray_voxels { fail Lost.incomplete }
 
   var center = Point { x: 0.0, y: 0.0 }
   for point in points { center = center.moved(point, 1.0 / F64(points.size)) }
@@ -86,6 +93,27 @@ fn walk(section: Section, start: Point, first_heading: Point, threshold: F64) ->
   }
 
   fail Lost.no_end
+}
+
+// Counts the voxels that are denser than the threshold, and aren't near any of the points.
+fn stray_voxels(section: Section, points: [Point], threshold: F64) -> Int {
+  size = section.size
+  var is_stray = List.filled_by(size * size, cell => {
+    section.at(Point { x: F64(cell % size), y: F64(cell / size) }) > threshold
+  })
+
+  for point in points {
+    (x, y) = (nearest(point.x), nearest(point.y))
+    for row in max(y - 2, 0)..min(y + 3, size) {
+      for column in max(x - 2, 0)..min(x + 3, size) { is_stray[row * size + column] = false }
+    }
+  }
+
+  is_stray.count(stray => stray)
+}
+
+fn nearest(place: F64) -> Int {
+  place.round().to_int() else panic("a path stays near its slice")
 }
 
 // Takes out the jitter, which would add to the sheet's length.

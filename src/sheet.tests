@@ -30,3 +30,8 @@ test "air has no sheet, and nor does a speck" {
 test "a closed ring has no end" {
   expect follow(section_of((x, y) => (x.hypot(y) - 12.0).abs() < 1.3)) fails :no_end
 }
+
+test "a sheet that's torn in two isn't passed off as whole" {
+  torn = section_of((x, y) => (x.hypot(y) - 16.0).abs() < 1.3 and x.abs() > 3.0)
+  expect follow(torn) fails :incomplete
+}
