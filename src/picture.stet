@@ -2,13 +2,14 @@
 // letters that were recognized, so a reader can judge a doubtful one by eye.
 import ./alphabet { glyph_height }
 import ./ink { InkLine }
-import ./layout { cell_width }
+import ./layout { cell_width, stroke }
 import ./transcript { Cell }
 
-// A character shows two columns of the page and two rows of dots. Its index has a bit for each.
-const quadrants: List<Char> = " ▘▝▀▖▌▞▛▗▚▐▜▄▙▟█".char_list()
+// A character shows two dots, one above the other. Its index has a bit for each.
+const half_blocks: List<Char> = " ▀▄█".char_list()
 
-const ink_threshold = 0.5
+// A scan blurs a stroke, so its middle falls short of a full 1.
+const ink_threshold = 0.45
 
 // The columns of writing, one below another. Lines that are certainly blank are left out.
 pub fn draw(lines: [InkLine], cells: [List<Cell>]) -> Text {
@@ -17,38 +18,40 @@ pub fn draw(lines: [InkLine], cells: [List<Cell>]) -> Text {
   var picture = ""
   transcript.each_column_line(cells, (number, run) => {
     if run.all(cell => cell.symbol == ' ') { return }
-    columns = lines[number].columns[run[0].left..run[run.size - 1].left + cell_width]
     if number == 0 and not picture.is_empty() { picture.add("\n") }
-    for dot in 0..glyph_height by 2 { picture.add("{text_row(columns, dot).trim_end()}\n") }
+    for top in 0..glyph_height by 2 {
+      picture.add("{text_row(lines[number], run, top).trim_end()}\n")
+    }
   })
 
   picture
 }
 
-fn text_row(columns: [[F64; glyph_height]], top: Int) -> Text {
+// Each cell is drawn from where it was found, so that a stroke isn't split between two dots.
+fn text_row(line: InkLine, cells: [Cell], top: Int) -> Text {
   var row = ""
-  for pair in columns.chunks(2) {
-    var quadrant = 0
-    for x, column in pair {
-      for dot in top..min(top + 2, glyph_height) {
-        if column[dot] > ink_threshold { quadrant |= 1 << (2 * (dot - top) + x) }
-      }
+  for cell in cells {
+    for x in 1..cell_width by stroke {
+      dot = line.columns[cell.left + x..cell.left + x + stroke]
+      row.push_char(half_blocks[Int(has_ink(dot, top)) + 2 * Int(has_ink(dot, top + 1))])
     }
-
-    row.push_char(quadrants[quadrant])
   }
 
   row
 }
 
+fn has_ink(columns: [[F64; glyph_height]], row: Int) -> Bool {
+  row < glyph_height and columns.sum(column => column[row]) > ink_threshold * F64(columns.size)
+}
+
 test "ink is drawn where it is, whatever the letter was taken for" {
-  var columns = List.filled(2 * cell_width, [0.1; glyph_height])
-  columns[0] = [1.0; glyph_height]
+  var columns = List.filled(3 * cell_width, [0.1; glyph_height])
   columns[1] = [1.0; glyph_height]
-  for x in 2..7 { columns[x][6] = 0.7 }
-  columns[5][1] = 0.6
+  columns[2] = [1.0; glyph_height]
+  for x in 3..9 { columns[x][6] = 0.7 }
+  columns[5][1] = 1.0
   line = InkLine { columns }
   cells: List<Cell> = [Cell { left: 0, symbol: 'X' }, Cell { left: cell_width, symbol: ' ' }]
-  expect draw([line], [cells]) == "█ ▗\n█\n█\n▀▀▀▘\n"
+  expect draw([line], [cells]) == "█ ▄\n█\n█\n▀▀▀▀\n"
   expect draw([line], [[cells[1]]]) == ""
 }
