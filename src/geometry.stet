@@ -6,7 +6,8 @@
 import math { pi }
 
 // A count of voxels, slices or angles. A ray's sum over 1,024 lines of voxels still fits in an i32.
-pub type Extent = Int where 1 <= it <= 1024
+pub const max_extent = 1024
+pub type Extent = Int where 1 <= it <= max_extent
 
 // Positions along the detector are in fixed point. This is the width of a detector, or of a voxel.
 pub const one = 1 << 14

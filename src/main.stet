@@ -19,7 +19,9 @@ data Options {
 }
 
 type Command =
-  | demo(Setup, Reading)  // invent a scroll, scan it and read it
+  | demo(Setup, Reading)           // invent a scroll, scan it and read it
+  | scan(file: cli.File, Setup)    // invent a scroll, and save its scan
+  | read(file: cli.File, Reading)  // read a saved scan
 
 data Reading {
   rounds: reconstruction.Rounds = 15,  // times to correct the estimate against the whole scan
@@ -29,8 +31,8 @@ type Threads = Int where it >= 1
 
 Options is cli.Cli { command as "COMMAND" }
 
-fn read_scroll(scan: Scan, reading: Reading) {
-  volume = reconstruction.reconstruct(scan, reading.rounds)
+fn read_scroll(measured: Scan, reading: Reading) {
+  volume = reconstruction.reconstruct(measured, reading.rounds)
   lines = ink.lines(page.unroll(volume))
   cells = transcript.read_cells(lines)
   io.write_stdout("{picture.draw(lines, cells)}\ntext: {transcript.words(cells)}\n")
@@ -39,6 +41,11 @@ fn read_scroll(scan: Scan, reading: Reading) {
 fn run(command: Command) {
   match command {
     :demo(setup, reading) => read_scroll(simulation.simulate_scan(setup), reading)
+    :scan(file, setup) => io.save(file.path(), simulation.simulate_scan(setup).encode())
+    :read(file, reading) => {
+      measured = scan.decode(io.read(file.path()))
+      read_scroll(measured, reading)
+    }
   }
 }
 
@@ -56,6 +63,7 @@ fn main() -> u8 {
       Unwritable(:too_long(needed, capacity)) => {
         report(2, "--text takes {needed} cells, and this scroll has {capacity}")
       }
+      scan.NotAScan(_) => report(2, "that file isn't a scan, or it's damaged")
       io.Error(reason) => report(2, "{reason}")
     }
   }

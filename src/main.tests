@@ -1,6 +1,6 @@
 // These tests run the real main on a simulated machine, with scrolls that are as small as can be.
 // The scripts in test/ try the usual size, and real threads.
-import server/scenarios { CommandResult, run_command }
+import server/scenarios { CommandResult, read_file_bytes, run_command, write_file }
 
 const small = "--size 64 --slices 30 --angles 40"
 
@@ -42,5 +42,25 @@ test "a scan that's too poor to follow gives no words" with scenarios {
   with_tool(() => {
     outcome = run_command("demo --size 64 --slices 30 --angles 4 --rounds 2")
     expect (outcome.exit_code, outcome.stdout) == (1, "")
+  })
+}
+
+test "a saved scan reads just as the demo does, and doesn't hold the text" with scenarios {
+  with_tool(() => {
+    expect run_command("scan saved {small} --text EPICURUS") == CommandResult {}
+    saved = read_file_bytes("saved") else panic("the scan was saved")
+    expect not saved.contains("EPICURUS")
+
+    outcome = run_command("read saved --rounds 4")
+    expect outcome.stdout.contains("\ntext: EPICURUS\n")
+    expect outcome == run_command("demo {small} --text EPICURUS --rounds 4")
+  })
+}
+
+test "a file that's missing, or isn't a scan, is refused" with scenarios {
+  with_tool(() => {
+    write_file("letter", "Dear Pliny")
+    expect run_command("read letter") == refusal("that file isn't a scan, or it's damaged")
+    expect run_command("read missing") == refusal("\"missing\": no such file or folder")
   })
 }

@@ -1,6 +1,6 @@
 // The passes between a volume and its projections. They're gathers: a thread only writes the sums
 // of its own rays or voxels. Weights are worked out as they're needed, and never kept.
-import ./geometry { View, Weight, detector_count, max_weight, one }
+import ./geometry { View, Weight, detector_count, max_extent, max_weight, one }
 import ./volume { Block, Volume, depth, lanes, max_density }
 
 // One sum of weighted values for each slice of a block.
@@ -75,7 +75,7 @@ fn trace_ray(view: View, detector: Int, blocks: Int, edit taps: List<Tap>) {
 }
 
 simd fn sum_voxels(voxels: [Block], taps: [Tap], edit sums: [Sums]) {
-  require taps.size <= 1024
+  require taps.size <= max_extent
 
   for block in 0..sums.size {
     var total = [i32(0); lanes]

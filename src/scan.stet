@@ -1,4 +1,5 @@
 // What the detectors measured, which is all that a reader is given.
+import bytes { Bytes }
 import ./geometry { Extent, detector_count }
 import ./passes { Sums }
 import ./volume { depth }
@@ -6,3 +7,20 @@ import ./volume { depth }
 // The readings are in the units and the order of `passes.project`, for all of the angles.
 pub data Scan { size: Extent, slices: Extent, angles: Extent, readings: List<Sums> }
   where readings.size == angles * detector_count(size) * depth(slices)
+
+Scan is Bytes { is_saved = true }
+
+pub type NotAScan {}
+
+pub fn Scan.encode(self) -> List<u8> { bytes.encode(self) }
+
+pub fn decode(saved: [u8]) -> Scan { bytes.try_decode<Scan>(saved) else fail NotAScan {} }
+
+// A saved scan reads back as exactly the same scan.
+pub proof fn reads_back(scan: Scan) { claim decode(scan.encode()) == scan }
+
+test "a scan that's cut short is refused" {
+  saved = Scan { size: 1, slices: 1, angles: 1, readings: List.filled(5, [-7; 16]) }.encode()
+  expect decode(saved).readings[4][15] == -7
+  for size in 0..saved.size { expect decode(saved[..size]) fails NotAScan {} }
+}

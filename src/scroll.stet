@@ -2,13 +2,13 @@
 import math { tau }
 import random
 import ./alphabet { Letter, has_ink }
-import ./geometry { Extent }
+import ./geometry { max_extent }
 import ./layout { cell_width, cells_per_line, column_width, end_margin, letter_height, stroke }
 import ./volume { Density, Volume }
 
 // Anything smaller has no room for a column of writing.
-pub type Width = Extent where it >= 64
-pub type Height = Extent where it >= layout.min_slices
+pub type Width = Int where 64 <= it <= max_extent
+pub type Height = Int where layout.min_slices <= it <= max_extent
 
 const papyrus_density = 2000.0
 const ink_excess = 0.12

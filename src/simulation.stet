@@ -11,9 +11,9 @@ import ./scroll
 pub data Setup {
   text: Text?,                         // what to write, in letters and spaces
   seed: u64 = 79,                      // chooses the roll, the charring and the noise
-  size: scroll.Width = 128,            // voxels across a slice, from 64 to 1024
-  slices: scroll.Height = 48,          // slices along the axis, from 30 to 1024
-  angles: Extent = 100,                // directions to scan from, up to 1024
+  size: scroll.Width = 128,            // voxels across a slice
+  slices: scroll.Height = 48,          // slices along the axis
+  angles: Extent = 100,                // directions to scan from
   photons: scanner.Photons = 250_000,  // photons for each ray; fewer give more noise
 }
 
