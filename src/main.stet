@@ -5,6 +5,7 @@ import io
 import system
 import ./ink
 import ./page
+import ./pgm
 import ./picture
 import ./reconstruction
 import ./scan { Scan }
@@ -25,17 +26,44 @@ type Command =
 
 data Reading {
   rounds: reconstruction.Rounds = 15,  // times to correct the estimate against the whole scan
+  volume: cli.File?,                   // save the slices as a PGM picture
+  page: cli.File?,                     // save the unrolled page as a PGM picture
 }
 
 type Threads = Int where it >= 1
 
 Options is cli.Cli { command as "COMMAND" }
 
+// Two of the command's files are one, so saving would destroy the other.
+type SameFile {}
+
+// The volume is saved first, since it's what shows why a sheet couldn't be followed.
 fn read_scroll(measured: Scan, reading: Reading) {
   volume = reconstruction.reconstruct(measured, reading.rounds)
-  lines = ink.lines(page.unroll(volume))
+  if reading.volume is some(file) {
+    io.save_with(file.path(), add => pgm.write_volume(volume, add))
+  }
+
+  // Only files that exist can be compared, so this has to come after that save.
+  refuse_same_file(reading.volume, reading.page)
+  unrolled = page.unroll(volume)
+  if reading.page is some(file) { io.save(file.path(), pgm.page_file(unrolled)) }
+
+  lines = ink.lines(unrolled)
   cells = transcript.read_cells(lines)
-  io.write_stdout("{picture.draw(lines, cells)}\ntext: {transcript.words(cells)}\n")
+  io.write_stdout("""
+    {picture.draw(lines, cells)}
+    text: {transcript.words(cells)}
+    volume: {pgm.volume_fingerprint(volume)}
+    page: {pgm.page_fingerprint(unrolled)}
+
+    """)
+}
+
+fn refuse_same_file(first: cli.File?, second: cli.File?) {
+  if first is some(a) and second is some(b) and io.is_same_file(a.path(), b.path()) {
+    fail SameFile {}
+  }
 }
 
 fn run(command: Command) {
@@ -43,6 +71,8 @@ fn run(command: Command) {
     :demo(setup, reading) => read_scroll(simulation.simulate_scan(setup), reading)
     :scan(file, setup) => io.save(file.path(), simulation.simulate_scan(setup).encode())
     :read(file, reading) => {
+      refuse_same_file(file, reading.volume)
+      refuse_same_file(file, reading.page)
       measured = scan.decode(io.read(file.path()))
       read_scroll(measured, reading)
     }
@@ -56,7 +86,9 @@ fn report(exit_code: u8, message: Str) -> u8 {
 fn main() -> u8 {
   options = cli.read<Options>("scroll") catch e { return cli.report(e) }
   if options.threads is some(threads) { cores.at_most(threads) }
-  run(options.command else :demo(Setup { text: none }, Reading {})) catch failure {
+  run(
+    options.command else :demo(Setup { text: none }, Reading { volume: none, page: none })
+  ) catch failure {
     return match failure {
       sheet.Lost(lost) => report(1, "{lost.message}")
       Unwritable(:not_letters) => report(2, "--text can only have the letters A to Z, and spaces")
@@ -64,6 +96,7 @@ fn main() -> u8 {
         report(2, "--text takes {needed} cells, and this scroll has {capacity}")
       }
       scan.NotAScan(_) => report(2, "that file isn't a scan, or it's damaged")
+      SameFile(_) => report(2, "the scan, --volume and --page have to be different files")
       io.Error(reason) => report(2, "{reason}")
     }
   }

@@ -1,5 +1,7 @@
 // These tests run the real main on a simulated machine, with scrolls that are as small as can be.
 // The scripts in test/ try the usual size, and real threads.
+import codec
+import sha256
 import server/scenarios { CommandResult, read_file_bytes, run_command, write_file }
 
 const small = "--size 64 --slices 30 --angles 40"
@@ -62,5 +64,31 @@ test "a file that's missing, or isn't a scan, is refused" with scenarios {
     write_file("letter", "Dear Pliny")
     expect run_command("read letter") == refusal("that file isn't a scan, or it's damaged")
     expect run_command("read missing") == refusal("\"missing\": no such file or folder")
+  })
+}
+
+test "the fingerprints are those of the saved pictures" with scenarios {
+  with_tool(() => {
+    printed = run_command("demo {small} --rounds 2 --volume volume --page page").stdout
+    for name in ["volume", "page"] {
+      saved = read_file_bytes(name) else panic("the picture was saved")
+      expect printed.contains("\n{name}: {codec.hex(sha256.sha256(saved))}\n")
+    }
+  })
+}
+
+test "a picture never replaces the scan, or the other picture" with scenarios {
+  with_tool(() => {
+    write_file("saved", "a scan")
+    for command in [
+      "read saved --page ./saved",
+      "read saved --volume saved",
+      "demo {small} --page new --volume ./new",
+    ] {
+      expect run_command(command)
+        == refusal("the scan, --volume and --page have to be different files")
+    }
+
+    expect read_file_bytes("saved") == "a scan".bytes
   })
 }
