@@ -66,3 +66,19 @@ pub inline fn View.weight_at(self, distance: Int) -> Weight {
 pub fn View.weight(self, x: Int, y: Int, detector: Int) -> Weight {
   @weight_at((@position(x, y) - detector * one).abs())
 }
+
+// The passes only look at two entries in each line. These two lemmas say that the rest are zero.
+pub proof fn a_voxel_meets_two_rays(view: View, x: u16, y: u16, detector: u16) {
+  claim if view.weight(x, y, detector) > 0 {
+    0 <= detector - view.position(x, y).floor_div(one) <= 1
+  }
+}
+
+pub proof fn a_ray_meets_two_voxels(view: View, line: u16, a: u16, b: u16, detector: u16) {
+  require Int(b) - a >= 2
+  claim if view.cos == view.reach {
+    view.weight(a, line, detector) == 0 or view.weight(b, line, detector) == 0
+  } else {
+    view.weight(line, a, detector) == 0 or view.weight(line, b, detector) == 0
+  }
+}
