@@ -21,14 +21,16 @@ pub data Cell { left: Int, symbol: u8 }
 // The ink of a letter in its cell, as a scan would blur it, and the sum of its squares.
 data Template { letter: Letter, columns: List<[F64; glyph_height]>, energy: F64 }
 
-const templates: List<Template> = letters.map(letter => template(letter))
+// A letter seldom starts exactly at a column, so each is also tried a little to the left and right.
+const templates: List<Template> =
+  letters.flat_map(letter => [-0.35, 0.0, 0.35].map(offset => template(letter, offset)))
 
 // A cell starts one column before its letter, so that the letter is centered.
-fn template(letter: Letter) -> Template {
+fn template(letter: Letter, offset: F64) -> Template {
   columns = List.filled_by(cell_width, x => {
     var column = [0.0; glyph_height]
     for dot in 0..glyph_height {
-      for (shift, share) in [(-1, 0.2), (0, 0.6), (1, 0.2)] {
+      for (shift, share) in [(-1, 0.2 + offset / 2.0), (0, 0.6), (1, 0.2 - offset / 2.0)] {
         if has_ink(letter, (x - 1 + shift).floor_div(stroke), dot) { column[dot] += share }
       }
     }
@@ -50,7 +52,7 @@ fn overlap(a: [[F64; glyph_height]], b: [[F64; glyph_height]]) -> F64 {
   totals.sum(total => total)
 }
 
-// How much of the cell's squared ink each letter accounts for. A space accounts for none.
+// How much of the cell's squared ink each template accounts for. A space accounts for none.
 fn fits(line: InkLine, left: Int) -> List<F64> {
   cell = line.columns[left..left + cell_width]
   templates.map(template => 2.0 * overlap(cell, template.columns) - template.energy)
@@ -101,10 +103,13 @@ fn find_cells(line: InkLine) -> List<Int> {
 fn symbol_at(line: InkLine, left: Int) -> u8 {
   fit = fits(line, left)
   ranked = List.filled_by(fit.size, index => index).sorted_by(index => -fit[index])
+  best = ranked[0]
+  letter = templates[best].letter
+  rival =
+    ranked.first_where(index => templates[index].letter != letter) else panic("there are others")
   cell = line.columns[left..left + cell_width]
-  variance = (overlap(cell, cell) - fit[ranked[0]]) / F64(cell_width * glyph_height)
-  is_sure = fit[ranked[0]] - fit[ranked[1]] > sure_margin * variance
-  if is_sure { templates[ranked[0]].letter } else { doubtful }
+  variance = (overlap(cell, cell) - fit[best]) / F64(cell_width * glyph_height)
+  if fit[best] - fit[rival] > sure_margin * variance { letter } else { doubtful }
 }
 
 // Calls `visit` with each line of each column, in reading order, as a line's number and its cells.

@@ -1,4 +1,6 @@
 import ./page
+import ./reconstruction
+import ./scanner
 import ./scroll { Roll }
 
 fn spelled(text: Str) -> List<Letter> {
@@ -9,7 +11,7 @@ fn spelled(text: Str) -> List<Letter> {
 fn line_of(text: Str, width: Int) -> InkLine {
   var columns = List.filled(end_margin - 1, [0.0; glyph_height])
   for letter in spelled(text) {
-    columns.extend(template(letter).columns.first_items(width))
+    columns.extend(template(letter, 0.0).columns.first_items(width))
     columns.grow_by(max(width - cell_width, 0), [0.0; glyph_height])
   }
 
@@ -42,4 +44,24 @@ test "the columns of a scroll are read in order" {
   text = "THE QUICK BROWN FOX JUMPS OVER THE LAZY DOG"
   volume = Roll(80, 48, each(1, 2, 3)).written(layout.wrap(spelled(text)))
   expect words(read_cells(ink.lines(page.unroll(volume)))) == text
+}
+
+// This rule is statistical, so the seeds are fixed. The scans run from clear to hopeless.
+test "noise makes a letter doubtful, and never a different letter or a space" {
+  seed = u64(each(1..=4))
+  roll = Roll(64, 30, seed)
+  cells = spelled("PERFORM BC QG")  // These are the letters that are most alike.
+  volume = roll.written(cells)
+  doubts = [1_000_000, 20_000, 8000, 1500].map(photons => {
+    estimate = reconstruction.reconstruct(scanner.scan(volume, 50, photons, seed), 5)
+    [line] = read_cells(ink.lines(page.unroll(estimate))) else panic("there's one line")
+    for at, cell in line {
+      expect cell.symbol == doubtful or cell.symbol == (cells.get(at) else ' ')
+    }
+
+    line.count(cell => cell.symbol == doubtful)
+  })
+
+  expect doubts[0] == 0
+  expect doubts[3] >= cells.size
 }
