@@ -1,0 +1,29 @@
+#!/bin/sh
+# Runs the built program, $PROGRAM, with each extent at its limit, and times the usual size.
+set -eu
+
+start=$(date +%s)
+"$PROGRAM" --threads 1 > out
+seconds=$(($(date +%s) - start))
+[ $seconds -le 20 ] || { echo "the usual scroll took $seconds s on one thread"; exit 1; }
+
+# Prints a sentence this many times.
+sentences() { yes "SPHINX OF BLACK QUARTZ JUDGE MY VOW" | head -n "$1" | tr '\n' ' ' | sed 's/ $//'; }
+
+expect_read_back() {
+  text=$1
+  shift
+  "$PROGRAM" demo --text "$text" "$@" > out
+  grep -qxF "text: $text" out || { echo "$*: the words differ"; grep text: out; exit 1; }
+}
+
+expect_read_back "$(sentences 14)" --size 64 --slices 1024
+expect_read_back "$(sentences 4)" --angles 1024 --rounds 2
+expect_read_back "$(sentences 20)" --size 256 --angles 200
+
+# The widest scroll takes too long to read here, so slow/widest.sh does that.
+"$PROGRAM" scan saved --size 1024 --slices 30 --angles 4
+code=0
+"$PROGRAM" read saved --rounds 1 --volume volume 2> err || code=$?
+[ $code = 1 ] || { echo "four angles shouldn't be readable, but the exit code was $code"; exit 1; }
+[ "$(wc -c < volume)" -gt $((2 * 1024 * 1024 * 30)) ]
