@@ -11,6 +11,9 @@ pub const doubtful: u8 = '?'
 // over. It's high because neighboring errors aren't independent.
 const sure_margin = 30.0
 
+// A letter at under half its strength fits a space best. Above this share, that's still in doubt.
+const faint_ink = 0.35
+
 // The sheet's length isn't measured exactly, so a cell may be a column wider or narrower than it
 // should be. That has to improve the fit by this much.
 const slip_cost = 2.0
@@ -109,7 +112,12 @@ fn symbol_at(line: InkLine, left: Int) -> u8 {
     ranked.first_where(index => templates[index].letter != letter) else panic("there are others")
   cell = line.columns[left..left + cell_width]
   variance = (overlap(cell, cell) - fit[best]) / F64(cell_width * glyph_height)
+  if letter == ' ' and has_faint_letter(cell) { return doubtful }
   if fit[best] - fit[rival] > sure_margin * variance { letter } else { doubtful }
+}
+
+fn has_faint_letter(cell: [[F64; glyph_height]]) -> Bool {
+  templates.any(template => overlap(cell, template.columns) > faint_ink * template.energy)
 }
 
 // Calls `visit` with each line of each column, in reading order, as a line's number and its cells.

@@ -34,6 +34,15 @@ test "a letter that's halfway between two others is doubtful" {
   expect words(read_cells([line])) == "T?E"
 }
 
+test "a faded letter isn't taken for a space" {
+  var line = line_of("TEN", cell_width)
+  for edit column in line.columns[end_margin - 1 + cell_width..end_margin - 1 + 2 * cell_width] {
+    for edit ink in column { ink *= 0.4 }
+  }
+
+  expect words(read_cells([line])) == "T?N"
+}
+
 test "a blank line of any length has no words" {
   line = InkLine { columns: List.filled(each(0..80), [0.0; glyph_height]) }
   expect words(read_cells([line, line])) == ""
