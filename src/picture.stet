@@ -8,8 +8,8 @@ import ./transcript { Cell }
 // A character shows two dots, one above the other. Its index has a bit for each.
 const half_blocks: List<Char> = " ▀▄█".char_list()
 
-// A scan blurs a stroke, so its middle falls short of a full 1.
-const ink_threshold = 0.45
+// Any lower and strokes bleed into their neighbors, and any higher and they break up.
+const ink_threshold = 0.5
 
 // The columns of writing, one below another. Lines that are certainly blank are left out.
 pub fn draw(lines: [InkLine], cells: [List<Cell>]) -> Text {
