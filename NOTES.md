@@ -14,3 +14,17 @@
    sure of is marked as doubtful, and a blank sheet isn't given words.
 5. A scroll of a few dozen slices, about a hundred voxels across and seen from a hundred angles,
    takes seconds, and the projection matrix is never stored.
+
+## Other rules
+- A text has only the letters A to Z and white space. It's written in capitals, with single spaces.
+  One that has anything else, or doesn't fit, is refused. The default text is cut to fit instead.
+- Writing starts at the sheet's outer end, in columns of 12 letters. A longer word runs on. A column
+  has one line at 30 slices, and another for every 18 more.
+- A scroll is at least 64 voxels across and 30 slices high, since a smaller one has no room for a
+  line. The limit of 1,024 across keeps a ray's sum in 32 bits, and slices and angles share it.
+- If the sheet can't be followed from end to end, no page or words are given, but `--volume` is still
+  saved.
+- Lines that are certainly blank are left out of the printed picture, but not out of `--page`.
+- `--volume` and `--page` replace existing files, but never the scan or each other.
+- A scan's file has no checksum. One that's cut short or malformed is refused, but a reading that's
+  been altered is taken as measured.
