@@ -49,7 +49,8 @@ than a real one.
 ## What's proved
 - A saved scan reads back as exactly the same scan.
 - In one view, a voxel has no weight except for the two rays on either side of it, and a ray has none
-  except for two neighboring voxels in each line. That the passes pick those two is only tested.
+  except for two neighboring voxels in each row, or in each column if it crosses those more steeply.
+  That the passes pick those two is only tested.
 
 ## What the compiler enforces
 - No two threads write the same place.
