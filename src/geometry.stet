@@ -17,7 +17,7 @@ pub const unit_weight = 128
 pub const max_weight = 182
 pub type Weight = i16 where 0 <= it <= max_weight
 
-type Component = Int where -one <= it <= one
+pub type Component = Int where -one <= it <= one
 type Gain = Int where 0 <= it <= 1024
 
 // The scanner at one angle, around slices that are `size` voxels across. `reach` is how far to the
@@ -27,7 +27,7 @@ pub type View {
   pub readonly cos: Component,
   pub readonly sin: Component,
   pub readonly reach: Component,
-  gain: Gain,
+  pub readonly gain: Gain,
 } where reach == max(cos, sin) and reach > 0
 
 // The angles cover half a turn from -45°, so that the longer of cos and sin is always positive.
@@ -51,6 +51,9 @@ pub fn all_views(size: Extent, angles: Extent) -> List<View> {
 
 // The row of detectors is longer than a slice's diagonal, so every view sees every voxel.
 pub fn detector_count(size: Extent) -> Int { size * 3 / 2 + 4 }
+
+// The detector that's as far from the axis as this one, on the other side.
+pub fn opposite(size: Extent, detector: Int) -> Int { detector_count(size) / 2 * 2 - detector }
 
 // Where the center of a voxel falls along the row of detectors. Detector d is at d * one.
 pub fn View.position(self, x: Int, y: Int) -> Int {

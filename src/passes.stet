@@ -1,6 +1,11 @@
 // The passes between a volume and its projections. They're gathers: a thread only writes the sums
 // of its own rays or voxels. Weights are worked out as they're needed, and never kept.
-import ./geometry { View, Weight, detector_count, max_extent, max_weight, one }
+part taps, projection
+
+import ./geometry {
+  Component, Extent, View, Weight, detector_count, max_extent, max_weight, one, opposite,
+}
+import ./slab { Cell, Side, Slab, Tile, border, lane, max_width }
 import ./volume { Block, Volume, depth, lanes, max_density }
 
 // One sum of weighted values for each slice of a block.
@@ -161,4 +166,14 @@ simd fn sum_rays(
       sums[x * blocks + block] = total
     }
   }
+}
+
+// Sums a slab's voxels along each ray of each view. The views take turns on each tile.
+pub fn project_slab(slab: Slab, beams: [Beam]) -> List<Shadow> {
+  var shadows = List.filled(beams.size, Shadow(slab.size))
+  for tile in slab.tiles {
+    for index, beam in beams { shadows[index].add(tile, beam) }
+  }
+
+  shadows
 }

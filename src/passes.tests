@@ -36,10 +36,17 @@ fn without_padding(sums: [Sums], slices: Int) -> List<Int> {
 }
 
 fn fast_project(volume: Volume, views: [View]) -> List<Int> {
-  rays = views.size * detector_count(volume.size)
-  var out = List.filled(rays * depth(volume.slices), [i32(0); lanes])
-  project(volume, views, edit out, (_, sums, edit place) => place.copy_from(sums))
-  without_padding(out, volume.slices)
+  beams = views.map(view => Beam(view))
+  slabs =
+    List.filled_by(depth(volume.slices), number => project_slab(Slab.of(volume, number), beams))
+  var sums = List<Sums>()
+  for index in 0..views.size {
+    for detector in 0..detector_count(volume.size) {
+      for shadows in slabs { sums.push(shadows[index].at(detector)) }
+    }
+  }
+
+  without_padding(sums, volume.slices)
 }
 
 fn random_volume(size: Int, slices: Int, seed: u32) -> Volume {
@@ -69,6 +76,12 @@ test "projecting agrees with the slow version at each of the finest angles" {
 test "projecting a slice of the usual size agrees with the slow version" {
   volume = random_volume(128, 1, 1)
   views = [View(128, 7, 100), View(128, 88, 100)]
+  expect fast_project(volume, views) == slow_project(volume, views)
+}
+
+test "projecting a slice of several tiles agrees with the slow version" {
+  volume = random_volume(258, 1, 1)
+  views = [View(258, each(7, 88), 100)]
   expect fast_project(volume, views) == slow_project(volume, views)
 }
 

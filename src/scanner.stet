@@ -1,8 +1,10 @@
 // Simulates a noisy X-ray scan.
+import parallel
 import random
-import ./geometry { Extent, all_views, detector_count, unit_weight }
-import ./passes
+import ./geometry { Extent, View, all_views, detector_count, unit_weight }
+import ./passes { Sums }
 import ./scan { Scan }
+import ./slab { Slab }
 import ./volume { Volume, depth, lanes }
 
 // How many photons are sent along each ray. With fewer, a scan is noisier.
@@ -11,18 +13,45 @@ pub type Photons = Int where it >= 1
 // The sum at which a ray keeps 1/e of its photons. That's about 100 voxels of papyrus.
 const opaque_sum = 200_000.0 * F64(unit_weight)
 
+// A thread takes a few views at once, since each can use the tile that the last left in its cache.
+const views_per_chunk = 5
+
 pub fn scan(volume: Volume, angles: Extent, photons: Photons, seed: u64) -> Scan {
   (size, slices) = (volume.size, volume.slices)
-  var readings = List.filled(angles * detector_count(size) * depth(slices), [i32(0); lanes])
-  passes.project(volume, all_views(size, angles), edit readings, (ray, sums, edit out) => {
-    // Each ray has its own generator, so its noise doesn't depend on which thread takes it.
-    var rng = random.stream(seed, ray)
-    for z in 0..slices {
-      out[z / lanes][z % lanes] = measure(sums[z / lanes][z % lanes], photons, rng.normal())
-    }
+  slabs = parallel.filled_by(depth(slices), number => Slab.of(volume, number))
+  views = all_views(size, angles)
+  view_size = detector_count(size) * slabs.size
+  var readings = List.filled(angles * view_size, [i32(0); lanes])
+  readings.parallel_chunks(views_per_chunk * view_size, (start, edit chunk) => {
+    project(slabs, views[start / view_size..][..chunk.size / view_size], edit chunk)
+    add_noise(edit chunk, start / slabs.size, slices, photons, seed)
   })
 
   Scan { size, slices, angles, readings }
+}
+
+fn project(slabs: [Slab], views: [View], edit readings: [Sums]) {
+  beams = views.map(view => passes.Beam(view))
+  for number, slab in slabs {
+    detectors = detector_count(slab.size)
+    for index, shadow in passes.project_slab(slab, beams) {
+      for detector in 0..detectors {
+        readings[(index * detectors + detector) * slabs.size + number] = shadow.at(detector)
+      }
+    }
+  }
+}
+
+// Turns the sums of the rays from `first_ray` on into what their detectors measure.
+fn add_noise(edit readings: [Sums], first_ray: Int, slices: Extent, photons: Photons, seed: u64) {
+  for ray in 0..readings.size / depth(slices) {
+    // Each ray has its own generator, so its noise doesn't depend on which thread takes it.
+    var rng = random.stream(seed, first_ray + ray)
+    for z in 0..slices {
+      edit reading = readings[ray * depth(slices) + z / lanes][z % lanes]
+      reading = measure(reading, photons, rng.normal())
+    }
+  }
 }
 
 // Counts the photons that get through, and works the sum out again from that count. The count's

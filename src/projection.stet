@@ -1,0 +1,212 @@
+// The pass from a slab to its projections. Each ray gathers its own voxels.
+part of passes
+
+// Neighboring rays read some of the same cells, so a bundle of them crosses a tile together.
+const bundle = taps_per_line
+
+// The most that one line can add to a ray's sum.
+const max_line_sum = 2 * max_vector_weight * max_density
+
+// A distance along a line, as whole cells and the gap that's left over.
+const max_cells = 300
+type Cells = i16 where -max_cells <= it <= max_cells
+data Step { cells: Cells, gap: Gap }
+
+inline fn Step.of(distance: Int, reach: Int) -> Step {
+  cells: Cells = i16(distance.floor_div(reach))
+  Step { cells, gap: i16(distance - Int(cells) * reach) }
+}
+
+// How many cells this step takes a ray past, if it starts at this gap.
+inline fn Step.cells_passed(self, gap: Gap, reach: i16) -> i16 {
+  if gap + @gap >= reach { @cells + 1 } else { @cells }
+}
+
+inline fn Step.move_gaps(self, edit gaps: [Gap; vector_taps], reach: i16) {
+  for k in 0..vector_taps {
+    gap = gaps[k] + @gap
+    gaps[k] = if gap >= reach { gap - reach } else { gap }
+  }
+}
+
+// A view's rays are taken by rows or by columns, whichever they cross more steeply, so that only
+// two cells in each line can have any weight.
+pub type Beam {
+  view: View,
+  kernel: Kernel,
+  slant: Component,                    // how much further along the detectors each line is
+  step: Step,                          // how far a ray moves in a vector's worth of lines
+  spread_cells: [Cells; vector_taps],  // a bundle's first crossings, less the very first
+  spread_gaps: [Gap; vector_taps],
+}
+
+pub fn Beam.new(view: View) -> Beam {
+  slant = if view.cos == view.reach { view.sin } else { view.cos }
+  var beam = Beam {
+    view,
+    kernel: Kernel {},
+    slant,
+    step: Step.of(-vector_lines * slant, view.reach),
+    spread_cells: [0; vector_taps],
+    spread_gaps: [0; vector_taps],
+  }
+
+  for ray in 0..bundle { beam.kernel.set(ray, view, view.reach) }
+  for k in 0..vector_taps {
+    spread = Step.of(k % bundle * one - line_of(k) * slant, view.reach)
+    (beam.spread_cells[k], beam.spread_gaps[k]) = (spread.cells, spread.gap)
+  }
+
+  beam
+}
+
+// A tile as a beam takes it: some lines of one length. Neighboring cells are `along` apart in the
+// tile's list, and neighboring lines are `across` apart.
+type Stride = i16 where 1 <= it <= max_width + border
+data Grid { lines: Side, length: Side, along: Stride, across: Stride }
+
+inline fn Beam.grid(self, tile: Tile) -> Grid {
+  if @view.cos == @view.reach {
+    Grid { lines: tile.height, length: tile.width, along: 1, across: i16(tile.stride()) }
+  } else {
+    Grid { lines: tile.width, length: tile.height, along: i16(tile.stride()), across: 1 }
+  }
+}
+
+// The first line and the number of lines in which a bundle meets any of the grid's cells. Its first
+// ray passes this far beyond the grid's first cell.
+inline fn Beam.lines_met(self, grid: Grid, beyond: Int) -> (Int, Int) {
+  (low, high) = (beyond - grid.length * @view.reach, beyond + (bundle - 1) * one + @view.reach)
+  (first, end) = if @slant > 0 {
+    (low.floor_div(@slant) + 1, high.ceil_div(@slant))
+  } else if @slant < 0 {
+    ((-high).floor_div(-@slant) + 1, (-low).ceil_div(-@slant))
+  } else {
+    (0, grid.lines)
+  }
+
+  (max(first, 0), min(end, grid.lines) - max(first, 0))
+}
+
+// The taps of one bundle in one tile, line by line. `cells` has the index of each tap's near cell,
+// counted from the border at the start of the first line.
+const max_taps = (max_width / vector_lines + 1) * vector_taps
+data Path { cells: [u32; max_taps], weights: [VectorWeight; 2 * max_taps] }
+
+// Lists a bundle's taps in `count` lines from `first`.
+inline fn Path.trace(edit self, beam: Beam, grid: Grid, beyond: Int, first: Int, count: Int) {
+  require 0 <= first <= max_width, count <= max_width, beam.step.gap < beam.view.reach
+
+  reach = i16(beam.view.reach)
+  start = Step.of(beyond - first * beam.slant + border * reach, reach)
+  var passed = [i16(0); vector_taps], gaps = beam.spread_gaps, lines = [i16(0); vector_taps]
+  for k in 0..vector_taps {
+    passed[k] = beam.spread_cells[k] + start.cells_passed(gaps[k], reach)
+  }
+
+  for k in 0..vector_taps { lines[k] = i16(first) + i16(line_of(k)) }
+  start.move_gaps(edit gaps, reach)
+
+  for vector in 0..(count + vector_lines - 1) / vector_lines {
+    // The invariants here and in `gather` remove overflow guards, which would halve the speed.
+    invariant every k in 0..vector_taps {
+      -(vector + 2) * max_cells <= passed[k] <= (vector + 2) * (max_cells + 1)
+    }
+
+    invariant every k in 0..vector_taps { 0 <= lines[k] <= max_width + (vector + 1) * vector_lines }
+
+    // A ray that's outside the tile reads its border.
+    var cells = [i16(0); vector_taps]
+    for k in 0..vector_taps { cells[k] = min(max(passed[k], 0), i16(grid.length + border)) }
+
+    at = vector * vector_taps
+    for half in 0..2 {
+      for k in 0..lanes {
+        from = lane(k, half == 1)
+        @cells[at + half * lanes + k] =
+          u32(i32(cells[from]) * i32(grid.along) + i32(lines[from]) * i32(grid.across))
+      }
+    }
+
+    beam.kernel.weigh(gaps, edit @weights[2 * at..2 * at + 2 * vector_taps])
+    for k in 0..vector_taps { passed[k] += beam.step.cells_passed(gaps[k], reach) }
+    beam.step.move_gaps(edit gaps, reach)
+    for k in 0..vector_taps { lines[k] += vector_lines }
+  }
+}
+
+// The sums along one view's rays, through the tiles that have been added so far. Each ray has a row
+// for the fronts of its cells, and then one for their backs, which belongs to the opposite ray. The
+// last bundle may end beyond the last detector.
+pub type Shadow { size: Extent, rows: List<[u32; lanes]> }
+  where rows.size == 2 * (detector_count(size) + bundle)
+
+pub fn Shadow.new(size: Extent) -> Shadow {
+  Shadow { size, rows: List.filled(2 * (detector_count(size) + bundle), [0; lanes]) }
+}
+
+pub simd fn Shadow.clear(edit self) { @rows.fill([0; lanes]) }
+
+pub inline fn Shadow.at(self, detector: Int) -> Sums {
+  (front, back) = (@rows[2 * detector], @rows[2 * opposite(@size, detector) + 1])
+  var sums = [i32(0); lanes]
+  for k in 0..lanes { sums[k] = i32(front[k] + back[k]) }
+  sums
+}
+
+pub simd fn Shadow.add(edit self, tile: Tile, beam: Beam) {
+  require beam.view.size == @size
+
+  grid = beam.grid(tile)
+  start = tile.index(0, 0) - border * grid.along
+  far_cells = tile.cells[start + grid.along..]
+  near_cells = tile.cells[start..start + far_cells.size]
+
+  (view, shift) = (beam.view, (grid.lines - 1) * beam.slant)
+  corner = view.position(@size / 2 + tile.left, @size / 2 + tile.top)
+  first_ray = (corner + min(shift, 0) - view.reach).floor_div(one) + 1
+  end_ray = (corner + max(shift, 0) + grid.length * view.reach).ceil_div(one)
+  var path = Path { cells: [0; max_taps], weights: [0; 2 * max_taps] }
+  for ray in first_ray..end_ray by bundle {
+    (first, count) = beam.lines_met(grid, ray * one - corner)
+    path.trace(beam, grid, ray * one - corner, first, count)
+    gather(near_cells, far_cells, path, count, edit @rows[2 * ray..2 * (ray + bundle)])
+  }
+}
+
+simd fn gather(
+  near_cells: [Cell],
+  far_cells: [Cell],
+  path: Path,
+  count: Int,
+  edit rows: [[u32; lanes]],
+) {
+  require near_cells.size == far_cells.size, count <= max_width, rows.size == 2 * bundle
+
+  var sums = [[i32(0); lanes]; 2 * bundle]
+  for line in 0..count {
+    invariant every row in 0..2 * bundle { is_within(sums[row], line) }
+
+    for row in 0..2 * bundle {
+      invariant every other in 0..2 * bundle {
+        is_within(sums[other], if other < row { line + 1 } else { line })
+      }
+
+      tap = line * bundle + row / 2
+      (near, far) = (near_cells[path.cells[tap]], far_cells[path.cells[tap]])
+      (near_weight, far_weight) = (path.weights[2 * tap], path.weights[2 * tap + 1])
+      for k in 0..lanes {
+        from = lane(k, row % 2 == 1)
+        sums[row][k] += i32(near[from]) * i32(near_weight) + i32(far[from]) * i32(far_weight)
+      }
+    }
+  }
+
+  for row in 0..2 * bundle {
+    for k in 0..lanes { rows[row][k] += u32(sums[row][k]) }
+  }
+}
+
+spec fn is_within(sums: Sums, lines: Int) -> Bool {
+  every k in 0..lanes { 0 <= sums[k] <= lines * max_line_sum }
+}

@@ -1,0 +1,101 @@
+// Sixteen slices, laid out for the passes.
+//
+// All slices have the same weights. So do a voxel and the one opposite it across the axis, for rays
+// that are opposite too. So a slab is folded in half, and each of its cells holds 32 voxels that
+// share their weights. Places are counted from the axis, and cell (x, y) has the voxels at (x, y)
+// on its front and those at (-x, -y) on its back.
+import ./geometry { Extent, max_extent }
+import ./volume { Density, Volume, lanes }
+
+pub type Cell = [Density; 2 * lanes]
+const air: Cell = [0; 2 * lanes]
+
+// A tile stays in a core's cache while each view crosses it. A slice that's a power of two across
+// folds to one more than a power of two.
+pub const max_width = 257
+const max_height = 65
+
+// The cells of air around a tile. A ray that's outside the tile reads those, and needs no branch.
+pub const border = 2
+
+pub type Side = Int where 1 <= it <= max_width
+type Place = Int where -max_extent <= it <= max_extent
+
+// The border at the end of one row is also the one at the start of the next.
+pub data Tile { left: Place, top: Place, width: Side, height: Side, cells: List<Cell> }
+  where cells.size == (width + border) * (height + 2 * border) + border
+
+pub data Slab { size: Extent, tiles: List<Tile> }
+
+fn Tile.empty(left: Place, top: Place, width: Side, height: Side) -> Tile {
+  cells = List.filled((width + border) * (height + 2 * border) + border, air)
+  Tile { left, top, width, height, cells }
+}
+
+pub inline fn Tile.stride(self) -> Int { @width + border }
+
+pub inline fn Tile.index(self, column: Int, row: Int) -> Int {
+  (row + border) * @stride() + column + border
+}
+
+// Where a cell keeps a slice's voxel. This is the order in which x86 widens and narrows a vector,
+// so each half of a widened cell is simply the slices of one side.
+pub inline fn lane(slice: Int, is_back: Bool) -> Int {
+  slice / 4 * 8 + Int(is_back) * 4 + slice % 4
+}
+
+pub fn Slab.empty(size: Extent) -> Slab {
+  radius = size / 2
+  var tiles = List<Tile>()
+  for (top, height) in even_parts(radius + 1, max_height) {
+    for (left, width) in even_parts(2 * radius + 1, max_width) {
+      tiles.push(Tile.empty(left - radius, top, width, height))
+    }
+  }
+
+  Slab { size, tiles }
+}
+
+// The starts and lengths of the fewest parts of nearly equal length that are all within the limit.
+fn even_parts(total: Int, limit: Int) -> List<(Int, Int)> {
+  count = total.ceil_div(limit)
+  List.filled_by(count, k => (total * k / count, total * (k + 1) / count - total * k / count))
+}
+
+// Whether one side of a cell holds voxels. The row on the fold is only kept on the front, and a
+// slice of even size reaches one voxel further on one side of its axis than on the other.
+inline fn holds_voxels(size: Extent, x: Int, y: Int, is_back: Bool) -> Bool {
+  if is_back { y > 0 and size / 2 - x < size } else { size / 2 + max(x, y) < size }
+}
+
+// Calls `visit` with each (x, y) of a slice that one side of a tile holds, and its column and row.
+inline fn each_voxel(size: Extent, tile: Tile, is_back: Bool, visit: fn(Int, Int, Int)) {
+  sign = if is_back { -1 } else { 1 }
+  for row in 0..tile.height {
+    for column in 0..tile.width {
+      (x, y) = (tile.left + column, tile.top + row)
+      if holds_voxels(size, x, y, is_back) {
+        visit(size / 2 + sign * x, size / 2 + sign * y, tile.index(column, row))
+      }
+    }
+  }
+}
+
+// Folds the volume's slices from `number * lanes` on. Any after its last are air.
+pub fn Slab.of(volume: Volume, number: Int) -> Slab {
+  var slab = Slab.empty(volume.size)
+  for edit tile in slab.tiles {
+    var cells = copy tile.cells
+    for is_back in [false, true] {
+      each_voxel(volume.size, tile, is_back, (x, y, index) => {
+        for slice in 0..min(lanes, volume.slices - number * lanes) {
+          cells[index][lane(slice, is_back)] = volume.at(x, y, number * lanes + slice)
+        }
+      })
+    }
+
+    tile.cells = cells
+  }
+
+  slab
+}
