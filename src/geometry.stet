@@ -10,7 +10,8 @@ pub const max_extent = 1024
 pub type Extent = Int where 1 <= it <= max_extent
 
 // Positions along the detector are in fixed point. This is the width of a detector, or of a voxel.
-pub const one = 1 << 14
+pub const one = 1 << fraction_bits
+pub const fraction_bits = 14
 
 // The weight of a ray that goes straight through a voxel. A diagonal one has √2 times as much.
 pub const unit_weight = 128

@@ -1,5 +1,6 @@
 import random
 import ./geometry { all_views }
+import ./volume { Volume, depth }
 
 type SmallSize = Int where 1 <= it <= 9
 type FewSlices = Int where 1 <= it <= 35
@@ -37,8 +38,10 @@ fn without_padding(sums: [Sums], slices: Int) -> List<Int> {
 
 fn fast_project(volume: Volume, views: [View]) -> List<Int> {
   beams = views.map(view => Beam(view))
-  slabs =
-    List.filled_by(depth(volume.slices), number => project_slab(Slab.of(volume, number), beams))
+  slabs = List.filled_by(depth(volume.slices), number => {
+    project(Slab.of(volume.size, volume.slab_slices(number)), beams)
+  })
+
   var sums = List<Sums>()
   for index in 0..views.size {
     for detector in 0..detector_count(volume.size) {
@@ -87,13 +90,13 @@ test "projecting a slice of several tiles agrees with the slow version" {
 
 test "the longest ray through the densest volume doesn't overflow" {
   var volume = Volume.empty(1024, 1)
-  volume.blocks.fill([max_density; lanes])
+  volume.densities.fill(max_density)
   longest = fast_project(volume, [View(1024, 0, 4)]).max()
   expect longest == 1024 * 181 * max_density
 }
 
 // The sums by voxel and then by slice. Unlike the real pass, this scatters each ray to its voxels.
-fn slow_back_project(corrections: [Corrections], views: [View], slices: Int) -> List<Int> {
+fn slow_back_project(corrections: [Correction], views: [View], slices: Int) -> List<Int> {
   size = views[0].size
   var sums = List.filled(size * size * slices, 0)
   each_weight(size, views, (x, y, ray, weight) => {
@@ -106,13 +109,36 @@ fn slow_back_project(corrections: [Corrections], views: [View], slices: Int) -> 
   sums
 }
 
-fn fast_back_project(corrections: [Corrections], views: [View], slices: Int) -> List<Int> {
-  var out = List.filled(views[0].size * views[0].size * depth(slices), [i32(0); lanes])
-  back_project(corrections, views, depth(slices), edit out, (sums, edit row) => row.copy_from(sums))
+fn fast_back_project(corrections: [Correction], views: [View], slices: Int) -> List<Int> {
+  (size, slabs) = (views[0].size, depth(slices))
+  var out = List.filled(size * size * slabs, [i32(0); lanes])
+  for number in 0..slabs {
+    var paired = Corrections(size)
+    for index, view in views {
+      paired.set(
+        index,
+        view,
+        ray => corrections[(index * detector_count(size) + ray) * slabs + number],
+      )
+    }
+
+    var empty = Slab.empty(size)
+    for edit tile in empty.tiles {
+      back_project(edit tile, Subset(views), paired, 0, (x, y, sums, edit _cell) => {
+        for side, sign in [1, -1] {
+          (column, row) = (size / 2 + sign * x, size / 2 + sign * y)
+          if column < size and row < size {
+            out[(row * size + column) * slabs + number] = sums[side]
+          }
+        }
+      })
+    }
+  }
+
   without_padding(out, slices)
 }
 
-fn random_corrections(views: [View], slices: Int, seed: u32) -> List<Corrections> {
+fn random_corrections(views: [View], slices: Int, seed: u32) -> List<Correction> {
   var rng = random.new(seed)
   List.filled_by(views.size * detector_count(views[0].size) * depth(slices), _ => {
     var block = [i16(0); lanes]
@@ -143,6 +169,12 @@ test "back-projecting agrees with the slow version at each of the finest angles"
 
 test "back-projecting a slice of the usual size agrees with the slow version" {
   views = [View(128, 7, 100), View(128, 88, 100)]
+  corrections = random_corrections(views, 1, 1)
+  expect fast_back_project(corrections, views, 1) == slow_back_project(corrections, views, 1)
+}
+
+test "back-projecting a slice of several tiles agrees with the slow version" {
+  views = [View(258, each(7, 88), 100)]
   corrections = random_corrections(views, 1, 1)
   expect fast_back_project(corrections, views, 1) == slow_back_project(corrections, views, 1)
 }

@@ -210,3 +210,13 @@ simd fn gather(
 spec fn is_within(sums: Sums, lines: Int) -> Bool {
   every k in 0..lanes { 0 <= sums[k] <= lines * max_line_sum }
 }
+
+// Sums a slab's voxels along each ray of each view. The views take turns on each tile.
+pub fn project(slab: Slab, beams: [Beam]) -> List<Shadow> {
+  var shadows = List.filled(beams.size, Shadow(slab.size))
+  for tile in slab.tiles {
+    for index, beam in beams { shadows[index].add(tile, beam) }
+  }
+
+  shadows
+}

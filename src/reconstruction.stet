@@ -2,10 +2,12 @@
 // the estimate at a few angles, and back-projects what's missing from the measurements.
 //
 // It's all done in integers, so the result can't depend on the order of a sum.
-import ./geometry { Extent, View, all_views, detector_count, unit_weight }
-import ./passes { Corrections, Sums, max_views }
+import parallel
+import ./geometry { Extent, all_views, detector_count, unit_weight }
+import ./passes { Beam, Correction, Corrections, Shadow, Subset, Sums, max_views }
 import ./scan { Scan }
-import ./volume { Block, Volume, depth, lanes, max_density }
+import ./slab { Slab, Tile, is_on_back, slice_in }
+import ./volume { Volume, depth, lanes, max_density }
 
 // A round uses each of the scan's angles once.
 pub type Rounds = Int where it >= 1
@@ -17,17 +19,32 @@ const sum_bits = (unit_weight * correction_scale).trailing_zeros()
 // The binary places of the factor that turns a missing sum into a correction.
 const gain_bits = 30
 
+// The angles that one step uses, as each pass needs them.
+data Step { angles: List<Int>, beams: List<Beam>, subset: Subset }
+
+// No ray leaves its slice, so each slab is reconstructed by itself, and the threads never wait for
+// each other.
 pub fn reconstruct(scan: Scan, rounds: Rounds) -> Volume {
   views = all_views(scan.size, scan.angles)
-  steps = subsets(scan.angles)
-  var estimate = Volume.empty(scan.size, scan.slices)
-  for _ in 0..rounds {
-    for angles in steps {
-      correct(edit estimate, scan, angles, angles.map(angle => views[angle]))
-    }
-  }
+  steps = subsets(scan.angles).map(angles => Step {
+    angles,
+    beams: angles.map(angle => Beam(views[angle])),
+    subset: Subset(angles.map(angle => views[angle])),
+  })
 
-  estimate
+  slabs = parallel.filled_by(depth(scan.slices), number => {
+    var estimate = Estimate(scan.size, number)
+    for _ in 0..rounds { estimate.run_round(scan, steps) }
+    take estimate.slab
+  })
+
+  var volume = Volume.empty(scan.size, scan.slices)
+  slab_size = lanes * scan.size * scan.size
+  volume.densities.parallel_chunks(slab_size, (start, edit slices) => {
+    slabs[start / slab_size].unfold(edit slices)
+  })
+
+  volume
 }
 
 // Deals the angles into subsets, each of which is spread over the half turn. Similar views repeat
@@ -42,45 +59,75 @@ fn subsets(angles: Extent) -> List<List<Int>> {
   })
 }
 
-fn correct(edit estimate: Volume, scan: Scan, angles: [Int], views: [View]) {
-  blocks = depth(scan.slices)
-  detectors = detector_count(scan.size)
+// One slab of the estimate, and its shadows in the views of the next step.
+type Estimate { number: Int, slab: Slab, shadows: List<Shadow>, corrections: Corrections }
 
+fn Estimate.new(size: Extent, number: Int) -> Estimate {
+  shadows = List.filled(max_views, Shadow(size))
+  Estimate { number, slab: Slab.empty(size), shadows, corrections: Corrections(size) }
+}
+
+// Each tile is projected for the next step as soon as it's corrected, while it's still in the
+// cache.
+fn Estimate.run_round(edit self, scan: Scan, steps: [Step]) {
+  for index, step in steps {
+    for place, angle in step.angles {
+      compare(scan, angle, @number, @shadows[place], step.subset, place, edit @corrections)
+      @shadows[place].clear()
+    }
+
+    for edit tile in @slab.tiles {
+      apply(edit tile, step.subset, @corrections)
+      tile.trim(scan.size)
+      for place, beam in steps[(index + 1) % steps.size].beams { @shadows[place].add(tile, beam) }
+    }
+  }
+}
+
+simd fn compare(
+  scan: Scan,
+  angle: Int,
+  number: Int,
+  shadow: Shadow,
+  subset: Subset,
+  place: Int,
+  edit corrections: Corrections,
+) {
   // What a ray is missing is spread over the width of a slice, and shared among the views.
   gain = i32((correction_scale << gain_bits) / (unit_weight * scan.size * max_views))
-  var corrections = List.filled(views.size * detectors * blocks, [i16(0); lanes])
-  passes.project(estimate, views, edit corrections, (ray, projected, edit out) => {
-    at = (angles[ray / detectors] * detectors + ray % detectors) * blocks
-    compare(scan.readings[at..at + blocks], projected, gain, edit out)
-  })
-
-  passes.back_project(corrections, views, blocks, edit estimate.blocks, (sums, edit row) => {
-    apply(sums, edit row)
+  slabs = depth(scan.slices)
+  readings = scan.readings[angle * detector_count(scan.size) * slabs + number..]
+  corrections.set(place, subset.views[place], detector => {
+    correction(readings[detector * slabs], shadow.at(detector), gain)
   })
 }
 
 // Only a reading that no volume could explain is cut short, and that just makes its step smaller.
-simd fn compare(measured: [Sums], projected: [Sums], gain: i32, edit out: [Corrections]) {
-  require measured.size == out.size, projected.size == out.size, 0 <= gain < 1 << gain_bits
+inline fn correction(measured: Sums, projected: Sums, gain: i32) -> Correction {
+  require 0 <= gain < 1 << gain_bits
 
-  for block in 0..out.size {
-    for k in 0..lanes {
-      missing = Int(measured[block][k]) - Int(projected[block][k])
-      correction = (missing * gain + (1 << (gain_bits - 1))) >> gain_bits
-      out[block][k] = i16(correction.clamp(-32_768, 32_767))
-    }
+  var out = [i16(0); lanes]
+  for k in 0..lanes {
+    missing = Int(measured[k]) - Int(projected[k])
+    out[k] = i16(((missing * gain + (1 << (gain_bits - 1))) >> gain_bits).clamp(-32_768, 32_767))
   }
+
+  out
 }
 
 // No density is negative. Most of a scroll is air, so that rule removes most of the streaks that
 // come from having few angles.
-simd fn apply(sums: [Sums], edit row: [Block]) {
-  require sums.size == row.size
-
-  for block in 0..row.size {
-    for k in 0..lanes {
-      change = ((sums[block][k] >> (sum_bits - 1)) + 1) >> 1  // This rounds to the nearest.
-      row[block][k] = i16((i32(row[block][k]) + change).clamp(0, max_density))
+simd fn apply(edit tile: Tile, subset: Subset, corrections: Corrections) {
+  half: i16 = 1 << (sum_bits - 1)  // Starting from this rounds each change to the nearest.
+  passes.back_project(edit tile, subset, corrections, half, (_, _, sums, edit cell) => {
+    var changes = [i16(0); 2 * lanes]
+    for k in 0..2 * lanes {
+      change = sums[Int(is_on_back(k))][slice_in(k)] >> sum_bits
+      changes[k] = i16(change.clamp(-32_768, 32_767))
     }
-  }
+
+    for k in 0..2 * lanes {
+      cell[k] = cell[k].saturating_add(changes[k]).clamp(0, max_density)
+    }
+  })
 }

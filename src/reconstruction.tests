@@ -1,4 +1,80 @@
+import random
+import ./geometry { View, one }
 import ./scanner
+
+type SmallSize = Int where 1 <= it <= 9
+type FewSlices = Int where 1 <= it <= 18
+type FewAngles = Int where 1 <= it <= 10
+
+// Visits the weights of one view, as a voxel's index within a slice, a detector and a weight.
+fn each_weight(view: View, visit: fn(Int, Int, Int)) {
+  for at in 0..view.size * view.size {
+    (x, y) = (at % view.size, at / view.size)
+    near = view.position(x, y) / one
+    for detector in near..near + 2 { visit(at, detector, view.weight(x, y, detector)) }
+  }
+}
+
+// The update rule, one voxel and one weight at a time.
+fn plain_reconstruct(scan: Scan, rounds: Int) -> Volume {
+  (size, detectors) = (scan.size, detector_count(scan.size))
+  gain = (16 << 30) / (128 * size * 4)
+  var estimate = Volume.empty(size, scan.slices)
+  for z in 0..scan.slices {
+    edit slice = estimate.densities.chunk(z, size * size)
+    for _ in 0..rounds {
+      for angles in subsets(scan.angles) {
+        var sums = List.filled(size * size, 0)
+        for angle in angles {
+          view = View(size, angle, scan.angles)
+          var missing = List.filled_by(detectors, detector => {
+            Int(scan.readings[(angle * detectors + detector) * depth(scan.slices) + z / 16][z % 16])
+          })
+
+          each_weight(view, (at, detector, weight) => { missing[detector] -= weight * slice[at] })
+          each_weight(view, (at, detector, weight) => {
+            sums[at] += weight
+              * ((missing[detector] * gain + (1 << 29)) >> 30).clamp(-32_768, 32_767)
+          })
+        }
+
+        for at, sum in sums {
+          slice[at] = i16((((sum + 1024) >> 11) + slice[at]).clamp(0, 4095))
+        }
+      }
+    }
+  }
+
+  estimate
+}
+
+// Its readings are up to `bits` wide, so they range from faint to ones that no volume could
+// explain.
+fn random_scan(size: Int, slices: Int, angles: Int, bits: Int, seed: u32) -> Scan {
+  var rng = random.new(seed)
+  readings = List.filled_by(angles * detector_count(size) * depth(slices), _ => {
+    var block = [i32(0); lanes]
+    for edit reading in block { reading = i32(rng.between(-(1 << bits), (1 << bits) - 1)) }
+    block
+  })
+
+  Scan { size, slices, angles, readings }
+}
+
+test "a reconstruction agrees with the plain version" (
+  size: SmallSize,
+  slices: FewSlices,
+  angles: FewAngles,
+  seed: u32,
+) {
+  measured = random_scan(size, slices, angles, 16 + seed % 16, seed)
+  expect reconstruct(measured, 2) == plain_reconstruct(measured, 2)
+}
+
+test "a reconstruction of several tiles agrees with the plain version" {
+  measured = random_scan(258, 1, 5, each(25, 31), 1)
+  expect reconstruct(measured, 1) == plain_reconstruct(measured, 1)
+}
 
 // A disc of papyrus, which has a denser spot in a different place in each slice.
 fn spotted_disc() -> Volume {
@@ -10,10 +86,8 @@ fn spotted_disc() -> Volume {
 
 fn largest_error(estimate: Volume, truth: Volume) -> Int {
   var largest = 0
-  for at, block in estimate.blocks {
-    for k in 0..lanes {
-      largest = max(largest, (Int(block[k]) - truth.blocks[at][k]).abs())
-    }
+  for at, density in estimate.densities {
+    largest = max(largest, (Int(density) - truth.densities[at]).abs())
   }
 
   largest
@@ -45,5 +119,5 @@ test "readings that no volume could explain drive the estimate to its limits" {
   (reading, density) = each((i32.min_value(), 0), (i32.max_value(), max_density))
   readings = List.filled(5 * detector_count(size), [reading; lanes])
   estimate = reconstruct(Scan { size, slices: 1, angles: 5, readings }, 2)
-  expect estimate.blocks.all(block => block[0] == density)
+  expect estimate.densities.all(found => found == density)
 }

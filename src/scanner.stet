@@ -18,7 +18,7 @@ const views_per_chunk = 5
 
 pub fn scan(volume: Volume, angles: Extent, photons: Photons, seed: u64) -> Scan {
   (size, slices) = (volume.size, volume.slices)
-  slabs = parallel.filled_by(depth(slices), number => Slab.of(volume, number))
+  slabs = parallel.filled_by(depth(slices), number => Slab.of(size, volume.slab_slices(number)))
   views = all_views(size, angles)
   view_size = detector_count(size) * slabs.size
   var readings = List.filled(angles * view_size, [i32(0); lanes])
@@ -34,7 +34,7 @@ fn project(slabs: [Slab], views: [View], edit readings: [Sums]) {
   beams = views.map(view => passes.Beam(view))
   for number, slab in slabs {
     detectors = detector_count(slab.size)
-    for index, shadow in passes.project_slab(slab, beams) {
+    for index, shadow in passes.project(slab, beams) {
       for detector in 0..detectors {
         readings[(index * detectors + detector) * slabs.size + number] = shadow.at(detector)
       }

@@ -5,7 +5,7 @@
 // share their weights. Places are counted from the axis, and cell (x, y) has the voxels at (x, y)
 // on its front and those at (-x, -y) on its back.
 import ./geometry { Extent, max_extent }
-import ./volume { Density, Volume, lanes }
+import ./volume { Density, lanes }
 
 pub type Cell = [Density; 2 * lanes]
 const air: Cell = [0; 2 * lanes]
@@ -44,6 +44,10 @@ pub inline fn lane(slice: Int, is_back: Bool) -> Int {
   slice / 4 * 8 + Int(is_back) * 4 + slice % 4
 }
 
+// The reverse of `lane`.
+pub inline fn slice_in(k: Int) -> Int { k / 8 * 4 + k % 4 }
+pub inline fn is_on_back(k: Int) -> Bool { k % 8 >= 4 }
+
 pub fn Slab.empty(size: Extent) -> Slab {
   radius = size / 2
   var tiles = List<Tile>()
@@ -68,34 +72,91 @@ inline fn holds_voxels(size: Extent, x: Int, y: Int, is_back: Bool) -> Bool {
   if is_back { y > 0 and size / 2 - x < size } else { size / 2 + max(x, y) < size }
 }
 
-// Calls `visit` with each (x, y) of a slice that one side of a tile holds, and its column and row.
-inline fn each_voxel(size: Extent, tile: Tile, is_back: Bool, visit: fn(Int, Int, Int)) {
+// A pass treats all of a tile's cells alike, so this empties the sides that hold no voxels again.
+// They're all at the slab's edges.
+pub simd fn Tile.trim(edit self, size: Extent) {
+  for column in 0..@width {
+    @trim_cell(size, column, 0)
+    @trim_cell(size, column, @height - 1)
+  }
+
+  for row in 0..@height {
+    @trim_cell(size, 0, row)
+    @trim_cell(size, @width - 1, row)
+  }
+}
+
+inline fn Tile.trim_cell(edit self, size: Extent, column: Int, row: Int) {
+  (x, y, index) = (@left + column, @top + row, @index(column, row))
+  if not holds_voxels(size, x, y, false) { empty_side(edit @cells[index], false) }
+  if not holds_voxels(size, x, y, true) { empty_side(edit @cells[index], true) }
+}
+
+inline fn empty_side(edit cell: Cell, is_back: Bool) {
+  for k in 0..2 * lanes {
+    cell[k] = if is_on_back(k) == is_back { 0 } else { cell[k] }
+  }
+}
+
+// Calls `visit` with each voxel of a slice that one side of a tile holds, as its index in the
+// slice, and its cell's column and row.
+inline fn each_voxel(
+  size: Extent,
+  left: Int,
+  top: Int,
+  width: Int,
+  height: Int,
+  is_back: Bool,
+  visit: fn(Int, Int, Int),
+) {
   sign = if is_back { -1 } else { 1 }
-  for row in 0..tile.height {
-    for column in 0..tile.width {
-      (x, y) = (tile.left + column, tile.top + row)
+  for row in 0..height {
+    for column in 0..width {
+      (x, y) = (left + column, top + row)
       if holds_voxels(size, x, y, is_back) {
-        visit(size / 2 + sign * x, size / 2 + sign * y, tile.index(column, row))
+        visit((size / 2 + sign * y) * size + size / 2 + sign * x, column, row)
       }
     }
   }
 }
 
-// Folds the volume's slices from `number * lanes` on. Any after its last are air.
-pub fn Slab.of(volume: Volume, number: Int) -> Slab {
-  var slab = Slab.empty(volume.size)
+// Folds up to sixteen slices. Any that are missing are air.
+pub fn Slab.of(size: Extent, slices: [Density]) -> Slab {
+  area = size * size
+  var slab = Slab.empty(size)
   for edit tile in slab.tiles {
-    var cells = copy tile.cells
     for is_back in [false, true] {
-      each_voxel(volume.size, tile, is_back, (x, y, index) => {
-        for slice in 0..min(lanes, volume.slices - number * lanes) {
-          cells[index][lane(slice, is_back)] = volume.at(x, y, number * lanes + slice)
+      each_voxel(size, tile.left, tile.top, tile.width, tile.height, is_back, (at, column, row) => {
+        edit cell = tile.cells[tile.index(column, row)]
+        for slice in 0..slices.size / area {
+          cell[lane(slice, is_back)] = slices[slice * area + at]
         }
       })
     }
-
-    tile.cells = cells
   }
 
   slab
+}
+
+// Copies out as many of the slab's slices as there's room for.
+pub fn Slab.unfold(self, edit slices: [Density]) {
+  area = @size * @size
+  for tile in @tiles {
+    for is_back in [false, true] {
+      each_voxel(
+        @size,
+        tile.left,
+        tile.top,
+        tile.width,
+        tile.height,
+        is_back,
+        (at, column, row) => {
+          cell = tile.cells[tile.index(column, row)]
+          for slice in 0..slices.size / area {
+            slices[slice * area + at] = cell[lane(slice, is_back)]
+          }
+        },
+      )
+    }
+  }
 }

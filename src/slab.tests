@@ -1,8 +1,10 @@
+import ./volume { Volume }
+
 test "a slab holds each voxel once, and nothing else" {
   size = each(1, 2, 7, 8, 130, 259)
   volume = Volume.filled_by(size, 17, (x, y, z) => i16(if z < lanes { 0 } else { 1 + x + 7 * y }))
   var held = 0
-  for tile in Slab.of(volume, 1).tiles {
+  for tile in Slab.of(size, volume.slab_slices(1)).tiles {
     for index, cell in tile.cells {
       (x, y) =
         (tile.left + index % tile.stride() - border, tile.top + index / tile.stride() - border)
@@ -23,4 +25,26 @@ test "a slab holds each voxel once, and nothing else" {
 test "the parts of a side cover it, within their limit" {
   expect even_parts(65, 65) == [(0, 65)]
   expect even_parts(131, 65) == [(0, 43), (43, 44), (87, 44)]
+}
+
+test "a slab unfolds to the slices that were folded" {
+  (size, slices) = (each(1, 2, 7, 8, 40), each(1, 5, 16))
+  volume = Volume.filled_by(size, slices, (x, y, z) => i16(x + 41 * y + 150 * z))
+  var unfolded = Volume.empty(size, slices)
+  Slab.of(size, volume.densities).unfold(edit unfolded.densities)
+  expect unfolded == volume
+}
+
+test "trimming leaves just the voxels" {
+  size = each(1, 2, 7, 8, 258)
+  var slab = Slab.empty(size)
+  for edit tile in slab.tiles {
+    for row in 0..tile.height {
+      for column in 0..tile.width { tile.cells[tile.index(column, row)] = [1; 2 * lanes] }
+    }
+
+    tile.trim(size)
+  }
+
+  expect slab == Slab.of(size, List<Density>.filled(size * size * lanes, 1))
 }

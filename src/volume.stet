@@ -1,23 +1,21 @@
-// A stack of square slices. All slices have the same weights, so the voxels at one (x, y) are kept
-// side by side, in blocks that fill a vector. A pass works out each weight once for all of them.
+// A stack of square slices.
 import ./geometry { Extent }
 
+// The passes work on this many slices at once, which make up a slab.
 pub const lanes = 16
 pub const max_density = 4095
 
 pub type Density = i16 where 0 <= it <= max_density
-pub type Block = [Density; lanes]
 
-// The lanes after the last slice are padding.
-pub data Volume { size: Extent, slices: Extent, blocks: List<Block> }
-  where blocks.size == size * size * depth(slices)
+// The densities go by slice, and then by row.
+pub data Volume { size: Extent, slices: Extent, densities: List<Density> }
+  where densities.size == size * size * slices
 
-// The number of blocks that it takes to hold one value for each slice.
+// The number of slabs that it takes to hold the slices.
 pub fn depth(slices: Extent) -> Int { (slices + lanes - 1) / lanes }
 
 pub fn Volume.empty(size: Extent, slices: Extent) -> Volume {
-  air: Block = [0; lanes]
-  Volume { size, slices, blocks: List.filled(size * size * depth(slices), air) }
+  Volume { size, slices, densities: List<Density>.filled(size * size * slices, 0) }
 }
 
 // Calls `density(x, y, z)` for each voxel, on all cores.
@@ -27,10 +25,9 @@ pub fn Volume.filled_by(
   density: pure fn(Int, Int, Int) -> Density,
 ) -> Volume {
   var volume = Volume.empty(size, slices)
-  volume.blocks.parallel_chunks(depth(slices), (start, edit column) => {
-    cell = start / depth(slices)
-    for z in 0..slices {
-      column[z / lanes][z % lanes] = density(cell % size, cell / size, z)
+  volume.densities.parallel_chunks(size, (start, edit row) => {
+    for x in 0..size {
+      row[x] = density(x, start / size % size, start / size / size)
     }
   })
 
@@ -40,7 +37,11 @@ pub fn Volume.filled_by(
 pub fn Volume.at(self, x: Int, y: Int, z: Int) -> Density {
   require 0 <= x < @size, 0 <= y < @size, 0 <= z < @slices
 
-  @blocks[(y * @size + x) * depth(@slices) + z / lanes][z % lanes]
+  @densities[(z * @size + y) * @size + x]
+}
+
+pub fn Volume.slab_slices(self, number: Int) -> [Density] {
+  @densities[number * lanes * @size * @size..].first_items(lanes * @size * @size)
 }
 
 test "each voxel holds what it was given" {
