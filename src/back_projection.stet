@@ -5,19 +5,21 @@ part of passes
 pub const max_views = taps_per_line
 
 // What one ray hands back to its voxels, for each slice of a slab.
-pub type Correction = [i16; lanes]
+pub type Correction = [Short; lanes]
+pub type Short = i32 where -32_768 <= it <= 32_767
 
-// The corrections of a ray and of the next, slice by slice, as the front of a cell between them
-// needs them. Its back is between the two opposite rays.
-data Between { front: [i16; 2 * lanes], back: [i16; 2 * lanes] }
+// A cell between two rays needs their corrections slice by slice for its front, and then those of
+// the two opposite rays for its back.
+const side_size = 2 * lanes
+const pair_size = 2 * side_size
 
-// The corrections of all the rays of a few views.
-pub type Corrections { size: Extent, pairs: List<Between> }
-  where pairs.size == max_views * detector_count(size)
+// What a cell needs after each ray of a few views. It's one flat list, so that a tap can hold an
+// index that the processor needn't scale.
+pub type Corrections { size: Extent, pairs: List<i16> }
+  where pairs.size == max_views * detector_count(size) * pair_size
 
 pub fn Corrections.new(size: Extent) -> Corrections {
-  nothing = Between { front: [0; 2 * lanes], back: [0; 2 * lanes] }
-  Corrections { size, pairs: List.filled(max_views * detector_count(size), nothing) }
+  Corrections { size, pairs: List.filled(max_views * detector_count(size) * pair_size, i16(0)) }
 }
 
 // Asks for the correction of each of a view's rays that comes near a cell. `number` is the view's
@@ -29,59 +31,83 @@ pub inline fn Corrections.set(
   correction: fn(Int) -> Correction,
 ) {
   detectors = detector_count(@size)
-  edit pairs = @pairs[number * detectors..(number + 1) * detectors]
+  edit pairs = @pairs.chunk(number, detectors * pair_size)
   last = detectors / 2 + @size / 2 * (view.cos.abs() + view.sin.abs()) / one + 1
   var near = correction(opposite(@size, last))
   for detector in opposite(@size, last)..last {
     far = correction(detector + 1)
-    pairs[detector].front = interleaved(near, far)
-    pairs[opposite(@size, detector + 1)].back = interleaved(far, near)
+    interleave(near, far, edit pairs.chunk(2 * detector, side_size))
+    interleave(far, near, edit pairs.chunk(2 * opposite(@size, detector + 1) + 1, side_size))
     near = far
   }
 }
 
-inline fn interleaved(even: Correction, odd: Correction) -> [i16; 2 * lanes] {
-  var row = [i16(0); 2 * lanes]
-  for k in 0..2 * lanes {
-    row[k] = if k % 2 == 0 { even[k / 2] } else { odd[k / 2] }
-  }
+inline fn interleave(even: Correction, odd: Correction, edit side: [i16]) {
+  require side.size == side_size
 
-  row
+  for k in 0..side_size {
+    side[k] = if k % 2 == 0 { i16(even[k / 2]) } else { i16(odd[k / 2]) }
+  }
 }
 
-// A few views that are back-projected together. The taps of any that are missing have no weight.
+// A place along the detectors of all of a subset's views, laid end to end.
+type Position = i32 where -(1 << 27) <= it <= 1 << 27
 type Shift = i32 where -one <= it <= one
 
-pub type Subset { pub readonly views: List<View>, kernel: Kernel, cosines: [Shift; lanes] }
-  where 1 <= views.size <= max_views
+// A few views that are back-projected together. The taps of any that are missing have no weight.
+// `origins` has the positions of the taps of a column from (0, 0) down, line by line.
+pub type Subset {
+  pub readonly views: List<View>,
+  kernel: Kernel = Kernel {},
+  origins: [Position; vector_taps] = [0; vector_taps],
+  cosines: [Shift; lanes] = [0; lanes],
+  sines: [Shift; lanes] = [0; lanes],
+} where 1 <= views.size <= max_views
 
-pub fn Subset.new(take views: List<View>) -> Subset {
-  var kernel = Kernel {}, cosines: [Shift; lanes] = [0; lanes]
+pub fn Subset.new(views: [View]) -> Subset {
+  var subset = Subset { views }
   for number, view in views {
-    kernel.set(number, view, one)
-    for k in number..lanes by max_views { cosines[k] = i32(view.cos) }
-  }
-
-  Subset { views, kernel, cosines }
-}
-
-// Where some cells fall along the detectors of all of a subset's views, laid end to end.
-const max_position = 1 << 27
-type Position = i32 where -max_position <= it <= max_position
-
-// The positions of half of a vector's taps, for the cells of one column from (x, y) down.
-inline fn Subset.positions(self, x: Int, y: Int) -> [Position; lanes] {
-  var positions: [Position; lanes] = [0; lanes]
-  for number, view in @views {
-    first =
-      view.position(view.size / 2 + x, view.size / 2 + y) + number * detector_count(view.size) * one
-    for line in 0..lanes / max_views {
-      positions[line * max_views + number] = i32(first + line * view.sin)
+    subset.kernel.set(number, view, one)
+    for line in 0..vector_lines {
+      tap = line * max_views + number
+      position = view.position(view.size / 2, view.size / 2 + line)
+      subset.origins[tap] = i32(position + number * detector_count(view.size) * one)
+      (subset.cosines[tap % lanes], subset.sines[tap % lanes]) = (i32(view.cos), i32(view.sin))
     }
   }
 
-  positions
+  subset
 }
+
+// The taps of one column of a strip, line by line. `pairs` has where each tap's corrections start.
+data Column { pairs: [i32; vector_taps], weights: [VectorWeight; 2 * vector_taps] }
+
+// Lists the taps of the cells from (x, y) down.
+inline fn Column.trace(edit self, subset: Subset, x: Int, y: Int) {
+  require -2048 <= x <= 2048, -2048 <= y <= 2048
+
+  var shifts = [i32(0); lanes], gaps: [Gap; vector_taps] = [0; vector_taps]
+  for k in 0..lanes {
+    shifts[k] = subset.cosines[k] * i32(x) + subset.sines[k] * i32(y)
+  }
+
+  for half in 0..2 {
+    for k in 0..lanes {
+      tap = half * lanes + k
+      @pairs[tap] = ((subset.origins[tap] + shifts[k]) >> fraction_bits) * pair_size
+    }
+  }
+
+  for k in 0..vector_taps {
+    tap = line_of(k) * max_views + k % max_views
+    gaps[k] = i16((subset.origins[tap] + shifts[tap % lanes]) & (one - 1))
+  }
+
+  subset.kernel.weigh(gaps, edit @weights)
+}
+
+// Tracing this many columns before they're used saves waiting for each one's weights.
+const columns_per_run = 33
 
 // Sums, for each cell of a tile, the corrections of the rays that saw it, starting from `base`.
 // `finish` gets the cell's place, the sums of its front and its back, and the cell.
@@ -95,60 +121,42 @@ pub inline fn back_project(
   finish: fn(Int, Int, [Sums; 2], edit Cell),
 ) {
   (left, top, width, height, stride) = (tile.left, tile.top, tile.width, tile.height, tile.stride())
-  (kernel, cosines, pairs) = (subset.kernel, subset.cosines, corrections.pairs[..])
-  var rays = [i32(0); vector_taps], weights: [VectorWeight; 2 * vector_taps] = [0; 2 * vector_taps]
-  for first_row in 0..height by vector_lines {
-    y = top + first_row
-    starts = [subset.positions(left, y), subset.positions(left, y + vector_lines / 2)]
-    first_cell = tile.index(0, first_row)
-    edit cells = tile.cells[first_cell..]
-    var shifts = [i32(0); lanes]
-    for column in 0..width {
-      invariant every k in 0..lanes { -column * one <= shifts[k] <= column * one }
+  pairs = corrections.pairs[..]
+  var columns = [Column { pairs: [0; vector_taps], weights: [0; 2 * vector_taps] }; columns_per_run]
+  for row in 0..height by vector_lines {
+    y = top + row
+    for first in 0..width by columns_per_run {
+      edit run = columns[..min(columns_per_run, width - first)]
+      for at, edit column in run { column.trace(subset, left + first + at, y) }
 
-      for half in 0..2 {
-        for k in 0..lanes {
-          rays[half * lanes + k] = (starts[half][k] + shifts[k]) >> fraction_bits
+      first_cell = tile.index(first, row)
+      edit cells = tile.cells[first_cell..]
+      for at, column in run {
+        for line in 0..min(vector_lines, height - row) {
+          sums = gather_rays(pairs, column, line, base)
+          finish(left + first + at, y + line, sums, edit cells[line * stride + at])
         }
-      }
-
-      var gaps: [Gap; vector_taps] = [0; vector_taps]
-      for k in 0..vector_taps {
-        tap = line_of(k) * max_views + k % max_views
-        gaps[k] = i16((starts[tap / lanes][tap % lanes] + shifts[tap % lanes]) & (one - 1))
-      }
-
-      kernel.weigh(gaps, edit weights)
-      for k in 0..lanes { shifts[k] += cosines[k] }
-
-      for line in 0..min(vector_lines, height - first_row) {
-        sums = gather_rays(pairs, rays, weights, line, base)
-        finish(left + column, y + line, sums, edit cells[line * stride + column])
       }
     }
   }
 }
 
-inline fn gather_rays(
-  pairs: [Between],
-  rays: [i32; vector_taps],
-  weights: [VectorWeight; 2 * vector_taps],
-  line: Int,
-  base: i16,
-) -> [Sums; 2] {
+inline fn gather_rays(pairs: [i16], column: Column, line: Int, base: i16) -> [Sums; 2] {
   var front = [i32(base); lanes], back = [i32(base); lanes]
   for number in 0..max_views {
     invariant every k in 0..lanes { is_below(front[k], number) and is_below(back[k], number) }
 
     tap = line * max_views + number
-    pair = pairs[rays[tap]]
-    (near_weight, far_weight) = (i32(weights[2 * tap]), i32(weights[2 * tap + 1]))
+    at = Int(column.pairs[tap])
+    pair = pairs[at..at + pair_size]
+    (near_weight, far_weight) = (i32(column.weights[2 * tap]), i32(column.weights[2 * tap + 1]))
     for k in 0..lanes {
-      front[k] += i32(pair.front[2 * k]) * near_weight + i32(pair.front[2 * k + 1]) * far_weight
+      front[k] += i32(pair[2 * k]) * near_weight + i32(pair[2 * k + 1]) * far_weight
     }
 
     for k in 0..lanes {
-      back[k] += i32(pair.back[2 * k]) * near_weight + i32(pair.back[2 * k + 1]) * far_weight
+      back[k] += i32(pair[side_size + 2 * k]) * near_weight
+        + i32(pair[side_size + 2 * k + 1]) * far_weight
     }
   }
 

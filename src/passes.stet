@@ -3,7 +3,7 @@
 part taps, projection, back_projection
 
 import ./geometry { Component, Extent, View, detector_count, fraction_bits, one, opposite }
-import ./slab { Cell, Side, Slab, Tile, border, lane, max_width }
+import ./slab { Cell, Side, Slab, Tile, border, lane, max_side }
 import ./volume { lanes, max_density }
 
 // One sum of weighted values for each slice of a slab.

@@ -141,8 +141,8 @@ fn fast_back_project(corrections: [Correction], views: [View], slices: Int) -> L
 fn random_corrections(views: [View], slices: Int, seed: u32) -> List<Correction> {
   var rng = random.new(seed)
   List.filled_by(views.size * detector_count(views[0].size) * depth(slices), _ => {
-    var block = [i16(0); lanes]
-    for edit value in block { value = i16(rng.between(-32_768, 32_767)) }
+    var block: Correction = [0; lanes]
+    for edit value in block { value = i32(rng.between(-32_768, 32_767)) }
     block
   })
 }
@@ -181,6 +181,6 @@ test "back-projecting a slice of several tiles agrees with the slow version" {
 
 test "the largest corrections don't overflow" {
   views = List.filled(max_views, View(3, 0, 4))
-  corrections = List.filled(max_views * detector_count(3), [i16(-32_768); lanes])
+  corrections = List<Correction>.filled(max_views * detector_count(3), [-32_768; lanes])
   expect fast_back_project(corrections, views, 1) == slow_back_project(corrections, views, 1)
 }

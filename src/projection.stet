@@ -8,7 +8,7 @@ const bundle = taps_per_line
 const max_line_sum = 2 * max_vector_weight * max_density
 
 // A distance along a line, as whole cells and the gap that's left over.
-const max_cells = 300
+const max_cells = 2 * max_side
 type Cells = i16 where -max_cells <= it <= max_cells
 data Step { cells: Cells, gap: Gap }
 
@@ -62,7 +62,7 @@ pub fn Beam.new(view: View) -> Beam {
 
 // A tile as a beam takes it: some lines of one length. Neighboring cells are `along` apart in the
 // tile's list, and neighboring lines are `across` apart.
-type Stride = i16 where 1 <= it <= max_width + border
+type Stride = i16 where 1 <= it <= max_side + border
 data Grid { lines: Side, length: Side, along: Stride, across: Stride }
 
 inline fn Beam.grid(self, tile: Tile) -> Grid {
@@ -90,12 +90,12 @@ inline fn Beam.lines_met(self, grid: Grid, beyond: Int) -> (Int, Int) {
 
 // The taps of one bundle in one tile, line by line. `cells` has the index of each tap's near cell,
 // counted from the border at the start of the first line.
-const max_taps = (max_width / vector_lines + 1) * vector_taps
+const max_taps = (max_side / vector_lines + 1) * vector_taps
 data Path { cells: [u32; max_taps], weights: [VectorWeight; 2 * max_taps] }
 
 // Lists a bundle's taps in `count` lines from `first`.
 inline fn Path.trace(edit self, beam: Beam, grid: Grid, beyond: Int, first: Int, count: Int) {
-  require 0 <= first <= max_width, count <= max_width, beam.step.gap < beam.view.reach
+  require 0 <= first <= max_side, count <= max_side, beam.step.gap < beam.view.reach
 
   reach = i16(beam.view.reach)
   start = Step.of(beyond - first * beam.slant + border * reach, reach)
@@ -113,7 +113,7 @@ inline fn Path.trace(edit self, beam: Beam, grid: Grid, beyond: Int, first: Int,
       -(vector + 2) * max_cells <= passed[k] <= (vector + 2) * (max_cells + 1)
     }
 
-    invariant every k in 0..vector_taps { 0 <= lines[k] <= max_width + (vector + 1) * vector_lines }
+    invariant every k in 0..vector_taps { 0 <= lines[k] <= max_side + (vector + 1) * vector_lines }
 
     // A ray that's outside the tile reads its border.
     var cells = [i16(0); vector_taps]
@@ -145,12 +145,18 @@ pub fn Shadow.new(size: Extent) -> Shadow {
   Shadow { size, rows: List.filled(2 * (detector_count(size) + bundle), [0; lanes]) }
 }
 
-pub simd fn Shadow.clear(edit self) { @rows.fill([0; lanes]) }
-
 pub inline fn Shadow.at(self, detector: Int) -> Sums {
   (front, back) = (@rows[2 * detector], @rows[2 * opposite(@size, detector) + 1])
-  var sums = [i32(0); lanes]
-  for k in 0..lanes { sums[k] = i32(front[k] + back[k]) }
+  var both = [u32(0); lanes], sums = [i32(0); lanes]
+  for k in 0..lanes { both[k] = front[k] + back[k] }
+  for k in 0..lanes { sums[k] = i32(both[k]) }
+  sums
+}
+
+// Returns a ray's sums, and leaves it empty for the next view.
+pub inline fn Shadow.remove(edit self, detector: Int) -> Sums {
+  sums = @at(detector)
+  (@rows[2 * detector], @rows[2 * opposite(@size, detector) + 1]) = ([0; lanes], [0; lanes])
   sums
 }
 
@@ -181,7 +187,7 @@ simd fn gather(
   count: Int,
   edit rows: [[u32; lanes]],
 ) {
-  require near_cells.size == far_cells.size, count <= max_width, rows.size == 2 * bundle
+  require near_cells.size == far_cells.size, count <= max_side, rows.size == 2 * bundle
 
   var sums = [[i32(0); lanes]; 2 * bundle]
   for line in 0..count {

@@ -18,6 +18,7 @@ const sum_bits = (unit_weight * correction_scale).trailing_zeros()
 
 // The binary places of the factor that turns a missing sum into a correction.
 const gain_bits = 30
+type Gain = i32 where 0 <= it <= 1 << 25
 
 // The angles that one step uses, as each pass needs them.
 data Step { angles: List<Int>, beams: List<Beam>, subset: Subset }
@@ -72,8 +73,7 @@ fn Estimate.new(size: Extent, number: Int) -> Estimate {
 fn Estimate.run_round(edit self, scan: Scan, steps: [Step]) {
   for index, step in steps {
     for place, angle in step.angles {
-      compare(scan, angle, @number, @shadows[place], step.subset, place, edit @corrections)
-      @shadows[place].clear()
+      compare(scan, angle, @number, edit @shadows[place], step.subset, place, edit @corrections)
     }
 
     for edit tile in @slab.tiles {
@@ -84,34 +84,38 @@ fn Estimate.run_round(edit self, scan: Scan, steps: [Step]) {
   }
 }
 
+// A slab's readings are too far apart for the processor to fetch them ahead by itself.
+const prefetch_distance = 24
+
 simd fn compare(
   scan: Scan,
   angle: Int,
   number: Int,
-  shadow: Shadow,
+  edit shadow: Shadow,
   subset: Subset,
   place: Int,
   edit corrections: Corrections,
 ) {
   // What a ray is missing is spread over the width of a slice, and shared among the views.
-  gain = i32((correction_scale << gain_bits) / (unit_weight * scan.size * max_views))
+  gain: Gain = i32((correction_scale << gain_bits) / (unit_weight * scan.size * max_views))
   slabs = depth(scan.slices)
   readings = scan.readings[angle * detector_count(scan.size) * slabs + number..]
   corrections.set(place, subset.views[place], detector => {
-    correction(readings[detector * slabs], shadow.at(detector), gain)
+    readings.prefetch((detector + prefetch_distance) * slabs)
+    correction(readings[detector * slabs], shadow.remove(detector), gain)
   })
 }
 
 // Only a reading that no volume could explain is cut short, and that just makes its step smaller.
-inline fn correction(measured: Sums, projected: Sums, gain: i32) -> Correction {
-  require 0 <= gain < 1 << gain_bits
-
-  var out = [i16(0); lanes]
+inline fn correction(measured: Sums, projected: Sums, gain: Gain) -> Correction {
+  // A difference that doesn't fit in 32 bits is far beyond the largest correction anyway.
+  var missing = [i32(0); lanes], scaled = [i32(0); lanes], out: Correction = [0; lanes]
+  for k in 0..lanes { missing[k] = measured[k].saturating_sub(projected[k]) }
   for k in 0..lanes {
-    missing = Int(measured[k]) - Int(projected[k])
-    out[k] = i16(((missing * gain + (1 << (gain_bits - 1))) >> gain_bits).clamp(-32_768, 32_767))
+    scaled[k] = i32((Int(missing[k]) * Int(gain) + (1 << (gain_bits - 1))) >> gain_bits)
   }
 
+  for k in 0..lanes { out[k] = scaled[k].clamp(-32_768, 32_767) }
   out
 }
 
@@ -120,9 +124,13 @@ inline fn correction(measured: Sums, projected: Sums, gain: i32) -> Correction {
 simd fn apply(edit tile: Tile, subset: Subset, corrections: Corrections) {
   half: i16 = 1 << (sum_bits - 1)  // Starting from this rounds each change to the nearest.
   passes.back_project(edit tile, subset, corrections, half, (_, _, sums, edit cell) => {
-    var changes = [i16(0); 2 * lanes]
+    var front = [i32(0); lanes], back = [i32(0); lanes], changes = [i16(0); 2 * lanes]
+    for k in 0..lanes {
+      (front[k], back[k]) = (sums[0][k] >> sum_bits, sums[1][k] >> sum_bits)
+    }
+
     for k in 0..2 * lanes {
-      change = sums[Int(is_on_back(k))][slice_in(k)] >> sum_bits
+      change = if is_on_back(k) { back[slice_in(k)] } else { front[slice_in(k)] }
       changes[k] = i16(change.clamp(-32_768, 32_767))
     }
 

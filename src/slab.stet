@@ -12,13 +12,12 @@ const air: Cell = [0; 2 * lanes]
 
 // A tile stays in a core's cache while each view crosses it. A slice that's a power of two across
 // folds to one more than a power of two.
-pub const max_width = 257
-const max_height = 65
+pub const max_side = 129
 
 // The cells of air around a tile. A ray that's outside the tile reads those, and needs no branch.
 pub const border = 2
 
-pub type Side = Int where 1 <= it <= max_width
+pub type Side = Int where 1 <= it <= max_side
 type Place = Int where -max_extent <= it <= max_extent
 
 // The border at the end of one row is also the one at the start of the next.
@@ -51,8 +50,8 @@ pub inline fn is_on_back(k: Int) -> Bool { k % 8 >= 4 }
 pub fn Slab.empty(size: Extent) -> Slab {
   radius = size / 2
   var tiles = List<Tile>()
-  for (top, height) in even_parts(radius + 1, max_height) {
-    for (left, width) in even_parts(2 * radius + 1, max_width) {
+  for (top, height) in even_parts(radius + 1, max_side) {
+    for (left, width) in even_parts(2 * radius + 1, max_side) {
       tiles.push(Tile.empty(left - radius, top, width, height))
     }
   }
@@ -98,40 +97,46 @@ inline fn empty_side(edit cell: Cell, is_back: Bool) {
   }
 }
 
-// Calls `visit` with each voxel of a slice that one side of a tile holds, as its index in the
-// slice, and its cell's column and row.
-inline fn each_voxel(
-  size: Extent,
-  left: Int,
-  top: Int,
-  width: Int,
-  height: Int,
-  is_back: Bool,
-  visit: fn(Int, Int, Int),
-) {
-  sign = if is_back { -1 } else { 1 }
-  for row in 0..height {
-    for column in 0..width {
-      (x, y) = (left + column, top + row)
-      if holds_voxels(size, x, y, is_back) {
-        visit((size / 2 + sign * y) * size + size / 2 + sign * x, column, row)
-      }
+// The voxels from one row of a slice that a tile holds. They're in one `lane` of `count` cells from
+// `cell` on. The first is at `voxel` among the slab's slices, and the rest follow in `direction`.
+type Lane = Int where 0 <= it < 2 * lanes
+data Run { cell: Int, count: Int, lane: Lane, voxel: Int, direction: i8 }
+
+// The runs in one row of a tile, which all stay in the cache while they're copied.
+fn Tile.runs(self, size: Extent, row: Int, slices: Int) -> List<Run> {
+  var runs = List<Run>()
+  y = @top + row
+  for (is_back, direction) in [(false, i8(1)), (true, i8(-1))] {
+    // Only the cell at either end of a row can be the odd one out.
+    first = Int(not holds_voxels(size, @left, y, is_back))
+    end = @width - Int(not holds_voxels(size, @left + @width - 1, y, is_back))
+    if first >= end or not holds_voxels(size, @left + first, y, is_back) { continue }
+
+    voxel = (size / 2 + direction * y) * size + size / 2 + direction * (@left + first)
+    for slice in 0..slices {
+      runs.push(Run {
+        cell: @index(first, row),
+        count: end - first,
+        lane: lane(slice, is_back),
+        voxel: slice * size * size + voxel,
+        direction,
+      })
     }
   }
+
+  runs
 }
 
 // Folds up to sixteen slices. Any that are missing are air.
 pub fn Slab.of(size: Extent, slices: [Density]) -> Slab {
-  area = size * size
   var slab = Slab.empty(size)
   for edit tile in slab.tiles {
-    for is_back in [false, true] {
-      each_voxel(size, tile.left, tile.top, tile.width, tile.height, is_back, (at, column, row) => {
-        edit cell = tile.cells[tile.index(column, row)]
-        for slice in 0..slices.size / area {
-          cell[lane(slice, is_back)] = slices[slice * area + at]
+    for row in 0..tile.height {
+      for run in tile.runs(size, row, slices.size / (size * size)) {
+        for k, edit cell in tile.cells[run.cell..run.cell + run.count] {
+          cell[run.lane] = slices[run.voxel + k * run.direction]
         }
-      })
+      }
     }
   }
 
@@ -140,23 +145,13 @@ pub fn Slab.of(size: Extent, slices: [Density]) -> Slab {
 
 // Copies out as many of the slab's slices as there's room for.
 pub fn Slab.unfold(self, edit slices: [Density]) {
-  area = @size * @size
   for tile in @tiles {
-    for is_back in [false, true] {
-      each_voxel(
-        @size,
-        tile.left,
-        tile.top,
-        tile.width,
-        tile.height,
-        is_back,
-        (at, column, row) => {
-          cell = tile.cells[tile.index(column, row)]
-          for slice in 0..slices.size / area {
-            slices[slice * area + at] = cell[lane(slice, is_back)]
-          }
-        },
-      )
+    for row in 0..tile.height {
+      for run in tile.runs(@size, row, slices.size / (@size * @size)) {
+        for k, cell in tile.cells[run.cell..run.cell + run.count] {
+          slices[run.voxel + k * run.direction] = cell[run.lane]
+        }
+      }
     }
   }
 }
