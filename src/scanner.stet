@@ -1,9 +1,11 @@
 // Simulates a noisy X-ray scan.
 import parallel
 import random
+import cpu/simd512
 import ./geometry { Extent, View, all_views, detector_count, unit_weight }
 import ./passes { Sums }
 import ./scan { Scan }
+import ./series
 import ./slab { Slab }
 import ./volume { Volume, depth, lanes }
 
@@ -43,20 +45,71 @@ fn project(slabs: [Slab], views: [View], edit readings: [Sums]) {
 }
 
 // Turns the sums of the rays from `first_ray` on into what their detectors measure.
-fn add_noise(edit readings: [Sums], first_ray: Int, slices: Extent, photons: Photons, seed: u64) {
+simd fn add_noise(
+  edit readings: [Sums],
+  first_ray: Int,
+  slices: Extent,
+  photons: Photons,
+  seed: u64,
+) {
+  simd512.enable()
+
+  // The lanes after the last slice have no sum and no deviation, so they go on reading zero.
+  var deviations = List.filled(depth(slices) * lanes, 0.0)
   for ray in 0..readings.size / depth(slices) {
     // Each ray has its own generator, so its noise doesn't depend on which thread takes it.
     var rng = random.stream(seed, first_ray + ray)
-    for z in 0..slices {
-      edit reading = readings[ray * depth(slices) + z / lanes][z % lanes]
-      reading = measure(reading, photons, rng.normal())
+    for edit deviation in deviations[..slices] { deviation = rng.normal() }
+    for number, edit sums in readings.chunk(ray, depth(slices)) {
+      drawn = deviations.chunk(number, lanes)
+      if not estimate_readings(edit sums, photons, drawn) { measure_all(edit sums, photons, drawn) }
     }
   }
 }
 
+// The series and the roundings in `measure` together move a reading by less than a millionth.
+const max_doubt = 1e-4
+
+// Does what `measure_all` does, without its logarithms, or returns false if it can't be sure to. A
+// count that's a small share above its expected value takes the logarithm of that share off the
+// sum.
+inline fn estimate_readings(edit sums: Sums, photons: Photons, deviations: [F64]) -> Bool {
+  require deviations.size == lanes
+
+  spread_in_air = 1.0 / F64(photons).sqrt()
+  var readings = [0.0; lanes], doubts: u32 = 0
+  for k in 0..lanes {
+    exponent = F64(sums[k]) * (0.5 / opaque_sum)
+    spread = spread_in_air * series.exp(exponent)
+    excess = deviations[k] * spread
+    reading = series.log1p(excess).mul_add(-opaque_sum, F64(sums[k]))
+    readings[k] = reading.round_half_even()
+
+    // With at least one photon expected, the count is above the least that a detector reports.
+    is_sure = (exponent.abs() <= series.max_exponent)
+      & (spread <= 1.0)
+      & (excess.abs() <= series.max_excess)
+      & ((reading - readings[k]).abs() < 0.5 - max_doubt)
+    doubts |= if is_sure { 0 } else { u32(1) << k }
+  }
+
+  if doubts != 0 { return false }
+  for k in 0..lanes {
+    sums[k] = i32(readings[k].to_int_clamped(i32.min_value(), i32.max_value()))
+  }
+
+  true
+}
+
+simd fn measure_all(edit sums: Sums, photons: Photons, deviations: [F64]) {
+  require deviations.size == lanes
+
+  for k in 0..lanes { sums[k] = measure(sums[k], photons, deviations[k]) }
+}
+
 // Counts the photons that get through, and works the sum out again from that count. The count's
 // noise is the normal approximation to a Poisson distribution, and `deviation` is its draw.
-fn measure(sum: i32, photons: Photons, deviation: F64) -> i32 {
+inline fn measure(sum: i32, photons: Photons, deviation: F64) -> i32 {
   expected = F64(photons) * (-F64(sum) / opaque_sum).exp()
 
   // A detector that counts nothing reports half a photon, since zero has no logarithm.

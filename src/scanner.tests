@@ -28,3 +28,26 @@ test "the darkest and brightest readings fit" {
   reading = measure(each(0, densest_sum), each(1, Int.max_value()), each(-40.0, 0.0, 40.0))
   expect -100_000_000 < reading < 1_200_000_000
 }
+
+test "an estimate is exactly the measurement, or isn't given" (seed: u64, bits: u8, light: u8) {
+  var rng = random.new(seed)
+  photons = 1 + rng.below(1 << (light % 63))
+  for _ in 0..20 {
+    var sums = [i32(0); lanes]
+    for edit sum in sums { sum = i32(rng.below(1 << (20 + bits % 10))) }
+    deviations = List.filled_by(lanes, _ => rng.normal())
+    var exact = copy sums
+    measure_all(edit exact, photons, deviations)
+    if estimate_readings(edit sums, photons, deviations) { expect sums == exact }
+  }
+}
+
+test "an ordinary reading is estimated, unless it's close to halfway between two" {
+  var sums = [i32(20_000_000); lanes]
+  expect estimate_readings(edit sums, 250_000, [1.5; lanes])
+
+  // This many photons are missing from a ray in air that reads exactly 1,000.5.
+  deviation = 500.0 * (-1000.5 / opaque_sum).expm1()
+  sums = [0; lanes]
+  expect not estimate_readings(edit sums, 250_000, [deviation; lanes])
+}

@@ -1,0 +1,43 @@
+// Short power series, for the simulation's quick estimates. They only hold near zero, and they're
+// accurate to about 1e-13 there, which isn't to the last bit. So an estimate is only ever used
+// where it's certain to round to the same whole number as the exact value would.
+
+// The coefficients go from the highest power down.
+inline fn polynomial<n>(coefficients: [F64; n], x: F64) -> F64 {
+  var total = coefficients[0]
+  for k in 1..n { total = total.mul_add(x, coefficients[k]) }
+  total
+}
+
+// `ratio` gets a term's number from 1 on, and gives its coefficient over that of the one before.
+fn terms<n>(first: F64, ratio: fn(F64) -> F64) -> [F64; n] {
+  var coefficients = [first; n]
+  for k in 1..n {
+    coefficients[n - 1 - k] = coefficients[n - k] * ratio(F64(k))
+  }
+
+  coefficients
+}
+
+pub const max_exponent = 2.0
+const eighth_exp_terms: [F64; 11] = terms<11>(1.0, k => 1.0 / (8.0 * k))
+
+// e to the x, for x within `max_exponent` of 0.
+pub inline fn exp(x: F64) -> F64 {
+  root = polynomial(eighth_exp_terms, x)
+  (root * root) * (root * root) * ((root * root) * (root * root))
+}
+
+pub const max_excess = 1.0 / 32.0
+const log_terms: [F64; 8] = terms<8>(1.0, k => -k / (k + 1.0))
+
+// The logarithm of 1 + x, for x within `max_excess` of 0.
+pub inline fn log1p(x: F64) -> F64 { x * polynomial(log_terms, x) }
+
+test "each series is accurate over its whole range" {
+  for step in -1000..=1000 {
+    share = F64(step) / 1000.0
+    expect (exp(max_exponent * share) / (max_exponent * share).exp()).is_near(1.0, 1e-13)
+    expect log1p(max_excess * share).is_near((max_excess * share).log1p(), 1e-14)
+  }
+}
