@@ -1,9 +1,14 @@
 // Invents a rolled, charred scroll. Only the simulation may use this, and never the reader.
+part sketch
+
 import math { tau }
 import random
+import cpu/simd
+import cpu/simd512
 import ./alphabet { Letter, has_ink }
 import ./geometry { max_extent }
 import ./layout { cell_width, cells_per_line, column_width, end_margin, letter_height, stroke }
+import ./series
 import ./volume { Density, Volume }
 
 // Anything smaller has no room for a column of writing.
@@ -79,20 +84,36 @@ pub fn Roll.written(self, cells: [Letter]) -> Volume {
   require cells.size <= @capacity()
 
   tops = layout.line_tops(@slices)
-  Volume.filled_by(@size, @slices, (x, y, z) => {
-    (along, share) = @sheet_at(x, y, z) else return 0
-    material = @charred_density(along, z) * (1.0 + ink_excess * ink_at(cells, tops, along, z))
-    Density(i16(round(share * material)))
+  var volume = Volume.empty(@size, @slices)
+  volume.densities.parallel_chunks(@size * @size, (start, edit slice) => {
+    @draw_slice(cells, tops, start / slice.size, edit slice)
   })
+
+  volume
+}
+
+// This defines the scroll. `draw_slice` gives the same, much faster.
+fn Roll.density(self, cells: [Letter], tops: [Int], x: Int, y: Int, z: Int) -> Density {
+  (along, share) = @sheet_at(x, y, z) else return 0
+  material = @charred_density(along, z) * (1.0 + ink_excess * ink_at(cells, tops, along, z))
+  Density(i16(round(share * material)))
 }
 
 fn round(number: F64) -> Int {
   number.round().to_int() else panic("a scroll's numbers are finite")
 }
 
-// How much the radius is stretched at this fraction of a turn. The bends twist along the axis.
+// How far the bends have turned in this slice, since they twist along the axis.
+fn Roll.twist(self, z: Int) -> F64 { 0.1 * (F64(z - @slices / 2) / 60.0).sin() }
+
+// How far east and north the fire has moved this slice.
+fn Roll.drift(self, z: Int) -> (F64, F64) {
+  (sway * (F64(z) / 30.0 + @phases[2]).sin(), sway * (F64(z) / 37.0 + @phases[3]).sin())
+}
+
+// How much the radius is stretched at this fraction of a turn.
 fn Roll.stretch(self, turns: F64, z: Int) -> F64 {
-  twist = 0.1 * (F64(z - @slices / 2) / 60.0).sin()
+  twist = @twist(z)
   1.0
     + squash * (2.0 * tau * turns + @phases[0] + twist).cos()
     + dent * (3.0 * tau * turns + @phases[1] - twist).cos()
@@ -107,8 +128,8 @@ fn Roll.point(self, turns: F64) -> (F64, F64) {
 // If the sheet crosses this voxel, returns how far that is from its outer end, and the share of the
 // voxel that it fills.
 fn Roll.sheet_at(self, x: Int, y: Int, z: Int) -> (F64, F64)? {
-  east = F64(x - @size / 2) - sway * (F64(z) / 30.0 + @phases[2]).sin()
-  north = F64(y - @size / 2) - sway * (F64(z) / 37.0 + @phases[3]).sin()
+  drift = @drift(z)
+  (east, north) = (F64(x - @size / 2) - drift.0, F64(y - @size / 2) - drift.1)
   angle = north.atan2(if @is_mirrored { -east } else { east })
   fraction = ((angle - @start_angle) / tau).floor_mod(1.0)
   stretch = @stretch(fraction, z)
@@ -152,16 +173,22 @@ fn Roll.charred_density(self, along: F64, z: Int) -> F64 {
 
 // The share of ink in a stretch of sheet that's one voxel long, and centered on `along`.
 fn ink_at(cells: [Letter], tops: [Int], along: F64, z: Int) -> F64 {
-  line = tops.find_where(top => top <= z < top + letter_height) else return 0.0
+  line = line_at(tops, z) else return 0.0
   left = along - 0.5 - F64(end_margin)
   pixel = round(left.floor())
   var ink = 0.0
   for (x, share) in [(pixel, 1.0 - (left - left.floor())), (pixel + 1, left - left.floor())] {
-    if x < 0 { continue }
-    cell = (x / column_width * tops.size + line) * cells_per_line + x % column_width / cell_width
-    if cell >= cells.size { continue }
-    if has_ink(cells[cell], x % cell_width / stroke, (z - tops[line]) / stroke) { ink += share }
+    if is_inked(cells, tops, line, x, z) { ink += share }
   }
 
   ink
+}
+
+fn line_at(tops: [Int], z: Int) -> Int? { tops.find_where(top => top <= z < top + letter_height) }
+
+// Whether a line has ink in slice z, this many voxels after the margin.
+fn is_inked(cells: [Letter], tops: [Int], line: Int, x: Int, z: Int) -> Bool {
+  if x < 0 { return false }
+  cell = (x / column_width * tops.size + line) * cells_per_line + x % column_width / cell_width
+  cell < cells.size and has_ink(cells[cell], x % cell_width / stroke, (z - tops[line]) / stroke)
 }

@@ -49,3 +49,45 @@ test "a surface covers the right share of a voxel" {
   expect covered_share(-0.8, 1.0) == 0.0
   expect covered_share(0.8, 1.0) == 1.0
 }
+
+fn plain_slice(roll: Roll, cells: [Letter], z: Int) -> List<Density> {
+  tops = layout.line_tops(roll.slices)
+  List.filled_by(roll.size * roll.size, at => {
+    roll.density(cells, tops, at % roll.size, at / roll.size, z)
+  })
+}
+
+fn drawn_slice(roll: Roll, cells: [Letter], z: Int) -> List<Density> {
+  var slice = List<Density>.filled(roll.size * roll.size, 0)
+  roll.draw_slice(cells, layout.line_tops(roll.slices), z, edit slice)
+  slice
+}
+
+fn full_sheet(roll: Roll) -> List<Letter> {
+  List.filled_by(roll.capacity(), at => alphabet.letters[at * 5 % alphabet.letters.size])
+}
+
+test "a slice is drawn just as the scroll is defined" (
+  seed: u64,
+  extra: u8,
+  slices: Height,
+  z: u16,
+) {
+  roll = Roll(64 + extra % 20, slices, seed)
+  cells = full_sheet(roll)
+  expect drawn_slice(roll, cells, z % slices) == plain_slice(roll, cells, z % slices)
+}
+
+test "every slice of a scroll is drawn as it's defined, to its burnt edges" {
+  roll = Roll(67, 31, each(1, 2))
+  cells = full_sheet(roll)
+  expect roll.written(cells).densities
+    == List.filled_by(31, z => plain_slice(roll, cells, z)).flatten()
+}
+
+test "a slice of the widest scroll is drawn as it's defined" {
+  set_time_limit(120s)
+  roll = Roll(max_extent, 30, 1)
+  cells = full_sheet(roll)
+  expect drawn_slice(roll, cells, 12) == plain_slice(roll, cells, 12)
+}

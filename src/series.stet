@@ -1,6 +1,7 @@
 // Short power series, for the simulation's quick estimates. They only hold near zero, and they're
 // accurate to about 1e-13 there, which isn't to the last bit. So an estimate is only ever used
 // where it's certain to round to the same whole number as the exact value would.
+import math { tau }
 
 // The coefficients go from the highest power down.
 inline fn polynomial<n>(coefficients: [F64; n], x: F64) -> F64 {
@@ -34,10 +35,43 @@ const log_terms: [F64; 8] = terms<8>(1.0, k => -k / (k + 1.0))
 // The logarithm of 1 + x, for x within `max_excess` of 0.
 pub inline fn log1p(x: F64) -> F64 { x * polynomial(log_terms, x) }
 
+const sine_terms: [F64; 9] = terms<9>(tau, k => -tau * tau / (2.0 * k * (2.0 * k + 1.0)))
+
+// The sine of any number of turns.
+pub inline fn sin_turns(turns: F64) -> F64 {
+  // Each half turn is the one before with its sign changed.
+  halves = (2.0 * turns).round_half_even()
+  rest = halves.mul_add(-0.5, turns)
+  sine = rest * polynomial(sine_terms, rest * rest)
+  if (halves * 0.5).floor() == halves * 0.5 { sine } else { -sine }
+}
+
+const arcsine_terms: [F64; 15] =
+  terms<15>(1.0 / tau, k => (2.0 * k - 1.0) * (2.0 * k - 1.0) / (2.0 * k * (2.0 * k + 1.0)))
+
+// The angle in turns, from -1/2 to 1/2, that has this cosine and sine.
+pub inline fn angle_turns(cos: F64, sin: F64) -> F64 {
+  // This reflects it into the first eighth of a turn, and measures from the middle of that.
+  is_steep = sin.abs() > cos.abs()
+  (wide, narrow) = if is_steep { (sin.abs(), cos.abs()) } else { (cos.abs(), sin.abs()) }
+  off = narrow.mul_add(sixteenth_cos, -sixteenth_sin * wide)
+  eighth = off.mul_add(polynomial(arcsine_terms, off * off), 1.0 / 16.0)
+  quarter = if is_steep { 0.25 - eighth } else { eighth }
+  half = if cos < 0.0 { 0.5 - quarter } else { quarter }
+  if sin < 0.0 { -half } else { half }
+}
+
+const sixteenth_cos = (tau / 16.0).cos()
+const sixteenth_sin = (tau / 16.0).sin()
+
 test "each series is accurate over its whole range" {
   for step in -1000..=1000 {
     share = F64(step) / 1000.0
     expect (exp(max_exponent * share) / (max_exponent * share).exp()).is_near(1.0, 1e-13)
     expect log1p(max_excess * share).is_near((max_excess * share).log1p(), 1e-14)
+    expect sin_turns(3.3 * share).is_near((tau * 3.3 * share).sin(), 1e-13)
+
+    angle = 0.499 * tau * share
+    expect (tau * angle_turns(angle.cos(), angle.sin())).is_near(angle, 1e-13)
   }
 }
