@@ -25,15 +25,12 @@ pub type Section { pub readonly size: Size, densities: List<F64> }
 pub fn Section.new(volume: Volume, first: Int, end: Int) -> Section {
   require 0 <= first < end <= volume.slices
 
-  densities = List.filled_by(volume.size * volume.size, cell => {
-    var total = 0
-    for z in first..end {
-      total += volume.at(cell % volume.size, cell / volume.size, z)
-    }
+  var densities = List.filled(volume.size * volume.size, 0.0)
+  for z in first..end {
+    for cell, density in volume.slice(z) { densities[cell] += F64(density) }
+  }
 
-    F64(total) / F64(end - first)
-  })
-
+  for edit density in densities { density /= F64(end - first) }
   Section { size: volume.size, densities }
 }
 

@@ -40,6 +40,8 @@ pub fn Volume.at(self, x: Int, y: Int, z: Int) -> Density {
   @densities[(z * @size + y) * @size + x]
 }
 
+pub fn Volume.slice(self, z: Int) -> [Density] { @densities.chunk(z, @size * @size) }
+
 pub fn Volume.slab_slices(self, number: Int) -> [Density] {
   @densities[number * lanes * @size * @size..].first_items(lanes * @size * @size)
 }
