@@ -1,5 +1,8 @@
 // Reads the letters on a page, by comparing its ink with each letter of the alphabet.
+part matching
+
 import parallel
+import cpu/simd512
 import ./alphabet { Letter, glyph_height, has_ink, letters }
 import ./ink { InkLine }
 import ./layout { cell_width, cells_per_line, end_margin, stroke }
@@ -55,16 +58,12 @@ fn overlap(a: [[F64; glyph_height]], b: [[F64; glyph_height]]) -> F64 {
   totals.sum(total => total)
 }
 
-// How much of the cell's squared ink each template accounts for. A space accounts for none.
-fn fits(line: InkLine, left: Int) -> List<F64> {
-  cell = line.columns[left..left + cell_width]
-  templates.map(template => 2.0 * overlap(cell, template.columns) - template.energy)
-}
+// How much of a cell's squared ink a template accounts for. A space accounts for none.
+inline fn fit(cell_overlap: F64, energy: F64) -> F64 { 2.0 * cell_overlap - energy }
 
 // The cells of each line, from the sheet's outer end to its inner one.
 pub fn read_cells(lines: [InkLine]) -> List<List<Cell>> {
-  parallel.map(lines, line => find_cells(line)
-    .map(left => Cell { left, symbol: symbol_at(line, left) }))
+  parallel.map(lines, line => read_line(line, find_cells(line)))
 }
 
 // Finds where the cells start, as the chain of places whose letters fit best in total.
@@ -72,6 +71,8 @@ fn find_cells(line: InkLine) -> List<Int> {
   first = end_margin - 1 - (cell_width / 2 - 1)
   last = line.columns.size - end_margin / 2 - cell_width
   if last < end_margin { return [] }
+
+  best_fits = best_fits_along(line)
 
   // These are the total of the best chain that ends at each place, and that chain's place before.
   var totals = List.filled(last + 1, -F64.infinity()), previous = List<Int?>.filled(last + 1, none)
@@ -90,7 +91,7 @@ fn find_cells(line: InkLine) -> List<Int> {
       }
     }
 
-    totals[left] += fits(line, left).max() else panic("the alphabet isn't empty")
+    totals[left] += best_fits[left]
   }
 
   var end = last
@@ -103,21 +104,35 @@ fn find_cells(line: InkLine) -> List<Int> {
   chain.reversed()
 }
 
-fn symbol_at(line: InkLine, left: Int) -> u8 {
-  fit = fits(line, left)
-  ranked = List.filled_by(fit.size, index => index).sorted_by(index => -fit[index])
-  best = ranked[0]
-  letter = templates[best].letter
-  rival =
-    ranked.first_where(index => templates[index].letter != letter) else panic("there are others")
-  cell = line.columns[left..left + cell_width]
-  variance = (overlap(cell, cell) - fit[best]) / F64(cell_width * glyph_height)
-  if letter == ' ' and has_faint_letter(cell) { return doubtful }
-  if fit[best] - fit[rival] > sure_margin * variance { letter } else { doubtful }
+fn read_line(line: InkLine, lefts: [Int]) -> List<Cell> {
+  var cells = List<Cell>(), matcher = Matcher()
+  for some_lefts in lefts.chunks(run) {
+    matcher.match_cells(line, some_lefts)
+    for k, left in some_lefts {
+      cells.push(Cell {
+        left,
+        symbol: symbol_of(line.columns[left..left + cell_width], matcher, k),
+      })
+    }
+  }
+
+  cells
 }
 
-fn has_faint_letter(cell: [[F64; glyph_height]]) -> Bool {
-  templates.any(template => overlap(cell, template.columns) > faint_ink * template.energy)
+// Judges the matcher's cell k. Of templates that fit equally well, the first wins.
+fn symbol_of(cell: [[F64; glyph_height]], matcher: Matcher, k: Int) -> u8 {
+  var letter: Letter = ' ', best = -F64.infinity(), rival = -F64.infinity(), is_faint = false
+  for index, template in templates {
+    found = matcher.overlap(index, k)
+    fitness = fit(found, template.energy)
+    if template.letter != letter { rival = max(rival, min(fitness, best)) }
+    if fitness > best { (letter, best) = (template.letter, fitness) }
+    if found > faint_ink * template.energy { is_faint = true }
+  }
+
+  variance = (overlap(cell, cell) - best) / F64(cell_width * glyph_height)
+  if letter == ' ' and is_faint { return doubtful }
+  if best - rival > sure_margin * variance { letter } else { doubtful }
 }
 
 // Calls `visit` with each line of each column, in reading order, as a line's number and its cells.

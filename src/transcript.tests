@@ -1,3 +1,4 @@
+import random
 import ./page
 import ./reconstruction
 import ./scanner
@@ -73,4 +74,43 @@ test "noise makes a letter doubtful, and never a different letter or a space" {
 
   expect doubts[0] == 0
   expect doubts[3] >= cells.size
+}
+
+// The plain versions, which try one template on one cell at a time.
+fn fits(line: InkLine, left: Int) -> List<F64> {
+  cell = line.columns[left..left + cell_width]
+  templates.map(template => 2.0 * overlap(cell, template.columns) - template.energy)
+}
+
+fn symbol_at(line: InkLine, left: Int) -> u8 {
+  fitness = fits(line, left)
+  ranked = List.filled_by(fitness.size, index => index).sorted_by(index => -fitness[index])
+  best = ranked[0]
+  letter = templates[best].letter
+  rival =
+    ranked.first_where(index => templates[index].letter != letter) else panic("there are others")
+  cell = line.columns[left..left + cell_width]
+  variance = (overlap(cell, cell) - fitness[best]) / F64(cell_width * glyph_height)
+  if letter == ' ' and has_faint_letter(cell) { return doubtful }
+  if fitness[best] - fitness[rival] > sure_margin * variance { letter } else { doubtful }
+}
+
+fn has_faint_letter(cell: [[F64; glyph_height]]) -> Bool {
+  templates.any(template => overlap(cell, template.columns) > faint_ink * template.energy)
+}
+
+test "matching agrees with the plain version" (seed: u64, noise: u8) {
+  var rng = random.new(seed)
+  var line = line_of(["QG", "BEPFR", "IT X"][rng.below(3)], cell_width)
+  strength = 1.2 * rng.float()
+  for edit column in line.columns {
+    for edit ink in column { ink = strength * ink + F64(noise % 8) / 20.0 * rng.normal() }
+  }
+
+  lefts = List.filled_by(line.columns.size - cell_width + 1, left => left)
+  best_fits = best_fits_along(line)
+  for cell in read_line(line, lefts) {
+    expect fits(line, cell.left).max() == best_fits[cell.left]
+    expect cell.symbol == symbol_at(line, cell.left)
+  }
 }
