@@ -2,6 +2,7 @@
 import cli
 import cores
 import io
+import parallel
 import system
 import ./ink
 import ./page
@@ -37,9 +38,21 @@ Options is cli.Cli { command as "COMMAND" }
 // Two of the command's files are one, so saving would destroy the other.
 type SameFile {}
 
+// Gives each turn to the first thread that's free. The scan is dropped before the volume is made.
+fn reconstruct(take measured: Scan, rounds: reconstruction.Rounds) -> reconstruction.Agenda {
+  problem = reconstruction.Problem(measured)
+  parallel.work_through(
+    reconstruction.Agenda(problem, rounds, cores.count()),
+    at_once: cores.count(),
+    next: (edit agenda) => agenda.next(),
+    run: (take turn) => problem.work(turn),
+    finish: (edit agenda, take turn) => agenda.finish(turn),
+  )
+}
+
 // The volume is saved first, since it's what shows why a sheet couldn't be followed.
-fn read_scroll(measured: Scan, reading: Reading) {
-  volume = reconstruction.reconstruct(measured, reading.rounds)
+fn read_scroll(take measured: Scan, reading: Reading) {
+  volume = reconstruct(measured, reading.rounds).volume()
   if reading.volume is some(file) {
     io.save_with(file.path(), add => pgm.write_volume(volume, add))
   }

@@ -2,7 +2,6 @@
 // the estimate at a few angles, and back-projects what's missing from the measurements.
 //
 // It's all done in integers, so the result can't depend on the order of a sum.
-import parallel
 import ./geometry { Extent, all_views, detector_count, unit_weight }
 import ./passes { Beam, Correction, Corrections, Shadow, Subset, Sums, max_views }
 import ./scan { Scan }
@@ -23,9 +22,10 @@ type Gain = i32 where 0 <= it <= 1 << 25
 // The angles that one step uses, as each pass needs them.
 data Step { angles: List<Int>, beams: List<Beam>, subset: Subset }
 
-// No ray leaves its slice, so each slab is reconstructed by itself, and the threads never wait for
-// each other.
-pub fn reconstruct(scan: Scan, rounds: Rounds) -> Volume {
+// A scan, with the steps of a round.
+pub type Problem { scan: Scan, steps: List<Step> }
+
+pub fn Problem.new(take scan: Scan) -> Problem {
   views = all_views(scan.size, scan.angles)
   steps = subsets(scan.angles).map(angles => Step {
     angles,
@@ -33,19 +33,75 @@ pub fn reconstruct(scan: Scan, rounds: Rounds) -> Volume {
     subset: Subset(angles.map(angle => views[angle])),
   })
 
-  slabs = parallel.filled_by(depth(scan.slices), number => {
-    var estimate = Estimate(scan.size, number)
-    for _ in 0..rounds { estimate.run_round(scan, steps) }
-    take estimate.slab
-  })
+  Problem { scan, steps }
+}
 
-  var volume = Volume.empty(scan.size, scan.slices)
-  slab_size = lanes * scan.size * scan.size
+// Some rounds of work on one slab, which has had `done` of them.
+pub type Turn { number: Int, done: Size, rounds: Size, estimate: Estimate? }
+
+pub fn Problem.work(self, take turn: Turn) -> Turn {
+  var estimate = (take turn.estimate) else Estimate(@scan.size, turn.number)
+  for _ in 0..turn.rounds { estimate.run_round(@scan, @steps) }
+  Turn { number: turn.number, done: turn.done + turn.rounds, rounds: turn.rounds, estimate }
+}
+
+// The turns that are waiting for a thread, and the slabs that are finished. No ray leaves its
+// slice, so each slab is reconstructed by itself, and the order of the turns can't change the
+// volume.
+pub type Agenda {
+  size: Extent,
+  slices: Extent,
+  rounds: Rounds,
+  waiting: Deque<Turn>,
+  finished: List<(Int, Slab)> = [],
+}
+
+pub fn Agenda.new(problem: Problem, rounds: Rounds, threads: Int) -> Agenda {
+  require threads >= 1
+
+  // If the slabs can't be shared evenly, they take turns a round at a time, so that all of the
+  // threads are busy to the end. Otherwise each stays in one core's cache.
+  slabs = depth(problem.scan.slices)
+  rounds_per_turn = if slabs > threads and slabs % threads != 0 { 1 } else { rounds }
+  var waiting = Deque<Turn>()
+  for number in 0..slabs {
+    waiting.push_back(Turn { number, done: 0, rounds: rounds_per_turn, estimate: none })
+  }
+
+  Agenda { size: problem.scan.size, slices: problem.scan.slices, rounds, waiting }
+}
+
+pub fn Agenda.next(edit self) -> Turn? { @waiting.pop_front() }
+
+pub fn Agenda.finish(edit self, take turn: Turn) {
+  if turn.done < @rounds {
+    @waiting.push_back(turn)
+    return
+  }
+
+  estimate = (take turn.estimate) else panic("a turn leaves an estimate")
+  @finished.push((turn.number, take estimate.slab))
+}
+
+// The volume, once every turn is finished.
+pub fn Agenda.volume(take self) -> Volume {
+  var volume = Volume.empty(@size, @slices)
+  slab_size = lanes * @size * @size
   volume.densities.parallel_chunks(slab_size, (start, edit slices) => {
-    slabs[start / slab_size].unfold(edit slices)
+    (_, slab) = @finished.first_where(((number, _)) => number == start / slab_size)
+      else panic("every slab is finished")
+    slab.unfold(edit slices)
   })
 
   volume
+}
+
+// Takes all of the turns in order, on this thread.
+pub fn reconstruct(scan: Scan, rounds: Rounds) -> Volume {
+  problem = Problem(scan)
+  var agenda = Agenda(problem, rounds, 1)
+  while agenda.next() is some(turn) { agenda.finish(problem.work(turn)) }
+  agenda.volume()
 }
 
 // Deals the angles into subsets, each of which is spread over the half turn. Similar views repeat

@@ -121,3 +121,20 @@ test "readings that no volume could explain drive the estimate to its limits" {
   estimate = reconstruct(Scan { size, slices: 1, angles: 5, readings }, 2)
   expect estimate.densities.all(found => found == density)
 }
+
+test "turns give the same volume, however they overlap" (seed: u32, threads: u8) {
+  measured = random_scan(4, 70, 5, 20, seed)
+  problem = Problem(measured)
+  var agenda = Agenda(problem, 3, 1 + threads % 6), begun = List<Turn>(), rng = random.new(seed)
+  loop {
+    if (begun.is_empty() or rng.chance(0.6)) and agenda.next() is some(turn) {
+      begun.push(turn)
+    } else if begun.is_empty() {
+      break
+    } else {
+      agenda.finish(problem.work(begun.swap_remove(rng.below(begun.size))))
+    }
+  }
+
+  expect agenda.volume() == reconstruct(measured, 3)
+}
