@@ -73,6 +73,33 @@ fn read_scroll(take measured: Scan, reading: Reading) {
     """)
 }
 
+// A device can only be saved to all at once.
+fn save_scan(path: Path, measured: Scan) {
+  io.save_with(
+    path,
+    add => measured.encode_in_pieces(add),
+  ) catch io.Error { reason: :invalid, .. } {
+    io.save(path, measured.encode())
+  }
+}
+
+// Anything but a steady file that's laid out as usual is read whole, which also says what's wrong.
+fn load_scan(path: Path) -> Scan {
+  (load_in_pieces(path) catch _ { none }) else scan.decode(io.read(path))
+}
+
+fn load_in_pieces(path: Path) -> Scan? {
+  // A pipe can't be opened a second time.
+  if (try io.stat(path)).kind is not :file { return none }
+
+  file = io.open(path)
+  file.fail_if_changed(() => {
+    var decoder = scan.Decoder(file.size())
+    file.read_with(piece => decoder.add(piece))
+    decoder.finish()
+  })
+}
+
 fn refuse_same_file(first: cli.File?, second: cli.File?) {
   if first is some(a) and second is some(b) and io.is_same_file(a.path(), b.path()) {
     fail SameFile {}
@@ -82,12 +109,11 @@ fn refuse_same_file(first: cli.File?, second: cli.File?) {
 fn run(command: Command) {
   match command {
     :demo(setup, reading) => read_scroll(simulation.simulate_scan(setup), reading)
-    :scan(file, setup) => io.save(file.path(), simulation.simulate_scan(setup).encode())
+    :scan(file, setup) => save_scan(file.path(), simulation.simulate_scan(setup))
     :read(file, reading) => {
       refuse_same_file(file, reading.volume)
       refuse_same_file(file, reading.page)
-      measured = scan.decode(io.read(file.path()))
-      read_scroll(measured, reading)
+      read_scroll(load_scan(file.path()), reading)
     }
   }
 }

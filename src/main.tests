@@ -1,5 +1,6 @@
 // These tests run the real main on a simulated machine, with scrolls that are as small as can be.
 // The scripts in test/ try the usual size, and real threads.
+import bytes
 import codec
 import sha256
 import server/scenarios { CommandResult, read_file_bytes, run_command, write_file }
@@ -56,6 +57,21 @@ test "a saved scan reads just as the demo does, and doesn't hold the text" with 
     outcome = run_command("read saved --rounds 4")
     expect outcome.stdout.contains("\ntext: EPICURUS\n")
     expect outcome == run_command("demo {small} --text EPICURUS --rounds 4")
+  })
+}
+
+test "a scan that's laid out in another way reads the same" with scenarios {
+  with_tool(() => {
+    expect run_command("scan saved {small}") == CommandResult {}
+    saved = read_file_bytes("saved") else panic("the scan was saved")
+
+    // The first block of readings is at 14. As a list of 8-byte numbers, it's longer than any
+    // other.
+    var at = 14, wide: List<u8> = [239, 16]
+    block = bytes.try_decode_at<[i32; 16]>(saved, edit at) else panic("that's a block")
+    for reading in block { wide.put_le64(u64.wrap(reading)) }
+    write_file("wide", concat([saved[..14], wide, saved[at..]]))
+    expect run_command("read wide --rounds 2") == run_command("read saved --rounds 2")
   })
 }
 

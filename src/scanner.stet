@@ -18,9 +18,9 @@ const opaque_sum = 200_000.0 * F64(unit_weight)
 // A thread takes a few views at once, since each can use the tile that the last left in its cache.
 const views_per_chunk = 5
 
-pub fn scan(volume: Volume, angles: Extent, photons: Photons, seed: u64) -> Scan {
+pub fn scan(take volume: Volume, angles: Extent, photons: Photons, seed: u64) -> Scan {
   (size, slices) = (volume.size, volume.slices)
-  slabs = parallel.filled_by(depth(slices), number => Slab.of(size, volume.slab_slices(number)))
+  slabs = folded(volume)
   views = all_views(size, angles)
   view_size = detector_count(size) * slabs.size
   var readings = List.filled(angles * view_size, [i32(0); lanes])
@@ -30,6 +30,14 @@ pub fn scan(volume: Volume, angles: Extent, photons: Photons, seed: u64) -> Scan
   })
 
   Scan { size, slices, angles, readings }
+}
+
+// This takes the volume, so that it's dropped before the readings need room.
+fn folded(take volume: Volume) -> List<Slab> {
+  parallel.filled_by(
+    depth(volume.slices),
+    number => Slab.of(volume.size, volume.slab_slices(number)),
+  )
 }
 
 fn project(slabs: [Slab], views: [View], edit readings: [Sums]) {

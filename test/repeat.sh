@@ -24,3 +24,7 @@ expect_results 21d5182927b7c7de --size 90 --slices 49 --angles 70 --photons 30
 expect_results d870e5259483de1a --size 131 --slices 64 --angles 101 --photons 9223372036854775807
 expect_results c0dae5596aa8a5c5 --size 270 --slices 31 --angles 210 --seed 3
 expect_results 0be922c5da6b6030 --size 600 --slices 30 --angles 6 --seed 4
+
+# A scan can go through a pipe, too.
+"$PROGRAM" demo --rounds 2 > printed
+"$PROGRAM" scan /dev/stdout | "$PROGRAM" read /dev/stdin --rounds 2 | cmp - printed
