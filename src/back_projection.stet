@@ -55,13 +55,15 @@ type Position = i32 where -(1 << 27) <= it <= 1 << 27
 type Shift = i32 where -one <= it <= one
 
 // A few views that are back-projected together. The taps of any that are missing have no weight.
-// `origins` has the positions of the taps of a column from (0, 0) down, line by line.
+// `origins` has the positions of the taps of a column from (0, 0) down, line by line, and
+// `gap_steps` has what the next column adds to each one's gap.
 pub type Subset {
   pub readonly views: List<View>,
   kernel: Kernel = Kernel {},
   origins: [Position; vector_taps] = [0; vector_taps],
-  cosines: [Shift; lanes] = [0; lanes],
-  sines: [Shift; lanes] = [0; lanes],
+  cosines: [Shift; vector_taps] = [0; vector_taps],
+  sines: [Shift; vector_taps] = [0; vector_taps],
+  gap_steps: [Gap; vector_taps] = [0; vector_taps],
 } where 1 <= views.size <= max_views
 
 pub fn Subset.new(views: [View]) -> Subset {
@@ -72,7 +74,8 @@ pub fn Subset.new(views: [View]) -> Subset {
       tap = line * max_views + number
       position = view.position(view.size / 2, view.size / 2 + line)
       subset.origins[tap] = i32(position + number * detector_count(view.size) * one)
-      (subset.cosines[tap % lanes], subset.sines[tap % lanes]) = (i32(view.cos), i32(view.sin))
+      subset.gap_steps[tap] = i16(view.cos.floor_mod(one))
+      (subset.cosines[tap], subset.sines[tap]) = (i32(view.cos), i32(view.sin))
     }
   }
 
@@ -80,44 +83,53 @@ pub fn Subset.new(views: [View]) -> Subset {
 }
 
 // The taps of one column of a strip, line by line. `pairs` has where each tap's corrections start.
-data Column { pairs: [i32; vector_taps], weights: [VectorWeight; 2 * vector_taps] }
-
-// Lists the taps of the cells from (x, y) down.
-inline fn Column.trace(edit self, subset: Subset, x: Int, y: Int) {
-  require -2048 <= x <= 2048, -2048 <= y <= 2048
-
-  var shifts = [i32(0); lanes], gaps: [Gap; vector_taps] = [0; vector_taps]
-  for k in 0..lanes {
-    shifts[k] = subset.cosines[k] * i32(x) + subset.sines[k] * i32(y)
-  }
-
-  for half in 0..2 {
-    for k in 0..lanes {
-      tap = half * lanes + k
-      @pairs[tap] = ((subset.origins[tap] + shifts[k]) >> fraction_bits) * pair_size
-    }
-  }
-
-  for k in 0..vector_taps {
-    tap = line_of(k) * max_views + k % max_views
-    gaps[k] = i16((subset.origins[tap] + shifts[tap % lanes]) & (one - 1))
-  }
-
-  subset.kernel.weigh(gaps, edit @weights)
-}
+data Column { pairs: [i32; vector_taps], weights: [FineWeight; 2 * vector_taps] }
 
 // Tracing this many columns before they're used saves waiting for each one's weights.
 const columns_per_run = 33
 
+// Lists the taps of a run of columns, from the cell at (x, y) down and to the right.
+inline fn trace_columns(edit run: [Column], subset: Subset, x: Int, y: Int) {
+  require -2048 <= x <= 2048, -2048 <= y <= 2048, run.size <= columns_per_run
+
+  var positions = [i32(0); vector_taps], gaps: [Gap; vector_taps] = [0; vector_taps]
+  for k in 0..vector_taps {
+    positions[k] = subset.origins[k] + subset.cosines[k] * i32(x) + subset.sines[k] * i32(y)
+  }
+
+  for k in 0..vector_taps {
+    gaps[k] = i16(positions[line_of(k) * max_views + k % max_views] & (one - 1))
+  }
+
+  for at in 0..run.size {
+    // The invariants here and in `gather_rays` remove overflow guards.
+    invariant every k in 0..vector_taps {
+      -(1 << 28) - at * one <= positions[k] <= (1 << 28) + at * one
+    }
+
+    edit column = run[at]
+    for k in 0..vector_taps {
+      column.pairs[k] = (positions[k] >> fraction_bits) * pair_size
+    }
+
+    subset.kernel.weigh(gaps, edit column.weights, whole_fine_weight)
+    for k in 0..vector_taps { positions[k] += subset.cosines[k] }
+    for k in 0..vector_taps { gaps[k] = (gaps[k] + subset.gap_steps[k]) & (one - 1) }
+  }
+}
+
+type Base = i32 where 0 <= it <= 32_768
+
 // Sums, for each cell of a tile, the corrections of the rays that saw it, starting from `base`.
-// `finish` gets the cell's place, the sums of its front and its back, and the cell.
+// The weights count in 32nds. `finish` gets the cell's place, the sums of its front and its back,
+// and the cell.
 //
 // It goes along a strip of rows a column at a time, so that it needs only a few rays at once.
 pub inline fn back_project(
   edit tile: Tile,
   subset: Subset,
   corrections: Corrections,
-  base: i16,
+  base: Base,
   finish: fn(Int, Int, [Sums; 2], edit Cell),
 ) {
   (left, top, width, height, stride) = (tile.left, tile.top, tile.width, tile.height, tile.stride())
@@ -127,7 +139,7 @@ pub inline fn back_project(
     y = top + row
     for first in 0..width by columns_per_run {
       edit run = columns[..min(columns_per_run, width - first)]
-      for at, edit column in run { column.trace(subset, left + first + at, y) }
+      trace_columns(edit run, subset, left + first, y)
 
       first_cell = tile.index(first, row)
       edit cells = tile.cells[first_cell..]
@@ -141,13 +153,16 @@ pub inline fn back_project(
   }
 }
 
-inline fn gather_rays(pairs: [i16], column: Column, line: Int, base: i16) -> [Sums; 2] {
+inline fn gather_rays(pairs: [i16], column: Column, line: Int, base: Base) -> [Sums; 2] {
   var front = [i32(base); lanes], back = [i32(base); lanes]
   for number in 0..max_views {
     invariant every k in 0..lanes { is_below(front[k], number) and is_below(back[k], number) }
 
     tap = line * max_views + number
     at = Int(column.pairs[tap])
+
+    // This takes one comparison, where the slice's own guard would take three.
+    if u64.wrap(at) > u64(pairs.size - pair_size) { panic("every cell has a ray on each side") }
     pair = pairs[at..at + pair_size]
     (near_weight, far_weight) = (i32(column.weights[2 * tap]), i32(column.weights[2 * tap + 1]))
     for k in 0..lanes {
@@ -164,7 +179,5 @@ inline fn gather_rays(pairs: [i16], column: Column, line: Int, base: i16) -> [Su
 }
 
 spec fn is_below(sum: i32, views: Int) -> Bool {
-  -(views * 2 * max_vector_weight + 1) * 32_768
-    <= sum
-    <= (views * 2 * max_vector_weight + 1) * 32_768
+  -views * 2 * max_fine_weight * 32_768 <= sum <= views * 2 * max_fine_weight * 32_767 + 32_768
 }

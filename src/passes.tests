@@ -95,14 +95,15 @@ test "the longest ray through the densest volume doesn't overflow" {
   expect longest == 1024 * 181 * max_density
 }
 
-// The sums by voxel and then by slice. Unlike the real pass, this scatters each ray to its voxels.
+// The sums by voxel and then by slice, in 32nds. Unlike the real pass, this scatters each ray to
+// its voxels.
 fn slow_back_project(corrections: [Correction], views: [View], slices: Int) -> List<Int> {
   size = views[0].size
   var sums = List.filled(size * size * slices, 0)
   each_weight(size, views, (x, y, ray, weight) => {
     for z in 0..slices {
       correction = corrections[ray * depth(slices) + z / lanes][z % lanes]
-      sums[(y * size + x) * slices + z] += weight * correction
+      sums[(y * size + x) * slices + z] += fineness * weight * correction
     }
   })
 
@@ -181,6 +182,7 @@ test "back-projecting a slice of several tiles agrees with the slow version" {
 
 test "the largest corrections don't overflow" {
   views = List.filled(max_views, View(3, 0, 4))
-  corrections = List<Correction>.filled(max_views * detector_count(3), [-32_768; lanes])
+  largest: Short = each(-32_768, 32_767)
+  corrections = List<Correction>.filled(max_views * detector_count(3), [largest; lanes])
   expect fast_back_project(corrections, views, 1) == slow_back_project(corrections, views, 1)
 }

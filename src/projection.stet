@@ -122,13 +122,13 @@ inline fn Path.trace(edit self, beam: Beam, grid: Grid, beyond: Int, first: Int,
     at = vector * vector_taps
     for half in 0..2 {
       for k in 0..lanes {
-        from = lane(k, half == 1)
+        from = widened(k, half)
         @cells[at + half * lanes + k] =
           u32(i32(cells[from]) * i32(grid.along) + i32(lines[from]) * i32(grid.across))
       }
     }
 
-    beam.kernel.weigh(gaps, edit @weights[2 * at..2 * at + 2 * vector_taps])
+    beam.kernel.weigh(gaps, edit @weights[2 * at..2 * at + 2 * vector_taps], whole_weight)
     for k in 0..vector_taps { passed[k] += beam.step.cells_passed(gaps[k], reach) }
     beam.step.move_gaps(edit gaps, reach)
     for k in 0..vector_taps { lines[k] += vector_lines }
@@ -202,14 +202,22 @@ simd fn gather(
       (near, far) = (near_cells[path.cells[tap]], far_cells[path.cells[tap]])
       (near_weight, far_weight) = (path.weights[2 * tap], path.weights[2 * tap + 1])
       for k in 0..lanes {
-        from = lane(k, row % 2 == 1)
+        from = widened(k, row % 2)
         sums[row][k] += i32(near[from]) * i32(near_weight) + i32(far[from]) * i32(far_weight)
       }
     }
   }
 
+  // Each ray's sums are the two halves of a widened cell, and its rows go by side.
   for row in 0..2 * bundle {
-    for k in 0..lanes { rows[row][k] += u32(sums[row][k]) }
+    var side = [i32(0); lanes]
+    for k in 0..lanes {
+      at = lane(k, row % 2 == 1)
+      from = at / 8 * 4 + at % 4
+      side[k] = if at % 8 < 4 { sums[row / 2 * 2][from] } else { sums[row / 2 * 2 + 1][from] }
+    }
+
+    for k in 0..lanes { rows[row][k] += u32(side[k]) }
   }
 }
 

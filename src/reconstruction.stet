@@ -11,9 +11,10 @@ import ./volume { Volume, depth, lanes, max_density }
 // A round uses each of the scan's angles once.
 pub type Rounds = Int where it >= 1
 
-// A correction counts sixteenths of a unit of density, and a weight counts 128ths of a voxel.
+// A correction counts sixteenths of a unit of density, and a weight counts 32nds of 128ths of a
+// voxel. So a voxel's change is the high half of its sum, which is cheap to pick out.
 const correction_scale = 16
-const sum_bits = (unit_weight * correction_scale).trailing_zeros()
+const sum_bits = (unit_weight * passes.fineness * correction_scale).trailing_zeros()
 
 // The binary places of the factor that turns a missing sum into a correction.
 const gain_bits = 30
@@ -178,16 +179,15 @@ inline fn correction(measured: Sums, projected: Sums, gain: Gain) -> Correction 
 // No density is negative. Most of a scroll is air, so that rule removes most of the streaks that
 // come from having few angles.
 simd fn apply(edit tile: Tile, subset: Subset, corrections: Corrections) {
-  half: i16 = 1 << (sum_bits - 1)  // Starting from this rounds each change to the nearest.
+  half: i32 = 1 << (sum_bits - 1)  // Starting from this rounds each change to the nearest.
   passes.back_project(edit tile, subset, corrections, half, (_, _, sums, edit cell) => {
-    var front = [i32(0); lanes], back = [i32(0); lanes], changes = [i16(0); 2 * lanes]
-    for k in 0..lanes {
-      (front[k], back[k]) = (sums[0][k] >> sum_bits, sums[1][k] >> sum_bits)
-    }
-
+    var changes = [i16(0); 2 * lanes]
     for k in 0..2 * lanes {
-      change = if is_on_back(k) { back[slice_in(k)] } else { front[slice_in(k)] }
-      changes[k] = i16(change.clamp(-32_768, 32_767))
+      changes[k] = if is_on_back(k) {
+        i16(sums[1][slice_in(k)] >> sum_bits)
+      } else {
+        i16(sums[0][slice_in(k)] >> sum_bits)
+      }
     }
 
     for k in 0..2 * lanes {

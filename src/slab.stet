@@ -37,15 +37,12 @@ pub inline fn Tile.index(self, column: Int, row: Int) -> Int {
   (row + border) * @stride() + column + border
 }
 
-// Where a cell keeps a slice's voxel. This is the order in which x86 widens and narrows a vector,
-// so each half of a widened cell is simply the slices of one side.
-pub inline fn lane(slice: Int, is_back: Bool) -> Int {
-  slice / 4 * 8 + Int(is_back) * 4 + slice % 4
-}
+// Where a cell keeps a slice's voxel.
+pub inline fn lane(slice: Int, is_back: Bool) -> Int { 2 * slice + Int(is_back) }
 
 // The reverse of `lane`.
-pub inline fn slice_in(k: Int) -> Int { k / 8 * 4 + k % 4 }
-pub inline fn is_on_back(k: Int) -> Bool { k % 8 >= 4 }
+pub inline fn slice_in(k: Int) -> Int { k / 2 }
+pub inline fn is_on_back(k: Int) -> Bool { k % 2 == 1 }
 
 pub fn Slab.empty(size: Extent) -> Slab {
   radius = size / 2

@@ -8,12 +8,21 @@ const taps_per_line = 4
 const vector_lines = 8
 const vector_taps = vector_lines * taps_per_line
 
+// Weights are first worked out in 32nds.
+const fine_bits = 5
+pub const fineness = 1 << fine_bits
+
 // No weight is really above 182, but this bound is easy to prove.
 const max_vector_weight = 256
+const max_fine_weight = max_vector_weight * fineness
 type VectorWeight = i16 where 0 <= it <= max_vector_weight
+type FineWeight = i16 where 0 <= it <= max_fine_weight
 
 // How far beyond the nearer of its two a tap is.
 type Gap = i16 where 0 <= it < one
+
+// x86 widens a vector into two halves. This is the lane that one half's lane k comes from.
+inline fn widened(k: Int, half: Int) -> Int { k / 4 * 8 + half * 4 + k % 4 }
 
 // The line of the tap in this lane. In this order, the taps of a widened vector go line by line.
 inline fn line_of(k: Int) -> Int { k % 8 / 4 * 4 + k / 8 }
@@ -21,12 +30,12 @@ inline fn line_of(k: Int) -> Int { k % 8 / 4 * 4 + k / 8 }
 // What `View.weight_at` needs, for each tap's view. The far one of a tap is out of reach until the
 // gap is wider than `slack`.
 type Reach = u16 where it <= one
-type DoubleGain = u16 where it <= 2048
+type FineGain = u16 where it <= 1024 * fineness
 
 data Kernel {
   reaches: [Reach; vector_taps] = [0; vector_taps],
   slacks: [Reach; vector_taps] = [0; vector_taps],
-  gains: [DoubleGain; vector_taps] = [0; vector_taps],
+  gains: [FineGain; vector_taps] = [0; vector_taps],
 }
 
 // Gives a view to the tap with this number in each line. Its two are `spacing` apart.
@@ -34,29 +43,41 @@ fn Kernel.set(edit self, number: Int, view: View, spacing: Int) {
   for k in number..vector_taps by taps_per_line {
     @reaches[k] = u16(view.reach)
     @slacks[k] = u16(spacing - view.reach)
-    @gains[k] = u16(2 * view.gain)
+    @gains[k] = u16(fineness * view.gain)
   }
 }
 
-// Writes the near and the far weight of each tap, line by line.
-inline fn Kernel.weigh(self, gaps: [Gap; vector_taps], edit weights: [VectorWeight]) {
+// Writes the near and the far weight of each tap, line by line, as `rounded` makes them.
+inline fn Kernel.weigh<W: Plain>(
+  self,
+  gaps: [Gap; vector_taps],
+  edit weights: [W],
+  rounded: fn(FineWeight) -> W,
+) {
   require weights.size == 2 * vector_taps
 
-  var near: [VectorWeight; vector_taps] = [0; vector_taps], far = copy near
+  var near = [rounded(0); vector_taps], far = copy near
   for k in 0..vector_taps {
-    near[k] = weight_of(@reaches[k].saturating_sub(u16(gaps[k])), @gains[k])
-    far[k] = weight_of(u16(gaps[k]).saturating_sub(@slacks[k]), @gains[k])
+    near[k] = rounded(fine_weight(@reaches[k].saturating_sub(u16(gaps[k])), @gains[k]))
+    far[k] = rounded(fine_weight(u16(gaps[k]).saturating_sub(@slacks[k]), @gains[k]))
   }
 
   for half in 0..2 {
     for k in 0..vector_taps {
-      from = lane(k / 2, half == 1)
+      from = widened(k / 2, half)
       weights[half * vector_taps + k] = if k % 2 == 0 { near[from] } else { far[from] }
     }
   }
 }
 
-// The weight of a ray that's this far within reach. It rounds in two steps, to stay in 16 bits.
-inline fn weight_of(overlap: Reach, gain: DoubleGain) -> VectorWeight {
-  i16((u32(u16((u32(overlap) * u32(gain)) >> 16)) + 1) >> 1)
+// The weight of a ray that's this far within reach, rounded down to a 32nd.
+inline fn fine_weight(overlap: Reach, gain: FineGain) -> FineWeight {
+  i16((u32(overlap) * u32(gain)) >> 16)
 }
+
+// These two round it as `View.weight_at` does. The second goes on counting in 32nds.
+inline fn whole_weight(fine: FineWeight) -> VectorWeight {
+  i16((i32(fine) * (1 << (15 - fine_bits)) + (1 << 14)) >> 15)
+}
+
+inline fn whole_fine_weight(fine: FineWeight) -> FineWeight { (fine + fineness / 2) & -fineness }
