@@ -9,9 +9,11 @@ import ./page
 import ./pgm
 import ./picture
 import ./reconstruction
-import ./scan { Scan }
+import ./scan
+import ./scan_file
 import ./sheet
 import ./simulation { Setup, Unwritable }
+import ./sinograms { Sinograms }
 import ./transcript
 
 // Reads a charred scroll from X-ray projections. With no command, it runs the demo.
@@ -38,11 +40,11 @@ Options is cli.Cli { command as "COMMAND" }
 // Two of the command's files are one, so saving would destroy the other.
 type SameFile {}
 
-// Gives each turn to the first thread that's free. The scan is dropped before the volume is made.
-fn reconstruct(take measured: Scan, rounds: reconstruction.Rounds) -> reconstruction.Agenda {
+// Gives each turn to the first thread that's free.
+fn reconstruct(take measured: Sinograms, rounds: reconstruction.Rounds) -> reconstruction.Agenda {
   problem = reconstruction.Problem(measured)
   parallel.work_through(
-    reconstruction.Agenda(problem, rounds, cores.count()),
+    reconstruction.Agenda(measured, rounds, cores.count()),
     at_once: cores.count(),
     next: (edit agenda) => agenda.next(),
     run: (take turn) => problem.work(turn),
@@ -51,7 +53,7 @@ fn reconstruct(take measured: Scan, rounds: reconstruction.Rounds) -> reconstruc
 }
 
 // The volume is saved first, since it's what shows why a sheet couldn't be followed.
-fn read_scroll(take measured: Scan, reading: Reading) {
+fn read_scroll(take measured: Sinograms, reading: Reading) {
   volume = reconstruct(measured, reading.rounds).volume()
   if reading.volume is some(file) {
     io.save_with(file.path(), add => pgm.write_volume(volume, add))
@@ -74,27 +76,27 @@ fn read_scroll(take measured: Scan, reading: Reading) {
 }
 
 // A device can only be saved to all at once.
-fn save_scan(path: Path, measured: Scan) {
+fn save_scan(path: Path, measured: Sinograms) {
   io.save_with(
     path,
-    add => measured.encode_in_pieces(add),
+    add => scan_file.encode(measured, add),
   ) catch io.Error { reason: :invalid, .. } {
-    io.save(path, measured.encode())
+    io.save(path, measured.joined().encode())
   }
 }
 
 // Anything but a steady file that's laid out as usual is read whole, which also says what's wrong.
-fn load_scan(path: Path) -> Scan {
-  (load_in_pieces(path) catch _ { none }) else scan.decode(io.read(path))
+fn load_scan(path: Path) -> Sinograms {
+  (load_in_pieces(path) catch _ { none }) else Sinograms.of(scan.decode(io.read(path)))
 }
 
-fn load_in_pieces(path: Path) -> Scan? {
+fn load_in_pieces(path: Path) -> Sinograms? {
   // A pipe can't be opened a second time.
   if (try io.stat(path)).kind is not :file { return none }
 
   file = io.open(path)
   file.fail_if_changed(() => {
-    var decoder = scan.Decoder(file.size())
+    var decoder = scan_file.Decoder(file.size())
     file.read_with(piece => decoder.add(piece))
     decoder.finish()
   })

@@ -2,11 +2,11 @@
 // the estimate at a few angles, and back-projects what's missing from the measurements.
 //
 // It's all done in integers, so the result can't depend on the order of a sum.
-import ./geometry { Extent, all_views, detector_count, unit_weight }
+import ./geometry { Extent, all_views, unit_weight }
 import ./passes { Beam, Correction, Corrections, Shadow, Subset, Sums, max_views }
-import ./scan { Scan }
+import ./sinograms { Sinogram, Sinograms }
 import ./slab { Slab, Tile, is_on_back, slice_in }
-import ./volume { Volume, depth, lanes, max_density }
+import ./volume { Volume, lanes, max_density }
 
 // A round uses each of the scan's angles once.
 pub type Rounds = Int where it >= 1
@@ -23,10 +23,10 @@ type Gain = i32 where 0 <= it <= 1 << 25
 // The angles that one step uses, as each pass needs them.
 data Step { angles: List<Int>, beams: List<Beam>, subset: Subset }
 
-// A scan, with the steps of a round.
-pub type Problem { scan: Scan, steps: List<Step> }
+// The steps of a round, which are the same for every slab.
+pub type Problem { size: Extent, steps: List<Step> }
 
-pub fn Problem.new(take scan: Scan) -> Problem {
+pub fn Problem.new(scan: Sinograms) -> Problem {
   views = all_views(scan.size, scan.angles)
   steps = subsets(scan.angles).map(angles => Step {
     angles,
@@ -34,16 +34,22 @@ pub fn Problem.new(take scan: Scan) -> Problem {
     subset: Subset(angles.map(angle => views[angle])),
   })
 
-  Problem { scan, steps }
+  Problem { size: scan.size, steps }
 }
 
 // Some rounds of work on one slab, which has had `done` of them.
-pub type Turn { number: Int, done: Size, rounds: Size, estimate: Estimate? }
+pub type Turn { number: Int, done: Size, rounds: Size, sinogram: Sinogram, estimate: Estimate? }
 
 pub fn Problem.work(self, take turn: Turn) -> Turn {
-  var estimate = (take turn.estimate) else Estimate(@scan.size, turn.number)
-  for _ in 0..turn.rounds { estimate.run_round(@scan, @steps) }
-  Turn { number: turn.number, done: turn.done + turn.rounds, rounds: turn.rounds, estimate }
+  var estimate = (take turn.estimate) else Estimate(@size)
+  for _ in 0..turn.rounds { estimate.run_round(turn.sinogram, @steps) }
+  Turn {
+    number: turn.number,
+    done: turn.done + turn.rounds,
+    rounds: turn.rounds,
+    sinogram: take turn.sinogram,
+    estimate,
+  }
 }
 
 // The turns that are waiting for a thread, and the slabs that are finished. No ray leaves its
@@ -57,19 +63,20 @@ pub type Agenda {
   finished: List<(Int, Slab)> = [],
 }
 
-pub fn Agenda.new(problem: Problem, rounds: Rounds, threads: Int) -> Agenda {
+pub fn Agenda.new(take scan: Sinograms, rounds: Rounds, threads: Int) -> Agenda {
   require threads >= 1
 
   // If the slabs can't be shared evenly, they take turns a round at a time, so that all of the
   // threads are busy to the end. Otherwise each stays in one core's cache.
-  slabs = depth(problem.scan.slices)
+  Sinograms { size, slices, by_slab, .. } = take scan
+  slabs = by_slab.size
   rounds_per_turn = if slabs > threads and slabs % threads != 0 { 1 } else { rounds }
   var waiting = Deque<Turn>()
-  for number in 0..slabs {
-    waiting.push_back(Turn { number, done: 0, rounds: rounds_per_turn, estimate: none })
+  for number, sinogram in take by_slab {
+    waiting.push_back(Turn { number, done: 0, rounds: rounds_per_turn, sinogram, estimate: none })
   }
 
-  Agenda { size: problem.scan.size, slices: problem.scan.slices, rounds, waiting }
+  Agenda { size, slices, rounds, waiting }
 }
 
 pub fn Agenda.next(edit self) -> Turn? { @waiting.pop_front() }
@@ -98,9 +105,9 @@ pub fn Agenda.volume(take self) -> Volume {
 }
 
 // Takes all of the turns in order, on this thread.
-pub fn reconstruct(scan: Scan, rounds: Rounds) -> Volume {
+pub fn reconstruct(take scan: Sinograms, rounds: Rounds) -> Volume {
   problem = Problem(scan)
-  var agenda = Agenda(problem, rounds, 1)
+  var agenda = Agenda(scan, rounds, 1)
   while agenda.next() is some(turn) { agenda.finish(problem.work(turn)) }
   agenda.volume()
 }
@@ -118,48 +125,47 @@ fn subsets(angles: Extent) -> List<List<Int>> {
 }
 
 // One slab of the estimate, and its shadows in the views of the next step.
-type Estimate { number: Int, slab: Slab, shadows: List<Shadow>, corrections: Corrections }
+type Estimate { slab: Slab, shadows: List<Shadow>, corrections: Corrections }
 
-fn Estimate.new(size: Extent, number: Int) -> Estimate {
+fn Estimate.new(size: Extent) -> Estimate {
   shadows = List.filled(max_views, Shadow(size))
-  Estimate { number, slab: Slab.empty(size), shadows, corrections: Corrections(size) }
+  Estimate { slab: Slab.empty(size), shadows, corrections: Corrections(size) }
 }
 
 // Each tile is projected for the next step as soon as it's corrected, while it's still in the
 // cache.
-fn Estimate.run_round(edit self, scan: Scan, steps: [Step]) {
+fn Estimate.run_round(edit self, sinogram: Sinogram, steps: [Step]) {
   for index, step in steps {
     for place, angle in step.angles {
-      compare(scan, angle, @number, edit @shadows[place], step.subset, place, edit @corrections)
+      readings = sinogram.view(@slab.size, angle)
+      compare(readings, edit @shadows[place], step.subset, place, edit @corrections)
     }
 
+    size = @slab.size
     for edit tile in @slab.tiles {
       apply(edit tile, step.subset, @corrections)
-      tile.trim(scan.size)
+      tile.trim(size)
       for place, beam in steps[(index + 1) % steps.size].beams { @shadows[place].add(tile, beam) }
     }
   }
 }
 
-// A slab's readings are too far apart for the processor to fetch them ahead by itself.
+// A view's readings are too few for the processor to fetch them ahead by itself.
 const prefetch_distance = 24
 
 simd fn compare(
-  scan: Scan,
-  angle: Int,
-  number: Int,
+  readings: [Sums],
   edit shadow: Shadow,
   subset: Subset,
   place: Int,
   edit corrections: Corrections,
 ) {
   // What a ray is missing is spread over the width of a slice, and shared among the views.
-  gain: Gain = i32((correction_scale << gain_bits) / (unit_weight * scan.size * max_views))
-  slabs = depth(scan.slices)
-  readings = scan.readings[angle * detector_count(scan.size) * slabs + number..]
-  corrections.set(place, subset.views[place], detector => {
-    readings.prefetch((detector + prefetch_distance) * slabs)
-    correction(readings[detector * slabs], shadow.remove(detector), gain)
+  view = subset.views[place]
+  gain: Gain = i32((correction_scale << gain_bits) / (unit_weight * view.size * max_views))
+  corrections.set(place, view, detector => {
+    readings.prefetch(detector + prefetch_distance)
+    correction(readings[detector], shadow.remove(detector), gain)
   })
 }
 

@@ -1,6 +1,8 @@
 import random
-import ./geometry { View, one }
+import ./geometry { View, detector_count, one }
+import ./scan { Scan }
 import ./scanner
+import ./volume { depth }
 
 type SmallSize = Int where 1 <= it <= 9
 type FewSlices = Int where 1 <= it <= 18
@@ -68,12 +70,12 @@ test "a reconstruction agrees with the plain version" (
   seed: u32,
 ) {
   measured = random_scan(size, slices, angles, 16 + seed % 16, seed)
-  expect reconstruct(measured, 2) == plain_reconstruct(measured, 2)
+  expect reconstruct(Sinograms.of(measured), 2) == plain_reconstruct(measured, 2)
 }
 
 test "a reconstruction of several tiles agrees with the plain version" {
   measured = random_scan(258, 1, 5, each(25, 31), 1)
-  expect reconstruct(measured, 1) == plain_reconstruct(measured, 1)
+  expect reconstruct(Sinograms.of(measured), 1) == plain_reconstruct(measured, 1)
 }
 
 // A disc of papyrus, which has a denser spot in a different place in each slice.
@@ -118,14 +120,14 @@ test "readings that no volume could explain drive the estimate to its limits" {
   size = each(1, 6)
   (reading, density) = each((i32.min_value(), 0), (i32.max_value(), max_density))
   readings = List.filled(5 * detector_count(size), [reading; lanes])
-  estimate = reconstruct(Scan { size, slices: 1, angles: 5, readings }, 2)
+  estimate = reconstruct(Sinograms.of(Scan { size, slices: 1, angles: 5, readings }), 2)
   expect estimate.densities.all(found => found == density)
 }
 
 test "turns give the same volume, however they overlap" (seed: u32, threads: u8) {
-  measured = random_scan(4, 70, 5, 20, seed)
+  measured = Sinograms.of(random_scan(4, 70, 5, 20, seed))
   problem = Problem(measured)
-  var agenda = Agenda(problem, 3, 1 + threads % 6), begun = List<Turn>(), rng = random.new(seed)
+  var agenda = Agenda(measured, 3, 1 + threads % 6), begun = List<Turn>(), rng = random.new(seed)
   loop {
     if (begun.is_empty() or rng.chance(0.6)) and agenda.next() is some(turn) {
       begun.push(turn)

@@ -3,9 +3,9 @@ import parallel
 import random
 import cpu/simd512
 import ./geometry { Extent, View, all_views, detector_count, unit_weight }
-import ./passes { Sums }
-import ./scan { Scan }
+import ./passes { Beam, Sums }
 import ./series
+import ./sinograms { Sinogram, Sinograms }
 import ./slab { Slab }
 import ./volume { Volume, depth, lanes }
 
@@ -16,20 +16,25 @@ pub type Photons = Int where it >= 1
 const opaque_sum = 200_000.0 * F64(unit_weight)
 
 // A thread takes a few views at once, since each can use the tile that the last left in its cache.
-const views_per_chunk = 5
+const views_per_piece = 5
 
-pub fn scan(take volume: Volume, angles: Extent, photons: Photons, seed: u64) -> Scan {
+pub fn scan(take volume: Volume, angles: Extent, photons: Photons, seed: u64) -> Sinograms {
   (size, slices) = (volume.size, volume.slices)
   slabs = folded(volume)
   views = all_views(size, angles)
-  view_size = detector_count(size) * slabs.size
-  var readings = List.filled(angles * view_size, [i32(0); lanes])
-  readings.parallel_chunks(views_per_chunk * view_size, (start, edit chunk) => {
-    project(slabs, views[start / view_size..][..chunk.size / view_size], edit chunk)
-    add_noise(edit chunk, start / slabs.size, slices, photons, seed)
+  pieces = parallel.filled_by(angles.ceil_div(views_per_piece), number => {
+    beams = views.chunk_up_to(number, views_per_piece).map(view => Beam(view))
+    var piece = slabs.map(slab => project(slab, beams))
+    add_noise(edit piece, number * views_per_piece * detector_count(size), slices, photons, seed)
+    piece
   })
 
-  Scan { size, slices, angles, readings }
+  var by_slab = List.filled(slabs.size, Sinogram { views_per_piece, pieces: [] })
+  for piece in take pieces {
+    for number, readings in take piece { by_slab[number].pieces.push(readings) }
+  }
+
+  Sinograms { size, slices, angles, by_slab }
 }
 
 // This takes the volume, so that it's dropped before the readings need room.
@@ -40,21 +45,22 @@ fn folded(take volume: Volume) -> List<Slab> {
   )
 }
 
-fn project(slabs: [Slab], views: [View], edit readings: [Sums]) {
-  beams = views.map(view => passes.Beam(view))
-  for number, slab in slabs {
-    detectors = detector_count(slab.size)
-    for index, shadow in passes.project(slab, beams) {
-      for detector in 0..detectors {
-        readings[(index * detectors + detector) * slabs.size + number] = shadow.at(detector)
-      }
-    }
+// The sums by view and then by detector.
+simd fn project(slab: Slab, beams: [Beam]) -> List<Sums> {
+  simd512.enable()
+
+  var sums = List<Sums>()
+  sums.reserve(beams.size * detector_count(slab.size))
+  for shadow in passes.project(slab, beams) {
+    for detector in 0..detector_count(slab.size) { sums.push(shadow.at(detector)) }
   }
+
+  sums
 }
 
-// Turns the sums of the rays from `first_ray` on into what their detectors measure.
+// Turns each slab's sums of the rays from `first_ray` on into what their detectors measure.
 simd fn add_noise(
-  edit readings: [Sums],
+  edit by_slab: [List<Sums>],
   first_ray: Int,
   slices: Extent,
   photons: Photons,
@@ -64,11 +70,12 @@ simd fn add_noise(
 
   // The lanes after the last slice have no sum and no deviation, so they go on reading zero.
   var deviations = List.filled(depth(slices) * lanes, 0.0)
-  for ray in 0..readings.size / depth(slices) {
+  for ray in 0..by_slab[0].size {
     // Each ray has its own generator, so its noise doesn't depend on which thread takes it.
     var rng = random.stream(seed, first_ray + ray)
     for edit deviation in deviations[..slices] { deviation = rng.normal() }
-    for number, edit sums in readings.chunk(ray, depth(slices)) {
+    for number, edit readings in by_slab {
+      edit sums = readings[ray]
       drawn = deviations.chunk(number, lanes)
       if not estimate_readings(edit sums, photons, drawn) { measure_all(edit sums, photons, drawn) }
     }

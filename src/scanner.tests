@@ -2,13 +2,13 @@ fn cube() -> Volume { Volume.filled_by(8, 32, (_, _, _) => 2000) }
 
 // The spread of the readings of an empty scanner.
 fn noise(photons: Photons) -> F64 {
-  readings = scan(Volume.empty(8, 32), 10, photons, 1).readings
+  readings = scan(Volume.empty(8, 32), 10, photons, 1).joined().readings
   squares = readings.sum(block => block.sum(reading => F64(reading) * F64(reading)))
   (squares / F64(readings.size * lanes)).sqrt()
 }
 
 test "with enough light, a reading is the sum along its ray" {
-  readings = scan(cube(), 4, Int.max_value(), 1).readings
+  readings = scan(cube(), 4, Int.max_value(), 1).joined().readings
   central_ray_along_the_grid = detector_count(8) + detector_count(8) / 2
   expect readings[central_ray_along_the_grid * depth(32)] == [8 * 2000 * 128; lanes]
 }

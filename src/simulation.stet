@@ -4,9 +4,9 @@ import cli
 import ./alphabet { Letter }
 import ./geometry { Extent }
 import ./layout
-import ./scan { Scan }
 import ./scanner
 import ./scroll
+import ./sinograms { Sinograms }
 
 pub data Setup {
   text: Text?,                         // what to write, in letters and spaces
@@ -26,7 +26,7 @@ const sayings = "The gods are not to be feared and death is not to be dreaded "
   + "What is good is easy to get and what is terrible is easy to bear "
   + "Nothing is enough for one to whom enough is little"
 
-pub fn simulate_scan(setup: Setup) -> Scan {
+pub fn simulate_scan(setup: Setup) -> Sinograms {
   roll = scroll.Roll(setup.size, setup.slices, setup.seed)
   cells = if setup.text is some(text) {
     layout.wrap(layout.spell(text) else fail Unwritable.not_letters)

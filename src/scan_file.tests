@@ -1,0 +1,59 @@
+import random
+import ./scan { decode }
+
+// Each block's readings have a width of their own, since that decides how it's packed.
+fn random_scan(edit rng: random.Rng) -> Scan {
+  (size, slices, angles) = (1 + rng.below(4), 1 + rng.below(40), 1 + rng.below(3))
+  readings = List.filled_by(angles * detector_count(size) * depth(slices), _ => {
+    high = (1 << rng.below(32)) - 1
+    low = if rng.chance(0.5) { 0 } else { -high - 1 }
+    var block = [i32(0); 16]
+    for edit reading in block { reading = i32(rng.between(low, high)) }
+    block
+  })
+
+  Scan { size, slices, angles, readings }
+}
+
+fn encoded_in_pieces(scan: Scan) -> List<u8> {
+  var saved = List<u8>()
+  encode(Sinograms.of(scan), piece => saved.extend(piece))
+  saved
+}
+
+fn decoded_in_pieces(saved: [u8], piece_size: Int) -> Scan {
+  var decoder = Decoder(saved.size)
+  for piece in saved.chunks(piece_size) { decoder.add(piece) }
+  decoder.finish().joined()
+}
+
+test "a scan is saved and read in pieces just as it is whole" (seed: u64, piece_size: u8) {
+  var rng = random.new(seed)
+  scan = random_scan(edit rng)
+  expect encoded_in_pieces(scan) == scan.encode()
+  expect decoded_in_pieces(scan.encode(), 1 + Int(piece_size)) == scan
+}
+
+test "a scan of several pieces is too, with numbers of two bytes" {
+  scan = Scan { size: 1, slices: 1, angles: 1024, readings: List.filled(5 * 1024, [70_000; 16]) }
+  expect encoded_in_pieces(scan) == scan.encode()
+  expect decoded_in_pieces(scan.encode(), 1 << 16) == scan
+}
+
+test "damaged bytes are never read in pieces as anything but what they are whole" (seed: u64) {
+  var rng = random.new(seed)
+  saved = random_scan(edit rng).encode()
+  for _ in 0..20 {
+    var damaged = copy saved
+    at = [rng.below(16), rng.below(saved.size), saved.size - 1 - rng.below(4)][rng.below(3)]
+    match rng.below(4) {
+      0 => damaged[at] = u8(rng.below(256))
+      1 => damaged[at] ^= u8(1) << rng.below(8)
+      2 => damaged.insert(at + 1, u8(rng.below(256)))
+      else => damaged.truncate(at)
+    }
+
+    found = decoded_in_pieces(damaged, 1 + rng.below(300)) catch Unusual {} { continue }
+    expect decode(damaged) == found
+  }
+}

@@ -1,0 +1,47 @@
+// A scan, with each slab's readings kept together. A step of the reconstruction then reads them in
+// order, and they can be dropped as soon as their slab is finished.
+import ./geometry { Extent, detector_count }
+import ./passes { Sums }
+import ./scan { Scan }
+import ./volume { depth }
+
+// One slab's readings, by angle and then by detector. They stay in the pieces that they were made
+// in, which all have `views_per_piece` views, apart from the last.
+pub data Sinogram { views_per_piece: Extent, pieces: List<List<Sums>> }
+
+pub data Sinograms { size: Extent, slices: Extent, angles: Extent, by_slab: List<Sinogram> }
+  where by_slab.size == depth(slices)
+
+pub fn Sinogram.view(self, size: Extent, angle: Int) -> [Sums] {
+  @pieces[angle / @views_per_piece].chunk(angle % @views_per_piece, detector_count(size))
+}
+
+pub fn Sinograms.of(scan: Scan) -> Sinograms {
+  slabs = depth(scan.slices)
+  by_slab = List.filled_by(slabs, number => {
+    readings =
+      List.filled_by(scan.readings.size / slabs, ray => scan.readings[ray * slabs + number])
+    Sinogram { views_per_piece: scan.angles, pieces: [readings] }
+  })
+
+  Sinograms { size: scan.size, slices: scan.slices, angles: scan.angles, by_slab }
+}
+
+// The reverse of `of`.
+pub fn Sinograms.joined(self) -> Scan {
+  var readings = List<Sums>()
+  for angle in 0..@angles {
+    for detector in 0..detector_count(@size) {
+      for sinogram in @by_slab { readings.push(sinogram.view(@size, angle)[detector]) }
+    }
+  }
+
+  Scan { size: @size, slices: @slices, angles: @angles, readings }
+}
+
+test "each slab gets its own readings, and they join up again" {
+  readings = List.filled_by(3 * 5 * 2, block => [i32(block); 16])
+  scan = Scan { size: 1, slices: 17, angles: 3, readings }
+  expect Sinograms.of(scan).by_slab[1].view(1, 2).map(sums => sums[0]) == [21, 23, 25, 27, 29]
+  expect Sinograms.of(scan).joined() == scan
+}
