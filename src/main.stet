@@ -12,7 +12,7 @@ import ./reconstruction
 import ./scan
 import ./scan_file
 import ./sheet
-import ./simulation { Setup, Unwritable }
+import ./simulation { Setup, Simulation, Unwritable }
 import ./sinograms { Sinograms }
 import ./transcript
 
@@ -76,12 +76,14 @@ fn read_scroll(take measured: Sinograms, reading: Reading) {
 }
 
 // A device can only be saved to all at once.
-fn save_scan(path: Path, measured: Sinograms) {
+fn save_scan(path: Path, simulated: Simulation) {
   io.save_with(
     path,
-    add => scan_file.encode(measured, add),
+    add => simulated.encode(cores.count(), add),
   ) catch io.Error { reason: :invalid, .. } {
-    io.save(path, measured.joined().encode())
+    var saved = List<u8>()
+    simulated.encode(cores.count(), piece => saved.extend(piece))
+    io.save(path, saved)
   }
 }
 
@@ -110,8 +112,8 @@ fn refuse_same_file(first: cli.File?, second: cli.File?) {
 
 fn run(command: Command) {
   match command {
-    :demo(setup, reading) => read_scroll(simulation.simulate_scan(setup), reading)
-    :scan(file, setup) => save_scan(file.path(), simulation.simulate_scan(setup))
+    :demo(setup, reading) => read_scroll(Simulation(setup).scan(), reading)
+    :scan(file, setup) => save_scan(file.path(), Simulation(setup))
     :read(file, reading) => {
       refuse_same_file(file, reading.volume)
       refuse_same_file(file, reading.page)

@@ -97,7 +97,7 @@ fn largest_error(estimate: Volume, truth: Volume) -> Int {
 
 test "more rounds bring the estimate closer, until ink stands out" {
   truth = spotted_disc()
-  measured = scanner.scan(truth, 30, Int.max_value(), 1)
+  measured = scanner.Scanner(truth, 30, Int.max_value(), 1).scan()
   errors = [1, 10, 100].map(rounds => largest_error(reconstruct(measured, rounds), truth))
   expect errors[0] > errors[1] > errors[2]
   expect errors[2] < (2240 - 2000) / 2  // Every voxel is on the right side of halfway.
@@ -105,7 +105,7 @@ test "more rounds bring the estimate closer, until ink stands out" {
 
 test "a scan of nothing gives an empty volume" {
   empty = Volume.empty(9, 2)
-  expect reconstruct(scanner.scan(empty, 5, Int.max_value(), 1), 3) == empty
+  expect reconstruct(scanner.Scanner(empty, 5, Int.max_value(), 1).scan(), 3) == empty
 }
 
 test "a round uses each angle once" {

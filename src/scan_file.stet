@@ -1,5 +1,6 @@
-// Writes and reads the bytes of `Scan.encode` in pieces, so that a large scan isn't held twice.
+// Writes and reads the bytes of `Scan.encode` in pieces, so that they're never all held at once.
 import bytes
+import parallel
 import ./geometry { Extent, detector_count }
 import ./passes { Sums }
 import ./scan { Scan }
@@ -14,33 +15,47 @@ const record_start: List<u8> =
 // A list's count is written as an integer is, with these bits set in its first byte.
 const list_kind: u8 = 0b0110_0000
 
-// Passes `add` the bytes, a view at a time.
-pub fn encode<E>(scan: Sinograms, add: fn([u8]) fails E) {
-  var count = bytes.encode<Int>(scan.angles * detector_count(scan.size) * depth(scan.slices))
+// A block of readings takes at least this many bytes. It and the header take less than the other.
+const min_block_bytes = 17
+const max_part_bytes = 128
+
+pub data Shape { size: Extent, slices: Extent, angles: Extent }
+
+// Passes `add` the bytes of a scan that comes in `pieces` pieces. Each has every slab's readings
+// for the next run of rays. They're made and encoded `at_once` at a time, on all cores.
+pub fn encode<E>(
+  shape: Shape,
+  pieces: Int,
+  at_once: Int,
+  piece: pure fn(Int) -> List<List<Sums>>,
+  add: fn([u8]) fails E,
+) {
+  require at_once >= 1
+
+  var count = bytes.encode<Int>(shape.angles * detector_count(shape.size) * depth(shape.slices))
   count[0] |= list_kind
-  add(record_start + bytes.encode<Int>(scan.slices) + count)
-
-  var piece = List<u8>()
-  for angle in 0..scan.angles {
-    piece.clear()
-    views = scan.by_slab.map(sinogram => sinogram.view(scan.size, angle))
-    for detector in 0..detector_count(scan.size) {
-      for view in views { bytes.encode_to(view[detector], edit piece) }
-    }
-
-    add(piece)
+  add(record_start + bytes.encode<Int>(shape.slices) + count)
+  for first in 0..pieces by at_once {
+    batch = parallel.filled_by(min(at_once, pieces - first), k => encoded(piece(first + k)))
+    for saved in batch { add(saved) }
   }
 
-  add(bytes.encode<Int>(scan.angles) + bytes.encode<Int>(scan.size))
+  add(bytes.encode<Int>(shape.angles) + bytes.encode<Int>(shape.size))
+}
+
+fn encoded(by_slab: [List<Sums>]) -> List<u8> {
+  var saved = List<u8>()
+  saved.reserve(by_slab[0].size * by_slab.size * max_part_bytes)
+  for ray in 0..by_slab[0].size {
+    for readings in by_slab { bytes.encode_to(readings[ray], edit saved) }
+  }
+
+  saved
 }
 
 // The bytes aren't laid out as `encode` writes them. They may still be a scan that `scan.decode`
 // accepts.
 pub type Unusual {}
-
-// A block of readings takes at least this many bytes. It and the header take less than the other.
-const min_block_bytes = 17
-const max_part_bytes = 128
 
 // Decodes a file of `file_size` bytes as they come. `slices` is none until the header has been
 // read.

@@ -15,9 +15,18 @@ fn random_scan(edit rng: random.Rng) -> Scan {
   Scan { size, slices, angles, readings }
 }
 
-fn encoded_in_pieces(scan: Scan) -> List<u8> {
+// Each view is a piece.
+fn encoded_in_pieces(scan: Scan, at_once: Int) -> List<u8> {
+  by_slab = Sinograms.of(scan).by_slab
   var saved = List<u8>()
-  encode(Sinograms.of(scan), piece => saved.extend(piece))
+  encode(
+    Shape { size: scan.size, slices: scan.slices, angles: scan.angles },
+    scan.angles,
+    at_once,
+    angle => by_slab.map(sinogram => copy sinogram.view(scan.size, angle)),
+    piece => saved.extend(piece),
+  )
+
   saved
 }
 
@@ -30,13 +39,13 @@ fn decoded_in_pieces(saved: [u8], piece_size: Int) -> Scan {
 test "a scan is saved and read in pieces just as it is whole" (seed: u64, piece_size: u8) {
   var rng = random.new(seed)
   scan = random_scan(edit rng)
-  expect encoded_in_pieces(scan) == scan.encode()
+  expect encoded_in_pieces(scan, 1 + rng.below(4)) == scan.encode()
   expect decoded_in_pieces(scan.encode(), 1 + Int(piece_size)) == scan
 }
 
 test "a scan of several pieces is too, with numbers of two bytes" {
   scan = Scan { size: 1, slices: 1, angles: 1024, readings: List.filled(5 * 1024, [70_000; 16]) }
-  expect encoded_in_pieces(scan) == scan.encode()
+  expect encoded_in_pieces(scan, 7) == scan.encode()
   expect decoded_in_pieces(scan.encode(), 1 << 16) == scan
 }
 

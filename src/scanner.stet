@@ -2,8 +2,9 @@
 import parallel
 import random
 import cpu/simd512
-import ./geometry { Extent, View, all_views, detector_count, unit_weight }
+import ./geometry { Extent, View, detector_count, unit_weight }
 import ./passes { Beam, Sums }
+import ./scan_file
 import ./series
 import ./sinograms { Sinogram, Sinograms }
 import ./slab { Slab }
@@ -18,31 +19,53 @@ const opaque_sum = 200_000.0 * F64(unit_weight)
 // A thread takes a few views at once, since each can use the tile that the last left in its cache.
 const views_per_piece = 5
 
-pub fn scan(take volume: Volume, angles: Extent, photons: Photons, seed: u64) -> Sinograms {
-  (size, slices) = (volume.size, volume.slices)
-  slabs = folded(volume)
-  views = all_views(size, angles)
-  pieces = parallel.filled_by(angles.ceil_div(views_per_piece), number => {
-    beams = views.chunk_up_to(number, views_per_piece).map(view => Beam(view))
-    var piece = slabs.map(slab => project(slab, beams))
-    add_noise(edit piece, number * views_per_piece * detector_count(size), slices, photons, seed)
-    piece
-  })
-
-  var by_slab = List.filled(slabs.size, Sinogram { views_per_piece, pieces: [] })
-  for piece in take pieces {
-    for number, readings in take piece { by_slab[number].pieces.push(readings) }
-  }
-
-  Sinograms { size, slices, angles, by_slab }
+// A volume that's ready to be scanned.
+pub type Scanner {
+  size: Extent,
+  slices: Extent,
+  angles: Extent,
+  photons: Photons,
+  seed: u64,
+  slabs: List<Slab>,
 }
 
 // This takes the volume, so that it's dropped before the readings need room.
-fn folded(take volume: Volume) -> List<Slab> {
-  parallel.filled_by(
+pub fn Scanner.new(take volume: Volume, angles: Extent, photons: Photons, seed: u64) -> Scanner {
+  slabs = parallel.filled_by(
     depth(volume.slices),
     number => Slab.of(volume.size, volume.slab_slices(number)),
   )
+
+  Scanner { size: volume.size, slices: volume.slices, angles, photons, seed, slabs }
+}
+
+pub fn Scanner.scan(self) -> Sinograms {
+  var by_slab = List.filled(@slabs.size, Sinogram { views_per_piece, pieces: [] })
+  for piece in take parallel.filled_by(@pieces(), number => @piece(number)) {
+    for number, readings in take piece { by_slab[number].pieces.push(readings) }
+  }
+
+  Sinograms { size: @size, slices: @slices, angles: @angles, by_slab }
+}
+
+// Passes `add` the bytes of that scan's file, as they're measured.
+pub fn Scanner.encode<E>(self, threads: Int, add: fn([u8]) fails E) {
+  shape = scan_file.Shape { size: @size, slices: @slices, angles: @angles }
+  scan_file.encode(shape, @pieces(), threads, number => @piece(number), add)
+}
+
+fn Scanner.pieces(self) -> Int { @angles.ceil_div(views_per_piece) }
+
+// Each slab's readings, for the views of one piece.
+fn Scanner.piece(self, number: Int) -> List<List<Sums>> {
+  first = number * views_per_piece
+  beams = List.filled_by(
+    min(views_per_piece, @angles - first),
+    k => Beam(View(@size, first + k, @angles)),
+  )
+  var by_slab = @slabs.map(slab => project(slab, beams))
+  add_noise(edit by_slab, first * detector_count(@size), @slices, @photons, @seed)
+  by_slab
 }
 
 // The sums by view and then by detector.

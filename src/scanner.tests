@@ -1,3 +1,7 @@
+fn scan(take volume: Volume, angles: Extent, photons: Photons, seed: u64) -> Sinograms {
+  Scanner(volume, angles, photons, seed).scan()
+}
+
 fn cube() -> Volume { Volume.filled_by(8, 32, (_, _, _) => 2000) }
 
 // The spread of the readings of an empty scanner.
@@ -21,6 +25,13 @@ test "a hundred times the photons give a tenth of the noise" {
 test "the seed chooses the noise" {
   expect scan(cube(), 3, 1000, 1) == scan(cube(), 3, 1000, 1)
   expect scan(cube(), 3, 1000, 1) != scan(cube(), 3, 1000, 2)
+}
+
+test "a scan that's saved as it's measured is the same scan" {
+  scanner = Scanner(cube(), each(1, 5, 12), 1000, 1)
+  var saved = List<u8>()
+  scanner.encode(each(1, 2, 64), piece => saved.extend(piece))
+  expect saved == scanner.scan().joined().encode()
 }
 
 test "the darkest and brightest readings fit" {

@@ -1,10 +1,9 @@
-// Invents a scroll and scans it. The scroll and its text are dropped here, and only the scan
-// leaves.
+// Invents a scroll and scans it. The scroll and its text stay here, and only the scan leaves.
 import cli
 import ./alphabet { Letter }
 import ./geometry { Extent }
 import ./layout
-import ./scanner
+import ./scanner { Scanner }
 import ./scroll
 import ./sinograms { Sinograms }
 
@@ -26,7 +25,17 @@ const sayings = "The gods are not to be feared and death is not to be dreaded "
   + "What is good is easy to get and what is terrible is easy to bear "
   + "Nothing is enough for one to whom enough is little"
 
-pub fn simulate_scan(setup: Setup) -> Sinograms {
+// A scroll in the scanner, which gives nothing but its scan.
+pub type Simulation { scanner: Scanner }
+
+pub fn Simulation.scan(take self) -> Sinograms { @scanner.scan() }
+
+// Passes `add` the bytes of the scan's file.
+pub fn Simulation.encode<E>(self, threads: Int, add: fn([u8]) fails E) {
+  @scanner.encode(threads, add)
+}
+
+pub fn Simulation.new(setup: Setup) -> Simulation {
   roll = scroll.Roll(setup.size, setup.slices, setup.seed)
   cells = if setup.text is some(text) {
     layout.wrap(layout.spell(text) else fail Unwritable.not_letters)
@@ -38,7 +47,7 @@ pub fn simulate_scan(setup: Setup) -> Sinograms {
     fail Unwritable.too_long(needed: cells.size, capacity: roll.capacity())
   }
 
-  scanner.scan(roll.written(cells), setup.angles, setup.photons, setup.seed)
+  Simulation { scanner: Scanner(roll.written(cells), setup.angles, setup.photons, setup.seed) }
 }
 
 // As many whole words of the sayings as there's room for.

@@ -27,7 +27,7 @@ pub fn Sinograms.of(scan: Scan) -> Sinograms {
   Sinograms { size: scan.size, slices: scan.slices, angles: scan.angles, by_slab }
 }
 
-// The reverse of `of`.
+// The reverse of `of`, for tests to compare with.
 pub fn Sinograms.joined(self) -> Scan {
   var readings = List<Sums>()
   for angle in 0..@angles {
