@@ -61,7 +61,8 @@ fn read_scroll(take measured: Sinograms, reading: Reading) {
 
   // Only files that exist can be compared, so this has to come after that save.
   refuse_same_file(reading.volume, reading.page)
-  unrolled = page.unroll(volume)
+  (unrolled, fingerprint) =
+    parallel.both_complete(() => page.unroll(volume), () => pgm.volume_fingerprint(volume))
   if reading.page is some(file) { io.save(file.path(), pgm.page_file(unrolled)) }
 
   lines = ink.lines(unrolled)
@@ -69,7 +70,7 @@ fn read_scroll(take measured: Sinograms, reading: Reading) {
   io.write_stdout("""
     {picture.draw(lines, cells)}
     text: {transcript.words(cells)}
-    volume: {pgm.volume_fingerprint(volume)}
+    volume: {fingerprint}
     page: {pgm.page_fingerprint(unrolled)}
 
     """)
