@@ -29,16 +29,29 @@ volume and of the page, as `--volume` and `--page` would save them.
     tmp/scroll read tmp/a.scan --threads 1 --volume tmp/slices.pgm --page tmp/page.pgm
     tmp/scroll demo --help
 
-The default scroll takes about 0.3 s on four cores or 0.8 s on one, in 13 MB. A wider one needs more
-angles, about three for every four voxels across, and a much wider one needs more photons too. The
-exit code is 1 if the sheet can't be followed, and 2 for a bad option or file.
+A wider scroll needs more angles, about three for every four voxels across, and a much wider one
+needs more photons too. The exit code is 1 if the sheet can't be followed, and 2 for a bad option or
+file.
+
+## Speed
+These are for a 2.3 GHz processor with AVX-512. With only AVX2, it takes about 1.6 times as long.
+slow/batch.sh times a batch of both shapes.
+
+| | Four cores | One thread |
+|-|-|-|
+| The default scroll | 0.08 s, 12 MB | 0.2 s, 10 MB |
+| Scanning one of 96 slices, 256 across, from 200 angles | 0.1 s, 28 MB | 0.3 s, 28 MB |
+| Reading that scan | 0.7 s, 47 MB | 2.5 s, 37 MB |
+
+The reconstruction uses at most one thread for every 16 slices.
 
 ## How it works
 | Step | In src/ | |
 |-|-|-|
-| Invent and scan | scroll, scanner | A bent, blotchy spiral, with ink that's 12% denser. The noise is that of counting photons. |
-| The two passes | geometry, passes | A parallel beam, with Joseph's weights as integers. Each weight is worked out when it's needed, and applied to 16 slices at a time. |
-| Reconstruct | reconstruction | Projects and corrects four angles at a time, in 12-bit densities that can't go negative. |
+| Invent and scan | scroll, scanner | A bent, blotchy spiral, with ink that's 12% denser. The noise is that of counting photons. Quick series estimate each voxel and reading, and the exact formula decides those that are too close to call. |
+| Save a scan | scan, scan_file | It's written as it's measured, and read in pieces. |
+| The two passes | geometry, slab, passes | A parallel beam, with Joseph's weights as integers. Each weight is worked out when it's needed, and applied to 32 voxels at a time: a slab of 16 slices, folded in half. |
+| Reconstruct | sinograms, reconstruction | Projects and corrects four angles at a time, in 12-bit densities that can't go negative. Each slab is reconstructed by itself. |
 | Unroll | sheet, page | Walks along the sheet in the middle slices, and tracks it up and down from there. |
 | Read | ink, transcript, picture | Subtracts the bare sheet, and matches the letters A to Z. |
 
@@ -47,10 +60,11 @@ how dense its ink is. The scan is simulated with the same weights that reconstru
 than a real one.
 
 ## What's proved
-- A saved scan reads back as exactly the same scan.
+- A scan that's encoded and decoded whole reads back as exactly the same scan. The command does both
+  in pieces, and that it gets the same bytes and the same scan that way is only tested.
 - In one view, a voxel has no weight except for the two rays on either side of it, and a ray has none
   except for two neighboring voxels in each row, or in each column if it crosses those more steeply.
-  That the passes pick those two is only tested.
+  That the passes pick those two, and work out the same weights, is only tested.
 
 ## What the compiler enforces
 - No two threads write the same place.
@@ -59,12 +73,17 @@ than a real one.
 
 ## What's only tested
 - Each pass equals a slow version that applies every weight one at a time, in the other direction.
+- The update rule, the tracking of the sheet and the matching of letters each equal a plain version.
+- The estimated voxels and readings equal what the exact formulas give.
 - The scan, the volume and the page are the same bytes with `--threads` 1, 2, 3 and 64, and the
-  default scroll's fingerprints never change.
+  results for the default scroll and for some awkward ones are still those of the first version.
 - Words come back as written, and a blank sheet gives none. With more noise, letters become `?` and
   not other letters. That's a statistical judgment, tried on fixed seeds, and not a guarantee.
 - The size, the slices and the angles each work at their limit of 1,024. All three at once haven't
-  been tried. slow/widest.sh reads the widest scroll, in about a minute.
+  been tried. slow/widest.sh reads the widest scroll, in about 20 s.
+
+Run the scripts with `stet test --thorough --scripts`. Without `--thorough` they get a development
+build, which does vector code a lane at a time, and may be too slow for test/large.sh.
 
 Indexes and overflow are checked as the program runs, wherever the compiler hasn't ruled them out.
 So is the rule that a page covers the whole sheet, which is judged in the middle slices.
