@@ -102,7 +102,7 @@ inline fn trace_columns(edit run: [Column], subset: Subset, x: Int, y: Int) {
   }
 
   for at in 0..run.size {
-    // The invariants here and in `gather_rays` remove overflow guards.
+    // This removes an overflow guard.
     invariant every k in 0..vector_taps {
       -(1 << 28) - at * one <= positions[k] <= (1 << 28) + at * one
     }
@@ -156,8 +156,6 @@ pub inline fn back_project(
 inline fn gather_rays(pairs: [i16], column: Column, line: Int, base: Base) -> [Sums; 2] {
   var front = [i32(base); lanes], back = [i32(base); lanes]
   for number in 0..max_views {
-    invariant every k in 0..lanes { is_below(front[k], number) and is_below(back[k], number) }
-
     tap = line * max_views + number
     at = Int(column.pairs[tap])
 
@@ -176,8 +174,4 @@ inline fn gather_rays(pairs: [i16], column: Column, line: Int, base: Base) -> [S
   }
 
   [front, back]
-}
-
-spec fn is_below(sum: i32, views: Int) -> Bool {
-  -views * 2 * max_fine_weight * 32_768 <= sum <= views * 2 * max_fine_weight * 32_767 + 32_768
 }

@@ -113,8 +113,6 @@ inline fn Path.trace(edit self, beam: Beam, grid: Grid, beyond: Int, first: Int,
       -(vector + 2) * max_cells <= passed[k] <= (vector + 2) * (max_cells + 1)
     }
 
-    invariant every k in 0..vector_taps { 0 <= lines[k] <= max_side + (vector + 1) * vector_lines }
-
     // A ray that's outside the tile reads its border.
     var cells = [i16(0); vector_taps]
     for k in 0..vector_taps { cells[k] = min(max(passed[k], 0), i16(grid.length + border)) }
@@ -191,8 +189,6 @@ simd fn gather(
 
   var sums = [[i32(0); lanes]; 2 * bundle]
   for line in 0..count {
-    invariant every row in 0..2 * bundle { is_within(sums[row], line) }
-
     for row in 0..2 * bundle {
       invariant every other in 0..2 * bundle {
         is_within(sums[other], if other < row { line + 1 } else { line })
