@@ -6,12 +6,22 @@ type SmallSize = Int where 1 <= it <= 9
 type FewSlices = Int where 1 <= it <= 35
 type FewAngles = Int where 1 <= it <= 12
 
-// Visits every entry of the projection matrix, one at a time.
+// A wider slice has too many entries to visit, so only a voxel's six nearest rays are tried there.
+// `a_voxel_meets_two_rays` proves that the rest have no weight.
+const max_size_in_full = 258
+
+fn rays_to_try(view: View, x: Int, y: Int) -> (Int, Int) {
+  (near, count) = (view.position(x, y) / one, detector_count(view.size))
+  if view.size <= max_size_in_full { (0, count) } else { (near - 2, near + 4) }
+}
+
+// Visits the entries of the projection matrix, one at a time.
 fn each_weight(size: Int, views: [View], visit: fn(Int, Int, Int, Int)) {
   for y in 0..size {
     for x in 0..size {
       for index, view in views {
-        for detector in 0..detector_count(size) {
+        (first, end) = rays_to_try(view, x, y)
+        for detector in first..end {
           weight = view.weight(x, y, detector)
           if weight != 0 { visit(x, y, index * detector_count(size) + detector, weight) }
         }
@@ -85,6 +95,36 @@ test "projecting a slice of the usual size agrees with the slow version" {
 test "projecting a slice of several tiles agrees with the slow version" {
   volume = random_volume(258, 1, 1)
   views = [View(258, each(7, 88), 100)]
+  expect fast_project(volume, views) == slow_project(volume, views)
+}
+
+// Along both diagonals and both axes, a ray can run down a seam or through a corner of four tiles.
+// The finest angles beside those cross a seam as slowly as any can.
+fn seam_views(size: Int, beside: Int) -> List<View> {
+  [0, 256, 512, 768].map(angle => View(size, (angle + beside).floor_mod(1024), 1024))
+}
+
+// 129 fills one tile's width, 131 has two tiles side by side, 257 fills two, and 259 has six.
+test "projecting agrees with the slow version at the seams between tiles" {
+  set_time_limit(120s)
+  size = each(129, 131, 257, 259)
+  (volume, views) = (random_volume(size, 2, 1), seam_views(size, each(-1, 0, 1)))
+  expect fast_project(volume, views) == slow_project(volume, views)
+}
+
+// The narrowest odd slice that has a tile with neighbors on every side.
+const surrounding_size = 517
+
+expect Slab.empty(surrounding_size).tiles.any(tile => {
+  radius = surrounding_size / 2
+  (tile.left > -radius and tile.left + tile.width <= radius)
+    and (tile.top > 0 and tile.top + tile.height <= radius)
+})
+
+test "projecting agrees with the slow version where a tile has neighbors on every side" {
+  set_time_limit(120s)
+  volume = random_volume(surrounding_size, 1, 1)
+  views = seam_views(surrounding_size, each(0, 77))
   expect fast_project(volume, views) == slow_project(volume, views)
 }
 
@@ -176,6 +216,20 @@ test "back-projecting a slice of the usual size agrees with the slow version" {
 
 test "back-projecting a slice of several tiles agrees with the slow version" {
   views = [View(258, each(7, 88), 100)]
+  corrections = random_corrections(views, 1, 1)
+  expect fast_back_project(corrections, views, 1) == slow_back_project(corrections, views, 1)
+}
+
+test "back-projecting agrees with the slow version at the seams between tiles" {
+  set_time_limit(120s)
+  views = seam_views(each(129, 131, 257, 259), each(-1, 0, 1))
+  corrections = random_corrections(views, 2, 1)
+  expect fast_back_project(corrections, views, 2) == slow_back_project(corrections, views, 2)
+}
+
+test "back-projecting agrees with the slow version where a tile has neighbors on every side" {
+  set_time_limit(120s)
+  views = seam_views(surrounding_size, each(0, 77))
   corrections = random_corrections(views, 1, 1)
   expect fast_back_project(corrections, views, 1) == slow_back_project(corrections, views, 1)
 }

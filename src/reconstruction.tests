@@ -78,6 +78,14 @@ test "a reconstruction of several tiles agrees with the plain version" {
   expect reconstruct(Sinograms.of(measured), 1) == plain_reconstruct(measured, 1)
 }
 
+// Eight angles include the axes and the diagonals. The second round starts from the shadows that
+// the first one left.
+test "two rounds on an odd slice of several tiles agree with the plain version" {
+  set_time_limit(120s)
+  measured = random_scan(each(131, 259), 1, 8, 25, 1)
+  expect reconstruct(Sinograms.of(measured), 2) == plain_reconstruct(measured, 2)
+}
+
 // A disc of papyrus, which has a denser spot in a different place in each slice.
 fn spotted_disc() -> Volume {
   Volume.filled_by(16, 3, (x, y, z) => {

@@ -27,6 +27,18 @@ test "the parts of a side cover it, within their limit" {
   expect even_parts(131, 65) == [(0, 43), (43, 44), (87, 44)]
 }
 
+test "the parts of every side follow one another to its end" {
+  for total in 1..=max_extent + 1 {
+    var end = 0
+    for (start, length) in even_parts(total, max_side) {
+      expect start == end and 1 <= length <= max_side
+      end += length
+    }
+
+    expect end == total
+  }
+}
+
 test "a slab unfolds to the slices that were folded" {
   (size, slices) = (each(1, 2, 7, 8, 40), each(1, 5, 16))
   volume = Volume.filled_by(size, slices, (x, y, z) => i16(x + 41 * y + 150 * z))
@@ -35,8 +47,16 @@ test "a slab unfolds to the slices that were folded" {
   expect unfolded == volume
 }
 
+test "a slab of several tiles does too" {
+  size = each(130, 131, 516, 517)
+  volume = Volume.filled_by(size, 2, (x, y, z) => i16(1 + (x + 613 * y + 150 * z) % 4093))
+  var unfolded = Volume.empty(size, 2)
+  Slab.of(size, volume.densities).unfold(edit unfolded.densities)
+  expect unfolded == volume
+}
+
 test "trimming leaves just the voxels" {
-  size = each(1, 2, 7, 8, 258)
+  size = each(1, 2, 7, 8, 258, 259, 516)
   var slab = Slab.empty(size)
   for edit tile in slab.tiles {
     for row in 0..tile.height {
