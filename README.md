@@ -75,8 +75,9 @@ than a real one.
 - Each pass equals a slow version that applies every weight one at a time, in the other direction.
 - The update rule, the tracking of the sheet and the matching of letters each equal a plain version.
 - The estimated voxels and readings equal what the exact formulas give.
-- The scan, the volume and the page are the same bytes with `--threads` 1, 2, 3 and 64, and the
-  results for the default scroll and for some awkward ones are still those of the first version.
+- The scan, the volume and the page are the same bytes when they're scheduled for 1 to 7, 16, 63, 64
+  or 65 threads, on scrolls of up to 64 slabs or six tiles. The results for the default scroll and
+  for some awkward ones are still those of the first version.
 - Words come back as written, and a blank sheet gives none. With more noise, letters become `?` and
   not other letters. That's a statistical judgment, tried on fixed seeds, and not a guarantee.
 - The size, the slices and the angles each work at their limit of 1,024. All three at once haven't
