@@ -80,6 +80,8 @@ than a real one.
   for some awkward ones are still those of the first version.
 - Words come back as written, and a blank sheet gives none. With more noise, letters become `?` and
   not other letters. That's a statistical judgment, tried on fixed seeds, and not a guarantee.
+- The projection matrix is never stored: test/memory.sh gives each command too little room for it.
+  That takes GNU time, and is reported as skipped without it.
 - The size, the slices and the angles each work at their limit of 1,024. All three at once haven't
   been tried. slow/widest.sh reads the widest scroll, in about 20 s.
 
