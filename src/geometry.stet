@@ -30,6 +30,7 @@ pub type View {
   pub readonly reach: Component,
   pub readonly gain: Gain,
 } where reach == max(cos, sin) and reach > 0
+  claim @gain == ((unit_weight * one) << 16) / (@reach * @reach)
 
 // The angles cover half a turn from -45°, so that the longer of cos and sin is always positive.
 pub fn View.new(size: Extent, angle: Int, angles: Extent) -> View {
@@ -68,7 +69,29 @@ pub inline fn View.weight_at(self, distance: Int) -> Weight {
 
 // One entry of the projection matrix.
 pub fn View.weight(self, x: Int, y: Int, detector: Int) -> Weight {
+  claim result == @entry(x - @size / 2, y - @size / 2, detector)
+
   @weight_at((@position(x, y) - detector * one).abs())
+}
+
+// `position`, `weight_at` and `weight` for claims: exact, and with places counted from the axis.
+pub spec fn View.center(self, x: Int, y: Int) -> Int {
+  x * @cos + y * @sin + detector_count(@size) / 2 * one
+}
+
+pub spec fn View.share(self, offset: Int) -> Int {
+  claim if offset.abs() >= @reach { result == 0 }
+
+  (max(@reach - offset.abs(), 0) * @gain + (1 << 15)) / (1 << 16)
+}
+
+pub spec fn View.entry(self, x: Int, y: Int, detector: Int) -> Int {
+  @share(@center(x, y) - detector * one)
+}
+
+// This is why a slab can be folded.
+pub proof fn opposites_have_one_weight(view: View, x: Int, y: Int, detector: i32) {
+  claim view.entry(-x, -y, opposite(view.size, detector)) == view.entry(x, y, detector)
 }
 
 // The passes only look at two entries in each line. These two lemmas say that the rest are zero.

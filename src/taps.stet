@@ -27,6 +27,17 @@ inline fn widened(k: Int, half: Int) -> Int { k / 4 * 8 + half * 4 + k % 4 }
 // The line of the tap in this lane. In this order, the taps of a widened vector go line by line.
 inline fn line_of(k: Int) -> Int { k % 8 / 4 * 4 + k / 8 }
 
+// The lane of a tap, if they're numbered line by line.
+spec fn lane_of(tap: Int) -> Int {
+  claim if 0 <= tap < vector_taps {
+    0 <= result < vector_taps
+      and result % taps_per_line == tap % taps_per_line
+      and line_of(result) == tap / taps_per_line
+  }
+
+  tap % 16 / 4 * 8 + tap / 16 * 4 + tap % 4
+}
+
 // What `View.weight_at` needs, for each tap's view. The far one of a tap is out of reach until the
 // gap is wider than `slack`.
 type Reach = u16 where it <= one
@@ -38,13 +49,64 @@ data Kernel {
   gains: [FineGain; vector_taps] = [0; vector_taps],
 }
 
+spec fn Kernel.holds(self, k: Int, view: View, spacing: Int) -> Bool {
+  0 <= k < vector_taps
+    and @reaches[k] == view.reach
+    and @slacks[k] == spacing - view.reach
+    and @gains[k] == fineness * view.gain
+}
+
 // Gives a view to the tap with this number in each line. Its two are `spacing` apart.
 fn Kernel.set(edit self, number: Int, view: View, spacing: Int) {
+  proved require 0 <= number < taps_per_line
+  claim every k in 0..vector_taps {
+    if k % taps_per_line == number {
+      @holds(k, view, spacing)
+    } else {
+      @reaches[k] == (old @reaches)[k]
+        and @slacks[k] == (old @slacks)[k]
+        and @gains[k] == (old @gains)[k]
+    }
+  }
+
   for k in number..vector_taps by taps_per_line {
+    invariant every j in 0..vector_taps {
+      if j < k and j % taps_per_line == number {
+        @holds(j, view, spacing)
+      } else {
+        @reaches[j] == (old @reaches)[j]
+          and @slacks[j] == (old @slacks)[j]
+          and @gains[j] == (old @gains)[j]
+      }
+    }
+
     @reaches[k] = u16(view.reach)
     @slacks[k] = u16(spacing - view.reach)
     @gains[k] = u16(fineness * view.gain)
   }
+}
+
+// The two weights of the tap in lane k, in 32nds and not yet rounded.
+spec fn Kernel.near(self, k: Int, gap: Gap) -> FineWeight {
+  require 0 <= k < vector_taps
+
+  fine_weight(@reaches[k].saturating_sub(u16(gap)), @gains[k])
+}
+
+spec fn Kernel.far(self, k: Int, gap: Gap) -> FineWeight {
+  require 0 <= k < vector_taps
+
+  fine_weight(u16(gap).saturating_sub(@slacks[k]), @gains[k])
+}
+
+// Rounding twice, in 16 bits, gives exactly the matrix's weights.
+pub proof fn vector_weights_are_exact(kernel: Kernel, k: Int, view: View, spacing: Int, gap: Gap) {
+  require kernel.holds(k, view, spacing), gap <= spacing
+  claim whole_weight(kernel.near(k, gap)) == view.share(gap)
+  claim whole_weight(kernel.far(k, gap)) == view.share(gap - spacing)
+
+  prove kernel.near(k, gap) == max(view.reach - gap, 0) * view.gain / 2048
+  prove kernel.far(k, gap) == max(view.reach - (spacing - gap), 0) * view.gain / 2048
 }
 
 // Writes the near and the far weight of each tap, line by line, as `rounded` makes them.
@@ -55,6 +117,11 @@ inline fn Kernel.weigh<W: Plain>(
   rounded: fn(FineWeight) -> W,
 ) {
   require weights.size == 2 * vector_taps
+  claim every tap in 0..vector_taps {
+    k = lane_of(tap)
+    identical(weights[2 * tap], rounded(@near(k, gaps[k])))
+      and identical(weights[2 * tap + 1], rounded(@far(k, gaps[k])))
+  }
 
   var near = [rounded(0); vector_taps], far = copy near
   for k in 0..vector_taps {
@@ -80,4 +147,8 @@ inline fn whole_weight(fine: FineWeight) -> VectorWeight {
   i16((i32(fine) * (1 << (15 - fine_bits)) + (1 << 14)) >> 15)
 }
 
-inline fn whole_fine_weight(fine: FineWeight) -> FineWeight { (fine + fineness / 2) & -fineness }
+inline fn whole_fine_weight(fine: FineWeight) -> FineWeight {
+  claim result == fineness * whole_weight(fine)
+
+  (fine + fineness / 2) & -fineness
+}
