@@ -13,6 +13,8 @@ type Cells = i16 where -max_cells <= it <= max_cells
 data Step { cells: Cells, gap: Gap }
 
 inline fn Step.of(distance: Int, reach: Int) -> Step {
+  claim if reach > 0 { is_split(distance, reach, result.cells, result.gap) }
+
   cells: Cells = i16(distance.floor_div(reach))
   Step { cells, gap: i16(distance - Int(cells) * reach) }
 }
@@ -23,6 +25,11 @@ inline fn Step.cells_passed(self, gap: Gap, reach: i16) -> i16 {
 }
 
 inline fn Step.move_gaps(self, edit gaps: [Gap; vector_taps], reach: i16) {
+  claim every k in 0..vector_taps {
+    gap = (old gaps)[k] + @gap
+    gaps[k] == if gap >= reach { gap - reach } else { gap }
+  }
+
   for k in 0..vector_taps {
     gap = gaps[k] + @gap
     gaps[k] = if gap >= reach { gap - reach } else { gap }
@@ -32,32 +39,46 @@ inline fn Step.move_gaps(self, edit gaps: [Gap; vector_taps], reach: i16) {
 // A view's rays are taken by rows or by columns, whichever they cross more steeply, so that only
 // two cells in each line can have any weight.
 pub type Beam {
-  view: View,
+  pub readonly view: View,
   kernel: Kernel,
   slant: Component,                    // how much further along the detectors each line is
   step: Step,                          // how far a ray moves in a vector's worth of lines
   spread_cells: [Cells; vector_taps],  // a bundle's first crossings, less the very first
   spread_gaps: [Gap; vector_taps],
 }
+  claim @slant == if @view.cos == @view.reach { @view.sin } else { @view.cos }
+  claim is_split(-vector_lines * @slant, @view.reach, @step.cells, @step.gap)
+  claim every k in 0..vector_taps { @kernel.holds(k, @view, @view.reach) }
+  claim every k in 0..vector_taps {
+    is_split(spread_of(k, @slant), @view.reach, @spread_cells[k], @spread_gaps[k])
+  }
 
 pub fn Beam.new(view: View) -> Beam {
+  claim result.view == view
+
   slant = if view.cos == view.reach { view.sin } else { view.cos }
-  var beam = Beam {
-    view,
-    kernel: Kernel {},
-    slant,
-    step: Step.of(-vector_lines * slant, view.reach),
-    spread_cells: [0; vector_taps],
-    spread_gaps: [0; vector_taps],
+  var kernel = Kernel {}
+  for ray in 0..bundle {
+    invariant every k in 0..vector_taps {
+      if k % bundle < ray { kernel.holds(k, view, view.reach) }
+    }
+
+    kernel.set(ray, view, view.reach)
   }
 
-  for ray in 0..bundle { beam.kernel.set(ray, view, view.reach) }
+  var spread_cells: [Cells; vector_taps] = [0; vector_taps]
+  var spread_gaps: [Gap; vector_taps] = [0; vector_taps]
   for k in 0..vector_taps {
+    invariant every j in 0..k {
+      is_split(spread_of(j, slant), view.reach, spread_cells[j], spread_gaps[j])
+    }
+
     spread = Step.of(k % bundle * one - line_of(k) * slant, view.reach)
-    (beam.spread_cells[k], beam.spread_gaps[k]) = (spread.cells, spread.gap)
+    (spread_cells[k], spread_gaps[k]) = (spread.cells, spread.gap)
   }
 
-  beam
+  step = Step.of(-vector_lines * slant, view.reach)
+  Beam { view, kernel, slant, step, spread_cells, spread_gaps }
 }
 
 // A tile as a beam takes it: some lines of one length. Neighboring cells are `along` apart in the
@@ -76,6 +97,15 @@ inline fn Beam.grid(self, tile: Tile) -> Grid {
 // The first line and the number of lines in which a bundle meets any of the grid's cells. Its first
 // ray passes this far beyond the grid's first cell.
 inline fn Beam.lines_met(self, grid: Grid, beyond: Int) -> (Int, Int) {
+  claim 0 <= result.0 and result.0 + result.1 <= grid.lines
+
+  // The whole bundle is out of reach of every other line.
+  claim every line in 0..grid.lines {
+    result.0 <= line < result.0 + result.1
+      or beyond - line * @slant >= grid.length * @view.reach
+      or beyond - line * @slant + (bundle - 1) * one <= -@view.reach
+  }
+
   (low, high) = (beyond - grid.length * @view.reach, beyond + (bundle - 1) * one + @view.reach)
   (first, end) = if @slant > 0 {
     (low.floor_div(@slant) + 1, high.ceil_div(@slant))
@@ -96,6 +126,7 @@ data Path { cells: [u32; max_taps], weights: [VectorWeight; 2 * max_taps] }
 // Lists a bundle's taps in `count` lines from `first`.
 inline fn Path.trace(edit self, beam: Beam, grid: Grid, beyond: Int, first: Int, count: Int) {
   require 0 <= first <= max_side, count <= max_side, beam.step.gap < beam.view.reach
+  claim every tap in 0..count * bundle { @has_tap(tap, beam, grid, beyond, first) }
 
   reach = i16(beam.view.reach)
   start = Step.of(beyond - first * beam.slant + border * reach, reach)
@@ -106,6 +137,18 @@ inline fn Path.trace(edit self, beam: Beam, grid: Grid, beyond: Int, first: Int,
 
   for k in 0..vector_taps { lines[k] = i16(first) + i16(line_of(k)) }
   start.move_gaps(edit gaps, reach)
+  prove every k in 0..vector_taps {
+    is_split(beam.crossing(beyond, first, 0, k), reach, passed[k], gaps[k])
+  } by {
+    steps_add(
+      spread_of(k, beam.slant),
+      beam.spread_cells[k],
+      beam.spread_gaps[k],
+      beyond - first * beam.slant + border * reach,
+      start,
+      reach,
+    )
+  }
 
   for vector in 0..(count + vector_lines - 1) / vector_lines {
     // The invariants here and in `gather` remove overflow guards, which would halve the speed.
@@ -113,24 +156,82 @@ inline fn Path.trace(edit self, beam: Beam, grid: Grid, beyond: Int, first: Int,
       -(vector + 2) * max_cells <= passed[k] <= (vector + 2) * (max_cells + 1)
     }
 
-    // A ray that's outside the tile reads its border.
-    var cells = [i16(0); vector_taps]
-    for k in 0..vector_taps { cells[k] = min(max(passed[k], 0), i16(grid.length + border)) }
-
-    at = vector * vector_taps
-    for half in 0..2 {
-      for k in 0..lanes {
-        from = widened(k, half)
-        @cells[at + half * lanes + k] =
-          u32(i32(cells[from]) * i32(grid.along) + i32(lines[from]) * i32(grid.across))
-      }
+    invariant every k in 0..vector_taps {
+      is_split(beam.crossing(beyond, first, vector, k), reach, passed[k], gaps[k])
     }
 
-    beam.kernel.weigh(gaps, edit @weights[2 * at..2 * at + 2 * vector_taps], whole_weight)
+    invariant every k in 0..vector_taps { lines[k] == first + vector * vector_lines + line_of(k) }
+    invariant every tap in 0..vector * vector_taps { @has_tap(tap, beam, grid, beyond, first) }
+
+    spec (earlier, passed_before, gaps_before) = (self, passed, gaps)
+    @write(vector * vector_taps, beam, grid, passed, gaps, lines)
+    prove every tap in 0..vector * vector_taps { @has_tap(tap, beam, grid, beyond, first) } by {
+      prove earlier.has_tap(tap, beam, grid, beyond, first)
+    }
+
+    prove every tap in vector * vector_taps..(vector + 1) * vector_taps {
+      @has_tap(tap, beam, grid, beyond, first)
+    } by {
+      k = lane_of(tap - vector * vector_taps)
+      lane_gives_tap(self, tap, beam, grid, beyond, first, vector, passed[k], gaps[k])
+    }
+
     for k in 0..vector_taps { passed[k] += beam.step.cells_passed(gaps[k], reach) }
     beam.step.move_gaps(edit gaps, reach)
     for k in 0..vector_taps { lines[k] += vector_lines }
+    prove every k in 0..vector_taps {
+      is_split(beam.crossing(beyond, first, vector + 1, k), reach, passed[k], gaps[k])
+    } by {
+      steps_add(
+        beam.crossing(beyond, first, vector, k),
+        passed_before[k],
+        gaps_before[k],
+        -vector_lines * beam.slant,
+        beam.step,
+        reach,
+      )
+    }
   }
+}
+
+// Lists a vector of taps, from `at` on.
+inline fn Path.write(
+  edit self,
+  at: Int,
+  beam: Beam,
+  grid: Grid,
+  passed: [i16; vector_taps],
+  gaps: [Gap; vector_taps],
+  lines: [i16; vector_taps],
+) {
+  require 0 <= at <= max_taps - vector_taps
+  claim every tap in at..at + vector_taps {
+    k = lane_of(tap - at)
+    @cells[tap] == grid.index(passed[k], lines[k])
+  }
+
+  claim every tap in at..at + vector_taps {
+    k = lane_of(tap - at)
+    @weights[2 * tap] == whole_weight(beam.kernel.near(k, gaps[k]))
+      and @weights[2 * tap + 1] == whole_weight(beam.kernel.far(k, gaps[k]))
+  }
+
+  claim every tap in 0..at { @cells[tap] == (old @cells)[tap] }
+  claim every k in 0..2 * at { @weights[k] == (old @weights)[k] }
+
+  // A ray that's outside the tile reads its border.
+  var cells = [i16(0); vector_taps]
+  for k in 0..vector_taps { cells[k] = min(max(passed[k], 0), i16(grid.length + border)) }
+
+  for half in 0..2 {
+    for k in 0..lanes {
+      from = widened(k, half)
+      @cells[at + half * lanes + k] =
+        u32(i32(cells[from]) * i32(grid.along) + i32(lines[from]) * i32(grid.across))
+    }
+  }
+
+  beam.kernel.weigh(gaps, edit @weights[2 * at..2 * at + 2 * vector_taps], whole_weight)
 }
 
 // The sums along one view's rays, through the tiles that have been added so far. Each ray has a row

@@ -37,6 +37,25 @@ pub inline fn Tile.index(self, column: Int, row: Int) -> Int {
   (row + border) * @stride() + column + border
 }
 
+// One lane of a cell, which may be in the border.
+pub spec fn Tile.density(self, column: Int, row: Int, k: Int) -> Int {
+  density_in(@cells, (row + border) * (@width + border) + column + border, k)
+}
+
+pub spec fn density_in(cells: [Cell], index: Int, k: Int) -> Int {
+  if 0 <= index < cells.size and 0 <= k < 2 * lanes { cells[index][k] } else { 0 }
+}
+
+pub spec fn Tile.has_air_border(self) -> Bool {
+  every row in -border..@height + border {
+    every column in -border..@width + border {
+      every k in 0..2 * lanes {
+        (0 <= row < @height and 0 <= column < @width) or @density(column, row, k) == 0
+      }
+    }
+  }
+}
+
 // Where a cell keeps a slice's voxel.
 pub inline fn lane(slice: Int, is_back: Bool) -> Int { 2 * slice + Int(is_back) }
 
