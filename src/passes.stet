@@ -3,7 +3,7 @@
 part taps, projection, projection_proof, back_projection, back_projection_proof
 
 import ./geometry { Component, Extent, View, detector_count, fraction_bits, one, opposite }
-import ./slab { Cell, Side, Slab, Tile, border, lane, max_side }
+import ./slab { Cell, Side, Slab, Tile, border, density_in, lane, max_side }
 import ./volume { lanes, max_density }
 
 // One sum of weighted values for each slice of a slab.

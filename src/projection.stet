@@ -259,8 +259,36 @@ pub inline fn Shadow.remove(edit self, detector: Int) -> Sums {
   sums
 }
 
+// What a ray has gathered from lane k of the cells.
+pub spec fn Shadow.sum(self, ray: Int, k: Int) -> Int { sum_in(@rows, ray, k) }
+
+spec fn sum_in(rows: [[u32; lanes]], ray: Int, k: Int) -> Int {
+  if 0 <= 2 * ray < rows.size - 1 and 0 <= k < 2 * lanes { rows[2 * ray + k % 2][k / 2] } else { 0 }
+}
+
+// The slow version, which applies a ray's entry of the matrix to lane k of every cell of a tile.
+pub spec fn projected(tile: Tile, view: View, ray: Int, k: Int) -> Int {
+  range_list(0, tile.height).sum(row => {
+    range_list(0, tile.width).sum(column => weighted_voxel(tile, view, ray, k, column, row))
+  })
+}
+
+spec fn weighted_voxel(tile: Tile, view: View, ray: Int, k: Int, column: Int, row: Int) -> Int {
+  view.entry(tile.left + column, tile.top + row, ray) * tile.density(column, row, k)
+}
+
 pub simd fn Shadow.add(edit self, tile: Tile, beam: Beam) {
   require beam.view.size == @size
+  claim @size == old @size
+
+  // Every ray gains exactly what the slow version gives it.
+  claim if tile.has_air_border() {
+    every ray in 0..detector_count(@size) {
+      every k in 0..2 * lanes {
+        @sum(ray, k) == (old self).sum(ray, k) + projected(tile, beam.view, ray, k)
+      }
+    }
+  }
 
   grid = beam.grid(tile)
   start = tile.index(0, 0) - border * grid.along
@@ -272,10 +300,43 @@ pub simd fn Shadow.add(edit self, tile: Tile, beam: Beam) {
   first_ray = (corner + min(shift, 0) - view.reach).floor_div(one) + 1
   end_ray = (corner + max(shift, 0) + grid.length * view.reach).ceil_div(one)
   var path = Path { cells: [0; max_taps], weights: [0; 2 * max_taps] }
+  prove every ray in 0..detector_count(@size) {
+    every k in 0..2 * lanes { first_ray <= ray < end_ray or beam.total(tile, ray, k) == 0 }
+  } by {
+    if not (first_ray <= ray < end_ray) { ray_misses(tile, beam, ray, k) }
+  }
+
   for ray in first_ray..end_ray by bundle {
+    invariant @size == old @size
+    invariant if tile.has_air_border() { has_gained(@rows, old @rows, tile, beam, ray) }
+
+    spec before = @rows
     (first, count) = beam.lines_met(grid, ray * one - corner)
     path.trace(beam, grid, ray * one - corner, first, count)
     gather(near_cells, far_cells, path, count, edit @rows[2 * ray..2 * (ray + bundle)])
+    prove if tile.has_air_border() { has_gained(@rows, old @rows, tile, beam, ray + bundle) } by {
+      prove every n in 0..bundle {
+        every k in 0..2 * lanes {
+          sum_in(@rows, ray + n, k) == sum_in(before, ray + n, k) + beam.total(tile, ray + n, k)
+        }
+      } by {
+        path_gives_lines(
+          path, tile, beam, near_cells, far_cells, ray, first, count, n, k, grid.lines,
+        )
+        prove sum_in(@rows[2 * ray..2 * (ray + bundle)], n, k) == sum_in(@rows, ray + n, k)
+        prove sum_in(before[2 * ray..2 * (ray + bundle)], n, k) == sum_in(before, ray + n, k)
+      }
+
+      bundle_is_gained(@rows, before, old @rows, tile, beam, ray)
+    }
+  }
+
+  prove every ray in 0..detector_count(@size) {
+    every k in 0..2 * lanes {
+      beam.total(tile, ray, k) == projected(tile, beam.view, ray, k)
+    }
+  } by {
+    lines_cover_the_tile(tile, beam, ray, k)
   }
 }
 
@@ -287,12 +348,30 @@ simd fn gather(
   edit rows: [[u32; lanes]],
 ) {
   require near_cells.size == far_cells.size, count <= max_side, rows.size == 2 * bundle
+  claim every ray in 0..bundle {
+    every k in 0..2 * lanes {
+      sum_in(rows, ray, k)
+        == sum_in(old rows, ray, k) + path.total(near_cells, far_cells, ray, k, count)
+    }
+  }
 
   var sums = [[i32(0); lanes]; 2 * bundle]
   for line in 0..count {
+    invariant every row in 0..2 * bundle { path.gives(sums[row], near_cells, far_cells, row, line) }
+
     for row in 0..2 * bundle {
       invariant every other in 0..2 * bundle {
         is_within(sums[other], if other < row { line + 1 } else { line })
+      }
+
+      invariant every other in 0..2 * bundle {
+        path.gives(
+          sums[other],
+          near_cells,
+          far_cells,
+          other,
+          if other < row { line + 1 } else { line },
+        )
       }
 
       tap = line * bundle + row / 2
@@ -307,11 +386,22 @@ simd fn gather(
 
   // Each ray's sums are the two halves of a widened cell, and its rows go by side.
   for row in 0..2 * bundle {
+    invariant every other in 0..2 * bundle {
+      every k in 0..lanes {
+        gain = path.total(near_cells, far_cells, other / 2, 2 * k + other % 2, count)
+        rows[other][k] == (old rows)[other][k] + if other < row { gain } else { 0 }
+      }
+    }
+
     var side = [i32(0); lanes]
     for k in 0..lanes {
       at = lane(k, row % 2 == 1)
       from = at / 8 * 4 + at % 4
       side[k] = if at % 8 < 4 { sums[row / 2 * 2][from] } else { sums[row / 2 * 2 + 1][from] }
+    }
+
+    prove every k in 0..lanes {
+      side[k] == path.total(near_cells, far_cells, row / 2, 2 * k + row % 2, count)
     }
 
     for k in 0..lanes { rows[row][k] += u32(side[k]) }

@@ -96,3 +96,315 @@ proof fn lane_gives_tap(
   split_is_division(offset, beam.view.reach, passed - border, gap)
   vector_weights_are_exact(beam.kernel, k, beam.view, beam.view.reach, gap)
 }
+
+// What one of a bundle's rays gathers from lane k of the cells, in a path's first `count` lines.
+spec fn Path.total(self, near: [Cell], far: [Cell], ray: Int, k: Int, count: Int) -> Int {
+  tap = (count - 1) * bundle + ray
+  if count <= 0 or not (0 <= tap < max_taps) { return 0 }
+  @total(near, far, ray, k, count - 1)
+    + density_in(near, @cells[tap], k) * @weights[2 * tap]
+    + density_in(far, @cells[tap], k) * @weights[2 * tap + 1]
+}
+
+// Whether a row of `gather`'s sums has its half of a ray's totals.
+spec fn Path.gives(self, sums: Sums, near: [Cell], far: [Cell], row: Int, count: Int) -> Bool {
+  every k in 0..lanes {
+    sums[k] == @total(near, far, row / 2, widened(k, row % 2), count)
+  }
+}
+
+// How far beyond the first cell of one of a tile's lines a ray passes.
+spec fn Beam.offset(self, tile: Tile, ray: Int, line: Int) -> Int {
+  ray * one - @view.center(tile.left, tile.top) - line * @slant
+}
+
+spec fn Beam.misses(self, tile: Tile, ray: Int, line: Int) -> Bool {
+  not (-@view.reach < @offset(tile, ray, line) < @grid(tile).length * @view.reach)
+}
+
+// These four are the slow version, in the beam's order.
+spec fn Beam.density(self, tile: Tile, k: Int, line: Int, place: Int) -> Int {
+  if @view.cos == @view.reach { tile.density(place, line, k) } else { tile.density(line, place, k) }
+}
+
+spec fn Beam.term(self, tile: Tile, ray: Int, k: Int, line: Int, place: Int) -> Int {
+  @view.share(@offset(tile, ray, line) - place * @view.reach) * @density(tile, k, line, place)
+}
+
+spec fn Beam.line_total(self, tile: Tile, ray: Int, k: Int, line: Int) -> Int {
+  opaque
+
+  range_list(0, @grid(tile).length).sum(place => @term(tile, ray, k, line, place))
+}
+
+spec fn Beam.total(self, tile: Tile, ray: Int, k: Int) -> Int {
+  opaque
+
+  range_list(0, @grid(tile).lines).sum(line => @line_total(tile, ray, k, line))
+}
+
+proof fn line_is_row_or_column(tile: Tile, beam: Beam, ray: Int, k: Int, line: Int) {
+  claim beam.line_total(tile, ray, k, line)
+    == if beam.view.cos == beam.view.reach {
+      range_list(0, tile.width).sum(column => weighted_voxel(tile, beam.view, ray, k, column, line))
+    } else {
+      range_list(0, tile.height).sum(row => weighted_voxel(tile, beam.view, ray, k, line, row))
+    }
+
+  if beam.view.cos == beam.view.reach {
+    sum_same(
+      range_list(0, tile.width),
+      place => beam.term(tile, ray, k, line, place),
+      column => weighted_voxel(tile, beam.view, ray, k, column, line),
+    )
+  } else {
+    sum_same(
+      range_list(0, tile.height),
+      place => beam.term(tile, ray, k, line, place),
+      row => weighted_voxel(tile, beam.view, ray, k, line, row),
+    )
+  }
+}
+
+proof fn lines_cover_the_tile(tile: Tile, beam: Beam, ray: Int, k: Int) {
+  claim beam.total(tile, ray, k) == projected(tile, beam.view, ray, k)
+
+  (rows, columns, view) = (range_list(0, tile.height), range_list(0, tile.width), beam.view)
+  if view.cos == view.reach {
+    prove every row in rows {
+      beam.line_total(tile, ray, k, row)
+        == columns.sum(column => weighted_voxel(tile, view, ray, k, column, row))
+    } by {
+      line_is_row_or_column(tile, beam, ray, k, row)
+    }
+  } else {
+    prove every column in columns {
+      beam.line_total(tile, ray, k, column)
+        == rows.sum(row => weighted_voxel(tile, view, ray, k, column, row))
+    } by {
+      line_is_row_or_column(tile, beam, ray, k, column)
+    }
+
+    sum_by_rows_or_columns(
+      rows,
+      columns,
+      (row, column) => weighted_voxel(tile, view, ray, k, column, row),
+      row => columns.sum(column => weighted_voxel(tile, view, ray, k, column, row)),
+      column => beam.line_total(tile, ray, k, column),
+    )
+  }
+}
+
+// Of a line's first `count` cells, only the two that the ray passes between add anything.
+proof fn two_terms(tile: Tile, beam: Beam, ray: Int, k: Int, line: Int, near: Int, count: Int) {
+  require count >= 0, 0 <= beam.offset(tile, ray, line) - near * beam.view.reach < beam.view.reach
+  decreases count
+  claim range_list(0, count).sum(place => beam.term(tile, ray, k, line, place))
+    == (if 0 <= near < count { beam.term(tile, ray, k, line, near) } else { 0 })
+      + (if 0 <= near + 1 < count { beam.term(tile, ray, k, line, near + 1) } else { 0 })
+
+  if count > 0 {
+    two_terms(tile, beam, ray, k, line, near, count - 1)
+    if not (near <= count - 1 <= near + 1) {
+      prove (beam.offset(tile, ray, line) - (count - 1) * beam.view.reach).abs() >= beam.view.reach
+      prove beam.term(tile, ray, k, line, count - 1) == 0
+    }
+  }
+}
+
+proof fn line_is_missed(tile: Tile, beam: Beam, ray: Int, k: Int, line: Int) {
+  require beam.misses(tile, ray, line)
+  claim beam.line_total(tile, ray, k, line) == 0
+
+  prove every place in 0..beam.grid(tile).length { beam.term(tile, ray, k, line, place) == 0 } by {
+    prove (beam.offset(tile, ray, line) - place * beam.view.reach).abs() >= beam.view.reach
+  }
+
+  sum_bounds(
+    range_list(0, beam.grid(tile).length),
+    place => beam.term(tile, ray, k, line, place),
+    0,
+    0,
+  )
+}
+
+// A ray that passes to the same side of the first line and the last has no weight in the tile.
+proof fn ray_misses(tile: Tile, beam: Beam, ray: Int, k: Int) {
+  spec grid = beam.grid(tile)
+  spec at_first = beam.offset(tile, ray, 0)
+  spec at_last = beam.offset(tile, ray, grid.lines - 1)
+
+  require max(at_first, at_last) <= -beam.view.reach
+    or min(at_first, at_last) >= grid.length * beam.view.reach
+
+  claim beam.total(tile, ray, k) == 0
+
+  prove every line in 0..grid.lines { beam.line_total(tile, ray, k, line) == 0 } by {
+    prove min(at_first, at_last) <= beam.offset(tile, ray, line) <= max(at_first, at_last) by {
+      cases beam.slant > 0
+    }
+
+    line_is_missed(tile, beam, ray, k, line)
+  }
+
+  sum_bounds(range_list(0, grid.lines), line => beam.line_total(tile, ray, k, line), 0, 0)
+}
+
+// Whether `near` is a tile's cells from the border of its first line, and `far` from the next cell.
+spec fn Grid.reads(self, tile: Tile, near: [Cell], far: [Cell]) -> Bool {
+  start = border * (tile.width + border) + border - border * @along
+  0 <= start <= tile.cells.size - @along
+    and near == tile.cells[start..tile.cells.size - @along]
+    and far == tile.cells[start + @along..]
+}
+
+proof fn index_finds_cells(
+  tile: Tile,
+  beam: Beam,
+  near: [Cell],
+  far: [Cell],
+  k: Int,
+  line: Int,
+  place: Int,
+) {
+  spec grid = beam.grid(tile)
+
+  require grid.reads(tile, near, far), 0 <= line < grid.lines, -border <= place <= grid.length
+
+  spec index = (place + border) * grid.along + line * grid.across
+  claim density_in(near, index, k) == beam.density(tile, k, line, place)
+  claim density_in(far, index, k) == beam.density(tile, k, line, place + 1)
+
+  prove 0 <= index < near.size by { cases beam.view.cos == beam.view.reach }
+}
+
+proof fn tap_gives_line(
+  tile: Tile,
+  beam: Beam,
+  near: [Cell],
+  far: [Cell],
+  ray: Int,
+  k: Int,
+  line: Int,
+  index: Int,
+  near_weight: Int,
+  far_weight: Int,
+) {
+  spec grid = beam.grid(tile)
+
+  require tile.has_air_border(),
+    grid.reads(tile, near, far),
+    0 <= line < grid.lines,
+    0 <= k < 2 * lanes
+  require beam.is_tap(grid, beam.offset(tile, ray, 0), line, index, near_weight, far_weight)
+
+  claim density_in(near, index, k) * near_weight + density_in(far, index, k) * far_weight
+    == beam.line_total(tile, ray, k, line)
+
+  (offset, reach) = (beam.offset(tile, ray, line), beam.view.reach)
+  place = offset.floor_div(reach)
+  prove offset - place * reach == offset.floor_mod(reach)
+  prove beam.term(tile, ray, k, line, place) == near_weight * beam.density(tile, k, line, place)
+  prove beam.term(tile, ray, k, line, place + 1)
+    == far_weight * beam.density(tile, k, line, place + 1)
+  two_terms(tile, beam, ray, k, line, place, grid.length)
+  index_finds_cells(tile, beam, near, far, k, line, min(max(place, -border), grid.length))
+  prove density_in(near, index, k)
+    == if 0 <= place < grid.length { beam.density(tile, k, line, place) } else { 0 }
+  prove density_in(far, index, k)
+    == if 0 <= place + 1 < grid.length { beam.density(tile, k, line, place + 1) } else { 0 }
+}
+
+// The bundle starts at `ray`, and this is about its ray n.
+proof fn path_gives_lines(
+  path: Path,
+  tile: Tile,
+  beam: Beam,
+  near: [Cell],
+  far: [Cell],
+  ray: Int,
+  first: Int,
+  count: Int,
+  n: Int,
+  k: Int,
+  lines: Int,
+) {
+  spec grid = beam.grid(tile)
+
+  require tile.has_air_border(), grid.reads(tile, near, far), 0 <= n < bundle, 0 <= k < 2 * lanes
+  require 0 <= first, 0 <= lines <= grid.lines
+  require every tap in 0..count * bundle {
+    path.has_tap(tap, beam, grid, beam.offset(tile, ray, 0), first)
+  }
+
+  require every line in 0..grid.lines {
+    first <= line < first + count or beam.misses(tile, ray + n, line)
+  }
+
+  decreases lines
+
+  claim path.total(near, far, n, k, min(lines - first, count))
+    == range_list(0, lines).sum(line => beam.line_total(tile, ray + n, k, line))
+
+  if lines > 0 {
+    line = lines - 1
+    path_gives_lines(path, tile, beam, near, far, ray, first, count, n, k, line)
+    if first <= line < first + count {
+      tap = (line - first) * bundle + n
+      prove tap / bundle == line - first and tap % bundle == n
+      prove path.has_tap(tap, beam, grid, beam.offset(tile, ray, 0), first)
+      tap_gives_line(
+        tile,
+        beam,
+        near,
+        far,
+        ray + n,
+        k,
+        line,
+        path.cells[tap],
+        path.weights[2 * tap],
+        path.weights[2 * tap + 1],
+      )
+    } else {
+      line_is_missed(tile, beam, ray + n, k, line)
+    }
+  }
+}
+
+// Whether the rays before `end` have gained their totals, and the rest nothing.
+spec fn has_gained(
+  rows: [[u32; lanes]],
+  before: [[u32; lanes]],
+  tile: Tile,
+  beam: Beam,
+  end: Int,
+) -> Bool {
+  every ray in 0..detector_count(beam.view.size) {
+    every k in 0..2 * lanes {
+      sum_in(rows, ray, k)
+        == sum_in(before, ray, k) + if ray < end { beam.total(tile, ray, k) } else { 0 }
+    }
+  }
+}
+
+proof fn bundle_is_gained(
+  rows: [[u32; lanes]],
+  before: [[u32; lanes]],
+  start: [[u32; lanes]],
+  tile: Tile,
+  beam: Beam,
+  first: Int,
+) {
+  require has_gained(before, start, tile, beam, first), rows.size == before.size
+  require every row in 0..rows.size {
+    2 * first <= row < 2 * (first + bundle) or rows[row] == before[row]
+  }
+
+  require every n in 0..bundle {
+    every k in 0..2 * lanes {
+      sum_in(rows, first + n, k) == sum_in(before, first + n, k) + beam.total(tile, first + n, k)
+    }
+  }
+
+  claim has_gained(rows, start, tile, beam, first + bundle)
+}
