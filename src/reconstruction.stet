@@ -2,6 +2,8 @@
 // the estimate at a few angles, and back-projects what's missing from the measurements.
 //
 // It's all done in integers, so the result can't depend on the order of a sum.
+part any_order
+
 import ./geometry { Extent, all_views, unit_weight }
 import ./passes { Beam, Correction, Corrections, Shadow, Subset, Sums, max_views }
 import ./sinograms { Sinogram, Sinograms }
@@ -41,8 +43,21 @@ pub fn Problem.new(scan: Sinograms) -> Problem {
 pub type Turn { number: Int, done: Size, rounds: Size, sinogram: Sinogram, estimate: Estimate? }
 
 pub fn Problem.work(self, take turn: Turn) -> Turn {
+  claim result.number == old turn.number and result.sinogram == old turn.sinogram
+  claim result.rounds == old turn.rounds and result.done == old turn.done + old turn.rounds
+  claim result.estimate is not none
+  claim if @is_on_course(old turn) { @is_on_course(result) }
+
+  spec given = turn
   var estimate = (take turn.estimate) else Estimate(@size)
-  for _ in 0..turn.rounds { estimate.run_round(turn.sinogram, @steps) }
+  for round in 0..turn.rounds {
+    invariant if @is_on_course(given) {
+      @estimate_after(given.sinogram, given.done + round) == estimate
+    }
+
+    estimate.run_round(turn.sinogram, @steps)
+  }
+
   Turn {
     number: turn.number,
     done: turn.done + turn.rounds,
@@ -60,11 +75,20 @@ pub type Agenda {
   slices: Extent,
   rounds: Rounds,
   waiting: Deque<Turn>,
-  finished: List<(Int, Slab)> = [],
+  finished: List<Slab?>,
 }
 
 pub fn Agenda.new(take scan: Sinograms, rounds: Rounds, threads: Int) -> Agenda {
   require threads >= 1
+  claim result.size == old scan.size
+    and result.slices == old scan.slices
+    and result.rounds == rounds
+  claim result.finished.size == old scan.by_slab.size
+    and every slab in result.finished { slab is none }
+  claim result.waiting.size == old scan.by_slab.size
+    and every number, turn in result.waiting.items() {
+      turn.is_first(number, (old scan).by_slab[number], rounds)
+    }
 
   // If the slabs can't be shared evenly, they take turns a round at a time, so that all of the
   // threads are busy to the end. Otherwise each stays in one core's cache.
@@ -73,10 +97,13 @@ pub fn Agenda.new(take scan: Sinograms, rounds: Rounds, threads: Int) -> Agenda 
   rounds_per_turn = if slabs > threads and slabs % threads != 0 { 1 } else { rounds }
   var waiting = Deque<Turn>()
   for number, sinogram in take by_slab {
+    invariant waiting.size == number
+      and every at, turn in waiting.items() { turn.is_first(at, (old scan).by_slab[at], rounds) }
+
     waiting.push_back(Turn { number, done: 0, rounds: rounds_per_turn, sinogram, estimate: none })
   }
 
-  Agenda { size, slices, rounds, waiting }
+  Agenda { size, slices, rounds, waiting, finished: List<Slab?>.filled(slabs, none) }
 }
 
 pub fn Agenda.next(edit self) -> Turn? { @waiting.pop_front() }
@@ -88,16 +115,17 @@ pub fn Agenda.finish(edit self, take turn: Turn) {
   }
 
   estimate = (take turn.estimate) else panic("a turn leaves an estimate")
-  @finished.push((turn.number, take estimate.slab))
+  @finished[turn.number] = take estimate.slab
 }
 
 // The volume, once every turn is finished.
-pub fn Agenda.volume(take self) -> Volume {
-  var volume = Volume.empty(@size, @slices)
-  slab_size = lanes * @size * @size
+pub fn Agenda.volume(take self) -> Volume { stacked(@size, @slices, @finished) }
+
+fn stacked(size: Extent, height: Extent, slabs: [Slab?]) -> Volume {
+  var volume = Volume.empty(size, height)
+  slab_size = lanes * size * size
   volume.densities.parallel_chunks(slab_size, (start, edit slices) => {
-    (_, slab) = @finished.first_where(((number, _)) => number == start / slab_size)
-      else panic("every slab is finished")
+    slab = slabs[start / slab_size] else panic("every slab is finished")
     slab.unfold(edit slices)
   })
 

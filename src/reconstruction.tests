@@ -148,3 +148,13 @@ test "turns give the same volume, however they overlap" (seed: u32, threads: u8)
 
   expect agenda.volume() == reconstruct(measured, 3)
 }
+
+test "every schedule that the proof is about comes to an end" (
+  seed: u32,
+  threads: u8,
+  choices: List<u8>,
+) {
+  measured = random_scan(3, 70, 2, 20, seed)
+  schedule = Schedule { threads: 1 + threads % 6, choices: choices.map(choice => Size(choice % 5)) }
+  expect take_turns(Sinograms.of(measured), 3, schedule).volume() == plain_reconstruct(measured, 3)
+}
