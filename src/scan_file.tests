@@ -19,7 +19,7 @@ fn random_scan(edit rng: random.Rng) -> Scan {
 fn encoded_in_pieces(scan: Scan, at_once: Int) -> List<u8> {
   by_slab = Sinograms.of(scan).by_slab
   var saved = List<u8>()
-  encode(
+  _ = encode(
     Shape { size: scan.size, slices: scan.slices, angles: scan.angles },
     scan.angles,
     at_once,
@@ -47,6 +47,24 @@ test "a scan of several pieces is too, with numbers of two bytes" {
   scan = Scan { size: 1, slices: 1, angles: 1024, readings: List.filled(5 * 1024, [70_000; 16]) }
   expect encoded_in_pieces(scan, 7) == scan.encode()
   expect decoded_in_pieces(scan.encode(), 1 << 16) == scan
+}
+
+// `encode` panics if a part is of an unusual size, so these try the least and the most.
+test "the smallest and the largest blocks are saved and read, wherever the file is cut" {
+  reading = each(i32(0), -1, 255, 256, i32.min_value(), i32.max_value())
+  scan = Scan { size: 1, slices: 17, angles: 1, readings: List.filled(10, [reading; 16]) }
+  saved = encoded_in_pieces(scan, 1)
+  expect saved == scan.encode()
+  for piece_size in 1..=saved.size { expect decoded_in_pieces(saved, piece_size) == scan }
+}
+
+test "the ends of the smallest and the largest scans are short" {
+  sizes = [1, 1024].map(extent => {
+    (header, trailer) = ends(Shape { size: extent, slices: extent, angles: extent })
+    (header.size, trailer.size)
+  })
+
+  expect sizes == [(11, 2), (17, 6)]
 }
 
 test "damaged bytes are never read in pieces as anything but what they are whole" (seed: u64) {

@@ -51,7 +51,7 @@ pub fn Scanner.scan(self) -> Sinograms {
 // Passes `add` the bytes of that scan's file, as they're measured.
 pub fn Scanner.encode<E>(self, threads: Int, add: fn([u8]) fails E) {
   shape = scan_file.Shape { size: @size, slices: @slices, angles: @angles }
-  scan_file.encode(shape, @pieces(), threads, number => @piece(number), add)
+  _ = scan_file.encode(shape, @pieces(), threads, number => @piece(number), add)
 }
 
 fn Scanner.pieces(self) -> Int { @angles.ceil_div(views_per_piece) }
