@@ -6,7 +6,7 @@ import parallel
 import ./geometry { Extent, detector_count }
 import ./passes { Sums }
 import ./scan { Scan }
-import ./sinograms { Sinogram, Sinograms }
+import ./sinograms { Sinogram, Sinograms, is_share }
 import ./volume { depth }
 
 // The bytes are the record's names, the slices, the count of readings, the readings, the angles and
@@ -31,6 +31,10 @@ pub spec fn file_of(shape: Shape, readings: [Sums]) -> [u8] {
 // it writes, so the encoder checks them.
 pub spec fn is_usual(shape: Shape, readings: [Sums]) -> Bool {
   has_usual_ends(shape) and every block in readings { is_usual_block(block) }
+}
+
+pub spec fn is_file_of(saved: [u8], scan: Scan) -> Bool {
+  saved == file_of(shape_of(scan), scan.readings) and is_usual(shape_of(scan), scan.readings)
 }
 
 pub data Shape { size: Extent, slices: Extent, angles: Extent }
@@ -156,60 +160,311 @@ pub type Decoder {
   by_slab: List<List<Sums>> = [],
 }
 
+// For claims: a scan, and the bytes of its file that a decoder hasn't been given yet.
+spec data Coming { scan: Scan, rest: List<u8> }
+
 pub fn Decoder.new(file_size: Size) -> Decoder { Decoder { file_size } }
 
 pub fn Decoder.add(edit self, piece: [u8]) {
+  claim every coming: Coming {
+    if (old self).awaits_piece(piece, coming) {
+      succeeds and @awaits(coming.scan, @unread + coming.rest)
+    }
+  }
+
   @unread.extend(piece)
   @read_until(max_part_bytes)
   if @unread.size > max_part_bytes { fail Unusual {} }
 }
 
 pub fn Decoder.finish(take self) -> Sinograms {
+  claim every scan: Scan {
+    if (old self).awaits(scan, old @unread) { succeeds and result.holds(scan) }
+  }
+
+  spec before = self
+  prove every scan: Scan {
+    if @awaits(scan, @unread) { @can_read(Coming { scan, rest: [] }, 0) }
+  }
+
   @read_until(0)
+  spec after = self
+  prove every scan: Scan {
+    if before.awaits(scan, before.unread) { after.has_read(scan) }
+  } by {
+    only_the_trailer_is_left(after, scan)
+  }
+
   var at = 0
   slices = @slices else fail Unusual {}
   angles = extent_at(@unread, edit at)
   size = extent_at(@unread, edit at)
   is_whole = at == @unread.size and @blocks_read == @count
-  if not is_whole or @count != angles * detector_count(size) * depth(slices) { fail Unusual {} }
+  if not is_whole or @count != Shape { size, slices, angles }.blocks() { fail Unusual {} }
 
   var by_slab = List<Sinogram>()
-  for readings in take @by_slab {
+  for number, readings in take @by_slab {
+    invariant by_slab.size == number and every k, sinogram in by_slab {
+      sinogram.views_per_piece == angles and sinogram.pieces == [after.by_slab[k]]
+    }
+
     by_slab.push(Sinogram { views_per_piece: angles, pieces: [readings] })
   }
 
   Sinograms { size, slices, angles, by_slab }
 }
 
+// Reads a file as the command does, in pieces of these sizes and then the rest.
+pub fn decode_in_pieces(saved: [u8], piece_sizes: [Size]) -> Sinograms {
+  // What `encode` wrote reads back as exactly the same scan, wherever it's cut.
+  claim every scan: Scan {
+    if is_file_of(saved, scan) { succeeds and result.holds(scan) }
+  }
+
+  var decoder = Decoder(saved.size), at: Size = 0
+  prove every scan: Scan {
+    if is_file_of(saved, scan) { decoder.awaits(scan, saved) }
+  } by {
+    blocks_take_room(scan.readings)
+  }
+
+  for piece_size in piece_sizes {
+    invariant at <= saved.size
+    invariant every scan: Scan {
+      if is_file_of(saved, scan) { decoder.awaits(scan, decoder.unread + saved[at..]) }
+    }
+
+    end = min(at + piece_size, saved.size)
+    decoder.add_part(saved, at, end)
+    at = end
+  }
+
+  decoder.add_part(saved, at, saved.size)
+  prove decoder.unread + saved[saved.size..] == decoder.unread
+  decoder.finish()
+}
+
+fn Decoder.add_part(edit self, saved: [u8], start: Size, end: Size) {
+  require start <= end <= saved.size
+  claim every scan: Scan {
+    if (old self).awaits(scan, (old @unread) + saved[start..]) {
+      succeeds and @awaits(scan, @unread + saved[end..])
+    }
+  }
+
+  prove @unread + saved[start..] == @unread + saved[start..end] + saved[end..]
+  prove every scan: Scan {
+    if @awaits(scan, @unread + saved[start..]) {
+      @awaits_piece(saved[start..end], Coming { scan, rest: saved[end..] })
+    }
+  }
+
+  @add(saved[start..end])
+}
+
 // Reads the header and the readings, while more than this many bytes are left.
 fn Decoder.read_until(edit self, left: Size) {
+  claim every coming: Coming {
+    if (old self).can_read(coming, left) {
+      succeeds and @awaits(coming.scan, @unread + coming.rest)
+    }
+  }
+
+  claim if succeeds {
+    @unread.size <= left or (@slices is not none and @blocks_read >= @count)
+  }
+
   var at = 0
-  if @slices is none and @unread.size > left { @read_header(edit at) }
+  if @slices is none and @unread.size > left { at = @read_header() }
   while @blocks_read < @count and @unread.size - at > left {
-    block = bytes.try_decode_at<Sums>(@unread, edit at) else fail Unusual {}
-    @by_slab[@blocks_read % @by_slab.size].push(block)
-    @blocks_read += 1
+    invariant 0 <= at <= @unread.size and (@unread.size <= left or @slices is not none)
+    invariant every coming: Coming {
+      if (old self).can_read(coming, left) { @awaits(coming.scan, @unread[at..] + coming.rest) }
+    }
+
+    @read_block(edit at)
   }
 
   @unread.remove_range(0, at)
 }
 
-fn Decoder.read_header(edit self, edit at: Int) {
-  if not @unread.starts_with(record_start) { fail Unusual {} }
-  at = record_start.size
-  slices = extent_at(@unread, edit at)
-  @slices = slices
-  first = @unread.get(at) else fail Unusual {}
-  if (first & 0b1110_0000) != list_kind { fail Unusual {} }
+inline fn Decoder.read_block(edit self, edit at: Int) {
+  proved require 0 <= at <= @unread.size and @blocks_read < @count
+  claim @unread == old @unread and @slices == old @slices
+  claim if succeeds { 0 <= at <= @unread.size }
+  claim every coming: Coming {
+    if (old self).has_part(coming, old at) {
+      succeeds and @awaits(coming.scan, @unread[at..] + coming.rest)
+    }
+  }
 
-  @unread[at] ^= list_kind
-  @count = bytes.try_decode_at<Int>(@unread, edit at) else fail Unusual {}
-  if @count > @file_size / min_block_bytes { fail Unusual {} }
+  prove every coming: Coming {
+    if @has_part(coming, at) {
+      (scan, next) = (coming.scan, @blocks_read + 1)
+      is_next(
+        @unread,
+        at,
+        coming.rest,
+        bytes.written<Sums>(scan.readings[next - 1]),
+        after_blocks(scan, next),
+      )
+    }
+  } by {
+    a_block_is_next(self, coming, at)
+  }
+
+  block = block_at(@unread, edit at)
+  prove every coming: Coming {
+    if (old self).has_part(coming, old at) {
+      block == coming.scan.readings[@blocks_read]
+        and @unread[at..] + coming.rest == after_blocks(coming.scan, @blocks_read + 1)
+    }
+  } by {
+    expected = coming.scan.readings[@blocks_read]
+    a_block_is_next(old self, coming, old at)
+    prove is_at(@unread, old at, bytes.written<Sums>(expected))
+  }
+
+  spec before = @by_slab
+  @by_slab[@blocks_read % @by_slab.size].push(block)
+  prove every coming: Coming {
+    if (old self).has_part(coming, old at) {
+      is_dealt(@by_slab, coming.scan.readings, @blocks_read + 1)
+    }
+  } by {
+    one_more_is_dealt(before, @by_slab, coming.scan.readings, @blocks_read)
+  }
+
+  @blocks_read += 1
+}
+
+// Returns where the header ends.
+fn Decoder.read_header(edit self) -> Int {
+  proved require @slices is none
+  claim if succeeds { 0 <= result <= @unread.size and @slices is not none }
+  claim every coming: Coming {
+    if (old self).has_part(coming, 0) {
+      succeeds and @awaits(coming.scan, @unread[result..] + coming.rest)
+    }
+  }
+
+  prove every coming: Coming {
+    if @has_part(coming, 0) {
+      is_next(
+        @unread,
+        0,
+        coming.rest,
+        header_of(shape_of(coming.scan)),
+        after_blocks(coming.scan, 0),
+      )
+    }
+  } by {
+    part_is_next(
+      @unread,
+      0,
+      coming.rest,
+      header_of(shape_of(coming.scan)),
+      after_blocks(coming.scan, 0),
+    )
+  }
+
+  (slices, count, end) = header_in(@unread)
+  if count > @file_size / min_block_bytes { fail Unusual {} }
+  (@slices, @count) = (slices, count)
   @by_slab = List.filled(depth(slices), [])
-  for edit readings in @by_slab { readings.reserve(@count / depth(slices)) }
+  for edit readings in @by_slab { readings.reserve(count / depth(slices)) }
+  prove @by_slab.size == depth(slices) and every readings in @by_slab { readings.size == 0 }
+  end
+}
+
+// The slices, the count of blocks, and where the header ends.
+fn header_in(saved: [u8]) -> (Extent, Int, Int) {
+  claim if succeeds { 0 <= result.2 <= saved.size }
+  claim every shape: Shape {
+    if has_usual_ends(shape) and is_at(saved, 0, header_of(shape)) {
+      succeeds
+        and result.0 == shape.slices
+        and result.1 == shape.blocks()
+        and result.2 == header_of(shape).size
+    }
+  }
+
+  prove every shape: Shape {
+    if is_at(saved, 0, header_of(shape)) {
+      written = bytes.written<Int>(shape.slices)
+      is_at(saved, 0, record_start)
+        and is_at(saved, record_start.size, written)
+        and is_at(
+          saved,
+          record_start.size + written.size,
+          as_count(bytes.written<Int>(shape.blocks())),
+        )
+    }
+  } by {
+    both_are_at(
+      saved,
+      0,
+      record_start + bytes.written<Int>(shape.slices),
+      as_count(bytes.written<Int>(shape.blocks())),
+    )
+    both_are_at(saved, 0, record_start, bytes.written<Int>(shape.slices))
+  }
+
+  if not saved.starts_with(record_start) { fail Unusual {} }
+  var at: Int = record_start.size
+  slices = extent_at(saved, edit at)
+  count = count_at(saved, edit at)
+  if not (0 <= at <= saved.size) { panic("a count ends within its bytes") }
+  (slices, count, at)
+}
+
+inline fn block_at(saved: [u8], edit at: Int) -> Sums {
+  claim if succeeds { 0 <= at <= saved.size }
+  claim every expected: Sums {
+    written = bytes.written<Sums>(expected)
+    if is_at(saved, old at, written) {
+      succeeds and result == expected and at == old at + written.size
+    }
+  }
+
+  block = bytes.try_decode_at<Sums>(saved, edit at) else fail Unusual {}
+  if not (0 <= at <= saved.size) { panic("a block ends within its bytes") }
+  block
+}
+
+fn count_at(saved: [u8], edit at: Int) -> Int {
+  claim every count: Int {
+    written = bytes.written<Int>(count)
+    if is_at(saved, old at, as_count(written))
+        and written.first() is some(first)
+        and (first & kind_bits) == 0 {
+      succeeds and result == count and at == old at + written.size
+    }
+  }
+
+  first = saved.get(at) else fail Unusual {}
+  if (first & kind_bits) != list_kind { fail Unusual {} }
+
+  var as_integer = copy saved
+  as_integer[at] ^= list_kind
+  prove every count: Int {
+    written = bytes.written<Int>(count)
+    if is_at(saved, at, as_count(written)) and written.size > 0 and (written[0] & kind_bits) == 0 {
+      is_at(as_integer, at, written)
+    }
+  }
+
+  bytes.try_decode_at<Int>(as_integer, edit at) else fail Unusual {}
 }
 
 fn extent_at(saved: [u8], edit at: Int) -> Extent {
+  claim every extent: Extent {
+    written = bytes.written<Int>(extent)
+    if is_at(saved, old at, written) {
+      succeeds and result == extent and at == old at + written.size
+    }
+  }
+
   number = bytes.try_decode_at<Int>(saved, edit at) else fail Unusual {}
   Extent.of(number) else fail Unusual {}
 }

@@ -41,6 +41,9 @@ test "a scan is saved and read in pieces just as it is whole" (seed: u64, piece_
   scan = random_scan(edit rng)
   expect encoded_in_pieces(scan, 1 + rng.below(4)) == scan.encode()
   expect decoded_in_pieces(scan.encode(), 1 + Int(piece_size)) == scan
+
+  uneven = List.filled_by(rng.below(20), _ => Size(rng.below(3) * rng.below(150)))
+  expect decode_in_pieces(scan.encode(), uneven) == Sinograms.of(scan)
 }
 
 test "a scan of several pieces is too, with numbers of two bytes" {

@@ -48,3 +48,154 @@ spec fn one_ray(by_slab: [List<Sums>], ray: Int) -> [Sums] {
     readings[..0]
   })
 }
+
+spec fn shape_of(scan: Scan) -> Shape {
+  Shape { size: scan.size, slices: scan.slices, angles: scan.angles }
+}
+
+// What a file has after its header and this many blocks.
+spec fn after_blocks(scan: Scan, count: Int) -> [u8] {
+  if 0 <= count <= scan.readings.size {
+    blocks_of(scan.readings[count..]) + trailer_of(shape_of(scan))
+  } else {
+    []
+  }
+}
+
+// Whether the decoder has taken in the start of a scan's file, and these bytes are the rest.
+spec fn Decoder.awaits(self, scan: Scan, left: [u8]) -> Bool {
+  opaque
+
+  is_usual(shape_of(scan), scan.readings)
+    and scan.readings.size * min_block_bytes <= @file_size
+    and if @slices is none {
+      @count == 0
+        and @blocks_read == 0
+        and left == header_of(shape_of(scan)) + after_blocks(scan, 0)
+    } else {
+      @has_blocks(scan) and left == after_blocks(scan, @blocks_read)
+    }
+}
+
+spec fn Decoder.awaits_piece(self, piece: [u8], coming: Coming) -> Bool {
+  opaque
+
+  @awaits(coming.scan, @unread + piece + coming.rest)
+}
+
+spec fn Decoder.has_blocks(self, scan: Scan) -> Bool {
+  @slices == scan.slices
+    and 0 <= @blocks_read <= @count
+    and @count == scan.readings.size
+    and @by_slab.size == depth(scan.slices)
+    and is_dealt(@by_slab, scan.readings, @blocks_read)
+}
+
+spec fn is_dealt(by_slab: [List<Sums>], readings: [Sums], count: Int) -> Bool {
+  every number, share in by_slab { is_share(share, number, by_slab.size, readings, count) }
+}
+
+// Whether any part that starts before the last `left` bytes has all come.
+spec fn Decoder.can_read(self, coming: Coming, left: Int) -> Bool {
+  @awaits(coming.scan, @unread + coming.rest) and (left >= max_part_bytes or coming.rest.size == 0)
+}
+
+// Whether the next part starts at `at`, and has all come.
+spec fn Decoder.has_part(self, coming: Coming, at: Int) -> Bool {
+  0 <= at <= @unread.size
+    and @awaits(coming.scan, @unread[at..] + coming.rest)
+    and (@unread.size - at >= max_part_bytes or coming.rest.size == 0)
+}
+
+spec fn Decoder.has_read(self, scan: Scan) -> Bool {
+  (angles, size) = (bytes.written<Int>(scan.angles), bytes.written<Int>(scan.size))
+  @has_blocks(scan)
+    and @blocks_read == @count
+    and @unread.size == angles.size + size.size
+    and is_at(@unread, 0, angles)
+    and is_at(@unread, angles.size, size)
+}
+
+spec fn is_at(saved: [u8], at: Int, part: [u8]) -> Bool {
+  0 <= at <= saved.size - part.size and saved[at..at + part.size] == part
+}
+
+spec fn is_next(unread: [u8], at: Int, rest: [u8], part: [u8], after: [u8]) -> Bool {
+  is_at(unread, at, part) and unread[at + part.size..] + rest == after
+}
+
+proof fn both_are_at(saved: [u8], at: Int, a: [u8], b: [u8]) {
+  require is_at(saved, at, a + b)
+  claim is_at(saved, at, a) and is_at(saved, at + a.size, b)
+}
+
+proof fn part_is_next(unread: [u8], at: Int, rest: [u8], part: [u8], after: [u8]) {
+  require 0 <= at <= unread.size, unread[at..] + rest == part + after
+  require part.size <= unread.size - at or rest.size == 0
+  claim is_next(unread, at, rest, part, after)
+}
+
+proof fn a_block_is_next(decoder: Decoder, coming: Coming, at: Int) {
+  require decoder.has_part(coming, at), decoder.blocks_read < decoder.count
+
+  spec block = bytes.written<Sums>(coming.scan.readings[decoder.blocks_read])
+  spec after = after_blocks(coming.scan, decoder.blocks_read + 1)
+  claim is_next(decoder.unread, at, coming.rest, block, after)
+
+  prove after_blocks(coming.scan, decoder.blocks_read) == block + after
+  part_is_next(decoder.unread, at, coming.rest, block, after)
+}
+
+proof fn one_more_is_dealt(
+  before: [List<Sums>],
+  after: [List<Sums>],
+  readings: [Sums],
+  count: Int,
+) {
+  require 0 <= count < readings.size,
+    0 < before.size,
+    before.size == after.size,
+    is_dealt(before, readings, count)
+  require every number, share in after {
+    share
+      == if number == count % before.size {
+        before[number] + [readings[count]]
+      } else {
+        before[number]
+      }
+  }
+
+  claim is_dealt(after, readings, count + 1)
+
+  slabs = before.size
+  prove every number, share in after { is_share(share, number, slabs, readings, count + 1) } by {
+    prove is_share(before[number], number, slabs, readings, count)
+    only_one_is_due(before[number].size, number, slabs, count)
+  }
+}
+
+proof fn only_one_is_due(rays: Int, number: Int, slabs: Int, count: Int) {
+  require 0 <= number < slabs, 0 <= count <= rays * slabs + number < count + slabs
+  claim (rays * slabs + number == count) == (number == count % slabs)
+
+  prove count / slabs <= rays <= count / slabs + 1
+}
+
+proof fn blocks_take_room(readings: [Sums]) {
+  require every block in readings { is_usual_block(block) }
+  claim blocks_of(readings).size >= readings.size * min_block_bytes
+
+  if readings.size > 0 { blocks_take_room(readings[1..]) }
+}
+
+proof fn only_the_trailer_is_left(decoder: Decoder, scan: Scan) {
+  require decoder.awaits(scan, decoder.unread)
+  require decoder.unread.size == 0
+    or (decoder.slices is not none and decoder.blocks_read >= decoder.count)
+  claim decoder.has_read(scan)
+
+  prove decoder.slices is not none
+
+  blocks_take_room(scan.readings[decoder.blocks_read..])
+  both_are_at(decoder.unread, 0, bytes.written<Int>(scan.angles), bytes.written<Int>(scan.size))
+}

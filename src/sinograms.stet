@@ -16,7 +16,27 @@ pub fn Sinogram.view(self, size: Extent, angle: Int) -> [Sums] {
   @pieces[angle / @views_per_piece].chunk(angle % @views_per_piece, detector_count(size))
 }
 
+// Whether this has a scan's shape, and each slab has all of its own readings in one piece.
+pub spec fn Sinograms.holds(self, scan: Scan) -> Bool {
+  @size == scan.size
+    and @slices == scan.slices
+    and @angles == scan.angles
+    and every number, sinogram in @by_slab {
+      sinogram.views_per_piece == @angles
+        and sinogram.pieces.size == 1
+        and is_share(sinogram.pieces[0], number, @by_slab.size, scan.readings, scan.readings.size)
+    }
+}
+
+// Whether this is what one slab gets, when the first `count` readings are dealt to each in turn.
+pub spec fn is_share(share: [Sums], number: Int, slabs: Int, readings: [Sums], count: Int) -> Bool {
+  count <= share.size * slabs + number < count + slabs
+    and every ray, block in share { readings.get(ray * slabs + number) == block }
+}
+
 pub fn Sinograms.of(scan: Scan) -> Sinograms {
+  claim result.holds(scan)
+
   slabs = depth(scan.slices)
   by_slab = List.filled_by(slabs, number => {
     readings =
