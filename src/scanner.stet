@@ -105,29 +105,16 @@ simd fn add_noise(
   }
 }
 
-// The series and the roundings in `measure` together move a reading by less than a millionth.
-const max_doubt = 1e-4
-
-// Does what `measure_all` does, without its logarithms, or returns false if it can't be sure to. A
-// count that's a small share above its expected value takes the logarithm of that share off the
-// sum.
+// Does what `measure_all` does, without its logarithms, or returns false if it can't be sure to.
 inline fn estimate_readings(edit sums: Sums, photons: Photons, deviations: [F64]) -> Bool {
   require deviations.size == lanes
 
   spread_in_air = 1.0 / F64(photons).sqrt()
   var readings = [0.0; lanes], doubts: u32 = 0
   for k in 0..lanes {
-    exponent = F64(sums[k]) * (0.5 / opaque_sum)
-    spread = spread_in_air * series.exp(exponent)
-    excess = deviations[k] * spread
-    reading = series.log1p(excess).mul_add(-opaque_sum, F64(sums[k]))
+    (reading, is_in_range) = estimate_reading(sums[k], spread_in_air, deviations[k])
     readings[k] = reading.round_half_even()
-
-    // With at least one photon expected, the count is above the least that a detector reports.
-    is_sure = (exponent.abs() <= series.max_exponent)
-      & (spread <= 1.0)
-      & (excess.abs() <= series.max_excess)
-      & ((reading - readings[k]).abs() < 0.5 - max_doubt)
+    is_sure = is_in_range & series.is_clear(reading)
     doubts |= if is_sure { 0 } else { u32(1) << k }
   }
 
@@ -139,19 +126,36 @@ inline fn estimate_readings(edit sums: Sums, photons: Photons, deviations: [F64]
   true
 }
 
+// Estimates `exact_reading`, and says whether the series hold there. A count that's a small share
+// above its expected value takes the logarithm of that share off the sum.
+inline fn estimate_reading(sum: i32, spread_in_air: F64, deviation: F64) -> (F64, Bool) {
+  exponent = F64(sum) * (0.5 / opaque_sum)
+  spread = spread_in_air * series.exp(exponent)
+  excess = deviation * spread
+
+  // With at least one photon expected, the count is above the least that a detector reports.
+  is_in_range =
+    (exponent.abs() <= series.max_exponent) & (spread <= 1.0) & (excess.abs() <= series.max_excess)
+  (series.log1p(excess).mul_add(-opaque_sum, F64(sum)), is_in_range)
+}
+
 simd fn measure_all(edit sums: Sums, photons: Photons, deviations: [F64]) {
   require deviations.size == lanes
 
   for k in 0..lanes { sums[k] = measure(sums[k], photons, deviations[k]) }
 }
 
+inline fn measure(sum: i32, photons: Photons, deviation: F64) -> i32 {
+  measured = exact_reading(sum, photons, deviation)
+  i32(measured.round().to_int() else panic("the count is positive and finite"))
+}
+
 // Counts the photons that get through, and works the sum out again from that count. The count's
 // noise is the normal approximation to a Poisson distribution, and `deviation` is its draw.
-inline fn measure(sum: i32, photons: Photons, deviation: F64) -> i32 {
+inline fn exact_reading(sum: i32, photons: Photons, deviation: F64) -> F64 {
   expected = F64(photons) * (-F64(sum) / opaque_sum).exp()
 
   // A detector that counts nothing reports half a photon, since zero has no logarithm.
   counted = max(expected + deviation * expected.sqrt(), 0.5)
-  measured = opaque_sum * (F64(photons) / counted).ln()
-  i32(measured.round().to_int() else panic("the count is positive and finite"))
+  opaque_sum * (F64(photons) / counted).ln()
 }

@@ -62,3 +62,30 @@ test "an ordinary reading is estimated, unless it's close to halfway between two
   sums = [0; lanes]
   expect not estimate_readings(edit sums, 250_000, [deviation; lanes])
 }
+
+test "the series' largest errors can't use up a reading's margin" {
+  from_exp = series.max_error * series.max_excess / (1.0 - series.max_excess)
+  expect opaque_sum * (series.max_log_error + from_exp) < series.max_doubt / 100.0
+}
+
+// An estimate that's off by twice its margin still rounds correctly nearly every time, so this
+// compares them before they're rounded, out to the edges of the series' ranges and beyond.
+test "an estimated reading is far within its margin, wherever it's used" {
+  photons = each(1, 2, 54, 55, 1000, 250_000, 1 << 40, Int.max_value())
+  var used = 0
+  for step in 0..=110 {
+    sum = i32(step * 1_024_000)
+    for excess in -110..=110 {
+      expected = F64(photons) * (-F64(sum) / opaque_sum).exp()
+      deviation = F64(excess) / 100.000_001 * series.max_excess * expected.sqrt()
+      (reading, is_in_range) = estimate_reading(sum, 1.0 / F64(photons).sqrt(), deviation)
+      if is_in_range {
+        expect reading.is_near(exact_reading(sum, photons, deviation), series.max_doubt / 100.0)
+        used += 1
+      }
+    }
+  }
+
+  // The darkest ray that's in range keeps 1 in 54.6 of its photons.
+  expect if photons >= 55 { used == 101 * 201 } else { 201 <= used < 101 * 201 }
+}

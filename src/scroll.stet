@@ -8,7 +8,7 @@ import cpu/simd512
 import ./alphabet { Letter, has_ink }
 import ./geometry { max_extent }
 import ./layout { cell_width, cells_per_line, column_width, end_margin, letter_height, stroke }
-import ./series
+import ./series { max_doubt }
 import ./volume { Density, Volume }
 
 // Anything smaller has no room for a column of writing.
@@ -94,9 +94,13 @@ pub fn Roll.written(self, cells: [Letter]) -> Volume {
 
 // This defines the scroll. `draw_slice` gives the same, much faster.
 fn Roll.density(self, cells: [Letter], tops: [Int], x: Int, y: Int, z: Int) -> Density {
-  (along, share) = @sheet_at(x, y, z) else return 0
+  Density(i16(round(@exact_density(cells, tops, x, y, z))))
+}
+
+fn Roll.exact_density(self, cells: [Letter], tops: [Int], x: Int, y: Int, z: Int) -> F64 {
+  (along, share) = @sheet_at(x, y, z) else return 0.0
   material = @charred_density(along, z) * (1.0 + ink_excess * ink_at(cells, tops, along, z))
-  Density(i16(round(share * material)))
+  share * material
 }
 
 fn round(number: F64) -> Int {

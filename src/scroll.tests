@@ -91,3 +91,56 @@ test "a slice of the widest scroll is drawn as it's defined" {
   cells = full_sheet(roll)
   expect drawn_slice(roll, cells, 12) == plain_slice(roll, cells, 12)
 }
+
+// The most that any of a row's estimates is off by, before it's rounded. That's the density, and
+// where there's any sheet, the count of steps.
+fn largest_error(roll: Roll, cells: [Letter], sketch: Sketch, y: Int, z: Int) -> F64 {
+  (tops, drift, axis) = (layout.line_tops(roll.slices), roll.drift(z), roll.size / 2)
+  var largest = 0.0
+  for first in 0..roll.size by run {
+    (steps, shares) = sketch.locate(F64(first - axis) - drift.0, F64(y - axis) - drift.1)
+    densities = sketch.densities(roll.lengths, steps, shares)
+    for k in 0..min(run, roll.size - first) {
+      if sketch.steps_from_end(steps[k]).abs() <= max_doubt { continue }
+
+      var error = (densities[k] - roll.exact_density(cells, tops, first + k, y, z)).abs()
+      if roll.sheet_at(first + k, y, z) is some((along, _)) {
+        error += (steps[k] - steps_from_core(roll, roll.length() - along)).abs()
+      }
+
+      if error.is_nan() { return F64.infinity() }
+      largest = max(largest, error)
+    }
+  }
+
+  largest
+}
+
+fn steps_from_core(roll: Roll, length: F64) -> F64 {
+  step = roll.lengths.partition_point(known => known <= length) - 1
+  F64(step) + (length - roll.lengths[step]) / (roll.lengths[step + 1] - roll.lengths[step])
+}
+
+test "an estimated voxel is far within its margin" (
+  seed: u64,
+  size: Width,
+  slices: Height,
+  y: u16,
+  z: u16,
+) {
+  roll = Roll(size, slices, seed)
+  cells = full_sheet(roll)
+  sketch = roll.sketch(cells, layout.line_tops(slices), z % slices)
+  expect largest_error(roll, cells, sketch, (size / 2 + y) % size, z % slices) < max_doubt / 100.0
+}
+
+// The errors grow with the radius, and with the distance along the sheet.
+test "so are those of the widest scroll, at its burnt edges and in its ink" {
+  set_time_limit(120s)
+  (roll, z) = (Roll(max_extent, 30, each(1, 2)), each(0, 12, 28))
+  cells = full_sheet(roll)
+  sketch = roll.sketch(cells, layout.line_tops(30), z)
+  for y in 0..max_extent by 8 {
+    expect largest_error(roll, cells, sketch, y, z) < max_doubt / 100.0
+  }
+}

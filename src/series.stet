@@ -3,6 +3,25 @@
 // where it's certain to round to the same whole number as the exact value would.
 import math { tau }
 
+// An estimate of a reading, a density or a count of steps is off by less than a hundredth of this.
+pub const max_doubt = 1e-4
+
+// Whether an estimate is far enough from halfway between two whole numbers to be rounded.
+pub inline fn is_clear(estimate: F64) -> Bool {
+  (estimate - estimate.round_half_even()).abs() < 0.5 - max_doubt
+}
+
+// A clear estimate rounds to the one whole number that's nearest to the exact value.
+pub proof fn the_margin_is_enough(estimate: F64, exact: F64) {
+  require estimate.abs() <= 3e9, exact.abs() <= 3e9, (estimate - exact).abs() <= max_doubt / 2.0
+  require is_clear(estimate)
+  claim (estimate.round_half_even() - exact).abs() < 0.5
+}
+
+// The most that `log1p` is off by, and that the others are. That of `exp` is a share of its result.
+pub const max_log_error = 1e-14
+pub const max_error = 1e-13
+
 // The coefficients go from the highest power down.
 inline fn polynomial<n>(coefficients: [F64; n], x: F64) -> F64 {
   var total = coefficients[0]
@@ -63,15 +82,3 @@ pub inline fn angle_turns(cos: F64, sin: F64) -> F64 {
 
 const sixteenth_cos = (tau / 16.0).cos()
 const sixteenth_sin = (tau / 16.0).sin()
-
-test "each series is accurate over its whole range" {
-  for step in -1000..=1000 {
-    share = F64(step) / 1000.0
-    expect (exp(max_exponent * share) / (max_exponent * share).exp()).is_near(1.0, 1e-13)
-    expect log1p(max_excess * share).is_near((max_excess * share).log1p(), 1e-14)
-    expect sin_turns(3.3 * share).is_near((tau * 3.3 * share).sin(), 1e-13)
-
-    angle = 0.499 * tau * share
-    expect (tau * angle_turns(angle.cos(), angle.sin())).is_near(angle, 1e-13)
-  }
-}

@@ -5,8 +5,6 @@
 // between two densities. Those few voxels are left to `Roll.density`.
 part of scroll
 
-// An estimate of a density, or of a count of steps, is off by less than a hundredth of this.
-const max_doubt = 1e-4
 const in_doubt: i32 = -1
 
 // Each stage works on several vectors, since one alone would mostly wait for its last result.
@@ -179,8 +177,24 @@ inline fn Sketch.locate(self, west: F64, north: F64) -> (Run, Run) {
   (steps, shares)
 }
 
-// The densities of a run of voxels, or `in_doubt`. This follows `charred_density` and `ink_at`.
+// The densities of a run of voxels, or `in_doubt`.
 inline fn Sketch.shade(self, lengths: [F64], steps: [F64], shares: [F64]) -> [i32; run] {
+  require steps.size == run, shares.size == run
+
+  densities = @densities(lengths, steps, shares)
+  var estimates = [in_doubt; run]
+  for k in 0..run {
+    rounded = densities[k].round_half_even()
+    is_sure = (@steps_from_end(steps[k]) > max_doubt) & series.is_clear(densities[k])
+    estimate = if is_sure { rounded } else { F64(in_doubt) }
+    estimates[k] = i32(estimate.to_int_clamped(in_doubt, i32.max_value()))
+  }
+
+  estimates
+}
+
+// Estimates `exact_density`. This follows `charred_density` and `ink_at`.
+inline fn Sketch.densities(self, lengths: [F64], steps: [F64], shares: [F64]) -> Run {
   require steps.size == run, shares.size == run
 
   var alongs = interpolated(lengths, k => steps[k]), densities = [0.0; run]
@@ -203,16 +217,7 @@ inline fn Sketch.shade(self, lengths: [F64], steps: [F64], shares: [F64]) -> [i3
     }
   }
 
-  var estimates = [in_doubt; run]
-  for k in 0..run {
-    rounded = densities[k].round_half_even()
-    is_sure =
-      (@steps_from_end(steps[k]) > max_doubt) & ((densities[k] - rounded).abs() < 0.5 - max_doubt)
-    estimate = if is_sure { rounded } else { F64(in_doubt) }
-    estimates[k] = i32(estimate.to_int_clamped(in_doubt, i32.max_value()))
-  }
-
-  estimates
+  densities
 }
 
 // Reads a list between its entries. A place just outside it continues the nearest stretch.
