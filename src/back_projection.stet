@@ -225,19 +225,34 @@ pub inline fn back_project(
   base: Base,
   finish: fn(Int, Int, [Sums; 2], edit Cell),
 ) {
+  claim if (old tile).has_air_border() { tile.has_air_border() }
+
   (left, top, width, height, stride) = (tile.left, tile.top, tile.width, tile.height, tile.stride())
   pairs = corrections.pairs[..]
   var columns = [Column { pairs: [0; vector_taps], weights: [0; 2 * vector_taps] }; columns_per_run]
   for row in 0..height by vector_lines {
+    invariant if (old tile).has_air_border() { tile.has_air_border() }
+
     y = top + row
     for first in 0..width by columns_per_run {
+      invariant if (old tile).has_air_border() { tile.has_air_border() }
+
       edit run = columns[..min(columns_per_run, width - first)]
       trace_columns(edit run, subset, left + first, y)
 
       first_cell = tile.index(first, row)
       edit cells = tile.cells[first_cell..]
       for at, column in run {
+        invariant if (old tile).has_air_border() {
+          slab.is_air_outside(cells, first_cell, width, height)
+        }
+
         for line in 0..min(vector_lines, height - row) {
+          invariant if (old tile).has_air_border() {
+            slab.is_air_outside(cells, first_cell, width, height)
+          }
+
+          proof slab.inside_is_by_place(width, height, first + at, row + line)
           sums = gather_rays(pairs, column, line, base)
           prove every slot in 0..pair_size {
             column.total(pairs, line, slot, max_views)

@@ -245,6 +245,10 @@ pub fn Shadow.new(size: Extent) -> Shadow {
 }
 
 pub inline fn Shadow.at(self, detector: Int) -> Sums {
+  claim every slice in 0..lanes {
+    result[slice] == @sum(detector, 2 * slice) + @sum(opposite(@size, detector), 2 * slice + 1)
+  }
+
   (front, back) = (@rows[2 * detector], @rows[2 * opposite(@size, detector) + 1])
   var both = [u32(0); lanes], sums = [i32(0); lanes]
   for k in 0..lanes { both[k] = front[k] + back[k] }
@@ -279,14 +283,13 @@ spec fn weighted_voxel(tile: Tile, view: View, ray: Int, k: Int, column: Int, ro
 
 pub simd fn Shadow.add(edit self, tile: Tile, beam: Beam) {
   require beam.view.size == @size
+  proved require tile.has_air_border()
   claim @size == old @size
 
   // Every ray gains exactly what the slow version gives it.
-  claim if tile.has_air_border() {
-    every ray in 0..detector_count(@size) {
-      every k in 0..2 * lanes {
-        @sum(ray, k) == (old self).sum(ray, k) + projected(tile, beam.view, ray, k)
-      }
+  claim every ray in 0..detector_count(@size) {
+    every k in 0..2 * lanes {
+      @sum(ray, k) == (old self).sum(ray, k) + projected(tile, beam.view, ray, k)
     }
   }
 
@@ -308,13 +311,13 @@ pub simd fn Shadow.add(edit self, tile: Tile, beam: Beam) {
 
   for ray in first_ray..end_ray by bundle {
     invariant @size == old @size
-    invariant if tile.has_air_border() { has_gained(@rows, old @rows, tile, beam, ray) }
+    invariant has_gained(@rows, old @rows, tile, beam, ray)
 
     spec before = @rows
     (first, count) = beam.lines_met(grid, ray * one - corner)
     path.trace(beam, grid, ray * one - corner, first, count)
     gather(near_cells, far_cells, path, count, edit @rows[2 * ray..2 * (ray + bundle)])
-    prove if tile.has_air_border() { has_gained(@rows, old @rows, tile, beam, ray + bundle) } by {
+    prove has_gained(@rows, old @rows, tile, beam, ray + bundle) by {
       prove every n in 0..bundle {
         every k in 0..2 * lanes {
           sum_in(@rows, ray + n, k) == sum_in(before, ray + n, k) + beam.total(tile, ray + n, k)
@@ -414,10 +417,33 @@ spec fn is_within(sums: Sums, lines: Int) -> Bool {
 
 // Sums a slab's voxels along each ray of each view. The views take turns on each tile.
 pub fn project(slab: Slab, beams: [Beam]) -> List<Shadow> {
+  proved require slab.has_air_borders()
+  claim result.size == beams.size
+    and every index, shadow in result { shadow.is_of(slab.tiles, beams[index].view) }
+
   var shadows = List.filled(beams.size, Shadow(slab.size))
-  for tile in slab.tiles {
-    for index, beam in beams { shadows[index].add(tile, beam) }
+  for done, tile in slab.tiles {
+    invariant shadows.size == beams.size
+      and every at, shadow in shadows { shadow.is_of(slab.tiles[..done], beams[at].view) }
+
+    for index, beam in beams {
+      invariant shadows.size == beams.size
+      invariant every at in 0..index { shadows[at].is_of(slab.tiles[..done + 1], beams[at].view) }
+      invariant every at in index..beams.size {
+        shadows[at].is_of(slab.tiles[..done], beams[at].view)
+      }
+
+      shadows[index].add(tile, beam)
+    }
   }
 
   shadows
+}
+
+spec fn Shadow.is_of(self, tiles: [Tile], view: View) -> Bool {
+  every ray in 0..detector_count(view.size) {
+    every k in 0..2 * lanes {
+      @sum(ray, k) == tiles.sum(tile => projected(tile, view, ray, k))
+    }
+  }
 }

@@ -274,6 +274,23 @@ proof fn index_finds_cells(
   spec index = (place + border) * grid.along + line * grid.across
   claim density_in(near, index, k) == beam.density(tile, k, line, place)
   claim density_in(far, index, k) == beam.density(tile, k, line, place + 1)
+  claim if tile.has_air_border() {
+    every at in place..place + 2 {
+      0 <= at < grid.length or beam.density(tile, k, line, at) == 0
+    }
+  }
+
+  if tile.has_air_border() {
+    prove every at in place..place + 2 {
+      0 <= at < grid.length or beam.density(tile, k, line, at) == 0
+    } by {
+      if beam.view.cos == beam.view.reach {
+        slab.the_border_is_air(tile, at, line, k)
+      } else {
+        slab.the_border_is_air(tile, line, at, k)
+      }
+    }
+  }
 
   prove 0 <= index < near.size by { cases beam.view.cos == beam.view.reach }
 }

@@ -154,6 +154,7 @@ fn subsets(angles: Extent) -> List<List<Int>> {
 
 // One slab of the estimate, and its shadows in the views of the next step.
 type Estimate { slab: Slab, shadows: List<Shadow>, corrections: Corrections }
+  claim @slab.has_air_borders()
 
 fn Estimate.new(size: Extent) -> Estimate {
   shadows = List.filled(max_views, Shadow(size))
@@ -213,6 +214,8 @@ inline fn correction(measured: Sums, projected: Sums, gain: Gain) -> Correction 
 // No density is negative. Most of a scroll is air, so that rule removes most of the streaks that
 // come from having few angles.
 simd fn apply(edit tile: Tile, subset: Subset, corrections: Corrections) {
+  claim if (old tile).has_air_border() { tile.has_air_border() }
+
   half: i32 = 1 << (sum_bits - 1)  // Starting from this rounds each change to the nearest.
   passes.back_project(edit tile, subset, corrections, half, (_, _, sums, edit cell) => {
     var changes = [i16(0); 2 * lanes]

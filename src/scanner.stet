@@ -28,6 +28,7 @@ pub type Scanner {
   seed: u64,
   slabs: List<Slab>,
 }
+  claim every slab in @slabs { slab.has_air_borders() }
 
 // This takes the volume, so that it's dropped before the readings need room.
 pub fn Scanner.new(take volume: Volume, angles: Extent, photons: Photons, seed: u64) -> Scanner {
@@ -70,6 +71,8 @@ fn Scanner.piece(self, number: Int) -> List<List<Sums>> {
 
 // The sums by view and then by detector.
 simd fn project(slab: Slab, beams: [Beam]) -> List<Sums> {
+  proved require slab.has_air_borders()
+
   simd512.enable()
 
   var sums = List<Sums>()

@@ -27,6 +27,8 @@ pub data Tile { left: Place, top: Place, width: Side, height: Side, cells: List<
 pub data Slab { size: Extent, tiles: List<Tile> }
 
 fn Tile.empty(left: Place, top: Place, width: Side, height: Side) -> Tile {
+  claim result.has_air_border()
+
   cells = List.filled((width + border) * (height + 2 * border) + border, air)
   Tile { left, top, width, height, cells }
 }
@@ -46,14 +48,37 @@ pub spec fn density_in(cells: [Cell], index: Int, k: Int) -> Int {
   if 0 <= index < cells.size and 0 <= k < 2 * lanes { cells[index][k] } else { 0 }
 }
 
-pub spec fn Tile.has_air_border(self) -> Bool {
-  every row in -border..@height + border {
-    every column in -border..@width + border {
-      every k in 0..2 * lanes {
-        (0 <= row < @height and 0 <= column < @width) or @density(column, row, k) == 0
-      }
-    }
-  }
+pub spec fn Tile.has_air_border(self) -> Bool { is_air_outside(@cells, 0, @width, @height) }
+
+pub spec fn Slab.has_air_borders(self) -> Bool {
+  every tile in @tiles { tile.has_air_border() }
+}
+
+// The same, of a tile's cells from `start` on.
+pub spec fn is_air_outside(cells: [Cell], start: Int, width: Side, height: Side) -> Bool {
+  every at in 0..cells.size { is_inside(start + at, width, height) or cells[at] == air }
+}
+
+pub spec fn is_inside(index: Int, width: Side, height: Side) -> Bool {
+  opaque
+
+  index % (width + border) >= border and border <= index / (width + border) < height + border
+}
+
+pub proof fn inside_is_by_place(width: Side, height: Side, column: Int, row: Int) {
+  require -border <= column < width + border, -border <= row
+
+  spec index = (row + border) * (width + border) + column + border
+  claim is_inside(index, width, height) == (0 <= column < width and 0 <= row < height)
+
+  prove index / (width + border) == row + border + Int(column >= width)
+}
+
+pub proof fn the_border_is_air(tile: Tile, column: Int, row: Int, k: Int) {
+  require tile.has_air_border(), -border <= column < tile.width + border, -border <= row
+  claim (0 <= column < tile.width and 0 <= row < tile.height) or tile.density(column, row, k) == 0
+
+  inside_is_by_place(tile.width, tile.height, column, row)
 }
 
 // Where a cell keeps a slice's voxel.
@@ -64,6 +89,8 @@ pub inline fn slice_in(k: Int) -> Int { k / 2 }
 pub inline fn is_on_back(k: Int) -> Bool { k % 2 == 1 }
 
 pub fn Slab.empty(size: Extent) -> Slab {
+  claim result.has_air_borders()
+
   radius = size / 2
   var tiles = List<Tile>()
   for (top, height) in even_parts(radius + 1, max_side) {
@@ -90,6 +117,8 @@ inline fn holds_voxels(size: Extent, x: Int, y: Int, is_back: Bool) -> Bool {
 // A pass treats all of a tile's cells alike, so this empties the sides that hold no voxels again.
 // They're all at the slab's edges.
 pub simd fn Tile.trim(edit self, size: Extent) {
+  claim if (old self).has_air_border() { @has_air_border() }
+
   for column in 0..@width {
     @trim_cell(size, column, 0)
     @trim_cell(size, column, @height - 1)
@@ -102,12 +131,16 @@ pub simd fn Tile.trim(edit self, size: Extent) {
 }
 
 inline fn Tile.trim_cell(edit self, size: Extent, column: Int, row: Int) {
+  claim if (old self).has_air_border() { @has_air_border() }
+
   (x, y, index) = (@left + column, @top + row, @index(column, row))
   if not holds_voxels(size, x, y, false) { empty_side(edit @cells[index], false) }
   if not holds_voxels(size, x, y, true) { empty_side(edit @cells[index], true) }
 }
 
 inline fn empty_side(edit cell: Cell, is_back: Bool) {
+  claim if old cell == air { cell == air }
+
   for k in 0..2 * lanes {
     cell[k] = if is_on_back(k) == is_back { 0 } else { cell[k] }
   }
@@ -118,10 +151,22 @@ inline fn empty_side(edit cell: Cell, is_back: Bool) {
 type Lane = Int where 0 <= it < 2 * lanes
 data Run { cell: Int, count: Int, lane: Lane, voxel: Int, direction: i8 }
 
+spec fn Run.is_inside(self, width: Side, height: Side) -> Bool {
+  every index in @cell..@cell + @count { is_inside(index, width, height) }
+}
+
 // The runs in one row of a tile, which all stay in the cache while they're copied.
 fn Tile.runs(self, size: Extent, row: Int, slices: Int) -> List<Run> {
+  proved require 0 <= row < @height
+  claim every run in result { run.is_inside(@width, @height) }
+
   var runs = List<Run>()
   y = @top + row
+  spec start = (row + border) * (@width + border) + border
+  prove every index in start..start + @width { is_inside(index, @width, @height) } by {
+    inside_is_by_place(@width, @height, index - start, row)
+  }
+
   for (is_back, direction) in [(false, i8(1)), (true, i8(-1))] {
     // Only the cell at either end of a row can be the odd one out.
     first = Int(not holds_voxels(size, @left, y, is_back))
@@ -145,18 +190,27 @@ fn Tile.runs(self, size: Extent, row: Int, slices: Int) -> List<Run> {
 
 // Folds up to sixteen slices. Any that are missing are air.
 pub fn Slab.of(size: Extent, slices: [Density]) -> Slab {
+  claim result.has_air_borders()
+
   var slab = Slab.empty(size)
-  for edit tile in slab.tiles {
-    for row in 0..tile.height {
-      for run in tile.runs(size, row, slices.size / (size * size)) {
-        for k, edit cell in tile.cells[run.cell..run.cell + run.count] {
-          cell[run.lane] = slices[run.voxel + k * run.direction]
-        }
+  for edit tile in slab.tiles { tile.fill(size, slices) }
+  slab
+}
+
+fn Tile.fill(edit self, size: Extent, slices: [Density]) {
+  claim if (old self).has_air_border() { @has_air_border() }
+
+  for row in 0..@height {
+    invariant if (old self).has_air_border() { @has_air_border() }
+
+    for run in @runs(size, row, slices.size / (size * size)) {
+      invariant if (old self).has_air_border() { @has_air_border() }
+
+      for k, edit cell in @cells[run.cell..run.cell + run.count] {
+        cell[run.lane] = slices[run.voxel + k * run.direction]
       }
     }
   }
-
-  slab
 }
 
 // Copies out as many of the slab's slices as there's room for.
