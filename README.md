@@ -60,11 +60,38 @@ how dense its ink is. The scan is simulated with the same weights that reconstru
 than a real one.
 
 ## What's proved
-- A scan that's encoded and decoded whole reads back as exactly the same scan. The command does both
-  in pieces, and that it gets the same bytes and the same scan that way is only tested.
-- In one view, a voxel has no weight except for the two rays on either side of it, and a ray has none
-  except for two neighboring voxels in each row, or in each column if it crosses those more steeply.
-  That the passes pick those two, and work out the same weights, is only tested.
+Each proof is about calls that return, so none rules out a panic.
+
+**Projection** (`Shadow.add` and `project` in projection.stet). For any view and any tile, each ray
+gains exactly the sum over all of the tile's cells of `View.weight` times density. So the vector
+weights are exact, and no ray, line or cell that the pass skips has any. That needs the tile's border
+to be air, which is proved for the scanner and the reconstruction. A detector adds its own ray's
+fronts to the opposite ray's backs, and opposite voxels have the same weights for opposite rays.
+Only tested: that the tiles hold each voxel once, in its place, and nothing else, and that the
+reconstruction empties a shadow between views.
+
+**Back-projection** (`hand_over`, `check_pairs` and `last_ray` in back_projection.stet). In one view, a
+voxel has no weight except for the two rays on either side of it. Each sum that the pass gives for a
+place is exactly `View.weight` for those two rays times the corrections that are stored for them,
+over the subset's views. Storing a view's corrections puts each in its place, covers both rays of
+every cell, and leaves the other views alone. Only tested: that they're stored for the views that are
+then back-projected, and that each cell gets its own place's sums, once.
+
+**The schedule** (any_order.stet). For any count of threads, and any order in which turns begin and
+end, each slab gets exactly the rounds that were asked for, on its own readings, and the volume is the
+same. The proof is about `take_turns`, a loop that makes the real calls of `Agenda` and `Problem`. Only
+tested: that main makes the same calls, through `parallel.work_through`.
+
+**A saved scan** (scan_file.stet). What `encode` sends is the file of its pieces' readings, in order,
+however many it encodes at once. A `Decoder` that's given a scan's file, cut anywhere, accepts it, and
+gives each slab exactly its own readings. Only tested: that the scanner's pieces make up the scan that
+the demo reads, that main passes the bytes to and from the disk, and that a malformed file is refused.
+A pipe is read whole by `scan.decode`. That's proved to undo `Scan.encode`, but it's only tested that
+`encode` writes the same bytes.
+
+**The margin of an estimate** (series.stet). If an estimate is within half of the margin of its exact
+value, and passes the test for being too close to call, it rounds to the nearest whole number to that
+value. That the estimates are so close is only tested, since the prover can't follow `exp` or `sin`.
 
 ## What the compiler enforces
 - No two threads write the same place.
@@ -73,8 +100,11 @@ than a real one.
 
 ## What's only tested
 - Each pass equals a slow version that applies every weight one at a time, in the other direction.
+  That covers the gaps in their proofs, at sizes up to 517, with views along the seams between tiles.
 - The update rule, the tracking of the sheet and the matching of letters each equal a plain version.
-- The estimated voxels and readings equal what the exact formulas give.
+- The estimated voxels and readings equal what the exact formulas give. Before they're rounded, they're
+  within a hundredth of the margin, on samples out to the ends of their ranges. A test also works out
+  Taylor's bound on each series' remainder, which holds between the samples but leaves out rounding.
 - The scan, the volume and the page are the same bytes when they're scheduled for 1 to 7, 16, 63, 64
   or 65 threads, on scrolls of up to 64 slabs or six tiles. The results for the default scroll and
   for some awkward ones are still those of the first version.
@@ -86,7 +116,10 @@ than a real one.
   been tried. slow/widest.sh reads the widest scroll, in about 20 s.
 
 Run the scripts with `stet test --thorough --scripts`. Without `--thorough` they get a development
-build, which does vector code a lane at a time, and may be too slow for test/large.sh.
+build, which does vector code a lane at a time, and may be too slow for them.
 
-Indexes and overflow are checked as the program runs, wherever the compiler hasn't ruled them out.
-So is the rule that a page covers the whole sheet, which is judged in the middle slices.
+## What's checked as it runs
+- Indexes and overflow, wherever the compiler hasn't ruled them out.
+- Each part of a scan that's being saved has a size that the decoder allows for. The proof that it
+  reads back rests on that check, since std/bytes doesn't claim how long its encodings are.
+- A page covers the whole sheet, which is judged in the middle slices.
