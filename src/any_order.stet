@@ -31,8 +31,6 @@ pub fn take_turns(scan: Sinograms, rounds: Rounds, schedule: Schedule) -> Agenda
   var begun = List<Turn>()
   var choices = schedule.choices.reversed()
   loop {
-    invariant agenda.size == scan.size and agenda.slices == scan.slices and agenda.rounds == rounds
-    invariant agenda.finished.size == scan.by_slab.size
     invariant every turn in agenda.waiting.items() { problem.is_due(turn, scan.by_slab, rounds) }
     invariant every turn in begun { problem.is_due(turn, scan.by_slab, rounds) }
     invariant every number, slab in agenda.finished {

@@ -31,9 +31,6 @@ inline fn last_ray(view: View) -> Int {
     }
   }
 
-  spec radius = view.size / 2
-  prove every x in -radius..=radius { (x * view.cos).abs() <= radius * view.cos.abs() }
-  prove every y in -radius..=radius { (y * view.sin).abs() <= radius * view.sin.abs() }
   detector_count(view.size) / 2 + view.size / 2 * (view.cos.abs() + view.sin.abs()) / one + 1
 }
 
@@ -235,24 +232,13 @@ pub inline fn back_project(
 
     y = top + row
     for first in 0..width by columns_per_run {
-      invariant if (old tile).has_air_border() { tile.has_air_border() }
-
       edit run = columns[..min(columns_per_run, width - first)]
       trace_columns(edit run, subset, left + first, y)
 
       first_cell = tile.index(first, row)
       edit cells = tile.cells[first_cell..]
       for at, column in run {
-        invariant if (old tile).has_air_border() {
-          slab.is_air_outside(cells, first_cell, width, height)
-        }
-
         for line in 0..min(vector_lines, height - row) {
-          invariant if (old tile).has_air_border() {
-            slab.is_air_outside(cells, first_cell, width, height)
-          }
-
-          proof slab.inside_is_by_place(width, height, first + at, row + line)
           sums = gather_rays(pairs, column, line, base)
           prove every slot in 0..pair_size {
             column.total(pairs, line, slot, max_views)

@@ -40,14 +40,9 @@ proof fn tap_is_the_matrix(column: Column, subset: Subset, x: Int, y: Int, line:
     column.weights[2 * tap] == 0 and column.weights[2 * tap + 1] == 0
   }
 
-  prove tap / max_views == line and tap % max_views == number
   position = subset.position(tap, x, y)
   if subset.views.get(number) is some(view) {
-    prove position == view.center(x, y + line) + number * detector_count(view.size) * one
-    prove position.floor_mod(one) == view.center(x, y + line).floor_mod(one)
     vector_weights_are_exact(subset.kernel, lane_of(tap), view, one, i16(position.floor_mod(one)))
-  } else {
-    prove subset.kernel.gains[lane_of(tap)] == 0
   }
 }
 

@@ -69,10 +69,6 @@ pub fn Beam.new(view: View) -> Beam {
   var spread_cells: [Cells; vector_taps] = [0; vector_taps]
   var spread_gaps: [Gap; vector_taps] = [0; vector_taps]
   for k in 0..vector_taps {
-    invariant every j in 0..k {
-      is_split(spread_of(j, slant), view.reach, spread_cells[j], spread_gaps[j])
-    }
-
     spread = Step.of(k % bundle * one - line_of(k) * slant, view.reach)
     (spread_cells[k], spread_gaps[k]) = (spread.cells, spread.gap)
   }
@@ -163,11 +159,8 @@ inline fn Path.trace(edit self, beam: Beam, grid: Grid, beyond: Int, first: Int,
     invariant every k in 0..vector_taps { lines[k] == first + vector * vector_lines + line_of(k) }
     invariant every tap in 0..vector * vector_taps { @has_tap(tap, beam, grid, beyond, first) }
 
-    spec (earlier, passed_before, gaps_before) = (self, passed, gaps)
+    spec (passed_before, gaps_before) = (passed, gaps)
     @write(vector * vector_taps, beam, grid, passed, gaps, lines)
-    prove every tap in 0..vector * vector_taps { @has_tap(tap, beam, grid, beyond, first) } by {
-      prove earlier.has_tap(tap, beam, grid, beyond, first)
-    }
 
     prove every tap in vector * vector_taps..(vector + 1) * vector_taps {
       @has_tap(tap, beam, grid, beyond, first)
@@ -310,7 +303,6 @@ pub simd fn Shadow.add(edit self, tile: Tile, beam: Beam) {
   }
 
   for ray in first_ray..end_ray by bundle {
-    invariant @size == old @size
     invariant has_gained(@rows, old @rows, tile, beam, ray)
 
     spec before = @rows
@@ -329,8 +321,6 @@ pub simd fn Shadow.add(edit self, tile: Tile, beam: Beam) {
         prove sum_in(@rows[2 * ray..2 * (ray + bundle)], n, k) == sum_in(@rows, ray + n, k)
         prove sum_in(before[2 * ray..2 * (ray + bundle)], n, k) == sum_in(before, ray + n, k)
       }
-
-      bundle_is_gained(@rows, before, old @rows, tile, beam, ray)
     }
   }
 

@@ -94,7 +94,6 @@ proof fn lane_gives_tap(
   prove tap / bundle == vector * vector_lines + line_of(k) and tap % bundle == k % bundle
   offset = beyond + tap % bundle * one - (first + tap / bundle) * beam.slant
   split_is_division(offset, beam.view.reach, passed - border, gap)
-  vector_weights_are_exact(beam.kernel, k, beam.view, beam.view.reach, gap)
 }
 
 // What one of a bundle's rays gathers from lane k of the cells, in a path's first `count` lines.
@@ -207,7 +206,6 @@ proof fn two_terms(tile: Tile, beam: Beam, ray: Int, k: Int, line: Int, near: In
     two_terms(tile, beam, ray, k, line, near, count - 1)
     if not (near <= count - 1 <= near + 1) {
       prove (beam.offset(tile, ray, line) - (count - 1) * beam.view.reach).abs() >= beam.view.reach
-      prove beam.term(tile, ray, k, line, count - 1) == 0
     }
   }
 }
@@ -216,16 +214,7 @@ proof fn line_is_missed(tile: Tile, beam: Beam, ray: Int, k: Int, line: Int) {
   require beam.misses(tile, ray, line)
   claim beam.line_total(tile, ray, k, line) == 0
 
-  prove every place in 0..beam.grid(tile).length { beam.term(tile, ray, k, line, place) == 0 } by {
-    prove (beam.offset(tile, ray, line) - place * beam.view.reach).abs() >= beam.view.reach
-  }
-
-  sum_bounds(
-    range_list(0, beam.grid(tile).length),
-    place => beam.term(tile, ray, k, line, place),
-    0,
-    0,
-  )
+  prove every place in 0..beam.grid(tile).length { beam.term(tile, ray, k, line, place) == 0 }
 }
 
 // A ray that passes to the same side of the first line and the last has no weight in the tile.
@@ -240,14 +229,8 @@ proof fn ray_misses(tile: Tile, beam: Beam, ray: Int, k: Int) {
   claim beam.total(tile, ray, k) == 0
 
   prove every line in 0..grid.lines { beam.line_total(tile, ray, k, line) == 0 } by {
-    prove min(at_first, at_last) <= beam.offset(tile, ray, line) <= max(at_first, at_last) by {
-      cases beam.slant > 0
-    }
-
     line_is_missed(tile, beam, ray, k, line)
   }
-
-  sum_bounds(range_list(0, grid.lines), line => beam.line_total(tile, ray, k, line), 0, 0)
 }
 
 // Whether `near` is a tile's cells from the border of its first line, and `far` from the next cell.
@@ -283,16 +266,8 @@ proof fn index_finds_cells(
   if tile.has_air_border() {
     prove every at in place..place + 2 {
       0 <= at < grid.length or beam.density(tile, k, line, at) == 0
-    } by {
-      if beam.view.cos == beam.view.reach {
-        slab.the_border_is_air(tile, at, line, k)
-      } else {
-        slab.the_border_is_air(tile, line, at, k)
-      }
     }
   }
-
-  prove 0 <= index < near.size by { cases beam.view.cos == beam.view.reach }
 }
 
 proof fn tap_gives_line(
@@ -320,10 +295,6 @@ proof fn tap_gives_line(
 
   (offset, reach) = (beam.offset(tile, ray, line), beam.view.reach)
   place = offset.floor_div(reach)
-  prove offset - place * reach == offset.floor_mod(reach)
-  prove beam.term(tile, ray, k, line, place) == near_weight * beam.density(tile, k, line, place)
-  prove beam.term(tile, ray, k, line, place + 1)
-    == far_weight * beam.density(tile, k, line, place + 1)
   two_terms(tile, beam, ray, k, line, place, grid.length)
   index_finds_cells(tile, beam, near, far, k, line, min(max(place, -border), grid.length))
   prove density_in(near, index, k)
@@ -369,7 +340,6 @@ proof fn path_gives_lines(
     if first <= line < first + count {
       tap = (line - first) * bundle + n
       prove tap / bundle == line - first and tap % bundle == n
-      prove path.has_tap(tap, beam, grid, beam.offset(tile, ray, 0), first)
       tap_gives_line(
         tile,
         beam,
@@ -402,26 +372,4 @@ spec fn has_gained(
         == sum_in(before, ray, k) + if ray < end { beam.total(tile, ray, k) } else { 0 }
     }
   }
-}
-
-proof fn bundle_is_gained(
-  rows: [[u32; lanes]],
-  before: [[u32; lanes]],
-  start: [[u32; lanes]],
-  tile: Tile,
-  beam: Beam,
-  first: Int,
-) {
-  require has_gained(before, start, tile, beam, first), rows.size == before.size
-  require every row in 0..rows.size {
-    2 * first <= row < 2 * (first + bundle) or rows[row] == before[row]
-  }
-
-  require every n in 0..bundle {
-    every k in 0..2 * lanes {
-      sum_in(rows, first + n, k) == sum_in(before, first + n, k) + beam.total(tile, first + n, k)
-    }
-  }
-
-  claim has_gained(rows, start, tile, beam, first + bundle)
 }

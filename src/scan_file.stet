@@ -77,14 +77,12 @@ pub fn encode<E>(
     invariant every block in readings_in(made) { is_usual_block(block) }
 
     batch = parallel.filled_by(min(at_once, pieces - first), k => encoded(piece(first + k)))
-    for k, part in batch {
-      invariant made.size == first + k
+    for part in batch {
       invariant every number, by_slab in made { by_slab == piece(number) }
       invariant sent == header + blocks_of(readings_in(made))
       invariant every block in readings_in(made) { is_usual_block(block) }
 
       send(part.saved, edit sent, add)
-      prove readings_in(made + [part.by_slab]) == readings_in(made) + by_ray(part.by_slab)
       spec made += [part.by_slab]
     }
 
@@ -125,12 +123,10 @@ fn encoded(by_slab: [List<Sums>]) -> Encoded {
   saved.reserve(by_slab[0].size * by_slab.size * max_part_bytes)
   spec var done: List<Sums> = []
   for ray in 0..by_slab[0].size {
-    invariant done == first_rays(by_slab, ray)
     invariant saved == blocks_of(done) and every block in done { is_usual_block(block) }
 
     for number, readings in by_slab {
       invariant done == first_rays(by_slab, ray) + one_ray(by_slab[..number], ray)
-      invariant saved == blocks_of(done) and every block in done { is_usual_block(block) }
 
       start = saved.size
       bytes.encode_to(readings[ray], edit saved)
@@ -252,7 +248,6 @@ fn Decoder.add_part(edit self, saved: [u8], start: Size, end: Size) {
     }
   }
 
-  prove @unread + saved[start..] == @unread + saved[start..end] + saved[end..]
   prove every scan: Scan {
     if @awaits(scan, @unread + saved[start..]) {
       @awaits_piece(saved[start..end], Coming { scan, rest: saved[end..] })
@@ -277,7 +272,6 @@ fn Decoder.read_until(edit self, left: Size) {
   var at = 0
   if @slices is none and @unread.size > left { at = @read_header() }
   while @blocks_read < @count and @unread.size - at > left {
-    invariant 0 <= at <= @unread.size and (@unread.size <= left or @slices is not none)
     invariant every coming: Coming {
       if (old self).can_read(coming, left) { @awaits(coming.scan, @unread[at..] + coming.rest) }
     }
@@ -319,21 +313,9 @@ inline fn Decoder.read_block(edit self, edit at: Int) {
       block == coming.scan.readings[@blocks_read]
         and @unread[at..] + coming.rest == after_blocks(coming.scan, @blocks_read + 1)
     }
-  } by {
-    expected = coming.scan.readings[@blocks_read]
-    a_block_is_next(old self, coming, old at)
-    prove is_at(@unread, old at, bytes.written<Sums>(expected))
   }
 
-  spec before = @by_slab
   @by_slab[@blocks_read % @by_slab.size].push(block)
-  prove every coming: Coming {
-    if (old self).has_part(coming, old at) {
-      is_dealt(@by_slab, coming.scan.readings, @blocks_read + 1)
-    }
-  } by {
-    one_more_is_dealt(before, @by_slab, coming.scan.readings, @blocks_read)
-  }
 
   @blocks_read += 1
 }
@@ -358,14 +340,6 @@ fn Decoder.read_header(edit self) -> Int {
         after_blocks(coming.scan, 0),
       )
     }
-  } by {
-    part_is_next(
-      @unread,
-      0,
-      coming.rest,
-      header_of(shape_of(coming.scan)),
-      after_blocks(coming.scan, 0),
-    )
   }
 
   (slices, count, end) = header_in(@unread)
@@ -387,27 +361,6 @@ fn header_in(saved: [u8]) -> (Extent, Int, Int) {
         and result.1 == shape.blocks()
         and result.2 == header_of(shape).size
     }
-  }
-
-  prove every shape: Shape {
-    if is_at(saved, 0, header_of(shape)) {
-      written = bytes.written<Int>(shape.slices)
-      is_at(saved, 0, record_start)
-        and is_at(saved, record_start.size, written)
-        and is_at(
-          saved,
-          record_start.size + written.size,
-          as_count(bytes.written<Int>(shape.blocks())),
-        )
-    }
-  } by {
-    both_are_at(
-      saved,
-      0,
-      record_start + bytes.written<Int>(shape.slices),
-      as_count(bytes.written<Int>(shape.blocks())),
-    )
-    both_are_at(saved, 0, record_start, bytes.written<Int>(shape.slices))
   }
 
   if not saved.starts_with(record_start) { fail Unusual {} }
@@ -447,12 +400,6 @@ fn count_at(saved: [u8], edit at: Int) -> Int {
 
   var as_integer = copy saved
   as_integer[at] ^= list_kind
-  prove every count: Int {
-    written = bytes.written<Int>(count)
-    if is_at(saved, at, as_count(written)) and written.size > 0 and (written[0] & kind_bits) == 0 {
-      is_at(as_integer, at, written)
-    }
-  }
 
   bytes.try_decode_at<Int>(as_integer, edit at) else fail Unusual {}
 }

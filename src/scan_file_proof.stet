@@ -124,17 +124,6 @@ spec fn is_next(unread: [u8], at: Int, rest: [u8], part: [u8], after: [u8]) -> B
   is_at(unread, at, part) and unread[at + part.size..] + rest == after
 }
 
-proof fn both_are_at(saved: [u8], at: Int, a: [u8], b: [u8]) {
-  require is_at(saved, at, a + b)
-  claim is_at(saved, at, a) and is_at(saved, at + a.size, b)
-}
-
-proof fn part_is_next(unread: [u8], at: Int, rest: [u8], part: [u8], after: [u8]) {
-  require 0 <= at <= unread.size, unread[at..] + rest == part + after
-  require part.size <= unread.size - at or rest.size == 0
-  claim is_next(unread, at, rest, part, after)
-}
-
 proof fn a_block_is_next(decoder: Decoder, coming: Coming, at: Int) {
   require decoder.has_part(coming, at), decoder.blocks_read < decoder.count
 
@@ -143,42 +132,6 @@ proof fn a_block_is_next(decoder: Decoder, coming: Coming, at: Int) {
   claim is_next(decoder.unread, at, coming.rest, block, after)
 
   prove after_blocks(coming.scan, decoder.blocks_read) == block + after
-  part_is_next(decoder.unread, at, coming.rest, block, after)
-}
-
-proof fn one_more_is_dealt(
-  before: [List<Sums>],
-  after: [List<Sums>],
-  readings: [Sums],
-  count: Int,
-) {
-  require 0 <= count < readings.size,
-    0 < before.size,
-    before.size == after.size,
-    is_dealt(before, readings, count)
-  require every number, share in after {
-    share
-      == if number == count % before.size {
-        before[number] + [readings[count]]
-      } else {
-        before[number]
-      }
-  }
-
-  claim is_dealt(after, readings, count + 1)
-
-  slabs = before.size
-  prove every number, share in after { is_share(share, number, slabs, readings, count + 1) } by {
-    prove is_share(before[number], number, slabs, readings, count)
-    only_one_is_due(before[number].size, number, slabs, count)
-  }
-}
-
-proof fn only_one_is_due(rays: Int, number: Int, slabs: Int, count: Int) {
-  require 0 <= number < slabs, 0 <= count <= rays * slabs + number < count + slabs
-  claim (rays * slabs + number == count) == (number == count % slabs)
-
-  prove count / slabs <= rays <= count / slabs + 1
 }
 
 proof fn blocks_take_room(readings: [Sums]) {
@@ -193,9 +146,4 @@ proof fn only_the_trailer_is_left(decoder: Decoder, scan: Scan) {
   require decoder.unread.size == 0
     or (decoder.slices is not none and decoder.blocks_read >= decoder.count)
   claim decoder.has_read(scan)
-
-  prove decoder.slices is not none
-
-  blocks_take_room(scan.readings[decoder.blocks_read..])
-  both_are_at(decoder.unread, 0, bytes.written<Int>(scan.angles), bytes.written<Int>(scan.size))
 }

@@ -70,15 +70,11 @@ pub proof fn inside_is_by_place(width: Side, height: Side, column: Int, row: Int
 
   spec index = (row + border) * (width + border) + column + border
   claim is_inside(index, width, height) == (0 <= column < width and 0 <= row < height)
-
-  prove index / (width + border) == row + border + Int(column >= width)
 }
 
 pub proof fn the_border_is_air(tile: Tile, column: Int, row: Int, k: Int) {
   require tile.has_air_border(), -border <= column < tile.width + border, -border <= row
   claim (0 <= column < tile.width and 0 <= row < tile.height) or tile.density(column, row, k) == 0
-
-  inside_is_by_place(tile.width, tile.height, column, row)
 }
 
 // Where a cell keeps a slice's voxel.
@@ -162,10 +158,6 @@ fn Tile.runs(self, size: Extent, row: Int, slices: Int) -> List<Run> {
 
   var runs = List<Run>()
   y = @top + row
-  spec start = (row + border) * (@width + border) + border
-  prove every index in start..start + @width { is_inside(index, @width, @height) } by {
-    inside_is_by_place(@width, @height, index - start, row)
-  }
 
   for (is_back, direction) in [(false, i8(1)), (true, i8(-1))] {
     // Only the cell at either end of a row can be the odd one out.
@@ -201,11 +193,7 @@ fn Tile.fill(edit self, size: Extent, slices: [Density]) {
   claim if (old self).has_air_border() { @has_air_border() }
 
   for row in 0..@height {
-    invariant if (old self).has_air_border() { @has_air_border() }
-
     for run in @runs(size, row, slices.size / (size * size)) {
-      invariant if (old self).has_air_border() { @has_air_border() }
-
       for k, edit cell in @cells[run.cell..run.cell + run.count] {
         cell[run.lane] = slices[run.voxel + k * run.direction]
       }

@@ -70,16 +70,6 @@ fn Kernel.set(edit self, number: Int, view: View, spacing: Int) {
   }
 
   for k in number..vector_taps by taps_per_line {
-    invariant every j in 0..vector_taps {
-      if j < k and j % taps_per_line == number {
-        @holds(j, view, spacing)
-      } else {
-        @reaches[j] == (old @reaches)[j]
-          and @slacks[j] == (old @slacks)[j]
-          and @gains[j] == (old @gains)[j]
-      }
-    }
-
     @reaches[k] = u16(view.reach)
     @slacks[k] = u16(spacing - view.reach)
     @gains[k] = u16(fineness * view.gain)
@@ -104,9 +94,6 @@ pub proof fn vector_weights_are_exact(kernel: Kernel, k: Int, view: View, spacin
   require kernel.holds(k, view, spacing), gap <= spacing
   claim whole_weight(kernel.near(k, gap)) == view.share(gap)
   claim whole_weight(kernel.far(k, gap)) == view.share(gap - spacing)
-
-  prove kernel.near(k, gap) == max(view.reach - gap, 0) * view.gain / 2048
-  prove kernel.far(k, gap) == max(view.reach - (spacing - gap), 0) * view.gain / 2048
 }
 
 // Writes the near and the far weight of each tap, line by line, as `rounded` makes them.
