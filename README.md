@@ -64,34 +64,35 @@ Each proof is about calls that return, so none rules out a panic.
 
 **Projection** (`Shadow.add` and `project` in projection.stet). For any view and any tile, each ray
 gains exactly the sum over all of the tile's cells of `View.weight` times density. So the vector
-weights are exact, and no ray, line or cell that the pass skips has any. That needs the tile's border
-to be air, which is proved for the scanner and the reconstruction. A detector adds its own ray's
-fronts to the opposite ray's backs, and opposite voxels have the same weights for opposite rays.
-Only tested: that the tiles hold each voxel once, in its place, and nothing else, and that the
+weights are exact, and no ray, line or cell that the pass skips has any. That needs the tile's
+border to be air, which is proved for the scanner and the reconstruction. A detector adds its own
+ray's fronts to the opposite ray's backs, and opposite voxels have the same weights for opposite
+rays. Only tested: that the tiles hold each voxel once, in its place, and nothing else, and that the
 reconstruction empties a shadow between views.
 
-**Back-projection** (`hand_over`, `check_pairs` and `last_ray` in back_projection.stet). In one view, a
-voxel has no weight except for the two rays on either side of it. Each sum that the pass gives for a
-place is exactly `View.weight` for those two rays times the corrections that are stored for them,
-over the subset's views. Storing a view's corrections puts each in its place, covers both rays of
-every cell, and leaves the other views alone. Only tested: that they're stored for the views that are
-then back-projected, and that each cell gets its own place's sums, once.
+**Back-projection** (`hand_over`, `check_pairs` and `last_ray` in back_projection.stet). In one
+view, a voxel has no weight except for the two rays on either side of it. Each sum that the pass
+gives for a place is exactly `View.weight` for those two rays times the corrections that are stored
+for them, over the subset's views. Storing a view's corrections puts each in its place, covers both
+rays of every cell, and leaves the other views alone. Only tested: that they're stored for the views
+that are then back-projected, and that each cell gets its own place's sums, once.
 
 **The schedule** (any_order.stet). For any count of threads, and any order in which turns begin and
-end, each slab gets exactly the rounds that were asked for, on its own readings, and the volume is the
-same. The proof is about `take_turns`, a loop that makes the real calls of `Agenda` and `Problem`. Only
-tested: that main makes the same calls, through `parallel.work_through`.
+end, each slab gets exactly the rounds that were asked for, on its own readings, and the volume is
+the same. The proof is about `take_turns`, a loop that makes the real calls of `Agenda` and
+`Problem`. Only tested: that main makes the same calls, through `parallel.work_through`.
 
-**A saved scan** (scan_file.stet). What `encode` sends is the file of its pieces' readings, in order,
-however many it encodes at once. A `Decoder` that's given a scan's file, cut anywhere, accepts it, and
-gives each slab exactly its own readings. Only tested: that the scanner's pieces make up the scan that
-the demo reads, that main passes the bytes to and from the disk, and that a malformed file is refused.
-A pipe is read whole by `scan.decode`. That's proved to undo `Scan.encode`, but it's only tested that
-`encode` writes the same bytes.
+**A saved scan** (scan_file.stet). What `encode` sends is the file of its pieces' readings, in
+order, however many it encodes at once. A `Decoder` that's given such a file, cut anywhere, accepts
+it, and gives each slab exactly its own readings. Only tested: that the scanner's pieces make up the
+scan that the demo reads, that main passes the bytes to and from the disk, and that a malformed file
+is refused. A pipe is read whole by `scan.decode`. That's proved to undo `Scan.encode`, but it's
+only tested that `encode` writes the same bytes.
 
-**The margin of an estimate** (series.stet). If an estimate is within half of the margin of its exact
-value, and passes the test for being too close to call, it rounds to the nearest whole number to that
-value. That the estimates are so close is only tested, since the prover can't follow `exp` or `sin`.
+**The margin of an estimate** (series.stet). If an estimate is within half of the margin of its
+exact value, and passes the test for being too close to call, it rounds to the nearest whole number
+to that value. That the estimates are so close is only tested, since the prover can't follow `exp`
+or `sin`.
 
 ## What the compiler enforces
 - No two threads write the same place.

@@ -94,6 +94,9 @@ proof fn lane_gives_tap(
   prove tap / bundle == vector * vector_lines + line_of(k) and tap % bundle == k % bundle
   offset = beyond + tap % bundle * one - (first + tap / bundle) * beam.slant
   split_is_division(offset, beam.view.reach, passed - border, gap)
+
+  // This is where the vector weights meet the matrix's.
+  vector_weights_are_exact(beam.kernel, k, beam.view, beam.view.reach, gap)
 }
 
 // What one of a bundle's rays gathers from lane k of the cells, in a path's first `count` lines.

@@ -75,6 +75,9 @@ pub proof fn inside_is_by_place(width: Side, height: Side, column: Int, row: Int
 pub proof fn the_border_is_air(tile: Tile, column: Int, row: Int, k: Int) {
   require tile.has_air_border(), -border <= column < tile.width + border, -border <= row
   claim (0 <= column < tile.width and 0 <= row < tile.height) or tile.density(column, row, k) == 0
+
+  // The border is defined by index, and this is by place.
+  inside_is_by_place(tile.width, tile.height, column, row)
 }
 
 // Where a cell keeps a slice's voxel.
