@@ -48,6 +48,29 @@ test "a scan that's too poor to follow gives no words" with scenarios {
   })
 }
 
+// The words that a command prints.
+fn words_from(command: Str) -> Text {
+  printed = run_command(command).stdout
+  printed.lines().filter_map(line => line.strip_prefix("text: ")).join("")
+}
+
+test "after one round, when the ink is still faint, a U isn't read as an L" with scenarios {
+  with_tool(() => {
+    words = words_from("demo {small} --rounds 1 --seed 42 --text UNUSUAL")
+    expect words.size == 7
+    for at, symbol in words.bytes { expect symbol == '?' or symbol == "UNUSUAL"[at] }
+  })
+}
+
+test "noise on a blank sheet isn't read as a letter" with scenarios {
+  with_tool(() => {
+    noisy = "--size 64 --slices 30 --angles 48 --photons 8000 --rounds 8 --seed 23"
+    words = words_from("demo {noisy} --text=")
+    expect words.contains("?")
+    expect not words.bytes.any(symbol => symbol.is_letter())
+  })
+}
+
 test "a saved scan reads just as the demo does, and doesn't hold the text" with scenarios {
   with_tool(() => {
     expect run_command("scan saved {small} --text EPICURUS") == CommandResult {}
