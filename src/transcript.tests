@@ -44,6 +44,39 @@ test "a faded letter isn't taken for a space" {
   expect words(read_cells([line])) == "T?N"
 }
 
+// Every letter, with each dot's ink scaled by `strength(across, down)`. Those go from 0 to 1 over a
+// letter.
+fn faded_alphabet(strength: fn(F64, F64) -> F64) -> InkLine {
+  var line = line_of("ABCDEFGHIJKLMNOPQRSTUVWXYZ", cell_width)
+  for x, edit column in line.columns[end_margin - 1..] {
+    across = F64((x % cell_width - 2).clamp(0, 7)) / 7.0
+    for dot in 0..glyph_height {
+      column[dot] *= strength(across, F64(dot) / F64(glyph_height - 1))
+    }
+  }
+
+  line
+}
+
+// A poor reconstruction weakens the ink unevenly. A stroke that has under half the strength of the
+// rest may fairly be missed, and so may a letter that's under `faint_ink`.
+test "a letter that fades toward any side is never read as another, or as a space" {
+  weakest = each(0.36, 0.38, 0.4, 0.45, 0.5, 0.6, 0.8)
+  (rise, side) = (each(0.0, 0.5, 0.75, 1.0), each(0..4))
+  line = faded_alphabet((across, down) => {
+    weakest * (1.0 + rise * [across, 1.0 - across, down, 1.0 - down][side])
+  })
+
+  [cells] = read_cells([line]) else panic("there's one line")
+  expect cells.size == 26
+  for at, cell in cells { expect cell.symbol == 'A' + at or cell.symbol == doubtful }
+}
+
+test "a letter whose ink is a little weak or strong is still sure" {
+  strength = each(0.75, 1.4)
+  expect words(read_cells([faded_alphabet((_, _) => strength)])) == "ABCDEFGHIJKLMNOPQRSTUVWXYZ"
+}
+
 test "a blank line of any length has no words" {
   line = InkLine { columns: List.filled(each(0..80), [0.0; glyph_height]) }
   expect words(read_cells([line, line])) == ""
