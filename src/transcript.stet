@@ -61,6 +61,11 @@ fn overlap(a: [[F64; glyph_height]], b: [[F64; glyph_height]]) -> F64 {
 // How much of a cell's squared ink a template accounts for. A space accounts for none.
 inline fn fit(cell_overlap: F64, energy: F64) -> F64 { 2.0 * cell_overlap - energy }
 
+// The same, if the template's ink is made as weak or as strong as suits the cell.
+inline fn fit_at_any_strength(cell_overlap: F64, energy: F64) -> F64 {
+  if cell_overlap > 0.0 { cell_overlap * cell_overlap / energy } else { 0.0 }
+}
+
 // The cells of each line, from the sheet's outer end to its inner one.
 pub fn read_cells(lines: [InkLine]) -> List<List<Cell>> {
   parallel.map(lines, line => read_line(line, find_cells(line)))
@@ -119,20 +124,40 @@ fn read_line(line: InkLine, lefts: [Int]) -> List<Cell> {
   cells
 }
 
-// Judges the matcher's cell k. Of templates that fit equally well, the first wins.
-fn symbol_of(cell: [[F64; glyph_height]], matcher: Matcher, k: Int) -> u8 {
-  var letter: Letter = ' ', best = -F64.infinity(), rival = -F64.infinity(), is_faint = false
+// The letter that fits a cell best, how well it fits, and how well the next best letter does.
+data Ranking { letter: Letter, best: F64, rival: F64 }
+
+// Ranks the letters for the matcher's cell k. Of templates that fit equally well, the first wins.
+inline fn rank(matcher: Matcher, k: Int, measure: fn(F64, F64) -> F64) -> Ranking {
+  var letter: Letter = ' ', best = -F64.infinity(), rival = -F64.infinity()
   for index, template in templates {
-    found = matcher.overlap(index, k)
-    fitness = fit(found, template.energy)
+    fitness = measure(matcher.overlap(index, k), template.energy)
     if template.letter != letter { rival = max(rival, min(fitness, best)) }
     if fitness > best { (letter, best) = (template.letter, fitness) }
-    if found > faint_ink * template.energy { is_faint = true }
   }
 
-  variance = (overlap(cell, cell) - best) / F64(cell_width * glyph_height)
-  if letter == ' ' and is_faint { return doubtful }
-  if best - rival > sure_margin * variance { letter } else { doubtful }
+  Ranking { letter, best, rival }
+}
+
+// Judges the matcher's cell k.
+fn symbol_of(cell: [[F64; glyph_height]], matcher: Matcher, k: Int) -> u8 {
+  usual = rank(matcher, k, fit)
+  variance = (overlap(cell, cell) - usual.best) / F64(cell_width * glyph_height)
+  margin = sure_margin * variance
+  if usual.best - usual.rival <= margin { return doubtful }
+
+  if usual.letter == ' ' {
+    for index, template in templates {
+      if matcher.overlap(index, k) > faint_ink * template.energy { return doubtful }
+    }
+
+    return ' '
+  }
+
+  // At the usual strength, faint ink favors a letter with fewer strokes, such as L over U.
+  scaled = rank(matcher, k, fit_at_any_strength)
+  is_sure = scaled.letter == usual.letter and scaled.best - scaled.rival > margin
+  if is_sure { usual.letter } else { doubtful }
 }
 
 // Calls `visit` with each line of each column, in reading order, as a line's number and its cells.

@@ -125,7 +125,23 @@ fn symbol_at(line: InkLine, left: Int) -> u8 {
   cell = line.columns[left..left + cell_width]
   variance = (overlap(cell, cell) - fitness[best]) / F64(cell_width * glyph_height)
   if letter == ' ' and has_faint_letter(cell) { return doubtful }
+  if letter != ' ' and not wins_at_any_strength(cell, letter, sure_margin * variance) {
+    return doubtful
+  }
+
   if fitness[best] - fitness[rival] > sure_margin * variance { letter } else { doubtful }
+}
+
+fn wins_at_any_strength(cell: [[F64; glyph_height]], letter: Letter, margin: F64) -> Bool {
+  var own = 0.0, others = 0.0
+  for template in templates.filter(template => template.letter != ' ') {
+    found = overlap(cell, template.columns)
+    strength = max(found / template.energy, 0.0)
+    fitness = 2.0 * strength * found - strength * strength * template.energy
+    if template.letter == letter { own = max(own, fitness) } else { others = max(others, fitness) }
+  }
+
+  own - others > margin
 }
 
 fn has_faint_letter(cell: [[F64; glyph_height]]) -> Bool {
