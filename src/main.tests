@@ -71,6 +71,13 @@ test "noise on a blank sheet isn't read as a letter" with scenarios {
   })
 }
 
+test "a scan whose layers run together doesn't give its word five times" with scenarios {
+  with_tool(() => {
+    outcome = run_command("demo --size 64 --slices 30 --angles 10 --seed 139 --text HERCULANEUM")
+    expect (outcome.exit_code, outcome.stdout) == (1, "")
+  })
+}
+
 test "a saved scan reads just as the demo does, and doesn't hold the text" with scenarios {
   with_tool(() => {
     expect run_command("scan saved {small} --text EPICURUS") == CommandResult {}
