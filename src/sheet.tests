@@ -1,3 +1,4 @@
+import random
 import ./scroll { Roll }
 import ./volume { Volume }
 
@@ -34,4 +35,32 @@ test "a closed ring has no end" {
 test "a sheet that's torn in two isn't passed off as whole" {
   torn = section_of((x, y) => (x.hypot(y) - 16.0).abs() < 1.3 and x.abs() > 3.0)
   expect follow(torn) fails :incomplete
+}
+
+// The section, with a smudge close to this point. From few angles, a scan has such smudges, and one
+// at an end of the sheet may join it to the next layer.
+fn smudged(section: Section, near: Point, edit rng: random.Rng) -> Section {
+  center = Point { x: near.x + 3.0 * rng.normal(), y: near.y + 3.0 * rng.normal() }
+  (radius, strength) = (2.0 + 4.0 * rng.float(), 1000.0 + 1500.0 * rng.float())
+  volume = Volume.filled_by(section.size, 1, (x, y, _) => {
+    point = Point { x: F64(x), y: F64(y) }
+    smudge = strength * (1.0 - (point.from(center).length() / radius).powi(2))
+    i16(max(section.at(point), smudge).to_int_clamped(0, 4095))
+  })
+
+  Section(volume, 0, 1)
+}
+
+test "whatever smudges a roll's ends, no part of it is followed twice" (seed: u64) {
+  var rng = random.new(seed)
+  clean = Section(Roll(64, 30, seed).written([]), 15, 16)
+  whole = follow(clean)
+  for _ in 0..20 {
+    for end in [whole[0], whole[whole.size - 1]] {
+      points = follow(smudged(clean, end, edit rng)) catch _ { continue }
+      for at, point in points {
+        expect points[..max(at - 12, 0)].all(earlier => point.from(earlier).length() > 1.0)
+      }
+    }
+  }
 }
