@@ -22,8 +22,8 @@
   has one line at 30 slices, and another for every 18 more.
 - A scroll is at least 64 voxels across and 30 slices high, since a smaller one has no room for a
   line. The limit of 1,024 across keeps a ray's sum in 32 bits, and slices and angles share it.
-- If the sheet can't be followed from end to end, no page or words are given, but `--volume` is still
-  saved.
+- If the sheet can't be followed from end to end, covering each part just once, no page or words are
+  given, but `--volume` is still saved.
 - Lines that are certainly blank are left out of the printed picture, but not out of `--page`.
 - `--volume` and `--page` replace existing files, but never the scan or each other.
 - A scan's file has no checksum. One that's cut short or malformed is refused, but a reading that's

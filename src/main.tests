@@ -74,7 +74,8 @@ test "noise on a blank sheet isn't read as a letter" with scenarios {
 test "a scan whose layers run together doesn't give its word five times" with scenarios {
   with_tool(() => {
     outcome = run_command("demo --size 64 --slices 30 --angles 10 --seed 139 --text HERCULANEUM")
-    expect (outcome.exit_code, outcome.stdout) == (1, "")
+    expect outcome
+      == CommandResult { exit_code: 1, stderr: "scroll: the sheet's layers can't be told apart\n" }
   })
 }
 

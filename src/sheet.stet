@@ -7,6 +7,7 @@ pub table Lost | message: LogLine {
   no_sheet     | "there's no sheet to follow in this scan"
   no_end       | "the sheet can't be followed to its end"
   incomplete   | "only part of the sheet can be followed"
+  tangled      | "the sheet's layers can't be told apart"
 }
 
 // The sheet has ended where it's less dense than this share of its densest part.
@@ -17,6 +18,9 @@ const min_length = 32
 
 // This many dense voxels away from the path are enough sheet to hold a letter.
 const max_stray_voxels = 24
+
+// Within this many steps, a path leaves a voxel and its neighbors for good.
+const max_steps_nearby = 12
 
 // Points along the middle of the sheet, one voxel apart, starting from its outer end.
 pub fn follow(section: Section) -> List<Point> {
@@ -31,6 +35,9 @@ pub fn follow(section: Section) -> List<Point> {
 
   // A walk that stopped early or skipped a layer would otherwise give a page with words missing.
   if stray_voxels(section, points, 1.25 * threshold) > max_stray_voxels { fail Lost.incomplete }
+
+  // One that crossed onto a layer that it had already followed would give some words twice.
+  if meets_itself(points) { fail Lost.tangled }
 
   var center = Point { x: 0.0, y: 0.0 }
   for point in points { center = center.moved(point, 1.0 / F64(points.size)) }
@@ -110,6 +117,25 @@ fn stray_voxels(section: Section, points: [Point], threshold: F64) -> Int {
   }
 
   is_stray.count(stray => stray)
+}
+
+// Whether the path comes back to a voxel that it has left behind, or to one beside it.
+fn meets_itself(points: [Point]) -> Bool {
+  var first_visits = Map<(Int, Int), Int>()
+  for at, point in points {
+    (x, y) = (nearest(point.x), nearest(point.y))
+    for row in y - 1..=y + 1 {
+      for column in x - 1..=x + 1 {
+        if first_visits.get((column, row)) is some(first) and at - first > max_steps_nearby {
+          return true
+        }
+      }
+    }
+
+    if not first_visits.has((x, y)) { first_visits[(x, y)] = at }
+  }
+
+  false
 }
 
 fn nearest(place: F64) -> Int {
