@@ -56,14 +56,16 @@ fn reconstruct(take measured: Sinograms, rounds: reconstruction.Rounds) -> recon
 fn read_scroll(take measured: Sinograms, reading: Reading) {
   volume = reconstruct(measured, reading.rounds).volume()
   if reading.volume is some(file) {
-    io.save_with(file.path(), add => pgm.write_volume(volume, add))
+    io.save_or_print(file.path(), add => pgm.write_volume(volume, add))
   }
 
   // Only files that exist can be compared, so this has to come after that save.
   refuse_same_file(reading.volume, reading.page)
   (unrolled, fingerprint) =
     parallel.both_complete(() => page.unroll(volume), () => pgm.volume_fingerprint(volume))
-  if reading.page is some(file) { io.save(file.path(), pgm.page_file(unrolled)) }
+  if reading.page is some(file) {
+    io.save_or_print(file.path(), add => add(pgm.page_file(unrolled)))
+  }
 
   lines = ink.lines(unrolled)
   cells = transcript.read_cells(lines)
@@ -76,16 +78,8 @@ fn read_scroll(take measured: Sinograms, reading: Reading) {
     """)
 }
 
-// A device can only be saved to all at once.
 fn save_scan(path: Path, simulated: Simulation) {
-  io.save_with(
-    path,
-    add => simulated.encode(cores.count(), add),
-  ) catch io.Error { reason: :invalid, .. } {
-    var saved = List<u8>()
-    simulated.encode(cores.count(), piece => saved.extend(piece))
-    io.save(path, saved)
-  }
+  io.save_or_print(path, add => simulated.encode(cores.count(), add))
 }
 
 // Anything but a steady file that's laid out as usual is read whole, which also says what's wrong.
