@@ -139,3 +139,11 @@ test "a picture never replaces the scan, or the other picture" with scenarios {
     expect read_file_bytes("saved") == "a scan".bytes
   })
 }
+
+test "one file that's named for both pictures is refused before it's replaced" with scenarios {
+  with_tool(() => {
+    write_file("earlier", "an earlier page")
+    expect run_command("demo {small} --rounds 2 --volume earlier --page earlier").exit_code == 2
+    expect read_file_bytes("earlier") == "an earlier page".bytes
+  })
+}
