@@ -147,3 +147,21 @@ test "one file that's named for both pictures is refused before it's replaced" w
     expect read_file_bytes("earlier") == "an earlier page".bytes
   })
 }
+
+test "a command that names a file twice is refused, and replaces nothing" with scenarios {
+  (volume, page) = (each("saved", "earlier", "new"), each("saved", "earlier", "new"))
+  source = each("read saved", "demo {small}")
+  with_tool(() => {
+    expect run_command("scan saved {small}") == CommandResult {}
+    write_file("earlier", "an earlier page")
+    before = (read_file_bytes("saved"), read_file_bytes("earlier"))
+
+    outcome = run_command("{source} --rounds 2 --volume {volume} --page ./{page}")
+    if volume == page or (source == "read saved" and (volume == "saved" or page == "saved")) {
+      expect outcome == refusal("the scan, --volume and --page have to be different files")
+      expect (read_file_bytes("saved"), read_file_bytes("earlier")) == before
+    } else {
+      expect outcome.exit_code == 0
+    }
+  })
+}
