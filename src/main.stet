@@ -54,12 +54,13 @@ fn reconstruct(take measured: Sinograms, rounds: reconstruction.Rounds) -> recon
 
 // The volume is saved first, since it's what shows why a sheet couldn't be followed.
 fn read_scroll(take measured: Sinograms, reading: Reading) {
+  refuse_same_file(reading.volume, reading.page)
   volume = reconstruct(measured, reading.rounds).volume()
   if reading.volume is some(file) {
     io.save_or_print(file.path(), add => pgm.write_volume(volume, add))
   }
 
-  // Only files that exist can be compared, so this has to come after that save.
+  // Only files that exist can be compared, so a new one has to be checked after that save.
   refuse_same_file(reading.volume, reading.page)
   (unrolled, fingerprint) =
     parallel.both_complete(() => page.unroll(volume), () => pgm.volume_fingerprint(volume))
