@@ -3,6 +3,17 @@
 ## Open questions
 - SPEC.md asks for one command. Is a scan meant to be kept? We assume so, since a scholar can only
   repeat a reconstruction from the same scan. So the command can also save a scan and read one.
+- Should a scan with far too few angles be refused? We read any whose sheet can be followed. At under
+  half of the angles that README.md asks for, or with `--rounds 1`, that can break rule 4: a letter
+  may be wrong, missing or on the wrong line, with no `?` for it and exit code 0. For example,
+  `demo --size 81 --slices 55 --angles 13 --seed 430066` gives `DFE?RED` and `READED`. Among small
+  scrolls with under 0.3 angles for each voxel across, about one reading in 200 has such a fault, and
+  among tall ones, one in 16. The checks that we tried each refuse ten or more sound readings for
+  every faulty one. The alternatives are such a check, a least count of angles, or a warning.
+- Should a scan's file have a checksum? It has none, so one flipped bit is usually taken as measured.
+  It can change the fingerprints, make letters doubtful or, rarely, change a letter. If some slices'
+  readings are zeroed, their lines read as blank. A checksum would change the file's format, so older
+  scans would have to be read without one.
 
 ## Rules that must always hold
 1. The same scan gives me the same volume and the same page, bit for bit, on every run and with any
@@ -24,7 +35,11 @@
   line. The limit of 1,024 across keeps a ray's sum in 32 bits, and slices and angles share it.
 - If the sheet can't be followed from end to end, covering each part just once, no page or words are
   given, but `--volume` is still saved.
+- A letter is sure only if it fits best both at the ink's usual strength and at whatever strength suits
+  it. One with under about a third of the usual ink reads as a space.
 - Lines that are certainly blank are left out of the printed picture, but not out of `--page`.
-- `--volume` and `--page` replace existing files, but never the scan or each other.
+- `--volume` and `--page` replace existing files, but never the scan or each other. A command that
+  would is refused, and replaces nothing.
+- The scan and the pictures can also be saved to a pipe.
 - A scan's file has no checksum. One that's cut short or malformed is refused, but a reading that's
   been altered is taken as measured.

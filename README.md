@@ -30,7 +30,8 @@ volume and of the page, as `--volume` and `--page` would save them.
     tmp/scroll demo --help
 
 A wider scroll needs more angles, about three for every four voxels across, and a much wider one
-needs more photons too. The exit code is 1 if the sheet can't be followed, and 2 for a bad option or
+needs more photons too. With far fewer angles, or only one round, a letter can be wrong or missing
+with no `?` to show it. The exit code is 1 if the sheet can't be followed, and 2 for a bad option or
 file.
 
 ## Speed
@@ -73,9 +74,10 @@ reconstruction empties a shadow between views.
 **Back-projection** (`hand_over`, `check_pairs` and `last_ray` in back_projection.stet). In one
 view, a voxel has no weight except for the two rays on either side of it. Each sum that the pass
 gives for a place is exactly `View.weight` for those two rays times the corrections that are stored
-for them, over the subset's views. Storing a view's corrections puts each in its place, covers both
-rays of every cell, and leaves the other views alone. Only tested: that they're stored for the views
-that are then back-projected, and that each cell gets its own place's sums, once.
+for them, over the subset's views. Storing a view's corrections keeps them in order, covers both
+rays of every cell, and leaves the other views alone. Only tested: that each correction is the one
+for its own ray, that they're stored for the views that are then back-projected, and that each cell
+gets its own place's sums, once.
 
 **The schedule** (any_order.stet). For any count of threads, and any order in which turns begin and
 end, each slab gets exactly the rounds that were asked for, on its own readings, and the volume is
@@ -84,15 +86,15 @@ the same. The proof is about `take_turns`, a loop that makes the real calls of `
 
 **A saved scan** (scan_file.stet). What `encode` sends is the file of its pieces' readings, in
 order, however many it encodes at once. A `Decoder` that's given such a file, cut anywhere, accepts
-it, and gives each slab exactly its own readings. Only tested: that the scanner's pieces make up the
-scan that the demo reads, that main passes the bytes to and from the disk, and that a malformed file
-is refused. A pipe is read whole by `scan.decode`. That's proved to undo `Scan.encode`, but it's
-only tested that `encode` writes the same bytes.
+it, and gives each slab exactly its own readings. Only tested: that `encode` writes nothing
+except through `send`, that the scanner's pieces make up the scan that the demo reads, that main
+passes the bytes to and from the disk, and that a malformed file is refused. A pipe is read whole by
+`scan.decode`. That's proved to undo `Scan.encode`, but it's only tested that `encode` writes the
+same bytes.
 
 **The margin of an estimate** (series.stet). If an estimate is within half of the margin of its
-exact value, and passes the test for being too close to call, it rounds to the nearest whole number
-to that value. That the estimates are so close is only tested, since the prover can't follow `exp`
-or `sin`.
+exact value, and isn't too close to call, the two round to the same whole number. That the estimates
+are so close is only tested, since the prover can't follow `exp` or `sin`.
 
 ## What the compiler enforces
 - No two threads write the same place.
@@ -109,12 +111,14 @@ or `sin`.
 - The scan, the volume and the page are the same bytes when they're scheduled for 1 to 7, 16, 63, 64
   or 65 threads, on scrolls of up to 64 slabs or six tiles. The results for the default scroll and
   for some awkward ones are still those of the first version.
-- Words come back as written, and a blank sheet gives none. With more noise, letters become `?` and
-  not other letters. That's a statistical judgment, tried on fixed seeds, and not a guarantee.
+- Words come back as written, and a blank sheet gives none. With more noise or fainter ink, letters
+  become `?` and not other letters. That's a statistical judgment, and not a guarantee: at 8,000
+  photons, one small blank sheet in 6,000 was given a letter.
 - The projection matrix is never stored: test/memory.sh gives each command too little room for it.
   That takes GNU time, and is reported as skipped without it.
-- The size, the slices and the angles each work at their limit of 1,024. All three at once haven't
-  been tried. slow/widest.sh reads the widest scroll, in about 20 s.
+- The size, the slices and the angles each work at their limit of 1,024. slow/widest.sh reads the
+  widest scroll, in about 20 s. All three at once were only run by hand, and six rounds took 9 GB and
+  22 minutes of processor time.
 
 Run the scripts with `stet test --thorough --scripts`. Without `--thorough` they get a development
 build, which does vector code a lane at a time, and may be too slow for them.
@@ -123,4 +127,5 @@ build, which does vector code a lane at a time, and may be too slow for them.
 - Indexes and overflow, wherever the compiler hasn't ruled them out.
 - Each part of a scan that's being saved has a size that the decoder allows for. The proof that it
   reads back rests on that check, since std/bytes doesn't claim how long its encodings are.
-- A page covers the whole sheet, which is judged in the middle slices.
+- A page covers the whole sheet, and no part of it twice. That's judged in the middle slices, and may
+  miss about a letter's width at an end.
