@@ -8,7 +8,7 @@
   may be wrong, missing or on the wrong line, with no `?` for it and exit code 0. For example,
   `demo --size 81 --slices 55 --angles 13 --seed 430066` gives `DFE?RED` and `READED`. Among small
   scrolls with under 0.3 angles for each voxel across, about one reading in 200 has such a fault, and
-  among tall ones, one in 16. The checks that we tried each refuse ten or more sound readings for
+  among tall ones, one in 16. The checks that we tried each refuse several sound readings for
   every faulty one. The alternatives are such a check, a least count of angles, or a warning.
 - Should a scan's file have a checksum? It has none, so one flipped bit is usually taken as measured.
   It can change the fingerprints, make letters doubtful or, rarely, change a letter. If some slices'
