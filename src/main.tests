@@ -7,6 +7,9 @@ import server/scenarios { CommandResult, read_file_bytes, run_command, write_fil
 
 const small = "--size 64 --slices 30 --angles 40"
 
+// From before scans had checksums: `scan --size 64 --slices 30 --angles 14 --text HERCULANEUM`.
+const old_scan: [u8] = embed "../test/old.scan"
+
 fn with_tool(scene: fn()) { scenarios.run(main, autostart: false, scene) }
 
 fn refusal(message: Str) -> CommandResult {
@@ -88,6 +91,25 @@ test "a saved scan reads just as the demo does, and doesn't hold the text" with 
     outcome = run_command("read saved --rounds 4")
     expect outcome.stdout.contains("\ntext: EPICURUS\n")
     expect outcome == run_command("demo {small} --text EPICURUS --rounds 4")
+  })
+}
+
+test "a scan that an earlier version saved gives what it gave then" with scenarios {
+  with_tool(() => {
+    write_file("old", old_scan)
+    outcome = run_command("read old")
+    expect outcome.exit_code == 0
+    expect outcome.stdout == """
+          ▄▀▀▀▀▀▀ ▀▀▀▀▄▄▄▀▀▀▀▀█   █ █▀    ▄▀▀█▄ █▄▄▄███▀▀▀▀▀█   █▄▄▄▄▄█
+      ▄▄▄▄█ ▄▄▄▄  ▄▄▄▄▀▀█    ▄█   █ █     ██▄██▄███████▄▄▄  █   █ █████
+          █       ▀ ▀▄  ▀     █  ████     █   █ █▀█████    ▀█   █ █   █
+      ▀   ▀ ▀▀▀▀▀ ▀   ▀  ▀▀▀▀▀▀▀▀▀▀▀▀▀▀▀▀▀▀   ▀▀▀   ▀▀▀▀▀▀▀▀▀▀▀▀▀ ▀
+
+      text: HERCULANEUM
+      volume: 8eccb0030b962cf16e1869b18d3038633c5ea72f9e1a56fda3e03879d146c263
+      page: a0ef9574b283f6b0eee17fd206f0c48fe32bdd48e8156f672786e687b5a044da
+
+      """
   })
 }
 
