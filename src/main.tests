@@ -16,6 +16,12 @@ fn refusal(message: Str) -> CommandResult {
   CommandResult { exit_code: 2, stderr: "scroll: {message}\n" }
 }
 
+// The file that `scan` saves with these options.
+fn saved_by(options: Str) -> List<u8> {
+  expect run_command("scan saved {options}") == CommandResult {}
+  read_file_bytes("saved") else panic("the scan was saved")
+}
+
 test "the demo prints the writing and its words" with scenarios {
   with_tool(() => {
     outcome = run_command("demo {small} --rounds 4 --text Herculaneum")
@@ -133,6 +139,16 @@ test "a file that's missing, or isn't a scan, is refused" with scenarios {
     write_file("letter", "Dear Pliny")
     expect run_command("read letter") == refusal("that file isn't a scan, or it's damaged")
     expect run_command("read missing") == refusal("\"missing\": no such file or folder")
+  })
+}
+
+test "a scan with a bit flipped in its slices, or in a reading, is refused" with scenarios {
+  at = each(10, 220_153)
+  with_tool(() => {
+    var saved = saved_by("--size 64 --slices 30 --angles 48 --text HERCULANEUM")
+    saved[at] ^= 2
+    write_file("saved", saved)
+    expect run_command("read saved") == refusal("that file isn't a scan, or it's damaged")
   })
 }
 
