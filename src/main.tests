@@ -2,8 +2,10 @@
 // The scripts in test/ try the usual size, and real threads.
 import bytes
 import codec
+import random
 import sha256
 import server/scenarios { CommandResult, read_file_bytes, run_command, write_file }
+import ./damage { Damage, damaged }
 
 const small = "--size 64 --slices 30 --angles 40"
 
@@ -149,6 +151,21 @@ test "a scan with a bit flipped in its slices, or in a reading, is refused" with
     saved[at] ^= 2
     write_file("saved", saved)
     expect run_command("read saved") == refusal("that file isn't a scan, or it's damaged")
+  })
+}
+
+test "however a scan is damaged, it's refused, and no picture is saved" (seed: u64) with scenarios {
+  var rng = random.new(seed)
+  with_tool(() => {
+    saved = saved_by("--size 64 --slices 30 --angles 1 --seed {seed}")
+    write_file("earlier", "an earlier page")
+    for damage in Damage.all {
+      write_file("bad", damaged(saved, damage, edit rng))
+      expect run_command("read bad --rounds 1 --volume new --page earlier")
+        == refusal("that file isn't a scan, or it's damaged")
+      expect read_file_bytes("new") is none
+      expect read_file_bytes("earlier") == "an earlier page".bytes
+    }
   })
 }
 
