@@ -5,7 +5,7 @@ import codec
 import random
 import sha256
 import server/scenarios { CommandResult, read_file_bytes, run_command, write_file }
-import ./damage { Damage, damaged }
+import ./saved_files { Damage, damaged }
 
 const small = "--size 64 --slices 30 --angles 40"
 

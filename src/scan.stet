@@ -11,7 +11,12 @@ pub data Scan { size: Extent, slices: Extent, angles: Extent, readings: List<Sum
 
 Scan is Bytes { is_saved = true }
 
-pub type NotAScan {}
+// The bytes are the record's names, the slices, the count of readings, the readings, the angles and
+// the size.
+pub const record_start: List<u8> =
+  copy Scan { size: 1, slices: 1, angles: 1, readings: List.filled(5, [0; 16]) }.encode()[..9]
+
+pub data NotAScan {}
 
 pub fn Scan.encode(self) -> List<u8> { bytes.encode(self) }
 

@@ -5,14 +5,9 @@ import bytes
 import parallel
 import ./geometry { Extent, detector_count }
 import ./passes { Sums }
-import ./scan { Scan }
+import ./scan { Scan, record_start }
 import ./sinograms { Sinogram, Sinograms, is_share }
 import ./volume { depth }
-
-// The bytes are the record's names, the slices, the count of readings, the readings, the angles and
-// the size.
-const record_start: List<u8> =
-  copy Scan { size: 1, slices: 1, angles: 1, readings: List.filled(5, [0; 16]) }.encode()[..9]
 
 // A list's count is written as an integer is, with these bits set in its first byte.
 const list_kind: u8 = 0b0110_0000

@@ -1,5 +1,12 @@
-// The accidents that can happen to a file, for tests.
+// Sound and damaged files, for tests.
+import crc
 import random
+
+// The file that holds these bytes of a scan.
+pub fn wrapped(bare: [u8]) -> List<u8> {
+  marked = concat(["SCROLL 2\n", bare])
+  concat([marked, crc.crc64(0, marked).le_bytes()])
+}
 
 pub type Damage = changed_byte | zeroed_stretch | cut_short | added_bytes
 
