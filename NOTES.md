@@ -1,8 +1,6 @@
 # Notes
 
 ## Open questions
-- SPEC.md asks for one command. Is a scan meant to be kept? We assume so, since a scholar can only
-  repeat a reconstruction from the same scan. So the command can also save a scan and read one.
 - Should a scan with far too few angles be refused? We read any whose sheet can be followed. At under
   half of the angles that README.md asks for, or with `--rounds 1`, that can break rule 4: a letter
   may be wrong, missing or on the wrong line, with no `?` for it and exit code 0. For example,
@@ -10,10 +8,6 @@
   scrolls with under 0.3 angles for each voxel across, about one reading in 200 has such a fault, and
   among tall ones, one in 16. The checks that we tried each refuse several sound readings for
   every faulty one. The alternatives are such a check, a least count of angles, or a warning.
-- Should a scan's file have a checksum? It has none, so one flipped bit is usually taken as measured.
-  It can change the fingerprints, make letters doubtful or, rarely, change a letter. If some slices'
-  readings are zeroed, their lines read as blank. A checksum would change the file's format, so older
-  scans would have to be read without one.
 
 ## Rules that must always hold
 1. The same scan gives me the same volume and the same page, bit for bit, on every run and with any
@@ -25,6 +19,9 @@
    sure of is marked as doubtful, and a blank sheet isn't given words.
 5. A scroll of a few dozen slices, about a hundred voxels across and seen from a hundred angles,
    takes seconds, and the projection matrix is never stored.
+6. A newly saved scan with any one byte changed, or cut short anywhere, is refused. It never passes
+   for an old scan.
+7. Every scan that I saved before still gives the same volume, page and words.
 
 ## Other rules
 - A text has only the letters A to Z and white space. It's written in capitals, with single spaces.
@@ -41,5 +38,5 @@
 - `--volume` and `--page` replace existing files, but never the scan or each other. A command that
   would is refused, and replaces nothing.
 - The scan and the pictures can also be saved to a pipe.
-- A scan's file has no checksum. One that's cut short or malformed is refused, but a reading that's
-  been altered is taken as measured.
+- A file is taken for an old scan only if it starts with the nine bytes that all of those do. One
+  that's cut short or malformed is refused, but a reading that's been altered is taken as measured.

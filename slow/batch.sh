@@ -32,7 +32,10 @@ for threads in "$(nproc)" 1; do
 
   echo "--threads $threads: twenty in $((middle - start)) ms," \
     "and the larger in $(($(milliseconds) - middle)) ms"
-  fingerprint=$(cd "$work" && cat printed scan volume page | sha256sum | cut -c 1-64)
+
+  # The first version saved just what's now between the scan's mark and its checksum.
+  tail -c +10 "$work/scan" | head -c $(($(wc -c < "$work/scan") - 17)) > "$work/bare"
+  fingerprint=$(cd "$work" && cat printed bare volume page | sha256sum | cut -c 1-64)
   [ "$fingerprint" = 5062420e5b6f7929af9d1812af372f348f58b61325319dbc90d5b523728a1f7a ] \
     || { echo "the results have changed, to $fingerprint"; exit 1; }
 done

@@ -8,6 +8,8 @@ pub const mark: List<u8> = copy "SCROLL 2\n".bytes
 
 const sum_bytes = 8
 
+pub spec fn around(bare: [u8]) -> [u8] { mark + bare + crc.crc64_of(0, mark + bare).le_bytes() }
+
 // Checks a file of `file_size` bytes as they come. `at` counts them, `start` keeps the first few,
 // and `stated` keeps those of the checksum.
 pub type Opener {

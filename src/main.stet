@@ -10,7 +10,7 @@ import ./pgm
 import ./picture
 import ./reconstruction
 import ./scan
-import ./scan_file
+import ./scan_file { Loaded }
 import ./sheet
 import ./simulation { Setup, Simulation, Unwritable }
 import ./sinograms { Sinograms }
@@ -83,20 +83,20 @@ fn save_scan(path: Path, simulated: Simulation) {
   io.save_or_print(path, add => simulated.encode(cores.count(), add))
 }
 
-// Anything but a steady file that's laid out as usual is read whole, which also says what's wrong.
-fn load_scan(path: Path) -> Sinograms {
-  (load_in_pieces(path) catch _ { none }) else Sinograms.of(scan.decode(io.read(path)))
+// Anything but a steady, sound file of the usual layout is read whole, which says what's wrong.
+fn load_scan(path: Path) -> Loaded {
+  (load_in_pieces(path) catch _ { none }) else scan_file.load_whole(io.read(path))
 }
 
-fn load_in_pieces(path: Path) -> Sinograms? {
+fn load_in_pieces(path: Path) -> Loaded? {
   // A pipe can't be opened a second time.
   if (try io.stat(path)).kind is not :file { return none }
 
   file = io.open(path)
   file.fail_if_changed(() => {
-    var decoder = scan_file.Decoder(file.size())
-    file.read_with(piece => decoder.add(piece))
-    decoder.finish()
+    var loader = scan_file.Loader(file.size())
+    file.read_with(piece => loader.add(piece))
+    loader.finish()
   })
 }
 
@@ -113,7 +113,7 @@ fn run(command: Command) {
     :read(file, reading) => {
       refuse_same_file(file, reading.volume)
       refuse_same_file(file, reading.page)
-      read_scroll(load_scan(file.path()), reading)
+      read_scroll(load_scan(file.path()).measured, reading)
     }
   }
 }

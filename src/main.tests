@@ -5,7 +5,7 @@ import codec
 import random
 import sha256
 import server/scenarios { CommandResult, read_file_bytes, run_command, write_file }
-import ./saved_files { Damage, damaged }
+import ./saved_files { Damage, damaged, wrapped }
 
 const small = "--size 64 --slices 30 --angles 40"
 
@@ -123,16 +123,21 @@ test "a scan that an earlier version saved gives what it gave then" with scenari
 
 test "a scan that's laid out in another way reads the same" with scenarios {
   with_tool(() => {
-    expect run_command("scan saved {small}") == CommandResult {}
-    saved = read_file_bytes("saved") else panic("the scan was saved")
+    saved = saved_by(small)
+    bare = saved[9..saved.size - 8]
 
     // The first block of readings is at 14. As a list of 8-byte numbers, it's longer than any
     // other.
     var at = 14, wide: List<u8> = [239, 16]
-    block = bytes.try_decode_at<[i32; 16]>(saved, edit at) else panic("that's a block")
+    block = bytes.try_decode_at<[i32; 16]>(bare, edit at) else panic("that's a block")
     for reading in block { wide.put_le64(u64.wrap(reading)) }
-    write_file("wide", concat([saved[..14], wide, saved[at..]]))
+    widened = concat([bare[..14], wide, bare[at..]])
+    write_file("wide", wrapped(widened))
     expect run_command("read wide --rounds 2") == run_command("read saved --rounds 2")
+
+    write_file("old_wide", widened)
+    write_file("old", bare)
+    expect run_command("read old_wide --rounds 2") == run_command("read old --rounds 2")
   })
 }
 

@@ -1,11 +1,14 @@
-// Writes and reads the bytes of `Scan.encode` in pieces, so that they're never all held at once.
-part scan_file_proof
+// Writes and reads a scan's file in pieces, so that it's never all held at once. The file is the
+// bytes of `Scan.encode`, in an envelope.
+part loader, scan_file_proof
 
 import bytes
+import crc
 import parallel
+import ./envelope { Opener }
 import ./geometry { Extent, detector_count }
 import ./passes { Sums }
-import ./scan { Scan, record_start }
+import ./scan { Scan, decode, record_start }
 import ./sinograms { Sinogram, Sinograms, is_share }
 import ./volume { depth }
 
@@ -17,8 +20,8 @@ const kind_bits: u8 = 0b1110_0000
 const min_block_bytes = 17
 const max_part_bytes = 128
 
-// The file of a scan with these readings.
-pub spec fn file_of(shape: Shape, readings: [Sums]) -> [u8] {
+// A scan with these readings, as it's saved inside its envelope.
+pub spec fn bare_file_of(shape: Shape, readings: [Sums]) -> [u8] {
   header_of(shape) + blocks_of(readings) + trailer_of(shape)
 }
 
@@ -28,8 +31,8 @@ pub spec fn is_usual(shape: Shape, readings: [Sums]) -> Bool {
   has_usual_ends(shape) and every block in readings { is_usual_block(block) }
 }
 
-pub spec fn is_file_of(saved: [u8], scan: Scan) -> Bool {
-  saved == file_of(shape_of(scan), scan.readings) and is_usual(shape_of(scan), scan.readings)
+pub spec fn is_bare_file_of(saved: [u8], scan: Scan) -> Bool {
+  saved == bare_file_of(shape_of(scan), scan.readings) and is_usual(shape_of(scan), scan.readings)
 }
 
 pub data Shape { size: Extent, slices: Extent, angles: Extent }
@@ -58,39 +61,50 @@ pub fn encode<E>(
 
   claim if succeeds {
     readings = readings_in(result.pieces)
-    result.saved == file_of(shape, readings) and is_usual(shape, readings)
+    result.saved == envelope.around(bare_file_of(shape, readings)) and is_usual(shape, readings)
   }
 
   (header, trailer) = ends(shape)
-  var sent: ProofOnly<List<u8>> = proof_only([]), first = 0
+  var sent: ProofOnly<List<u8>> = proof_only([]), sum: u64 = 0, first = 0
   spec var made: List<List<List<Sums>>> = []
-  send(header, edit sent, add)
+  send(envelope.mark, edit sent, edit sum, add)
+  send(header, edit sent, edit sum, add)
   while first < pieces {
     invariant 0 <= first <= pieces and made.size == first
     invariant every number, by_slab in made { by_slab == piece(number) }
-    invariant sent == header + blocks_of(readings_in(made))
+    invariant sent == envelope.mark + header + blocks_of(readings_in(made))
+    invariant sum == crc.crc64_of(0, sent)
     invariant every block in readings_in(made) { is_usual_block(block) }
 
     batch = parallel.filled_by(min(at_once, pieces - first), k => encoded(piece(first + k)))
     for part in batch {
       invariant every number, by_slab in made { by_slab == piece(number) }
-      invariant sent == header + blocks_of(readings_in(made))
+      invariant sent == envelope.mark + header + blocks_of(readings_in(made))
+      invariant sum == crc.crc64_of(0, sent)
       invariant every block in readings_in(made) { is_usual_block(block) }
 
-      send(part.saved, edit sent, add)
+      send(part.saved, edit sent, edit sum, add)
       spec made += [part.by_slab]
     }
 
     first += batch.size
   }
 
-  send(trailer, edit sent, add)
+  send(trailer, edit sent, edit sum, add)
+  send(sum.le_bytes(), edit sent, edit sum, add)
   Sent { saved: sent, pieces: proof_only(made) }
 }
 
-// Every call of `add` goes through here, so that `sent` is all that it was given.
-inline fn send<E>(saved: [u8], edit sent: ProofOnly<List<u8>>, add: fn([u8]) fails E) {
+// Every call of `add` goes through here, so that `sent` is all that it was given, and `sum` is the
+// checksum of that.
+inline fn send<E>(
+  saved: [u8],
+  edit sent: ProofOnly<List<u8>>,
+  edit sum: u64,
+  add: fn([u8]) fails E,
+) {
   add(saved)
+  sum = crc.crc64(sum, saved)
   sent = proof_only(sent + saved)
 }
 
@@ -209,12 +223,12 @@ pub fn Decoder.finish(take self) -> Sinograms {
 pub fn decode_in_pieces(saved: [u8], piece_sizes: [Size]) -> Sinograms {
   // What `encode` wrote reads back as exactly the same scan, wherever it's cut.
   claim every scan: Scan {
-    if is_file_of(saved, scan) { succeeds and result.holds(scan) }
+    if is_bare_file_of(saved, scan) { succeeds and result.holds(scan) }
   }
 
   var decoder = Decoder(saved.size), at: Size = 0
   prove every scan: Scan {
-    if is_file_of(saved, scan) { decoder.awaits(scan, saved) }
+    if is_bare_file_of(saved, scan) { decoder.awaits(scan, saved) }
   } by {
     blocks_take_room(scan.readings)
   }
@@ -222,7 +236,7 @@ pub fn decode_in_pieces(saved: [u8], piece_sizes: [Size]) -> Sinograms {
   for piece_size in piece_sizes {
     invariant at <= saved.size
     invariant every scan: Scan {
-      if is_file_of(saved, scan) { decoder.awaits(scan, decoder.unread + saved[at..]) }
+      if is_bare_file_of(saved, scan) { decoder.awaits(scan, decoder.unread + saved[at..]) }
     }
 
     end = min(at + piece_size, saved.size)

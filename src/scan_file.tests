@@ -1,5 +1,6 @@
 import random
-import ./scan { decode }
+import ./saved_files { wrapped }
+import ./scan { NotAScan }
 
 // Each block's readings have a width of their own, since that decides how it's packed.
 fn random_scan(edit rng: random.Rng) -> Scan {
@@ -31,16 +32,23 @@ fn encoded_in_pieces(scan: Scan, at_once: Int) -> List<u8> {
 }
 
 fn decoded_in_pieces(saved: [u8], piece_size: Int) -> Scan {
-  var decoder = Decoder(saved.size)
-  for piece in saved.chunks(piece_size) { decoder.add(piece) }
-  decoder.finish().joined()
+  var loader = Loader(saved.size)
+  for piece in saved.chunks(piece_size) { loader.add(piece) }
+  loader.finish().measured.joined()
 }
+
+// As it's saved now, and as earlier versions saved it.
+fn both_files_of(scan: Scan) -> List<List<u8>> { [wrapped(scan.encode()), scan.encode()] }
 
 test "a scan is saved and read in pieces just as it is whole" (seed: u64, piece_size: u8) {
   var rng = random.new(seed)
   scan = random_scan(edit rng)
-  expect encoded_in_pieces(scan, 1 + rng.below(4)) == scan.encode()
-  expect decoded_in_pieces(scan.encode(), 1 + Int(piece_size)) == scan
+  expect encoded_in_pieces(scan, 1 + rng.below(4)) == wrapped(scan.encode())
+  for saved in both_files_of(scan) {
+    expect decoded_in_pieces(saved, 1 + Int(piece_size)) == scan
+    expect load_whole(saved)
+      == Loaded { measured: Sinograms.of(scan), has_checksum: saved != scan.encode() }
+  }
 
   uneven = List.filled_by(rng.below(20), _ => Size(rng.below(3) * rng.below(150)))
   expect decode_in_pieces(scan.encode(), uneven) == Sinograms.of(scan)
@@ -48,17 +56,18 @@ test "a scan is saved and read in pieces just as it is whole" (seed: u64, piece_
 
 test "a scan of several pieces is too, with numbers of two bytes" {
   scan = Scan { size: 1, slices: 1, angles: 1024, readings: List.filled(5 * 1024, [70_000; 16]) }
-  expect encoded_in_pieces(scan, 7) == scan.encode()
-  expect decoded_in_pieces(scan.encode(), 1 << 16) == scan
+  expect encoded_in_pieces(scan, 7) == wrapped(scan.encode())
+  for saved in both_files_of(scan) { expect decoded_in_pieces(saved, 1 << 16) == scan }
 }
 
 // `encode` panics if a part is of an unusual size, so these try the least and the most.
 test "the smallest and the largest blocks are saved and read, wherever the file is cut" {
   reading = each(i32(0), -1, 255, 256, i32.min_value(), i32.max_value())
   scan = Scan { size: 1, slices: 17, angles: 1, readings: List.filled(10, [reading; 16]) }
-  saved = encoded_in_pieces(scan, 1)
-  expect saved == scan.encode()
-  for piece_size in 1..=saved.size { expect decoded_in_pieces(saved, piece_size) == scan }
+  expect encoded_in_pieces(scan, 1) == wrapped(scan.encode())
+  for saved in both_files_of(scan) {
+    for piece_size in 1..=saved.size { expect decoded_in_pieces(saved, piece_size) == scan }
+  }
 }
 
 test "the ends of the smallest and the largest scans are short" {
@@ -83,7 +92,19 @@ test "damaged bytes are never read in pieces as anything but what they are whole
       else => damaged.truncate(at)
     }
 
-    found = decoded_in_pieces(damaged, 1 + rng.below(300)) catch Unusual {} { continue }
+    found = decoded_in_pieces(damaged, 1 + rng.below(300)) catch _ { continue }
     expect decode(damaged) == found
+  }
+}
+
+// The envelope alone leaves a chance of 1 in 2^64 that a cut goes unseen. This leaves none.
+test "a scan that's cut short is refused, even if it happens to end in its checksum" (seed: u64) {
+  var rng = random.new(seed)
+  bare = random_scan(edit rng).encode()
+  for size in 0..bare.size {
+    if size > 100 and size < bare.size - 100 and not rng.chance(0.01) { continue }
+    saved = wrapped(bare[..size])
+    expect decoded_in_pieces(saved, 1 + rng.below(300)) fails Unusual {}
+    expect load_whole(saved) fails NotAScan {}
   }
 }

@@ -1,3 +1,5 @@
+import ./saved_files { wrapped }
+
 fn scan(take volume: Volume, angles: Extent, photons: Photons, seed: u64) -> Sinograms {
   Scanner(volume, angles, photons, seed).scan()
 }
@@ -31,7 +33,7 @@ test "a scan that's saved as it's measured is the same scan" {
   scanner = Scanner(cube(), each(1, 5, 12), 1000, 1)
   var saved = List<u8>()
   scanner.encode(each(1, 2, 64), piece => saved.extend(piece))
-  expect saved == scanner.scan().joined().encode()
+  expect saved == wrapped(scanner.scan().joined().encode())
 }
 
 test "the darkest and brightest readings fit" {

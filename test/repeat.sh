@@ -11,8 +11,16 @@ expect_results() {
   "$PROGRAM" scan scan "$@"
   "$PROGRAM" read scan --rounds 3 --volume volume --page page > printed 2>&1 || : > page
   "$PROGRAM" demo --rounds 3 "$@" 2>&1 | cmp - printed
-  found=$(cat scan volume page printed | sha256sum | cut -c 1-16)
+
+  # The first version saved just what's now between the scan's mark and its checksum.
+  tail -c +10 scan | head -c $(($(wc -c < scan) - 17)) > old
+  found=$(cat old volume page printed | sha256sum | cut -c 1-16)
   [ "$found" = "$expected" ] || { echo "$*: the results have changed, to $found"; exit 1; }
+
+  rm volume page
+  "$PROGRAM" read old --rounds 3 --volume volume --page page > printed 2>&1 || : > page
+  found=$(cat old volume page printed | sha256sum | cut -c 1-16)
+  [ "$found" = "$expected" ] || { echo "$*: the old scan's results have changed"; exit 1; }
 }
 
 expect_results 4e4e8775457c7830 --size 64 --slices 30 --angles 1
