@@ -90,6 +90,20 @@ test "a scan whose layers run together doesn't give its word five times" with sc
   })
 }
 
+test "a reading from 13 angles, which puts letters on the wrong line, has a warning"
+    with scenarios {
+  with_tool(() => {
+    outcome = run_command("demo --size 81 --slices 55 --angles 13 --seed 430066")
+    expect outcome.exit_code == 0
+    expect outcome.stdout.contains(
+      "\ntext: ??E ??DS ARE ?T T? BE DFE?RED AN? E?TH IS N?T DT? BE READED W??T\n"
+    )
+    expect outcome.stderr
+      == "scroll: warning: too few angles (13, under 41), "
+        + "so a letter may be wrong or missing with no ? to show it\n"
+  })
+}
+
 test "a saved scan reads just as the demo does, and doesn't hold the text" with scenarios {
   with_tool(() => {
     expect run_command("scan saved {small} --text EPICURUS") == CommandResult {}
