@@ -24,6 +24,10 @@ fn saved_by(options: Str) -> List<u8> {
   read_file_bytes("saved") else panic("the scan was saved")
 }
 
+fn warning_of(too_few: Str) -> Text {
+  "scroll: warning: too few {too_few}, so a letter may be wrong or missing with no ? to show it\n"
+}
+
 test "the demo prints the writing and its words" with scenarios {
   with_tool(() => {
     outcome = run_command("demo {small} --rounds 4 --text Herculaneum")
@@ -85,8 +89,9 @@ test "noise on a blank sheet isn't read as a letter" with scenarios {
 test "a scan whose layers run together doesn't give its word five times" with scenarios {
   with_tool(() => {
     outcome = run_command("demo --size 64 --slices 30 --angles 10 --seed 139 --text HERCULANEUM")
-    expect outcome
-      == CommandResult { exit_code: 1, stderr: "scroll: the sheet's layers can't be told apart\n" }
+    stderr =
+      warning_of("angles (10, under 32)") + "scroll: the sheet's layers can't be told apart\n"
+    expect outcome == CommandResult { exit_code: 1, stderr }
   })
 }
 
@@ -95,12 +100,79 @@ test "a reading from 13 angles, which puts letters on the wrong line, has a warn
   with_tool(() => {
     outcome = run_command("demo --size 81 --slices 55 --angles 13 --seed 430066")
     expect outcome.exit_code == 0
+    expect codec.hex(sha256.sha256(outcome.stdout))[..16] == "162b9d272291d61a"
     expect outcome.stdout.contains(
       "\ntext: ??E ??DS ARE ?T T? BE DFE?RED AN? E?TH IS N?T DT? BE READED W??T\n"
     )
     expect outcome.stderr
       == "scroll: warning: too few angles (13, under 41), "
         + "so a letter may be wrong or missing with no ? to show it\n"
+  })
+}
+
+test "every thin reading starts with its warnings, and no other has any" with scenarios {
+  (size, least_angles) = each((64, 32), (65, 33))
+  (angles, rounds) = (each(1, least_angles - 1, least_angles), each(1, 4, 5))
+  var warnings = ""
+  if angles != least_angles {
+    warnings += warning_of("angles ({angles}, under {least_angles})")
+  }
+
+  if rounds != 5 { warnings += warning_of("rounds ({rounds}, under 5)") }
+
+  with_tool(() => {
+    setup = "--size {size} --slices 30 --angles {angles}"
+    _ = saved_by(setup)
+    outcome = run_command("read saved --rounds {rounds}")
+    expect outcome == run_command("demo {setup} --rounds {rounds}")
+    if angles == 1 {
+      expect outcome.exit_code == 1
+      expect outcome.stderr == warnings + "scroll: only part of the sheet can be followed\n"
+    } else {
+      expect (outcome.exit_code, outcome.stderr) == (0, warnings)
+    }
+  })
+}
+
+// Takes the start of the SHA-256 of what the command printed before there were any warnings.
+fn expect_reading(command: Str, printed: Str, stderr: Str) {
+  outcome = run_command(command)
+  expect (outcome.exit_code, outcome.stderr) == (0, stderr)
+  expect codec.hex(sha256.sha256(outcome.stdout))[..16] == printed
+}
+
+test "a warning leaves what's printed as it was" with scenarios {
+  with_tool(() => {
+    demo = "demo --size 64 --slices 30 --text HERCULANEUM"
+    few_rounds = warning_of("rounds (4, under 5)")
+    expect_reading("{demo} --angles 48 --rounds 4", "482c334ce434d9c5", few_rounds)
+    expect_reading("{demo} --angles 32 --rounds 5", "051c3063021c4355", "")
+    both = warning_of("angles (31, under 32)") + few_rounds
+    expect_reading("{demo} --angles 31 --rounds 4", "d2e5d6540e892266", both)
+
+    _ = saved_by("--size 65 --angles 32 --slices 30 --text HERCULANEUM")
+    expect_reading(
+      "read saved --threads 3",
+      "e04fee3302ce7738",
+      warning_of("angles (32, under 33)"),
+    )
+  })
+}
+
+test "a command that's refused gives no warning" with scenarios {
+  with_tool(() => {
+    thin = "demo --size 64 --slices 30 --angles 4 --rounds 1"
+    expect run_command("{thin} --text AD79")
+      == refusal("--text can only have the letters A to Z, and spaces")
+    expect run_command("{thin} --volume new --page ./new")
+      == refusal("the scan, --volume and --page have to be different files")
+
+    write_file("notes.scan", "This is not a scan.\n")
+    write_file("short", old_scan[..old_scan.size - 1])
+    for name in ["notes.scan", "short"] {
+      expect run_command("read {name} --rounds 1")
+        == refusal("that file isn't a scan, or it's damaged")
+    }
   })
 }
 
