@@ -1,14 +1,5 @@
 # Notes
 
-## Open questions
-- Should a scan with far too few angles be refused? We read any whose sheet can be followed. At under
-  half of the angles that README.md asks for, or with `--rounds 1`, that can break rule 4: a letter
-  may be wrong, missing or on the wrong line, with no `?` for it and exit code 0. For example,
-  `demo --size 81 --slices 55 --angles 13 --seed 430066` gives `DFE?RED` and `READED`. Among small
-  scrolls with under 0.3 angles for each voxel across, about one reading in 200 has such a fault, and
-  among tall ones, one in 16. The checks that we tried each refuse several sound readings for
-  every faulty one. The alternatives are such a check, a least count of angles, or a warning.
-
 ## Rules that must always hold
 1. The same scan gives me the same volume and the same page, bit for bit, on every run and with any
    number of threads.
@@ -22,6 +13,7 @@
 6. A newly saved scan with any one byte changed, or cut short anywhere, is refused. It never passes
    for an old scan.
 7. Every scan that I saved before still gives the same volume, page and words.
+8. A reading from too few angles or rounds always comes with its warning.
 
 ## Other rules
 - A text has only the letters A to Z and white space. It's written in capitals, with single spaces.
@@ -32,6 +24,8 @@
   line. The limit of 1,024 across keeps a ray's sum in 32 bits, and slices and angles share it.
 - If the sheet can't be followed from end to end, covering each part just once, no page or words are
   given, but `--volume` is still saved.
+- Warnings come once the volume is reconstructed and any `--volume` is saved. A command that fails
+  before then gives none.
 - A letter is sure only if it fits best both at the ink's usual strength and at whatever strength suits
   it. One with under about a third of the usual ink reads as a space.
 - Lines that are certainly blank are left out of the printed picture, but not out of `--page`.

@@ -30,9 +30,14 @@ volume and of the page, as `--volume` and `--page` would save them.
     tmp/scroll demo --help
 
 A wider scroll needs more angles, about three for every four voxels across, and a much wider one
-needs more photons too. With far fewer angles, or only one round, a letter can be wrong or missing
-with no `?` to show it. The exit code is 1 if the sheet can't be followed, and 2 for a bad option or
+needs more photons too. The exit code is 1 if the sheet can't be followed, and 2 for a bad option or
 file.
+
+## How far to trust a reading
+With too few angles or rounds, a letter can be wrong or missing with no `?` to show it. So `demo` and
+`read` warn on standard error if twice the angles is less than the size, and if there are fewer than
+5 rounds. A warning changes nothing else. A reading with no warning is likely to be right, but isn't
+guaranteed.
 
 ## Speed
 These are for a 2.3 GHz processor with AVX-512. With only AVX2, it takes about 1.6 times as long.

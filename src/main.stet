@@ -15,6 +15,7 @@ import ./sheet
 import ./simulation { Setup, Simulation, Unwritable }
 import ./sinograms { Sinograms }
 import ./transcript
+import ./warning { Warning }
 
 // Reads a charred scroll from X-ray projections. With no command, it runs the demo.
 data Options {
@@ -55,13 +56,16 @@ fn reconstruct(take measured: Sinograms, rounds: reconstruction.Rounds) -> recon
 // The volume is saved first, since it's what shows why a sheet couldn't be followed.
 fn read_scroll(take measured: Sinograms, reading: Reading) {
   refuse_same_file(reading.volume, reading.page)
+  warnings = warning.for_reading(measured.size, measured.angles, reading.rounds)
   volume = reconstruct(measured, reading.rounds).volume()
   if reading.volume is some(file) {
     io.save_or_print(file.path(), add => pgm.write_volume(volume, add))
   }
 
-  // Only files that exist can be compared, so a new one has to be checked after that save.
+  // Only files that exist can be compared, so a new one has to be checked after that save. The
+  // warnings wait for that, since a command that's refused gives none.
   refuse_same_file(reading.volume, reading.page)
+  warn(warnings)
   (unrolled, fingerprint) =
     parallel.both_complete(() => page.unroll(volume), () => pgm.volume_fingerprint(volume))
   if reading.page is some(file) {
@@ -77,6 +81,10 @@ fn read_scroll(take measured: Sinograms, reading: Reading) {
     page: {pgm.page_fingerprint(unrolled)}
 
     """)
+}
+
+fn warn(warnings: [Warning]) {
+  for each in warnings { io.print_error("scroll: warning: {each.message()}") }
 }
 
 fn save_scan(path: Path, simulated: Simulation) {

@@ -3,6 +3,11 @@
 # awkward shapes and scans of every quality.
 set -eu
 
+# The first version saved just what's now between a scan's mark and its checksum, and didn't warn.
+fingerprint() {
+  sed '/^scroll: warning: /d' printed | cat old volume page - | sha256sum | cut -c 1-16
+}
+
 # Takes the start of a SHA-256 of all of the results, and then the options of `scan`.
 expect_results() {
   expected=$1
@@ -11,16 +16,13 @@ expect_results() {
   "$PROGRAM" scan scan "$@"
   "$PROGRAM" read scan --rounds 3 --volume volume --page page > printed 2>&1 || : > page
   "$PROGRAM" demo --rounds 3 "$@" 2>&1 | cmp - printed
-
-  # The first version saved just what's now between the scan's mark and its checksum.
   tail -c +10 scan | head -c $(($(wc -c < scan) - 17)) > old
-  found=$(cat old volume page printed | sha256sum | cut -c 1-16)
+  found=$(fingerprint)
   [ "$found" = "$expected" ] || { echo "$*: the results have changed, to $found"; exit 1; }
 
   rm volume page
   "$PROGRAM" read old --rounds 3 --volume volume --page page > printed 2>&1 || : > page
-  found=$(cat old volume page printed | sha256sum | cut -c 1-16)
-  [ "$found" = "$expected" ] || { echo "$*: the old scan's results have changed"; exit 1; }
+  [ "$(fingerprint)" = "$expected" ] || { echo "$*: the old scan's results have changed"; exit 1; }
 }
 
 expect_results 4e4e8775457c7830 --size 64 --slices 30 --angles 1
@@ -34,5 +36,5 @@ expect_results c0dae5596aa8a5c5 --size 270 --slices 31 --angles 210 --seed 3
 expect_results 0be922c5da6b6030 --size 600 --slices 30 --angles 6 --seed 4
 
 # A scan can go through a pipe, too.
-"$PROGRAM" demo --rounds 2 > printed
-"$PROGRAM" scan /dev/stdout | "$PROGRAM" read /dev/stdin --rounds 2 | cmp - printed
+"$PROGRAM" demo --rounds 2 > printed 2>&1
+"$PROGRAM" scan /dev/stdout | "$PROGRAM" read /dev/stdin --rounds 2 2>&1 | cmp - printed

@@ -1,0 +1,30 @@
+// Why a reading may be wrong, though nothing in it shows that.
+import ./geometry { Extent }
+import ./reconstruction { Rounds }
+
+const min_rounds = 5
+
+pub type Warning = few_angles(angles: Int, least: Int) | few_rounds(rounds: Int)
+
+// Those that apply, in the order that they're given.
+pub fn for_reading(size: Extent, angles: Extent, rounds: Rounds) -> List<Warning> {
+  claim result.any(warning => warning is :few_angles(_, _)) == (2 * angles < size)
+  claim result.any(warning => warning is :few_rounds(_)) == (rounds < 5)
+
+  least_angles = size.ceil_div(2)
+  var warnings = List<Warning>()
+  if angles < least_angles { warnings.push(:few_angles(angles, least: least_angles)) }
+  if rounds < min_rounds { warnings.push(:few_rounds(rounds)) }
+  warnings
+}
+
+pub fn Warning.message(self) -> Text {
+  match self {
+    :few_angles(angles, least) => too_few("angles", angles, least)
+    :few_rounds(rounds) => too_few("rounds", rounds, min_rounds)
+  }
+}
+
+fn too_few(what: Str, count: Int, least: Int) -> Text {
+  "too few {what} ({count}, under {least}), so a letter may be wrong or missing with no ? to show it"
+}
