@@ -39,6 +39,10 @@ With too few angles or rounds, a letter can be wrong or missing with no `?` to s
 5 rounds. A warning changes nothing else. A reading with no warning is likely to be right, but isn't
 guaranteed.
 
+A saved scan has a checksum, and `read` refuses one that's damaged. That guards against accidents,
+and not forgers. Scans that earlier versions saved still open, but have no checksum, so damage to one
+may go unseen. `read` warns of that too.
+
 ## Speed
 These are for a 2.3 GHz processor with AVX-512. With only AVX2, it takes about 1.6 times as long.
 slow/batch.sh times a batch of both shapes.
@@ -55,11 +59,11 @@ The reconstruction uses at most one thread for every 16 slices.
 | Step | In src/ | |
 |-|-|-|
 | Invent and scan | scroll, scanner | A bent, blotchy spiral, with ink that's 12% denser. The noise is that of counting photons. Quick series estimate each voxel and reading, and the exact formula decides those that are too close to call. |
-| Save a scan | scan, scan_file | It's written as it's measured, and read in pieces. |
+| Save a scan | scan, scan_file, envelope, loader | It's written as it's measured, and read in pieces. The file is `SCROLL 2` and a newline, the scan as earlier versions saved it, and xz's CRC-64 of both, low byte first. |
 | The two passes | geometry, slab, passes | A parallel beam, with Joseph's weights as integers. Each weight is worked out when it's needed, and applied to 32 voxels at a time: a slab of 16 slices, folded in half. |
 | Reconstruct | sinograms, reconstruction | Projects and corrects four angles at a time, in 12-bit densities that can't go negative. Each slab is reconstructed by itself. |
 | Unroll | sheet, page | Walks along the sheet in the middle slices, and tracks it up and down from there. |
-| Read | ink, transcript, picture | Subtracts the bare sheet, and matches the letters A to Z. |
+| Read | ink, transcript, picture, warning | Subtracts the bare sheet, and matches the letters A to Z. |
 
 The reader knows the alphabet, the size and spacing of the letters, and roughly how thick a sheet and
 how dense its ink is. The scan is simulated with the same weights that reconstruct it, so it's kinder

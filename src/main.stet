@@ -54,9 +54,9 @@ fn reconstruct(take measured: Sinograms, rounds: reconstruction.Rounds) -> recon
 }
 
 // The volume is saved first, since it's what shows why a sheet couldn't be followed.
-fn read_scroll(take measured: Sinograms, reading: Reading) {
+fn read_scroll(take measured: Sinograms, reading: Reading, is_old_scan: Bool) {
   refuse_same_file(reading.volume, reading.page)
-  warnings = warning.for_reading(measured.size, measured.angles, reading.rounds)
+  warnings = warning.for_reading(is_old_scan, measured.size, measured.angles, reading.rounds)
   volume = reconstruct(measured, reading.rounds).volume()
   if reading.volume is some(file) {
     io.save_or_print(file.path(), add => pgm.write_volume(volume, add))
@@ -116,12 +116,13 @@ fn refuse_same_file(first: cli.File?, second: cli.File?) {
 
 fn run(command: Command) {
   match command {
-    :demo(setup, reading) => read_scroll(Simulation(setup).scan(), reading)
+    :demo(setup, reading) => read_scroll(Simulation(setup).scan(), reading, is_old_scan: false)
     :scan(file, setup) => save_scan(file.path(), Simulation(setup))
     :read(file, reading) => {
       refuse_same_file(file, reading.volume)
       refuse_same_file(file, reading.page)
-      read_scroll(load_scan(file.path()).measured, reading)
+      Loaded { measured, has_checksum } = load_scan(file.path())
+      read_scroll(measured, reading, is_old_scan: not has_checksum)
     }
   }
 }

@@ -5,7 +5,7 @@ import codec
 import random
 import sha256
 import server/scenarios { CommandResult, read_file_bytes, run_command, write_file }
-import ./saved_files { Damage, damaged, wrapped }
+import ./saved_files { Damage, damaged, unwrapped, wrapped }
 
 const small = "--size 64 --slices 30 --angles 40"
 
@@ -23,6 +23,8 @@ fn saved_by(options: Str) -> List<u8> {
   expect run_command("scan saved {options}") == CommandResult {}
   read_file_bytes("saved") else panic("the scan was saved")
 }
+
+const no_checksum = "scroll: warning: this scan has no checksum, so damage to it may go unseen\n"
 
 fn warning_of(too_few: Str) -> Text {
   "scroll: warning: too few {too_few}, so a letter may be wrong or missing with no ? to show it\n"
@@ -193,6 +195,7 @@ test "a scan that an earlier version saved gives what it gave then" with scenari
     write_file("old", old_scan)
     outcome = run_command("read old")
     expect outcome.exit_code == 0
+    expect outcome.stderr == no_checksum + warning_of("angles (14, under 32)")
     expect outcome.stdout == """
           ▄▀▀▀▀▀▀ ▀▀▀▀▄▄▄▀▀▀▀▀█   █ █▀    ▄▀▀█▄ █▄▄▄███▀▀▀▀▀█   █▄▄▄▄▄█
       ▄▄▄▄█ ▄▄▄▄  ▄▄▄▄▀▀█    ▄█   █ █     ██▄██▄███████▄▄▄  █   █ █████
@@ -207,10 +210,20 @@ test "a scan that an earlier version saved gives what it gave then" with scenari
   })
 }
 
+test "an old scan's warning comes first, and is all that sets it apart" with scenarios {
+  (angles, rounds) = each((1, 1), (31, 4), (32, 5))
+  with_tool(() => {
+    saved = saved_by("--size 64 --slices 30 --angles {angles}")
+    write_file("old", unwrapped(saved))
+    outcome = run_command("read saved --rounds {rounds}")
+    expect run_command("read old --rounds {rounds}")
+      == CommandResult { ..outcome, stderr: no_checksum + outcome.stderr }
+  })
+}
+
 test "a scan that's laid out in another way reads the same" with scenarios {
   with_tool(() => {
-    saved = saved_by(small)
-    bare = saved[9..saved.size - 8]
+    bare = unwrapped(saved_by(small))
 
     // The first block of readings is at 14. As a list of 8-byte numbers, it's longer than any
     // other.

@@ -8,6 +8,9 @@ pub fn wrapped(bare: [u8]) -> List<u8> {
   concat([marked, crc.crc64(0, marked).le_bytes()])
 }
 
+// The file that an earlier version would have saved.
+pub fn unwrapped(saved: [u8]) -> List<u8> { copy saved[9..saved.size - 8] }
+
 pub type Damage = changed_byte | zeroed_stretch | cut_short | added_bytes
 
 // A copy that differs from `saved`. Most damage is near an end, where a file says what it is.

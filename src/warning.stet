@@ -4,15 +4,22 @@ import ./reconstruction { Rounds }
 
 const min_rounds = 5
 
-pub type Warning = few_angles(angles: Int, least: Int) | few_rounds(rounds: Int)
+pub type Warning = no_checksum | few_angles(angles: Int, least: Int) | few_rounds(rounds: Int)
 
 // Those that apply, in the order that they're given.
-pub fn for_reading(size: Extent, angles: Extent, rounds: Rounds) -> List<Warning> {
+pub fn for_reading(
+  is_old_scan: Bool,
+  size: Extent,
+  angles: Extent,
+  rounds: Rounds,
+) -> List<Warning> {
+  claim result.has(:no_checksum) == is_old_scan
   claim result.any(warning => warning is :few_angles(_, _)) == (2 * angles < size)
   claim result.any(warning => warning is :few_rounds(_)) == (rounds < 5)
 
   least_angles = size.ceil_div(2)
   var warnings = List<Warning>()
+  if is_old_scan { warnings.push(:no_checksum) }
   if angles < least_angles { warnings.push(:few_angles(angles, least: least_angles)) }
   if rounds < min_rounds { warnings.push(:few_rounds(rounds)) }
   warnings
@@ -20,6 +27,7 @@ pub fn for_reading(size: Extent, angles: Extent, rounds: Rounds) -> List<Warning
 
 pub fn Warning.message(self) -> Text {
   match self {
+    :no_checksum => "this scan has no checksum, so damage to it may go unseen"
     :few_angles(angles, least) => too_few("angles", angles, least)
     :few_rounds(rounds) => too_few("rounds", rounds, min_rounds)
   }

@@ -1,5 +1,5 @@
 #!/bin/sh
-# The built program, $PROGRAM, refuses a damaged scan, from a file and from a pipe.
+# The built program, $PROGRAM, refuses a damaged scan and warns of an old one, from a file or a pipe.
 set -eu
 
 "$PROGRAM" scan sound --size 64 --slices 30 --angles 48 --text HERCULANEUM
@@ -35,3 +35,12 @@ done
 
 cat sound sound > bad
 expect_refused "saved twice over"
+
+# An old scan is what's between the mark and the checksum.
+tail -c +10 sound | head -c $((size - 17)) > old
+"$PROGRAM" read sound > printed
+for source in old /dev/stdin; do
+  cat old | "$PROGRAM" read $source > out 2> err
+  cmp out printed
+  echo "scroll: warning: this scan has no checksum, so damage to it may go unseen" | cmp - err
+done
