@@ -104,6 +104,7 @@ inline fn send<E>(
   add: fn([u8]) fails E,
 ) {
   add(saved)
+  proof envelope.sums_chain(sent, saved)
   sum = crc.crc64(sum, saved)
   sent = proof_only(sent + saved)
 }
