@@ -41,7 +41,7 @@ pub fn Opener.new(file_size: Size) -> Opener {
 pub fn Opener.add(edit self, piece: [u8]) -> [u8] {
   claim every next: Next {
     (saved, end) = (next.saved, next.at + piece.size)
-    if (old self).has_read(saved, next.at) and end <= saved.size and saved[next.at..end] == piece {
+    if (old self).is_next(piece, next) {
       @has_read(saved, end) and contents_from(saved, next.at) == result + contents_from(saved, end)
     }
   }

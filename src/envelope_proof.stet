@@ -26,6 +26,11 @@ pub spec fn Opener.has_read(self, saved: [u8], count: Int) -> Bool {
     }
 }
 
+pub spec fn Opener.is_next(self, piece: [u8], next: Next) -> Bool {
+  end = next.at + piece.size
+  @has_read(next.saved, next.at) and end <= next.saved.size and next.saved[next.at..end] == piece
+}
+
 pub proof fn sums_chain(first: [u8], second: [u8]) {
   claim crc.crc64_of(crc.crc64_of(0, first), second) == crc.crc64_of(0, first + second)
 

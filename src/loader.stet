@@ -10,7 +10,33 @@ pub fn Loader.new(file_size: Size) -> Loader {
   Loader { opener: Opener(file_size), decoder: Decoder(file_size) }
 }
 
-pub fn Loader.add(edit self, piece: [u8]) { @decoder.add(@opener.add(piece)) }
+pub fn Loader.add(edit self, piece: [u8]) {
+  claim every next: envelope.Next {
+    if (old @opener).is_next(piece, next) { @opener.has_read(next.saved, next.at + piece.size) }
+  }
+
+  claim every next: envelope.Next {
+    every scan: Scan {
+      if (old @opener).is_next(piece, next) and (old self).awaits(scan, next.saved, next.at) {
+        succeeds and @awaits(scan, next.saved, next.at + piece.size)
+      }
+    }
+  }
+
+  contents = @opener.add(piece)
+  prove every next: envelope.Next {
+    every scan: Scan {
+      if (old @opener).is_next(piece, next) and (old self).awaits(scan, next.saved, next.at) {
+        @decoder.awaits_piece(contents, Coming {
+          scan,
+          rest: contents_from(next.saved, next.at + piece.size),
+        })
+      }
+    }
+  }
+
+  @decoder.add(contents)
+}
 
 pub fn Loader.finish(take self) -> Loaded {
   Loader { opener, decoder } = take self
@@ -18,8 +44,88 @@ pub fn Loader.finish(take self) -> Loaded {
   Loaded { measured: decoder.finish(), has_checksum }
 }
 
+// Reads a file as the command does, in pieces of these sizes and then the rest.
+pub fn load_in_pieces(saved: [u8], piece_sizes: [Size]) -> Loaded {
+  // A damaged file is refused, and only an old one goes without a checksum.
+  claim if succeeds {
+    if result.has_checksum { is_sound(saved) } else { is_old(saved) }
+  }
+
+  // What `encode` wrote reads back as exactly the same scan, wherever its pieces end.
+  claim every scan: Scan {
+    if is_file_of(saved, scan) {
+      succeeds and result.measured.holds(scan) and result.has_checksum
+    }
+  }
+
+  // So does what earlier versions wrote.
+  claim every scan: Scan {
+    if is_old_file_of(saved, scan) {
+      succeeds and result.measured.holds(scan) and not result.has_checksum
+    }
+  }
+
+  var loader = Loader(saved.size), at: Size = 0
+  prove every scan: Scan {
+    if is_either_file_of(saved, scan) { loader.awaits(scan, saved, 0) }
+  } by {
+    blocks_take_room(scan.readings)
+    holds_the_bare_file(saved, scan)
+  }
+
+  for piece_size in piece_sizes {
+    invariant at <= saved.size and loader.opener.has_read(saved, at)
+    invariant every scan: Scan {
+      if is_either_file_of(saved, scan) { loader.awaits(scan, saved, at) }
+    }
+
+    end = min(at + piece_size, saved.size)
+    loader.add_part(saved, at, end)
+    at = end
+  }
+
+  loader.add_part(saved, at, saved.size)
+  prove loader.decoder.unread + contents_from(saved, saved.size) == loader.decoder.unread
+  prove every scan: Scan {
+    if is_either_file_of(saved, scan) {
+      is_sound(saved) == is_file_of(saved, scan) and is_old(saved) == is_old_file_of(saved, scan)
+    }
+  } by {
+    holds_the_bare_file(saved, scan)
+  }
+
+  loader.finish()
+}
+
+fn Loader.add_part(edit self, saved: [u8], start: Size, end: Size) {
+  require start <= end <= saved.size
+  proved require @opener.has_read(saved, start)
+  claim @opener.has_read(saved, end)
+  claim every scan: Scan {
+    if (old self).awaits(scan, saved, start) { succeeds and @awaits(scan, saved, end) }
+  }
+
+  prove @opener.is_next(saved[start..end], envelope.Next { saved, at: start })
+  @add(saved[start..end])
+}
+
 // Unlike a `Loader`, this takes any layout that `scan.decode` does.
 pub fn load_whole(saved: [u8]) -> Loaded {
+  // A damaged file is refused, and only an old one goes without a checksum.
+  claim if succeeds {
+    if result.has_checksum { is_sound(saved) } else { is_old(saved) }
+  }
+
+  claim every scan: Scan {
+    if saved == envelope.around(bytes.written(scan)) {
+      succeeds and result.measured.holds(scan) and result.has_checksum
+    }
+  }
+
+  claim every scan: Scan {
+    if saved == bytes.written(scan) and is_old(saved) { succeeds and result.measured.holds(scan) }
+  }
+
   var opener = Opener(saved.size)
   contents = opener.add(saved)
   has_checksum = opener.finish()

@@ -5,7 +5,7 @@ part loader, scan_file_proof
 import bytes
 import crc
 import parallel
-import ./envelope { Opener }
+import ./envelope { Opener, contents_from, is_old, is_sound }
 import ./geometry { Extent, detector_count }
 import ./passes { Sums }
 import ./scan { Scan, decode, record_start }
@@ -31,8 +31,13 @@ pub spec fn is_usual(shape: Shape, readings: [Sums]) -> Bool {
   has_usual_ends(shape) and every block in readings { is_usual_block(block) }
 }
 
-pub spec fn is_bare_file_of(saved: [u8], scan: Scan) -> Bool {
+pub spec fn is_old_file_of(saved: [u8], scan: Scan) -> Bool {
   saved == bare_file_of(shape_of(scan), scan.readings) and is_usual(shape_of(scan), scan.readings)
+}
+
+pub spec fn is_file_of(saved: [u8], scan: Scan) -> Bool {
+  saved == envelope.around(bare_file_of(shape_of(scan), scan.readings))
+    and is_usual(shape_of(scan), scan.readings)
 }
 
 pub data Shape { size: Extent, slices: Extent, angles: Extent }
@@ -218,53 +223,6 @@ pub fn Decoder.finish(take self) -> Sinograms {
   }
 
   Sinograms { size, slices, angles, by_slab }
-}
-
-// Reads a file as the command does, in pieces of these sizes and then the rest.
-pub fn decode_in_pieces(saved: [u8], piece_sizes: [Size]) -> Sinograms {
-  // What `encode` wrote reads back as exactly the same scan, wherever it's cut.
-  claim every scan: Scan {
-    if is_bare_file_of(saved, scan) { succeeds and result.holds(scan) }
-  }
-
-  var decoder = Decoder(saved.size), at: Size = 0
-  prove every scan: Scan {
-    if is_bare_file_of(saved, scan) { decoder.awaits(scan, saved) }
-  } by {
-    blocks_take_room(scan.readings)
-  }
-
-  for piece_size in piece_sizes {
-    invariant at <= saved.size
-    invariant every scan: Scan {
-      if is_bare_file_of(saved, scan) { decoder.awaits(scan, decoder.unread + saved[at..]) }
-    }
-
-    end = min(at + piece_size, saved.size)
-    decoder.add_part(saved, at, end)
-    at = end
-  }
-
-  decoder.add_part(saved, at, saved.size)
-  prove decoder.unread + saved[saved.size..] == decoder.unread
-  decoder.finish()
-}
-
-fn Decoder.add_part(edit self, saved: [u8], start: Size, end: Size) {
-  require start <= end <= saved.size
-  claim every scan: Scan {
-    if (old self).awaits(scan, (old @unread) + saved[start..]) {
-      succeeds and @awaits(scan, @unread + saved[end..])
-    }
-  }
-
-  prove every scan: Scan {
-    if @awaits(scan, @unread + saved[start..]) {
-      @awaits_piece(saved[start..end], Coming { scan, rest: saved[end..] })
-    }
-  }
-
-  @add(saved[start..end])
 }
 
 // Reads the header and the readings, while more than this many bytes are left.

@@ -51,7 +51,7 @@ test "a scan is saved and read in pieces just as it is whole" (seed: u64, piece_
   }
 
   uneven = List.filled_by(rng.below(20), _ => Size(rng.below(3) * rng.below(150)))
-  expect decode_in_pieces(scan.encode(), uneven) == Sinograms.of(scan)
+  for saved in both_files_of(scan) { expect load_in_pieces(saved, uneven) == load_whole(saved) }
 }
 
 test "a scan of several pieces is too, with numbers of two bytes" {

@@ -147,3 +147,22 @@ proof fn only_the_trailer_is_left(decoder: Decoder, scan: Scan) {
     or (decoder.slices is not none and decoder.blocks_read >= decoder.count)
   claim decoder.has_read(scan)
 }
+
+spec fn is_either_file_of(saved: [u8], scan: Scan) -> Bool {
+  is_file_of(saved, scan) or is_old_file_of(saved, scan)
+}
+
+// Whether the scan's bytes from `at` in this file on are all that the loader lacks.
+spec fn Loader.awaits(self, scan: Scan, saved: [u8], at: Int) -> Bool {
+  @decoder.awaits(scan, @decoder.unread + contents_from(saved, at))
+}
+
+proof fn holds_the_bare_file(saved: [u8], scan: Scan) {
+  require is_either_file_of(saved, scan)
+
+  spec bare = bare_file_of(shape_of(scan), scan.readings)
+  claim contents_from(saved, 0) == bare and bare.size <= saved.size
+  claim is_sound(saved) == is_file_of(saved, scan) and is_old(saved) == is_old_file_of(saved, scan)
+
+  envelope.opens(bare)
+}
