@@ -123,11 +123,21 @@ pub fn load_whole(saved: [u8]) -> Loaded {
   }
 
   claim every scan: Scan {
-    if saved == bytes.written(scan) and is_old(saved) { succeeds and result.measured.holds(scan) }
+    if saved == bytes.written(scan) {
+      succeeds and result.measured.holds(scan) and not result.has_checksum
+    }
+  }
+
+  prove every scan: Scan {
+    if saved == bytes.written(scan) { is_old(saved) }
+  } by {
+    a_bare_scan_is_old(scan)
   }
 
   var opener = Opener(saved.size)
   contents = opener.add(saved)
+  prove contents == contents_from(saved, 0)
+  prove if is_old(saved) { contents == saved }
   has_checksum = opener.finish()
   Loaded { measured: Sinograms.of(decode(contents)), has_checksum }
 }

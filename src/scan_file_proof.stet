@@ -166,3 +166,5 @@ proof fn holds_the_bare_file(saved: [u8], scan: Scan) {
 
   envelope.opens(bare)
 }
+
+proof fn a_bare_scan_is_old(scan: Scan) { claim is_old(bytes.written(scan)) }
