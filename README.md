@@ -93,13 +93,25 @@ end, each slab gets exactly the rounds that were asked for, on its own readings,
 the same. The proof is about `take_turns`, a loop that makes the real calls of `Agenda` and
 `Problem`. Only tested: that main makes the same calls, through `parallel.work_through`.
 
-**A saved scan** (scan_file.stet). What `encode` sends is the file of its pieces' readings, in
-order, however many it encodes at once. A `Decoder` that's given such a file, cut anywhere, accepts
-it, and gives each slab exactly its own readings. Only tested: that `encode` writes nothing
-except through `send`, that the scanner's pieces make up the scan that the demo reads, that main
-passes the bytes to and from the disk, and that a malformed file is refused. A pipe is read whole by
-`scan.decode`. That's proved to undo `Scan.encode`, but it's only tested that `encode` writes the
-same bytes.
+**A saved scan** (scan_file.stet and loader.stet). What `encode` sends is the file of its pieces'
+readings, in order, with its checksum, however many it encodes at once. A `Loader` that's given such
+a file, or an old one, in pieces of any sizes, accepts it, says which kind it is, and gives each slab
+exactly its own readings. Only tested: that `encode` writes nothing except through `send`, that the
+scanner's pieces make up the scan that the demo reads, that main passes the bytes to and from the
+disk, and that a malformed file is refused. A pipe is read by `load_whole`. That's proved to undo
+`Scan.encode`, with a checksum or without, but it's only tested that `encode` writes the same bytes.
+
+**A damaged scan** (envelope.stet and loader.stet). Either way of loading accepts a file only if its
+checksum is right, or it starts as an old scan does. So a new file with any one byte changed is
+refused, and one that's cut short never passes for an old scan. Only tested: that one that's cut
+short is refused even if it happens to end in a right checksum, since std/bytes doesn't claim what it
+refuses. Zeroed stretches and added bytes are only tested too, and could match the checksum by a
+chance of about 1 in 2^64.
+
+**The warnings** (warning.stet and `read_scroll` in main.stet). A reading's list of warnings has each
+one just when its rule applies, and is passed to `warn` before any words are printed. Only tested:
+their wording, numbers and order, that `warn` prints each once, that they come before a message that
+the sheet is lost, that main says which scans are old, and that a refused command gives none.
 
 **The margin of an estimate** (series.stet). If an estimate is within half of the margin of its
 exact value, and isn't too close to call, the two round to the same whole number. That the estimates
@@ -119,7 +131,8 @@ are so close is only tested, since the prover can't follow `exp` or `sin`.
   Taylor's bound on each series' remainder, which holds between the samples but leaves out rounding.
 - The scan, the volume and the page are the same bytes when they're scheduled for 1 to 7, 16, 63, 64
   or 65 threads, on scrolls of up to 64 slabs or six tiles. The results for the default scroll and
-  for some awkward ones are still those of the first version.
+  for some awkward ones are still those of the first version, and so are those of its scans.
+  test/old.scan is one that was saved before there were checksums.
 - Words come back as written, and a blank sheet gives none. With more noise or fainter ink, letters
   become `?` and not other letters. That's a statistical judgment, and not a guarantee: at 8,000
   photons, one small blank sheet in 6,000 was given a letter.

@@ -55,6 +55,15 @@ fn reconstruct(take measured: Sinograms, rounds: reconstruction.Rounds) -> recon
 
 // The volume is saved first, since it's what shows why a sheet couldn't be followed.
 fn read_scroll(take measured: Sinograms, reading: Reading, is_old_scan: Bool) {
+  // No words are printed until this reading's own warnings have been given.
+  spec size = (old measured).size
+  spec angles = (old measured).angles
+  claim before io.write_stdout(_) {
+    any warn(given) returned _ {
+      given == warning.for_reading(is_old_scan, size, angles, reading.rounds)
+    }
+  }
+
   refuse_same_file(reading.volume, reading.page)
   warnings = warning.for_reading(is_old_scan, measured.size, measured.angles, reading.rounds)
   volume = reconstruct(measured, reading.rounds).volume()
