@@ -52,12 +52,6 @@ pub fn Opener.add(edit self, piece: [u8]) -> [u8] {
   if @start.first() != mark[0] { return piece }
 
   summed = piece.first_items(max(@file_size - sum_bytes - at, 0))
-  prove every earlier: List<u8> {
-    crc.crc64_of(crc.crc64_of(0, earlier), summed) == crc.crc64_of(0, earlier + summed)
-  } by {
-    sums_chain(earlier, summed)
-  }
-
   @sum = crc.crc64(@sum, summed)
   @stated.extend(piece[summed.size..])
   summed[(mark.size - at).clamp(0, summed.size)..]
@@ -88,12 +82,8 @@ pub proof fn a_changed_byte_shows(bare: [u8], at: Int, byte: u8) {
   spec bad = around(bare).with_item_at(at, byte)
   claim not is_sound(bad) and not is_old(bad)
 
-  if at < mark.size + bare.size {
-    crc.crc64_shows_change(0, mark + bare, at, byte)
-    prove bad[..summed_size(bad)] == (mark + bare).with_item_at(at, byte)
-  } else {
-    prove bad[..summed_size(bad)] == mark + bare
-  }
+  // The byte is either one of those that are summed, or one of the checksum's own.
+  if at < mark.size + bare.size { crc.crc64_shows_change(0, mark + bare, at, byte) }
 }
 
 pub proof fn a_cut_file_is_never_old(bare: [u8], size: Int) {

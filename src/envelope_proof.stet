@@ -34,8 +34,5 @@ pub spec fn Opener.is_next(self, piece: [u8], next: Next) -> Bool {
 pub proof fn sums_chain(first: [u8], second: [u8]) {
   claim crc.crc64_of(crc.crc64_of(0, first), second) == crc.crc64_of(0, first + second)
 
-  if second.size > 0 {
-    sums_chain(first, second[..second.size - 1])
-    prove (first + second)[..first.size + second.size - 1] == first + second[..second.size - 1]
-  }
+  if second.size > 0 { sums_chain(first, second[..second.size - 1]) }
 }

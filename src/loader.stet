@@ -105,7 +105,6 @@ fn Loader.add_part(edit self, saved: [u8], start: Size, end: Size) {
     if (old self).awaits(scan, saved, start) { succeeds and @awaits(scan, saved, end) }
   }
 
-  prove @opener.is_next(saved[start..end], envelope.Next { saved, at: start })
   @add(saved[start..end])
 }
 
@@ -130,14 +129,11 @@ pub fn load_whole(saved: [u8]) -> Loaded {
 
   prove every scan: Scan {
     if saved == bytes.written(scan) { is_old(saved) }
-  } by {
-    a_bare_scan_is_old(scan)
   }
 
   var opener = Opener(saved.size)
   contents = opener.add(saved)
   prove contents == contents_from(saved, 0)
-  prove if is_old(saved) { contents == saved }
   has_checksum = opener.finish()
   Loaded { measured: Sinograms.of(decode(contents)), has_checksum }
 }

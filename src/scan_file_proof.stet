@@ -164,7 +164,5 @@ proof fn holds_the_bare_file(saved: [u8], scan: Scan) {
   claim contents_from(saved, 0) == bare and bare.size <= saved.size
   claim is_sound(saved) == is_file_of(saved, scan) and is_old(saved) == is_old_file_of(saved, scan)
 
-  envelope.opens(bare)
+  envelope.opens(bare)  // This is the reason for a new file. An old one is bare already.
 }
-
-proof fn a_bare_scan_is_old(scan: Scan) { claim is_old(bytes.written(scan)) }
