@@ -32,5 +32,6 @@
 - `--volume` and `--page` replace existing files, but never the scan or each other. A command that
   would is refused, and replaces nothing.
 - The scan and the pictures can also be saved to a pipe.
-- A file is taken for an old scan only if it starts with the nine bytes that all of those do. One
-  that's cut short or malformed is refused, but a reading that's been altered is taken as measured.
+- A file is taken for an old scan only if it starts with the nine bytes that all of those do. An
+  old scan that's cut short or malformed is refused, but an altered reading in it is taken as
+  measured.
