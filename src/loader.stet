@@ -108,21 +108,22 @@ fn Loader.add_part(edit self, saved: [u8], start: Size, end: Size) {
   @add(saved[start..end])
 }
 
-// Unlike a `Loader`, this takes any layout that `scan.decode` does.
-pub fn load_whole(saved: [u8]) -> Loaded {
+// Unlike a `Loader`, this takes any layout that `scan.decode` does. It takes the bytes, so that
+// they're dropped before the readings are copied to their slabs.
+pub fn load_whole(take saved: List<u8>) -> Loaded {
   // A damaged file is refused, and only an old one goes without a checksum.
   claim if succeeds {
-    if result.has_checksum { is_sound(saved) } else { is_old(saved) }
+    if result.has_checksum { is_sound(old saved) } else { is_old(old saved) }
   }
 
   claim every scan: Scan {
-    if saved == envelope.around(bytes.written(scan)) {
+    if old saved == envelope.around(bytes.written(scan)) {
       succeeds and result.measured.holds(scan) and result.has_checksum
     }
   }
 
   claim every scan: Scan {
-    if saved == bytes.written(scan) {
+    if old saved == bytes.written(scan) {
       succeeds and result.measured.holds(scan) and not result.has_checksum
     }
   }
@@ -135,5 +136,7 @@ pub fn load_whole(saved: [u8]) -> Loaded {
   contents = opener.add(saved)
   prove contents == contents_from(saved, 0)
   has_checksum = opener.finish()
-  Loaded { measured: Sinograms.of(decode(contents)), has_checksum }
+  whole = decode(contents)
+  _ = take saved
+  Loaded { measured: Sinograms.of(whole), has_checksum }
 }

@@ -1,5 +1,6 @@
 #!/bin/sh
-# The built program, $PROGRAM, never stores the projection matrix, or a scan's whole file.
+# The built program, $PROGRAM, never stores the projection matrix, or a scan's whole file unless
+# it comes through a pipe.
 #
 # The matrix has up to two weights for each voxel of a slice in each view. Each limit here leaves
 # less room than half of those would take at a byte each, with no indexes.
@@ -24,3 +25,6 @@ many_angles="--size 256 --slices 32 --angles 1024"
 expect_peak_under 32 scan saved $many_angles
 expect_peak_under 85 read saved --rounds 2
 expect_peak_under 100 demo --rounds 2 $many_angles
+
+# A piped file is dropped once it's decoded, so the readings are held twice at most.
+cat saved | expect_peak_under 130 read /dev/stdin --rounds 2
