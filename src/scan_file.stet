@@ -272,7 +272,7 @@ inline fn Decoder.read_block(edit self, edit at: Int) {
       )
     }
   } by {
-    a_block_is_next(self, coming, at)
+    a_block_is_next(self, coming, at)  // No block is longer than what has come.
   }
 
   block = block_at(@unread, edit at)
