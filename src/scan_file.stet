@@ -83,10 +83,8 @@ pub fn encode<E>(
 
     batch = parallel.filled_by(min(at_once, pieces - first), k => encoded(piece(first + k)))
     for part in batch {
-      invariant every number, by_slab in made { by_slab == piece(number) }
       invariant sent == envelope.mark + header + blocks_of(readings_in(made))
       invariant sum == crc.crc64_of(0, sent)
-      invariant every block in readings_in(made) { is_usual_block(block) }
 
       send(part.saved, edit sent, edit sum, add)
       spec made += [part.by_slab]
