@@ -14,6 +14,10 @@
    for an old scan.
 7. Every scan that I saved before still gives the same volume, page and words.
 8. A reading from too few angles or rounds always comes with its warning.
+9. The words, the edition and the verdicts never disagree. A cell is `?` just when it has several
+   candidates, and then it has exactly one entry.
+10. What I propose never changes what's read, or another proposal's verdict.
+11. The same scan and rounds give the same edition and verdicts, on any number of threads.
 
 ## Other rules
 - A text has only the letters A to Z and white space. It's written in capitals, with single spaces.
@@ -26,8 +30,15 @@
   given, but `--volume` is still saved.
 - Warnings come once the volume is reconstructed and any `--volume` is saved. A command that fails
   before then gives none.
-- A letter is sure only if it fits best both at the ink's usual strength and at whatever strength suits
-  it. One with under about a third of the usual ink reads as a space.
+- A cell's candidates are the sign that fits best at the ink's usual strength, and each that's within
+  a margin of it. If that best is a letter, so is each sign that's within the margin of the best fit
+  at whatever strength suits it. If it's a blank, so is each letter with over about a third of the
+  usual ink. They go by their fit at the usual strength, and ties go `_`, then A to Z.
+- An edition drops the sure blanks at a line's end, and leaves out a line with nothing else. The other
+  lines keep their numbers.
+- A place's numbers are 1 to 9999, in digits with no leading zero, and its cell is at most 13. Any
+  other form of `--try`, even one with no value, is refused before anything is read or saved.
+- A proposal only runs on from cell 13, so one that passes the end of a shorter line is off the sheet.
 - Lines that are certainly blank are left out of the printed picture, but not out of `--page`.
 - `--volume` and `--page` replace existing files, but never the scan or each other. A command that
   would is refused, and replaces nothing.
