@@ -17,7 +17,7 @@ pub fn draw(lines: [InkLine], cells: [List<Cell>]) -> Text {
 
   var picture = ""
   transcript.each_column_line(cells, (number, run) => {
-    if run.all(cell => cell.symbol == ' ') { return }
+    if run.all(cell => cell.symbol() == ' ') { return }
     if number == 0 and not picture.is_empty() { picture.add("\n") }
     for top in 0..glyph_height by 2 {
       picture.add("{text_row(lines[number], run, top).trim_end()}\n")
@@ -51,7 +51,10 @@ test "ink is drawn where it is, whatever the letter was taken for" {
   for x in 3..9 { columns[x][6] = 0.7 }
   columns[5][1] = 1.0
   line = InkLine { columns }
-  cells: List<Cell> = [Cell { left: 0, symbol: 'X' }, Cell { left: cell_width, symbol: ' ' }]
+  cells: List<Cell> = [
+    Cell { left: 0, candidates: ['X'] },
+    Cell { left: cell_width, candidates: [' '] },
+  ]
   expect draw([line], [cells]) == "█ ▄\n█\n█\n▀▀▀▀\n"
   expect draw([line], [[cells[1]]]) == ""
 }

@@ -21,15 +21,23 @@ const faint_ink = 0.35
 // should be. That has to improve the fit by this much.
 const slip_cost = 2.0
 
-// `left` is the page's column at which the cell starts. `symbol` is a Letter, or `doubtful`.
-pub data Cell { left: Int, symbol: u8 }
+// `left` is the page's column at which the cell starts. `candidates` are the signs that can't be
+// ruled out there, with the best fit first. A sign is a letter or a space.
+pub data Cell { left: Int, candidates: List<Letter> } where candidates.size > 0
+
+// What the cell reads as, which is a Letter or `doubtful`.
+pub fn Cell.symbol(self) -> u8 {
+  if @candidates.size == 1 { @candidates[0] } else { doubtful }
+}
 
 // The ink of a letter in its cell, as a scan would blur it, and the sum of its squares.
 data Template { letter: Letter, columns: List<[F64; glyph_height]>, energy: F64 }
 
 // A letter seldom starts exactly at a column, so each is also tried a little to the left and right.
+const offsets: List<F64> = [-0.35, 0.0, 0.35]
+
 const templates: List<Template> =
-  letters.flat_map(letter => [-0.35, 0.0, 0.35].map(offset => template(letter, offset)))
+  letters.flat_map(letter => offsets.map(offset => template(letter, offset)))
 
 // A cell starts one column before its letter, so that the letter is centered.
 fn template(letter: Letter, offset: F64) -> Template {
@@ -64,6 +72,11 @@ inline fn fit(cell_overlap: F64, energy: F64) -> F64 { 2.0 * cell_overlap - ener
 // The same, if the template's ink is made as weak or as strong as suits the cell.
 inline fn fit_at_any_strength(cell_overlap: F64, energy: F64) -> F64 {
   if cell_overlap > 0.0 { cell_overlap * cell_overlap / energy } else { 0.0 }
+}
+
+// This is positive if the cell has enough of the template's ink to put a space in doubt.
+inline fn ink_over_faint(cell_overlap: F64, energy: F64) -> F64 {
+  cell_overlap - faint_ink * energy
 }
 
 // The cells of each line, from the sheet's outer end to its inner one.
@@ -116,7 +129,7 @@ fn read_line(line: InkLine, lefts: [Int]) -> List<Cell> {
     for k, left in some_lefts {
       cells.push(Cell {
         left,
-        symbol: symbol_of(line.columns[left..left + cell_width], matcher, k),
+        candidates: candidates_of(line.columns[left..left + cell_width], matcher, k),
       })
     }
   }
@@ -124,40 +137,37 @@ fn read_line(line: InkLine, lefts: [Int]) -> List<Cell> {
   cells
 }
 
-// The letter that fits a cell best, how well it fits, and how well the next best letter does.
-data Ranking { letter: Letter, best: F64, rival: F64 }
-
-// Ranks the letters for the matcher's cell k. Of templates that fit equally well, the first wins.
-inline fn rank(matcher: Matcher, k: Int, measure: fn(F64, F64) -> F64) -> Ranking {
-  var letter: Letter = ' ', best = -F64.infinity(), rival = -F64.infinity()
+// For each of `letters`, the most that any of its templates scores in the matcher's cell k.
+inline fn scores(matcher: Matcher, k: Int, measure: fn(F64, F64) -> F64) -> List<F64> {
+  var best = List.filled(letters.size, -F64.infinity())
   for index, template in templates {
-    fitness = measure(matcher.overlap(index, k), template.energy)
-    if template.letter != letter { rival = max(rival, min(fitness, best)) }
-    if fitness > best { (letter, best) = (template.letter, fitness) }
+    sign = index / offsets.size
+    best[sign] = max(best[sign], measure(matcher.overlap(index, k), template.energy))
   }
 
-  Ranking { letter, best, rival }
+  best
 }
 
-// Judges the matcher's cell k.
-fn symbol_of(cell: [[F64; glyph_height]], matcher: Matcher, k: Int) -> u8 {
-  usual = rank(matcher, k, fit)
-  variance = (overlap(cell, cell) - usual.best) / F64(cell_width * glyph_height)
+// Judges the matcher's cell k. Signs that fit equally well stay in the order of `letters`.
+fn candidates_of(cell: [[F64; glyph_height]], matcher: Matcher, k: Int) -> List<Letter> {
+  usual = scores(matcher, k, fit)
+  ranked = List.filled_by(letters.size, sign => sign).sorted_by(sign => -usual[sign])
+  best = ranked[0]
+  variance = (overlap(cell, cell) - usual[best]) / F64(cell_width * glyph_height)
   margin = sure_margin * variance
-  if usual.best - usual.rival <= margin { return doubtful }
-
-  if usual.letter == ' ' {
-    for index, template in templates {
-      if matcher.overlap(index, k) > faint_ink * template.energy { return doubtful }
-    }
-
-    return ' '
+  raises_doubt = if letters[best] == ' ' {
+    scores(matcher, k, ink_over_faint).map(excess => excess > 0.0)
+  } else {
+    // At the usual strength, faint ink favors a letter with fewer strokes, such as L over U.
+    scaled = scores(matcher, k, fit_at_any_strength)
+    best_scaled = scaled.max() else panic("there are letters")
+    scaled.map(fitness => best_scaled - fitness <= margin)
   }
 
-  // At the usual strength, faint ink favors a letter with fewer strokes, such as L over U.
-  scaled = rank(matcher, k, fit_at_any_strength)
-  is_sure = scaled.letter == usual.letter and scaled.best - scaled.rival > margin
-  if is_sure { usual.letter } else { doubtful }
+  // The best is named, since rounding can put the margin of a perfect fit just below zero.
+  ranked
+    .filter(sign => sign == best or usual[best] - usual[sign] <= margin or raises_doubt[sign])
+    .map(sign => letters[sign])
 }
 
 // Calls `visit` with each line of each column, in reading order, as a line's number and its cells.
@@ -172,6 +182,6 @@ pub fn each_column_line(lines: [List<Cell>], visit: fn(Int, [Cell])) {
 
 pub fn words(lines: [List<Cell>]) -> Text {
   var symbols = List<u8>()
-  each_column_line(lines, (_, cells) => symbols.extend(cells.map(cell => cell.symbol)))
+  each_column_line(lines, (_, cells) => symbols.extend(cells.map(cell => cell.symbol())))
   layout.unwrap(symbols)
 }

@@ -33,6 +33,7 @@ test "a letter that's halfway between two others is doubtful" {
   }
 
   expect words(read_cells([line])) == "T?E"
+  expect read_cells([line])[0][1].candidates.sorted() == spelled("EF")
 }
 
 test "a faded letter isn't taken for a space" {
@@ -42,6 +43,15 @@ test "a faded letter isn't taken for a space" {
   }
 
   expect words(read_cells([line])) == "T?N"
+  candidates = read_cells([line])[0][1].candidates
+  expect candidates[0] == ' ' and candidates.has('E')
+}
+
+test "signs that fit equally well go in order, with the space first" {
+  // Overlaps of half of each template's energy give every sign a fit of exactly zero.
+  var matcher = Matcher()
+  for index, template in templates { matcher.by_template[index][0] = template.energy / 2.0 }
+  expect candidates_of(List.filled(cell_width, [0.5; glyph_height]), matcher, 0) == letters
 }
 
 // Every letter, with each dot's ink scaled by `strength(across, down)`. Those go from 0 to 1 over a
@@ -69,7 +79,10 @@ test "a letter that fades toward any side is never read as another, or as a spac
 
   [cells] = read_cells([line]) else panic("there's one line")
   expect cells.size == 26
-  for at, cell in cells { expect cell.symbol == 'A' + at or cell.symbol == doubtful }
+  for at, cell in cells {
+    expect cell.symbol() == 'A' + at or cell.symbol() == doubtful
+    expect cell.candidates.any(sign => sign == 'A' + at)
+  }
 }
 
 test "a letter whose ink is a little weak or strong is still sure" {
@@ -99,10 +112,14 @@ test "noise makes a letter doubtful, and never a different letter or a space" {
     estimate = reconstruction.reconstruct(scanner.Scanner(volume, 50, photons, seed).scan(), 5)
     [line] = read_cells(ink.lines(page.unroll(estimate))) else panic("there's one line")
     for at, cell in line {
-      expect cell.symbol == doubtful or cell.symbol == (cells.get(at) else ' ')
+      expect cell.symbol() == doubtful or cell.symbol() == (cells.get(at) else ' ')
+
+      // The written sign needn't be a candidate, and in one hopeless cell it isn't.
+      is_missed = (seed, photons, at) == (3, 1500, 10)
+      expect cell.candidates.has(cells.get(at) else ' ') != is_missed
     }
 
-    line.count(cell => cell.symbol == doubtful)
+    line.count(cell => cell.symbol() == doubtful)
   })
 
   expect doubts[0] == 0
@@ -148,6 +165,44 @@ fn has_faint_letter(cell: [[F64; glyph_height]]) -> Bool {
   templates.any(template => overlap(cell, template.columns) > faint_ink * template.energy)
 }
 
+// The most that `measure` gives for any of a sign's templates, from its overlap and its energy.
+fn best_for(sign: Letter, cell: [[F64; glyph_height]], measure: fn(F64, F64) -> F64) -> F64 {
+  own = templates.filter(template => template.letter == sign)
+  found = own.map(template => measure(overlap(cell, template.columns), template.energy))
+  found.max() else panic("every sign has templates")
+}
+
+data PlainFit { sign: Letter, usual: F64, scaled: F64, strength: F64 }
+
+fn candidates_at(line: InkLine, left: Int) -> List<Letter> {
+  cell = line.columns[left..left + cell_width]
+  var signs = letters.map(sign => {
+    usual = best_for(sign, cell, (found, energy) => 2.0 * found - energy)
+    strength =
+      best_for(sign, cell, (found, energy) => if sign == ' ' { 0.0 } else { found / energy })
+    scaled = best_for(sign, cell, (found, energy) => {
+      if found > 0.0 { found * found / energy } else { 0.0 }
+    })
+
+    PlainFit { sign, usual, scaled, strength }
+  })
+
+  signs.sort_by(each => (-each.usual, each.sign))
+  best = signs[0]
+  best_scaled = signs.map(each => each.scaled).max() else panic("there are signs")
+  margin = 30.0 * ((overlap(cell, cell) - best.usual) / 84.0)
+  var candidates: List<Letter> = [best.sign]
+  for other in signs[1..] {
+    if best.usual - other.usual <= margin
+        or (best.sign != ' ' and best_scaled - other.scaled <= margin)
+        or (best.sign == ' ' and other.strength > 0.35) {
+      candidates.push(other.sign)
+    }
+  }
+
+  candidates
+}
+
 test "matching agrees with the plain version" (seed: u64, noise: u8) {
   var rng = random.new(seed)
   var line = line_of(["QG", "BEPFR", "IT X"][rng.below(3)], cell_width)
@@ -160,6 +215,7 @@ test "matching agrees with the plain version" (seed: u64, noise: u8) {
   best_fits = best_fits_along(line)
   for cell in read_line(line, lefts) {
     expect fits(line, cell.left).max() == best_fits[cell.left]
-    expect cell.symbol == symbol_at(line, cell.left)
+    expect cell.symbol() == symbol_at(line, cell.left)
+    expect cell.candidates == candidates_at(line, cell.left)
   }
 }
