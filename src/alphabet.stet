@@ -7,6 +7,11 @@ pub type Letter = u8 where it == ' ' or 'A' <= it <= 'Z'
 
 pub const letters: List<Letter> = " ABCDEFGHIJKLMNOPQRSTUVWXYZ".bytes.map(byte => Letter(byte))
 
+// How a scholar writes a letter, or a mark in its place. A blank is `_`, so that it can be counted.
+pub fn sign_text(sign: u8) -> Text {
+  if sign == ' ' { "_" } else { "{Char(sign)}" }
+}
+
 // The letters are drawn side by side, in two bands, with a blank column after each.
 const letters_per_band = 13
 

@@ -4,6 +4,7 @@ import cores
 import io
 import parallel
 import system
+import ./edition
 import ./ink
 import ./page
 import ./pgm
@@ -14,7 +15,7 @@ import ./scan_file { Loaded }
 import ./sheet
 import ./simulation { Setup, Simulation, Unwritable }
 import ./sinograms { Sinograms }
-import ./transcript
+import ./transcript { Cell }
 import ./warning { Warning }
 
 // Reads a charred scroll from X-ray projections. With no command, it runs the demo.
@@ -32,6 +33,7 @@ data Reading {
   rounds: reconstruction.Rounds = 15,  // times to correct the estimate against the whole scan
   volume: cli.File?,                   // save the slices as a PGM picture
   page: cli.File?,                     // save the unrolled page as a PGM picture
+  edition: Bool = false,               // number the lines, and list what each ? might be
 }
 
 type Threads = Int where it >= 1
@@ -88,8 +90,16 @@ fn read_scroll(take measured: Sinograms, reading: Reading, is_old_scan: Bool) {
     text: {transcript.words(cells)}
     volume: {fingerprint}
     page: {pgm.page_fingerprint(unrolled)}
-
+    {appendix(reading, warnings, cells)}
     """)
+}
+
+// An edition gets passed around without standard error, so it says how far to trust it.
+fn appendix(reading: Reading, warnings: [Warning], cells: [List<Cell>]) -> Text {
+  if not reading.edition { return "" }
+  var text = "rounds: {reading.rounds}\n"
+  for each in warnings { text.add("warning: {each.message()}\n") }
+  text + edition.text(cells)
 }
 
 fn warn(warnings: [Warning]) {

@@ -324,3 +324,59 @@ test "a command that names a file twice is refused, and replaces nothing" with s
     }
   })
 }
+
+// Expects `options` to add just these lines to what the command prints without them.
+fn expect_added(command: Str, options: Str, added: Str) {
+  plain = run_command(command)
+  expect plain.exit_code == 0
+  expect run_command("{command} {options}")
+    == CommandResult { ..plain, stdout: plain.stdout + added }
+}
+
+const noisy_setup = "--size 88 --angles 64 --photons 17000 --seed 9 --text 'Death is nothing to us'"
+
+test "an edition numbers the lines, and says what each ? might be" with scenarios {
+  with_tool(() => {
+    expect_added(
+      "demo {noisy_setup}",
+      "--edition",
+      """
+        rounds: 15
+        line 1.1: D?ATH_IS
+        doubt 1.1.2: E B
+        line 1.2: N?THING?T???
+        doubt 1.2.2: O G
+        doubt 1.2.8: _ Y X
+        doubt 1.2.10: O B Q G
+        doubt 1.2.11: _ Y X V
+        doubt 1.2.12: _ V
+        line 2.1: US?_?
+        doubt 2.1.3: _ Y
+        doubt 2.1.5: _ V
+        line 3.1: _________??
+        doubt 3.1.10: _ H X Y A
+        doubt 3.1.11: _ L V Y U
+        line 3.2: _?
+        doubt 3.2.2: _ V Y X L K
+        line 4.1: ___________??
+        doubt 4.1.12: _ K Q P
+        doubt 4.1.13: _ V
+        line 4.2: ___?_??
+        doubt 4.2.4: _ X Y
+        doubt 4.2.6: _ L U D H O +1
+        doubt 4.2.7: H U M N _ X +13
+
+        """,
+    )
+  })
+}
+
+test "an edition repeats every warning" with scenarios {
+  with_tool(() => {
+    write_file("old", old_scan)
+    outcome = run_command("read old --rounds 4 --edition")
+    warnings = no_checksum + warning_of("angles (14, under 32)") + warning_of("rounds (4, under 5)")
+    expect (outcome.exit_code, outcome.stderr) == (0, warnings)
+    expect outcome.stdout.contains("\nrounds: 4\n{warnings.replace("scroll: ", "")}line 1.1: ")
+  })
+}

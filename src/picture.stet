@@ -16,7 +16,7 @@ pub fn draw(lines: [InkLine], cells: [List<Cell>]) -> Text {
   require lines.size == cells.size
 
   var picture = ""
-  transcript.each_column_line(cells, (number, run) => {
+  transcript.each_column_line(cells, (_, number, run) => {
     if run.all(cell => cell.symbol() == ' ') { return }
     if number == 0 and not picture.is_empty() { picture.add("\n") }
     for top in 0..glyph_height by 2 {

@@ -170,18 +170,23 @@ fn candidates_of(cell: [[F64; glyph_height]], matcher: Matcher, k: Int) -> List<
     .map(sign => letters[sign])
 }
 
-// Calls `visit` with each line of each column, in reading order, as a line's number and its cells.
-pub fn each_column_line(lines: [List<Cell>], visit: fn(Int, [Cell])) {
+// The cells that a line has in one column, which is counted from 0. There are fewer or none at the
+// sheet's inner end.
+pub fn in_column(line: [Cell], column: Size) -> [Cell] {
+  line[min(column * cells_per_line, line.size)..].first_items(cells_per_line)
+}
+
+// Calls `visit` with each line of each column, in reading order, as the column's number, the line's
+// and its cells. Both numbers are counted from 0.
+pub fn each_column_line(lines: [List<Cell>], visit: fn(Int, Int, [Cell])) {
   longest = lines.map(cells => cells.size).max() else return
-  for start in 0..longest by cells_per_line {
-    for number, cells in lines {
-      visit(number, cells[min(start, cells.size)..].first_items(cells_per_line))
-    }
+  for column in 0..longest.ceil_div(cells_per_line) {
+    for number, cells in lines { visit(column, number, in_column(cells, column)) }
   }
 }
 
 pub fn words(lines: [List<Cell>]) -> Text {
   var symbols = List<u8>()
-  each_column_line(lines, (_, cells) => symbols.extend(cells.map(cell => cell.symbol())))
+  each_column_line(lines, (_, _, cells) => symbols.extend(cells.map(cell => cell.symbol())))
   layout.unwrap(symbols)
 }

@@ -1,0 +1,47 @@
+// Sets a reading out line by line, so that any letter can be cited and any `?` looked into.
+import ./alphabet { Letter, sign_text }
+import ./transcript { Cell, doubtful }
+
+// An entry only counts any candidates after these.
+const max_listed = 6
+
+// What's printed for one line of a column.
+data Line { symbols: List<u8>, entries: List<Entry> }
+
+// What a `?` might be. Its cell is counted from 1.
+data Entry { cell: Int, candidates: List<Letter> }
+
+// Takes the cells of each line along the whole sheet.
+pub fn text(lines: [List<Cell>]) -> Text {
+  var edition = ""
+  transcript.each_column_line(lines, (column, number, cells) => {
+    line = set_out(cells)
+    if line.symbols.is_empty() { return }
+    name = "{column + 1}.{number + 1}"
+    edition.add("line {name}: {line.symbols.map(symbol => sign_text(symbol)).join("")}\n")
+    for entry in line.entries {
+      edition.add("doubt {name}.{entry.cell}: {entry.listing()}\n")
+    }
+  })
+
+  edition
+}
+
+// Sure blanks at the line's end are dropped.
+fn set_out(cells: [Cell]) -> Line {
+  last = cells.find_last_where(cell => cell.symbol() != ' ') else -1
+  var line = Line { symbols: [], entries: [] }
+  for at, cell in cells[..last + 1] {
+    line.symbols.push(cell.symbol())
+    if cell.symbol() == doubtful {
+      line.entries.push(Entry { cell: at + 1, candidates: cell.candidates })
+    }
+  }
+
+  line
+}
+
+fn Entry.listing(self) -> Text {
+  listed = @candidates.first_items(max_listed).map(sign => sign_text(sign)).join(" ")
+  if @candidates.size > max_listed { "{listed} +{@candidates.size - max_listed}" } else { listed }
+}
