@@ -1,0 +1,24 @@
+// How a scholar cites a cell.
+import ./layout { cells_per_line }
+import ./transcript { Cell }
+
+type Ordinal = Int where it >= 1
+
+// Each number is counted from 1, in reading order.
+pub data Place { column: Ordinal, line: Ordinal, cell: Ordinal } where cell <= cells_per_line
+
+pub Place is Shown {
+  fn text(self) -> Text { "{@column}.{@line}.{@cell}" }
+}
+
+// The next place in reading order, whether or not the sheet has a cell there.
+pub fn Place.next(self, lines_per_column: Size) -> Place {
+  if @cell < cells_per_line { return Place { ..self, cell: @cell + 1 } }
+  if @line < lines_per_column { return Place { ..self, line: @line + 1, cell: 1 } }
+  Place { column: @column + 1, line: 1, cell: 1 }
+}
+
+// Takes the cells of each line along the whole sheet.
+pub fn Place.cell_in(self, lines: [List<Cell>]) -> read Cell? {
+  transcript.in_column(try lines.get(@line - 1), @column - 1).get(@cell - 1)
+}
