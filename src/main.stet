@@ -9,6 +9,7 @@ import ./ink
 import ./page
 import ./pgm
 import ./picture
+import ./proposal { Proposal }
 import ./reconstruction
 import ./scan
 import ./scan_file { Loaded }
@@ -34,11 +35,13 @@ data Reading {
   volume: cli.File?,                   // save the slices as a PGM picture
   page: cli.File?,                     // save the unrolled page as a PGM picture
   edition: Bool = false,               // number the lines, and list what each ? might be
+  proposals: List<Proposal> = [],      // test a reading, as in 1.2.5=GODS
 }
 
 type Threads = Int where it >= 1
 
 Options is cli.Cli { command as "COMMAND" }
+Reading is cli.Cli { proposals as "--try PLACE=TEXT" }
 
 // Two of the command's files are one, so saving would destroy the other.
 type SameFile {}
@@ -96,10 +99,12 @@ fn read_scroll(take measured: Sinograms, reading: Reading, is_old_scan: Bool) {
 
 // An edition gets passed around without standard error, so it says how far to trust it.
 fn appendix(reading: Reading, warnings: [Warning], cells: [List<Cell>]) -> Text {
-  if not reading.edition { return "" }
+  if not reading.edition and reading.proposals.is_empty() { return "" }
   var text = "rounds: {reading.rounds}\n"
   for each in warnings { text.add("warning: {each.message()}\n") }
-  text + edition.text(cells)
+  if reading.edition { text.add(edition.text(cells)) }
+  for each in reading.proposals { text.add("try {each}: {each.verdict(cells).message()}\n") }
+  text
 }
 
 fn warn(warnings: [Warning]) {
@@ -151,7 +156,15 @@ fn report(exit_code: u8, message: Str) -> u8 {
 }
 
 fn main() -> u8 {
-  options = cli.read<Options>("scroll") catch e { return cli.report(e) }
+  options = cli.read<Options>("scroll") catch e {
+    // A command that has no --try says so, as it does of any other option.
+    if e.name == "--try" and e.reason is not :unknown_option {
+      return report(2, "--try takes a place and letters, as in 1.2.5=GODS")
+    }
+
+    return cli.report(e)
+  }
+
   if options.threads is some(threads) { cores.at_most(threads) }
   run(
     options.command else :demo(Setup { text: none }, Reading { volume: none, page: none })

@@ -325,10 +325,12 @@ test "a command that names a file twice is refused, and replaces nothing" with s
   })
 }
 
-// Expects `options` to add just these lines to what the command prints without them.
-fn expect_added(command: Str, options: Str, added: Str) {
+// Expects `options` to add just these lines to what the command prints without them. `printed`
+// is the start of the SHA-256 of that.
+fn expect_added(command: Str, printed: Str, options: Str, added: Str) {
   plain = run_command(command)
   expect plain.exit_code == 0
+  expect codec.hex(sha256.sha256(plain.stdout))[..16] == printed
   expect run_command("{command} {options}")
     == CommandResult { ..plain, stdout: plain.stdout + added }
 }
@@ -336,9 +338,11 @@ fn expect_added(command: Str, options: Str, added: Str) {
 const noisy_setup = "--size 88 --angles 64 --photons 17000 --seed 9 --text 'Death is nothing to us'"
 
 test "an edition numbers the lines, and says what each ? might be" with scenarios {
+  set_time_limit(120s)
   with_tool(() => {
     expect_added(
       "demo {noisy_setup}",
+      "0ada93a7badf66d9",
       "--edition",
       """
         rounds: 15
@@ -378,5 +382,127 @@ test "an edition repeats every warning" with scenarios {
     warnings = no_checksum + warning_of("angles (14, under 32)") + warning_of("rounds (4, under 5)")
     expect (outcome.exit_code, outcome.stderr) == (0, warnings)
     expect outcome.stdout.contains("\nrounds: 4\n{warnings.replace("scroll: ", "")}line 1.1: ")
+  })
+}
+
+test "each proposal gets its verdict, in the order given" with scenarios {
+  set_time_limit(120s)
+  with_tool(() => {
+    _ = saved_by(noisy_setup)
+    options = "--try 1.1.7=is --try '1.1.1=Death is' --try 1.1.1=DBATH --try 1.1.1=DEITY "
+      + "--try 1.2.9=TO___US --try 4.2.6=A --try 4.2.6=W --try 5.1.3=_ --try 5.1.3=A_ --try 1.3.1=A"
+    expect_added("read saved --threads 3", "0ada93a7badf66d9", options, """
+      rounds: 15
+      try 1.1.7=IS: sure
+      try 1.1.1=DEATH_IS: best fit
+      try 1.1.1=DBATH: possible
+      try 1.1.1=DEITY: doesn't fit at 1.1.3 1.1.5
+      try 1.2.9=TO___US: best fit
+      try 4.2.6=A: possible
+      try 4.2.6=W: doesn't fit at 4.2.6
+      try 5.1.3=_: sure
+      try 5.1.3=A_: off the sheet
+      try 1.3.1=A: off the sheet
+
+      """)
+  })
+}
+
+test "a proposal runs on to the next line, and to the next column" with scenarios {
+  set_time_limit(120s)
+  with_tool(() => {
+    command = "demo --size 88 --slices 66 --angles 64 "
+      + "--text 'Pneumonoultramicroscopic dust is not to be feared'"
+    options = "--edition --try 1.1.9=ultramicro --try '1.3.9=not  to'"
+    expect_added(command, "1a33852cb8b4fb37", options, """
+      rounds: 15
+      line 1.1: PNEUMONOULTRA
+      line 1.2: MICROSCOPIC
+      line 1.3: DUST_IS_NOT
+      line 2.1: TO_BE_FEARED
+      try 1.1.9=ULTRAMICRO: sure
+      try 1.3.9=NOT__TO: sure
+
+      """)
+  })
+}
+
+test "a blank sheet has no lines, and only blanks fit it" with scenarios {
+  with_tool(() => {
+    command = "demo --size 64 --slices 30 --angles 48 --text ''"
+    options = "--edition --try 1.1.1=GOD --try 1.1.1=___"
+    expect_added(command, "a24f9ecbf97fc9f6", options, """
+      rounds: 15
+      try 1.1.1=GOD: doesn't fit at 1.1.1 1.1.2 1.1.3
+      try 1.1.1=___: sure
+
+      """)
+  })
+}
+
+const thin_demo = "demo --size 64 --slices 30 --angles 30 --rounds 1 --seed 6 --text UNUSUAL"
+
+test "the warnings come first, then the edition, and then the verdicts" with scenarios {
+  with_tool(() => {
+    options = "--edition --try 1.1.1=UNUSUAL --try 1.1.5=L"
+    expect_added(thin_demo, "2230a190ec5e0ae0", options, """
+      rounds: 1
+      warning: too few angles (30, under 32), so a letter may be wrong or missing with no ? to show it
+      warning: too few rounds (1, under 5), so a letter may be wrong or missing with no ? to show it
+      line 1.1: UNU???L
+      doubt 1.1.4: S E
+      doubt 1.1.5: U L
+      doubt 1.1.6: A R B
+      try 1.1.1=UNUSUAL: best fit
+      try 1.1.5=L: possible
+
+      """)
+  })
+}
+
+test "a proposal changes neither what's read nor another's verdict" with scenarios {
+  set_time_limit(120s)
+  with_tool(() => {
+    edition = run_command("{thin_demo} --edition --volume volume --page page").stdout
+    pictures = (read_file_bytes("volume"), read_file_bytes("page"))
+    proposals = ["1.1.5=L", "1.1.1=UNUSUAL", "1.1.5=L", "1.1.4='E '", "9999.9999.13=A", "1.1.6=_"]
+    verdicts = proposals.map(proposal => {
+      alone = run_command("{thin_demo} --edition --try {proposal}").stdout
+      Text(alone.strip_prefix(edition) else panic("the edition is as it was"))
+    })
+
+    options = proposals.map(proposal => "--try {proposal}").join(" ")
+    together = run_command("{thin_demo} {options} --edition --volume volume2 --page page2")
+    expect together.stdout == edition + verdicts.join("")
+    expect verdicts[3] == "try 1.1.4=E_: doesn't fit at 1.1.5\n"
+    expect (read_file_bytes("volume2"), read_file_bytes("page2")) == pictures
+  })
+}
+
+test "a lost sheet gives no edition and no verdict" with scenarios {
+  with_tool(() => {
+    command = "demo --size 64 --slices 30 --angles 10 --seed 139 --text HERCULANEUM"
+    outcome = run_command("{command} --edition --try 1.1.1=H")
+    expect (outcome.exit_code, outcome.stdout) == (1, "")
+    expect outcome == run_command(command)
+  })
+}
+
+test "a malformed --try is refused before anything is read or saved" with scenarios {
+  source = each("demo --size 64 --slices 30", "read missing", "read old --rounds 1")
+  with_tool(() => {
+    write_file("old", old_scan)
+    for value in ["1.1.14=A", "1.1.1=", "''", "-1.1.1=A", "--edition", ""] {
+      expect run_command("{source} --volume volume --page page --try 1.1.1=THE --try {value}")
+        == refusal("--try takes a place and letters, as in 1.2.5=GODS")
+      expect read_file_bytes("volume") is none and read_file_bytes("page") is none
+    }
+  })
+}
+
+test "scan takes neither option" with scenarios {
+  with_tool(() => {
+    expect run_command("scan saved --edition") == refusal("unknown option --edition (see --help)")
+    expect run_command("scan saved --try 1.1.1=A") == refusal("unknown option --try (see --help)")
   })
 }

@@ -2,6 +2,8 @@
 import ./layout { cells_per_line }
 import ./transcript { Cell }
 
+const max_cited = 9999
+
 type Ordinal = Int where it >= 1
 
 // Each number is counted from 1, in reading order.
@@ -9,6 +11,18 @@ pub data Place { column: Ordinal, line: Ordinal, cell: Ordinal } where cell <= c
 
 pub Place is Shown {
   fn text(self) -> Text { "{@column}.{@line}.{@cell}" }
+}
+
+// Reads a place such as 2.1.4.
+pub fn Place.parse(text: Str) -> Place? {
+  [some(column), some(line), some(cell)] =
+    text.split('.').map(part => parse_number(part)) else return none
+  if cell <= cells_per_line { Place { column, line, cell } } else { none }
+}
+
+fn parse_number(digits: Str) -> Ordinal? {
+  number = try digits.parse_digits(10)
+  if digits.starts_with("0") or number > max_cited { none } else { Ordinal.of(number) }
 }
 
 // The next place in reading order, whether or not the sheet has a cell there.

@@ -1,10 +1,27 @@
 // Tests a scholar's reading against the candidates of its cells.
-import ./alphabet { Letter }
+import ./alphabet { Letter, sign_text }
 import ./place { Place }
 import ./transcript { Cell }
 
 // Each sign takes one cell, in reading order.
 pub data Proposal { start: Place, signs: List<Letter> } where signs.size > 0
+
+pub Proposal is Shown {
+  fn text(self) -> Text { "{@start}={@signs.map(sign => sign_text(sign)).join("")}" }
+}
+
+// Reads PLACE=TEXT, where the text has letters in either case, and `_` or a space for each blank.
+pub Proposal is FromText {
+  fn read(text: Str) -> Proposal? {
+    (place, some(proposed)) = text.cut('=') else return none
+    var signs = List<Letter>()
+    for byte in proposed.upper_ascii().bytes {
+      signs.push(if byte == '_' { ' ' } else { try Letter.of(byte) })
+    }
+
+    if signs.is_empty() { none } else { Proposal { start: try Place.parse(place), signs } }
+  }
+}
 
 pub type Verdict = off_the_sheet | misfit(places: List<Place>) | sure | best_fit | possible
 

@@ -28,3 +28,38 @@ test verdict_at {
   1, 3, 1, "G"     => "off the sheet"
   3, 1, 1, " "     => "off the sheet"
 }
+
+fn as_printed(typed: Str) -> Text? { Proposal.read(typed).map(proposal => "{proposal}") }
+
+test as_printed {
+  "1.2.5=GODS"      => "1.2.5=GODS"
+  "10.20.10=aZ_ Az" => "10.20.10=AZ__AZ"
+  "9999.9999.13= "  => "9999.9999.13=_"
+}
+
+test "a place is three numbers in range, in digits with no leading zero" {
+  number = each(
+    "",
+    "0",
+    "01",
+    "00",
+    "10000",
+    "99999999999999999999",
+    "+1",
+    "-1",
+    " 1",
+    "1 ",
+    "1_0",
+    "a",
+    "١",
+  )
+  place =
+    each("{number}.1.1", "1.{number}.1", "1.1.{number}", "1.1.14", "1.1", "1.1.1.1", "1,1,1", "")
+  expect Proposal.read("{place}=A") is none
+}
+
+test "a text is one or more letters and blanks" {
+  text = each("", "?", "A?", "1", "é", "A=B", "=A", "A\tB", "A\n", "@", "[", "`", "\{", "A-B")
+  expect Proposal.read("1.1.1={text}") is none
+  expect Proposal.read("1.1.1") is none
+}
