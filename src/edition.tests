@@ -1,4 +1,5 @@
-import ./sample_cells { cells_of }
+import random
+import ./sample_cells { cells_of, cited, random_sheet }
 
 test "each ? has an entry, which lists six candidates at most" {
   expect text([cells_of("A EB _ _YXVKL HUMN_XA ABCDEFGHIJKLMNOPQRSTUVWXYZ_")]) == """
@@ -37,4 +38,36 @@ test "lines go column by column, and keep their numbers when others are left out
 test "a blank sheet has no edition" {
   expect text([cells_of("_ ".repeat(each(0, 1, 13, 14)))]) == ""
   expect text([]) == ""
+}
+
+test "an edition has the words, each sign in its place, and one entry for each ?" (seed: u64) {
+  var rng = random.new(seed)
+  lines = random_sheet(edit rng)
+  var printed = Map<Text, u8>(), entries = List<Text>()
+  for line in text(lines).lines() {
+    if line.strip_prefix("line ") is some(rest) {
+      (name, some(signs)) = rest.cut_text(": ") else panic("a line has its number")
+      for at, sign in signs.bytes { printed["{name}.{at + 1}"] = sign }
+    } else {
+      entries.push(line)
+    }
+  }
+
+  var symbols = List<u8>(), expected_entries = List<Text>()
+  for (place, found) in cited(lines) {
+    cell = found else continue
+    sign = printed.swap_remove(place) else '_'
+    symbols.push(if sign == '_' { ' ' } else { sign })
+    signs = cell.candidates.map(letter => "{Char(letter)}".replace(" ", "_"))
+    expect "{Char(sign)}" == if signs.size == 1 { signs[0] } else { "?" }
+    if signs.size > 6 {
+      expected_entries.push("doubt {place}: {signs[..6].join(" ")} +{signs.size - 6}")
+    } else if signs.size > 1 {
+      expected_entries.push("doubt {place}: {signs.join(" ")}")
+    }
+  }
+
+  expect printed.is_empty()
+  expect entries == expected_entries
+  expect symbols.utf8_lossy().words().list().join(" ") == transcript.words(lines)
 }

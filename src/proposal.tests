@@ -1,4 +1,5 @@
-import ./sample_cells { cells_of }
+import random
+import ./sample_cells { cells_of, cited, random_sheet }
 
 // Two lines to a column. In the second column, the first has three cells and the second has one.
 fn sheet() -> List<List<Cell>> {
@@ -62,4 +63,32 @@ test "a text is one or more letters and blanks" {
   text = each("", "?", "A?", "1", "é", "A=B", "=A", "A\tB", "A\n", "@", "[", "`", "\{", "A-B")
   expect Proposal.read("1.1.1={text}") is none
   expect Proposal.read("1.1.1") is none
+}
+
+fn plain_verdict(places: [(Text, Cell?)], signs: [Letter]) -> Text {
+  cells = places.filter_map(((_, cell)) => cell)
+  if cells.size < signs.size { return "off the sheet" }
+  indexes = List.filled_by(signs.size, at => at)
+  misfits = indexes.filter(at => not cells[at].candidates.has(signs[at])).map(at => places[at].0)
+  if misfits.size > 0 { return "doesn't fit at {misfits.join(" ")}" }
+  if indexes.all(at => cells[at].candidates == [signs[at]]) { return "sure" }
+  if indexes.all(at => cells[at].candidates[0] == signs[at]) { "best fit" } else { "possible" }
+}
+
+test "a verdict from any place agrees with the plain version" (seed: u64) {
+  var rng = random.new(seed)
+  lines = random_sheet(edit rng)
+  all_places = cited(lines)
+  for start, (name, _) in all_places {
+    places = all_places[start..].first_items(1 + rng.below([2, 30][rng.below(2)]))
+    signs: List<Letter> = places.map(((_, found)) => {
+      cell = found else return ' '
+      if rng.chance(0.05) { return 'Q' }
+      cell.candidates[if rng.chance(0.2) { cell.candidates.size - 1 } else { 0 }]
+    })
+
+    typed = "{name}={signs.map(sign => "{Char(sign)}").join("")}"
+    proposal = Proposal.read(typed) else panic("that's well formed")
+    expect proposal.verdict(lines).message() == plain_verdict(places, signs)
+  }
 }

@@ -6,6 +6,8 @@ set -eu
 # on a larger machine, though no more threads run than this one has cores.
 on_threads() { STET_CORES=$threads "$PROGRAM" --threads "$threads" "$@"; }
 
+scholarly="--edition --try 1.1.1=THE_GODS --try 1.1.10=ARE_NOT --try 2.1.1=A"
+
 # Scans and reads a scroll, with everything that's saved or printed going into a folder. The demo
 # keeps its scan in other pieces than a file's, so it's run too.
 run_into() {
@@ -14,9 +16,9 @@ run_into() {
   shift 2
   mkdir "$folder"
   on_threads scan "$folder/scan" "$@"
-  on_threads read "$folder/scan" --rounds "$rounds" \
+  on_threads read "$folder/scan" --rounds "$rounds" $scholarly \
     --volume "$folder/volume" --page "$folder/page" > "$folder/printed"
-  on_threads demo --rounds "$rounds" "$@" | cmp - "$folder/printed"
+  on_threads demo --rounds "$rounds" $scholarly "$@" | cmp - "$folder/printed"
 }
 
 # Takes the counts of threads to try, the rounds, and then the options of `scan`.
@@ -41,6 +43,9 @@ expect_same "1 2 3 64" 15
 
 # Nothing here divides evenly into blocks, chunks or subsets.
 expect_same "1 2 3 64" 15 --size 77 --slices 35 --angles 53 --photons 20000 --seed 5
+
+# About half of these cells are doubtful.
+expect_same "2 3 64" 15 --photons 8000
 
 # Six slabs of two tiles are shared evenly by 2, 3 or 6 threads, and take turns on 4 or 5.
 expect_same "2 3 4 5 6 7" 3 --size 131 --slices 83 --angles 101 --seed 2
