@@ -29,6 +29,22 @@ pub fn text(lines: [List<Cell>]) -> Text {
 
 // Sure blanks at the line's end are dropped.
 fn set_out(cells: [Cell]) -> Line {
+  claim result.symbols.size <= cells.size
+  claim every at, symbol in result.symbols { symbol == cells[at].symbol() }
+  claim every cell in cells[result.symbols.size..] { cell.symbol() == ' ' }
+  claim result.symbols.last() != ' '
+
+  // A cell with several candidates has one entry, which has them all, and no other cell has any.
+  claim every at, cell in cells {
+    result.entries.count(entry => entry.cell == at + 1) == Int(cell.candidates.size > 1)
+  }
+
+  claim every entry in result.entries {
+    1 <= entry.cell <= result.symbols.size
+      and result.symbols[entry.cell - 1] == '?'
+      and entry.candidates == cells[entry.cell - 1].candidates
+  }
+
   last = cells.find_last_where(cell => cell.symbol() != ' ') else -1
   var line = Line { symbols: [], entries: [] }
   for at, cell in cells[..last + 1] {

@@ -25,8 +25,18 @@ fn parse_number(digits: Str) -> Ordinal? {
   if digits.starts_with("0") or number > max_cited { none } else { Ordinal.of(number) }
 }
 
+// How many places come before this one.
+pub spec fn Place.position(self, lines_per_column: Int) -> Int {
+  13 * ((@column - 1) * lines_per_column + @line - 1) + @cell - 1
+}
+
 // The next place in reading order, whether or not the sheet has a cell there.
 pub fn Place.next(self, lines_per_column: Size) -> Place {
+  claim if @line <= lines_per_column {
+    result.line <= lines_per_column
+      and result.position(lines_per_column) == @position(lines_per_column) + 1
+  }
+
   if @cell < cells_per_line { return Place { ..self, cell: @cell + 1 } }
   if @line < lines_per_column { return Place { ..self, line: @line + 1, cell: 1 } }
   Place { column: @column + 1, line: 1, cell: 1 }
@@ -34,5 +44,9 @@ pub fn Place.next(self, lines_per_column: Size) -> Place {
 
 // Takes the cells of each line along the whole sheet.
 pub fn Place.cell_in(self, lines: [List<Cell>]) -> read Cell? {
+  spec along = 13 * (@column - 1) + @cell - 1
+  claim (result is not none) == (@line <= lines.size and along < lines[@line - 1].size)
+  claim if result is some(cell) { cell == lines[@line - 1][along] }
+
   transcript.in_column(try lines.get(@line - 1), @column - 1).get(@cell - 1)
 }

@@ -25,15 +25,70 @@ pub Proposal is FromText {
 
 pub type Verdict = off_the_sheet | misfit(places: List<Place>) | sure | best_fit | possible
 
+// The place of each sign.
+fn Proposal.places(self, lines_per_column: Size) -> List<Place> {
+  claim result.size == @signs.size and result[0] == @start
+  claim if @start.line <= lines_per_column {
+    every at, place in result {
+      place.line <= lines_per_column
+        and place.position(lines_per_column) == @start.position(lines_per_column) + at
+    }
+  }
+
+  var places: List<Place> = [@start]
+  for at in 1..@signs.size { places.push(places[at - 1].next(lines_per_column)) }
+  places
+}
+
 // Takes the cells of each line along the whole sheet.
 pub fn Proposal.verdict(self, lines: [List<Cell>]) -> Verdict {
-  var place = @start, misfits = List<Place>(), is_sure = true, is_best = true
-  for sign in @signs {
+  judge(@signs, @places(lines.size), lines)
+}
+
+spec fn candidates_at(place: Place, lines: [List<Cell>]) -> [Letter] {
+  if place.cell_in(lines) is some(cell) { cell.candidates } else { [] }
+}
+
+fn judge(signs: [Letter], places: [Place], lines: [List<Cell>]) -> Verdict {
+  require signs.size == places.size
+
+  spec is_on_sheet = every place in places { place.cell_in(lines) is not none }
+  spec all_fit = every at, place in places { candidates_at(place, lines).has(signs[at]) }
+  spec all_first = every at, place in places { candidates_at(place, lines).first() == signs[at] }
+  spec all_only = every at, place in places { candidates_at(place, lines) == [signs[at]] }
+  claim match result {
+    :off_the_sheet => not is_on_sheet
+    :misfit(_) => is_on_sheet and not all_fit
+    :sure => all_only
+    :best_fit => all_first and not all_only
+    :possible => all_fit and not all_first
+  }
+
+  claim if result is :misfit(misfits) {
+    misfits
+      == range_list(0, places.size)
+        .filter(at => not candidates_at(places[at], lines).has(signs[at]))
+        .map(at => places[at])
+  }
+
+  // Nobody is told that a reading is sure unless the words have it, or that it's open where they
+  // have another sign.
+  claim (result is :sure) == every at, place in places {
+    place.cell_in(lines) is some(cell) and cell.symbol() == signs[at]
+  }
+
+  claim if result is :best_fit | :possible {
+    every at, place in places {
+      place.cell_in(lines) is some(cell) and (cell.symbol() == signs[at] or cell.symbol() == '?')
+    }
+  }
+
+  var misfits = List<Place>(), is_sure = true, is_best = true
+  for at, place in places {
     cell = place.cell_in(lines) else return :off_the_sheet
-    if not cell.candidates.has(sign) { misfits.push(place) }
-    if cell.symbol() != sign { is_sure = false }
-    if cell.candidates[0] != sign { is_best = false }
-    place = place.next(lines.size)
+    if not cell.candidates.has(signs[at]) { misfits.push(place) }
+    if cell.symbol() != signs[at] { is_sure = false }
+    if cell.candidates[0] != signs[at] { is_best = false }
   }
 
   if not misfits.is_empty() { return :misfit(misfits) }

@@ -27,6 +27,9 @@ pub data Cell { left: Int, candidates: List<Letter> } where candidates.size > 0
 
 // What the cell reads as, which is a Letter or `doubtful`.
 pub fn Cell.symbol(self) -> u8 {
+  claim (result == '?') == (@candidates.size > 1)
+  claim result == '?' or result == @candidates[0]
+
   if @candidates.size == 1 { @candidates[0] } else { doubtful }
 }
 
@@ -173,6 +176,9 @@ fn candidates_of(cell: [[F64; glyph_height]], matcher: Matcher, k: Int) -> List<
 // The cells that a line has in one column, which is counted from 0. There are fewer or none at the
 // sheet's inner end.
 pub fn in_column(line: [Cell], column: Size) -> [Cell] {
+  claim result.size == max(min(line.size - 13 * column, 13), 0)
+  claim every at, cell in result { cell == line[13 * column + at] }
+
   line[min(column * cells_per_line, line.size)..].first_items(cells_per_line)
 }
 
