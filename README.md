@@ -33,6 +33,46 @@ A wider scroll needs more angles, about three for every four voxels across, and 
 needs more photons too. The exit code is 1 if the sheet can't be followed, and 2 for a bad option or
 file.
 
+## Citing and testing a reading
+`demo` and `read` take `--edition` and `--try`. With either, the usual output is followed by the
+count of rounds and any warnings, then any edition, and then any verdicts.
+
+    $ tmp/scroll demo --size 88 --angles 64 --photons 17000 --seed 9 \
+        --text "Death is nothing to us" --edition --try 1.1.1=Death --try 1.1.1=DEITY
+    …
+    rounds: 15
+    line 1.1: D?ATH_IS
+    doubt 1.1.2: E B
+    …
+    line 4.2: ___?_??
+    doubt 4.2.4: _ X Y
+    doubt 4.2.6: _ L U D H O +1
+    doubt 4.2.7: H U M N _ X +13
+    try 1.1.1=DEATH: best fit
+    try 1.1.1=DEITY: doesn't fit at 1.1.3 1.1.5
+
+A place is a column, a line and a cell, each counted from 1 in reading order, as in `4.2.6`. A line
+has 13 cells, or fewer at the sheet's inner end. A sign is a letter, or `_` for a blank. A cell's
+candidates are the signs that can't be ruled out there, and it reads as `?` if it has several.
+
+`--edition` prints each line that isn't blank, and an entry for each `?`. That lists up to six
+candidates, best first, and counts any others.
+
+`--try PLACE=TEXT` tests a reading, and may be repeated. Each letter, `_` or space takes one cell, and
+the text runs on from cell 13 to the next line, and from a column's last line to the next column. The
+verdict is the first of these that applies.
+
+| Verdict | When |
+|-|-|
+| `off the sheet` | One of its places has no cell. |
+| `doesn't fit at` | These places' signs aren't candidates. One that an entry only counts is a candidate. |
+| `sure` | Each sign is its cell's only candidate. |
+| `best fit` | Each sign is its cell's first candidate. |
+| `possible` | Each sign is a candidate. |
+
+The written sign is nearly always a candidate, but needn't be. Places can shift in a very noisy scan,
+since the cells are found from the ink, so cite a place with its scan and rounds.
+
 ## How far to trust a reading
 With too few angles or rounds, a letter can be wrong or missing with no `?` to show it. So `demo` and
 `read` warn on standard error if twice the angles is less than the size, and if there are fewer than
@@ -64,6 +104,7 @@ The reconstruction uses at most one thread for every 16 slices.
 | Reconstruct | sinograms, reconstruction | Projects and corrects four angles at a time, in 12-bit densities that can't go negative. Each slab is reconstructed by itself. |
 | Unroll | sheet, page | Walks along the sheet in the middle slices, and tracks it up and down from there. |
 | Read | ink, transcript, picture, warning | Subtracts the bare sheet, and matches the letters A to Z. |
+| Cite and test | place, edition, proposal | A cell keeps only its candidates. The words, the edition and the verdicts are all worked out from those. |
 
 The reader knows the alphabet, the size and spacing of the letters, and roughly how thick a sheet and
 how dense its ink is. The scan is simulated with the same weights that reconstruct it, so it's kinder
@@ -113,6 +154,20 @@ one just when its rule applies, and is passed to `warn` before any words are pri
 their wording, numbers and order, that `warn` prints each once, that they come before a message that
 the sheet is lost, that main says which scans are old, and that a refused command gives none.
 
+**The edition** (`Cell.symbol` in transcript.stet and `set_out` in edition.stet). A cell is `?` just
+when it has several candidates. A line is set out with each cell as it reads, and only the sure blanks
+at its end are dropped. Each `?` gets exactly one entry, with its own candidates, and no other cell
+gets any. Only tested: which signs are candidates and their order, that the words and the edition go
+through every line once and in order, how lines and entries are numbered and printed, and that the
+rounds and warnings come first.
+
+**A verdict** (place.stet, and `Proposal.places` and `judge` in proposal.stet). A proposal's signs take
+consecutive places in reading order, and each place names the right cell of its line, or none. The
+verdict on those signs and places is the first that applies, and names just the places that don't
+fit. It's `sure` just when the cells read as the proposal does, and never `best fit` or `possible` if
+one is sure of another sign. Only tested: how `--try` is read or refused, that `judge` is given the
+proposal's own signs and places, and how verdicts are printed.
+
 **The margin of an estimate** (series.stet). If an estimate is within half of the margin of its
 exact value, and isn't too close to call, the two round to the same whole number. That the estimates
 are so close is only tested, since the prover can't follow `exp` or `sin`.
@@ -121,6 +176,7 @@ are so close is only tested, since the prover can't follow `exp` or `sin`.
 - No two threads write the same place.
 - Only main can reach a clock, a file, a fresh random number or the count of cores.
 - The reader's modules can't call the code that invents or scans a scroll.
+- Judging a proposal can't change the cells, or keep anything for the next one.
 
 ## What's only tested
 - Each pass equals a slow version that applies every weight one at a time, in the other direction.
@@ -129,10 +185,10 @@ are so close is only tested, since the prover can't follow `exp` or `sin`.
 - The estimated voxels and readings equal what the exact formulas give. Before they're rounded, they're
   within a hundredth of the margin, on samples out to the ends of their ranges. A test also works out
   Taylor's bound on each series' remainder, which holds between the samples but leaves out rounding.
-- The scan, the volume and the page are the same bytes when they're scheduled for 1 to 7, 16, 63, 64
-  or 65 threads, on scrolls of up to 64 slabs or six tiles. The results for the default scroll and
-  for some awkward ones are still those of the first version, and so are those of its scans.
-  test/old.scan is one that was saved before there were checksums.
+- The scan, the volume, the page, the edition and the verdicts are the same bytes when they're
+  scheduled for 1 to 7, 16, 63, 64 or 65 threads, on scrolls of up to 64 slabs or six tiles. The
+  results for the default scroll and for some awkward ones are still those of the first version, and
+  so are those of its scans. test/old.scan is one that was saved before there were checksums.
 - Words come back as written, and a blank sheet gives none. With more noise or fainter ink, letters
   become `?` and not other letters. That's a statistical judgment, and not a guarantee: at 8,000
   photons, one small blank sheet in 6,000 was given a letter.
