@@ -13,11 +13,14 @@
 6. A newly saved scan with any one byte changed, or cut short anywhere, is refused. It never passes
    for an old scan.
 7. Every scan that I saved before still gives the same volume, page and words.
-8. A reading from too few angles or rounds always comes with its warning.
+8. A reading from too few angles or rounds always comes with its warning. With `--every`, it's the
+   angles that were used that count.
 9. The words, the edition and the verdicts never disagree. A cell is `?` just when it has several
    candidates, and then it has exactly one entry.
 10. What I propose never changes what's read, or another proposal's verdict.
-11. The same scan and rounds give the same edition and verdicts, on any number of threads.
+11. The same scan, rounds and `--every` give the same edition and verdicts, on any number of threads.
+12. Reading every Nth angle gives exactly the volume, page and words of a scan that has only those
+    angles.
 
 ## Other rules
 - A text has only the letters A to Z and white space. It's written in capitals, with single spaces.
@@ -30,6 +33,8 @@
   given, but `--volume` is still saved.
 - Warnings come once the volume is reconstructed and any `--volume` is saved. A command that fails
   before then gives none.
+- The whole scan is made or checked before `--every` is applied. So a text that can't be written, or
+  damage even to an angle that's left out, is refused before an N that doesn't divide the angles.
 - A cell's candidates are the sign that fits best at the ink's usual strength, and each that's within
   a margin of it. If that best is a letter, so is each sign that's within the margin of the best fit
   at whatever strength suits it. If it's a blank, so is each letter with over about a third of the
