@@ -34,3 +34,14 @@ test "every corner falls between two detectors" (size: Extent, angles: Extent) {
     }
   }
 }
+
+// `--every` rests on this, and rounding could have broken it.
+test "every Nth view of any scan is exactly that of a scan with fewer angles" {
+  for angles in 1..=max_extent {
+    views = all_views(8, angles)
+    for stride in 2..=angles {
+      if angles % stride != 0 { continue }
+      expect all_views(8, angles / stride) == views.chunks(stride).map(run => run[0])
+    }
+  }
+}

@@ -47,6 +47,33 @@ pub fn Sinograms.of(scan: Scan) -> Sinograms {
   Sinograms { size: scan.size, slices: scan.slices, angles: scan.angles, by_slab }
 }
 
+// The step from one angle that's used to the next.
+pub type Stride = Int where it >= 1
+
+// A stride doesn't divide this count of angles, so those that it picks wouldn't be evenly spaced.
+pub data Uneven { angles: Int }
+
+// The scan that has only the first angle and every `stride`th after it. Each slab's other readings
+// are dropped before the next slab's are copied.
+pub fn Sinograms.thinned(take self, stride: Stride) -> Sinograms {
+  if @angles % stride != 0 { fail Uneven { angles: @angles } }
+  if stride == 1 { return self }
+
+  Sinograms { size, slices, angles: all_angles, by_slab: whole } = take self
+  angles = all_angles / stride
+  var by_slab = List<Sinogram>()
+  for sinogram in take whole { by_slab.push(sinogram.thinned(size, angles, stride)) }
+  Sinograms { size, slices, angles, by_slab }
+}
+
+// Keeps `angles` views, in one piece.
+fn Sinogram.thinned(self, size: Extent, angles: Extent, stride: Stride) -> Sinogram {
+  var readings = List<Sums>()
+  readings.reserve(angles * detector_count(size))
+  for angle in 0..angles { readings.extend(@view(size, angle * stride)) }
+  Sinogram { views_per_piece: angles, pieces: [readings] }
+}
+
 // The reverse of `of`, for tests to compare with.
 pub fn Sinograms.joined(self) -> Scan {
   var readings = List<Sums>()

@@ -1,0 +1,55 @@
+import ./scanner { Scanner }
+import ./volume { Volume }
+
+type SmallSize = Int where 1 <= it <= 5
+type FewSlices = Int where 1 <= it <= 40
+type FewAngles = Int where 1 <= it <= 7
+
+// The ticket's rule: the 1st, the (N+1)th and so on, with their readings as they were measured.
+fn plain_thinned(scan: Scan, stride: Int) -> Scan {
+  var readings = List<Sums>(), angles = 0
+  for angle in 0..scan.angles by stride {
+    readings.extend(scan.readings.chunk(angle, scan.readings.size / scan.angles))
+    angles += 1
+  }
+
+  Scan { size: scan.size, slices: scan.slices, angles, readings }
+}
+
+// No two of its blocks are alike.
+fn numbered_scan(size: Int, slices: Int, angles: Int) -> Scan {
+  blocks = angles * detector_count(size) * depth(slices)
+  Scan { size, slices, angles, readings: List.filled_by(blocks, block => [i32(block); 16]) }
+}
+
+test "every 4th of 12 angles is the 1st, the 5th and the 9th" {
+  thinned = Sinograms.of(numbered_scan(1, 1, 12)).thinned(4).joined()
+  expect thinned.angles == 3
+  expect thinned.readings.map(sums => sums[0])
+    == [0, 1, 2, 3, 4, 20, 21, 22, 23, 24, 40, 41, 42, 43, 44]
+}
+
+test "a thinned scan is the one that has only those angles" (
+  size: SmallSize,
+  slices: FewSlices,
+  kept: FewAngles,
+  stride: FewAngles,
+) {
+  scan = numbered_scan(size, slices, kept * stride)
+  expect Sinograms.of(scan).thinned(stride) == Sinograms.of(plain_thinned(scan, stride))
+}
+
+test "so is one that's in the scanner's pieces" (
+  slices: FewSlices,
+  kept: FewAngles,
+  stride: FewAngles,
+  seed: u64,
+) {
+  measured = Scanner(Volume.empty(2, slices), kept * stride, 1000, seed).scan()
+  expect measured.thinned(stride).joined() == plain_thinned(measured.joined(), stride)
+}
+
+test "a stride that doesn't divide the angles is refused" {
+  stride = each(5, 8, 11, 13, 24, Int.max_value())
+  expect Sinograms.of(numbered_scan(1, 1, 12)).thinned(stride) fails Uneven { angles: 12 }
+}
