@@ -15,7 +15,7 @@ import ./scan
 import ./scan_file { Loaded }
 import ./sheet
 import ./simulation { Setup, Simulation, Unwritable }
-import ./sinograms { Sinograms }
+import ./sinograms { Sinograms, Stride, Uneven }
 import ./transcript { Cell }
 import ./warning { Warning }
 
@@ -32,6 +32,7 @@ type Command =
 
 data Reading {
   rounds: reconstruction.Rounds = 15,  // times to correct the estimate against the whole scan
+  stride: Stride = 1,                  // use only the first angle and every Nth after it
   volume: cli.File?,                   // save the slices as a PGM picture
   page: cli.File?,                     // save the unrolled page as a PGM picture
   edition: Bool = false,               // number the lines, and list what each ? might be
@@ -41,7 +42,7 @@ data Reading {
 type Threads = Int where it >= 1
 
 Options is cli.Cli { command as "COMMAND" }
-Reading is cli.Cli { proposals as "--try PLACE=TEXT" }
+Reading is cli.Cli { stride as "--every", proposals as "--try PLACE=TEXT" }
 
 // Two of the command's files are one, so saving would destroy the other.
 type SameFile {}
@@ -62,7 +63,7 @@ fn reconstruct(take measured: Sinograms, rounds: reconstruction.Rounds) -> recon
 fn read_scroll(take measured: Sinograms, reading: Reading, is_old_scan: Bool) {
   // No words are printed until this reading's own warnings have been given.
   spec size = (old measured).size
-  spec angles = (old measured).angles
+  spec angles = (old measured).angles / reading.stride
   claim before io.write_stdout(_) {
     any warn(given) returned _ {
       given == warning.for_reading(is_old_scan, size, angles, reading.rounds)
@@ -70,8 +71,9 @@ fn read_scroll(take measured: Sinograms, reading: Reading, is_old_scan: Bool) {
   }
 
   refuse_same_file(reading.volume, reading.page)
-  warnings = warning.for_reading(is_old_scan, measured.size, measured.angles, reading.rounds)
-  volume = reconstruct(measured, reading.rounds).volume()
+  used = measured.thinned(reading.stride)
+  warnings = warning.for_reading(is_old_scan, used.size, used.angles, reading.rounds)
+  volume = reconstruct(used, reading.rounds).volume()
   if reading.volume is some(file) {
     io.save_or_print(file.path(), add => pgm.write_volume(volume, add))
   }
@@ -176,6 +178,7 @@ fn main() -> u8 {
         report(2, "--text takes {needed} cells, and this scroll has {capacity}")
       }
       scan.NotAScan(_) => report(2, "that file isn't a scan, or it's damaged")
+      Uneven(uneven) => report(2, "--every has to divide the scan's angles ({uneven.angles})")
       SameFile(_) => report(2, "the scan, --volume and --page have to be different files")
       io.Error(reason) => report(2, "{reason}")
     }

@@ -5,6 +5,7 @@ import codec
 import random
 import sha256
 import server/scenarios { CommandResult, read_file_bytes, run_command, write_file }
+import ./plain_thinning { plain_thinned }
 import ./saved_files { Damage, damaged, unwrapped, wrapped }
 
 const small = "--size 64 --slices 30 --angles 40"
@@ -500,9 +501,90 @@ test "a malformed --try is refused before anything is read or saved" with scenar
   })
 }
 
-test "scan takes neither option" with scenarios {
+test "scan takes no option that's for reading" with scenarios {
   with_tool(() => {
     expect run_command("scan saved --edition") == refusal("unknown option --edition (see --help)")
     expect run_command("scan saved --try 1.1.1=A") == refusal("unknown option --try (see --help)")
+    expect run_command("scan saved --every 2") == refusal("unknown option --every (see --help)")
+  })
+}
+
+const dense_setup = "--size 64 --slices 30 --angles 192 --photons 12000 --text HERCULANEUM"
+
+test "half of a scan's angles can be read, and its file stays as it was" with scenarios {
+  set_time_limit(120s)
+  with_tool(() => {
+    saved = saved_by(dense_setup)
+    expect_reading("read saved --every 2", "3017a36afa1dff0a", "")
+    expect read_file_bytes("saved") == saved
+  })
+}
+
+// The fewer angles get a warning that the whole scan doesn't, and the fewest lose the sheet.
+test "every Nth angle reads just as a scan that has only those angles does" with scenarios {
+  stride = each(1, 2, 3, 6, 60)
+  with_tool(() => {
+    setup = "--size 64 --slices 33 --angles 60 --seed 139 --text HERCULANEUM"
+    whole = scan.decode(unwrapped(saved_by(setup)))
+    write_file("smaller", wrapped(plain_thinned(whole, stride).encode()))
+    expected = run_command("read smaller --rounds 3 --volume volume --page page")
+    for number, source in ["read saved", "demo {setup}"] {
+      pictures = "--volume volume{number} --page page{number}"
+      expect run_command("{source} --every {stride} --rounds 3 {pictures}") == expected
+      for name in ["volume", "page"] {
+        expect read_file_bytes("{name}{number}") == read_file_bytes(name)
+      }
+    }
+  })
+}
+
+test "the warning of too few angles counts those that are used" with scenarios {
+  (size, stderr) = each((64, ""), (65, warning_of("angles (32, under 33)")))
+  with_tool(() => {
+    outcome = run_command("demo --size {size} --slices 30 --angles 64 --every 2 --rounds 5")
+    expect (outcome.exit_code, outcome.stderr) == (0, stderr)
+  })
+}
+
+test "an --every that doesn't divide the angles is refused, and saves nothing" with scenarios {
+  (command, angles) = each(
+    ("read saved --every 5", 192),
+    ("demo --every 200", 100),
+    ("read old --every 4", 14),
+    ("read old --every {Int.max_value()}", 14),
+  )
+
+  with_tool(() => {
+    if command.contains("saved") { _ = saved_by(dense_setup) }
+    write_file("old", old_scan)
+    write_file("earlier", "an earlier page")
+    expect run_command("{command} --rounds 1 --edition --volume new --page earlier")
+      == refusal("--every has to divide the scan's angles ({angles})")
+    expect read_file_bytes("new") is none
+    expect read_file_bytes("earlier") == "an earlier page".bytes
+  })
+}
+
+test "a bad --every is refused as a bad --rounds is" with scenarios {
+  source = each("demo", "read missing")
+  with_tool(() => {
+    expect run_command("{source} --every 0") == refusal("--every must be at least 1 (see --help)")
+    for value in ["0", "-2", "1.5", "two", "''", "99999999999999999999", "--edition", ""] {
+      of_rounds = run_command("{source} --rounds {value}").stderr
+      expect run_command("{source} --every {value}")
+        == CommandResult { exit_code: 2, stderr: of_rounds.replace("--rounds", "--every") }
+    }
+  })
+}
+
+test "damage to an angle that's left out is refused, whatever --every is" with scenarios {
+  with_tool(() => {
+    var saved = saved_by(small)
+    saved[saved.size - 200] ^= 2  // This is in the last angle.
+    write_file("saved", saved)
+    for stride in [2, 3] {
+      expect run_command("read saved --every {stride}")
+        == refusal("that file isn't a scan, or it's damaged")
+    }
   })
 }

@@ -1,20 +1,10 @@
+import ./plain_thinning { plain_thinned }
 import ./scanner { Scanner }
 import ./volume { Volume }
 
 type SmallSize = Int where 1 <= it <= 5
 type FewSlices = Int where 1 <= it <= 40
 type FewAngles = Int where 1 <= it <= 7
-
-// The ticket's rule: the 1st, the (N+1)th and so on, with their readings as they were measured.
-fn plain_thinned(scan: Scan, stride: Int) -> Scan {
-  var readings = List<Sums>(), angles = 0
-  for angle in 0..scan.angles by stride {
-    readings.extend(scan.readings.chunk(angle, scan.readings.size / scan.angles))
-    angles += 1
-  }
-
-  Scan { size: scan.size, slices: scan.slices, angles, readings }
-}
 
 // No two of its blocks are alike.
 fn numbered_scan(size: Int, slices: Int, angles: Int) -> Scan {
