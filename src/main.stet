@@ -71,6 +71,7 @@ fn read_scroll(take measured: Sinograms, reading: Reading, is_old_scan: Bool) {
   }
 
   refuse_same_file(reading.volume, reading.page)
+  all_angles = measured.angles
   used = measured.thinned(reading.stride)
   warnings = warning.for_reading(is_old_scan, used.size, used.angles, reading.rounds)
   volume = reconstruct(used, reading.rounds).volume()
@@ -95,14 +96,18 @@ fn read_scroll(take measured: Sinograms, reading: Reading, is_old_scan: Bool) {
     text: {transcript.words(cells)}
     volume: {fingerprint}
     page: {pgm.page_fingerprint(unrolled)}
-    {appendix(reading, warnings, cells)}
+    {appendix(reading, all_angles, warnings, cells)}
     """)
 }
 
 // An edition gets passed around without standard error, so it says how far to trust it.
-fn appendix(reading: Reading, warnings: [Warning], cells: [List<Cell>]) -> Text {
+fn appendix(reading: Reading, all_angles: Int, warnings: [Warning], cells: [List<Cell>]) -> Text {
   if not reading.edition and reading.proposals.is_empty() { return "" }
   var text = "rounds: {reading.rounds}\n"
+  if reading.stride > 1 {
+    text.add("angles: {all_angles / reading.stride} of {all_angles}\n")
+  }
+
   for each in warnings { text.add("warning: {each.message()}\n") }
   if reading.edition { text.add(edition.text(cells)) }
   for each in reading.proposals { text.add("try {each}: {each.verdict(cells).message()}\n") }

@@ -588,3 +588,84 @@ test "damage to an angle that's left out is refused, whatever --every is" with s
     }
   })
 }
+
+test "an edition from every Nth angle says how many were used" with scenarios {
+  set_time_limit(120s)
+  with_tool(() => {
+    _ = saved_by(dense_setup)
+    options = "--edition --try 1.1.1=HERCULANEUM"
+    expect_added("read saved --every 4 --threads 3", "a5505491cc64332f", options, """
+      rounds: 15
+      angles: 48 of 192
+      line 1.1: ?E????????M
+      doubt 1.1.1: H N A U
+      doubt 1.1.3: R B E F
+      doubt 1.1.4: C E Z
+      doubt 1.1.5: U N O B
+      doubt 1.1.6: L U D E C B +2
+      doubt 1.1.7: A H
+      doubt 1.1.8: N M
+      doubt 1.1.9: E B R
+      doubt 1.1.10: U H N
+      line 2.1: ___?____???
+      doubt 2.1.4: _ L
+      doubt 2.1.9: _ V
+      doubt 2.1.10: J I _ Y L K +21
+      doubt 2.1.11: _ V O U
+      try 1.1.1=HERCULANEUM: best fit
+
+      """)
+  })
+}
+
+test "so does a verdict" with scenarios {
+  set_time_limit(120s)
+  with_tool(() => {
+    setup = "--size 75 --slices 49 --angles 165 --seed 5 --text 'Live unnoticed'"
+    expect_added(
+      "demo {setup} --every 3 --rounds 8",
+      "bd09594b68e36dcb",
+      "--try 1.1.1=live",
+      """
+        rounds: 8
+        angles: 55 of 165
+        try 1.1.1=LIVE: sure
+
+        """,
+    )
+  })
+}
+
+test "--every 1 adds no line of angles" with scenarios {
+  set_time_limit(120s)
+  with_tool(() => {
+    _ = saved_by(dense_setup)
+    expect_added(
+      "read saved",
+      "2e570d034676db2b",
+      "--every 1 --edition",
+      """
+        rounds: 15
+        line 1.1: HERCULANEUM
+        line 2.1: _________??
+        doubt 2.1.10: _ L
+        doubt 2.1.11: _ J Y V
+
+        """,
+    )
+  })
+}
+
+test "the line of angles comes before the warnings, and is all that sets an edition apart"
+    with scenarios {
+  with_tool(() => {
+    whole = scan.decode(unwrapped(saved_by("--size 64 --slices 30 --angles 60 --text UNUSUAL")))
+    write_file("old", whole.encode())
+    write_file("smaller", plain_thinned(whole, 2).encode())
+    options = "--rounds 2 --edition --try 1.1.1=UNUSUAL"
+    smaller = run_command("read smaller {options}")
+    expect smaller.stdout.contains("\nrounds: 2\nwarning: this scan has no checksum")
+    stdout = smaller.stdout.replace("\nrounds: 2\n", "\nrounds: 2\nangles: 30 of 60\n")
+    expect run_command("read old --every 2 {options}") == CommandResult { ..smaller, stdout }
+  })
+}
