@@ -19,6 +19,7 @@ expect_read_back() {
 
 expect_read_back "$(sentences 14)" --size 64 --slices 1024
 expect_read_back "$(sentences 4)" --angles 1024 --rounds 2
+expect_read_back "$(sentences 14)" --size 64 --slices 1024 --angles 1024 --every 8
 expect_read_back "$(sentences 20)" --size 256 --angles 200
 
 # One word runs on through two columns of the most lines, which is 56, and is proposed whole.

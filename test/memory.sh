@@ -26,5 +26,9 @@ expect_peak_under 32 scan saved $many_angles
 expect_peak_under 85 read saved --rounds 2
 expect_peak_under 100 demo --rounds 2 $many_angles
 
+# The angles that --every keeps are copied a slab at a time, so the same limits hold.
+expect_peak_under 85 read saved --rounds 2 --every 2
+expect_peak_under 100 demo --rounds 2 --every 2 $many_angles
+
 # A piped file is dropped once it's decoded, so the readings are held twice at most.
 cat saved | expect_peak_under 130 read /dev/stdin --rounds 2

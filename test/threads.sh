@@ -55,3 +55,14 @@ expect_same "2 3 4 5" 2 --size 259 --slices 65 --angles 195 --seed 3
 
 # The most slabs that a scroll can have, which is 64.
 expect_same "2 3 7 16 63 64 65" 3 --size 64 --slices 1024 --angles 48 --seed 4
+
+# Every third angle gives the same too, whether the scan is in a file, in a pipe or the demo's own.
+setup="--size 77 --slices 83 --angles 159 --photons 20000 --seed 5"
+"$PROGRAM" scan scan $setup
+"$PROGRAM" --threads 1 read scan --every 3 $scholarly > printed
+grep -qxF "angles: 53 of 159" printed
+for threads in 2 4 5 64; do
+  on_threads read scan --every 3 $scholarly | cmp - printed
+  cat scan | on_threads read /dev/stdin --every 3 $scholarly | cmp - printed
+  on_threads demo $setup --every 3 $scholarly | cmp - printed
+done
