@@ -70,6 +70,14 @@ fn read_scroll(take measured: Sinograms, reading: Reading, is_old_scan: Bool) {
     }
   }
 
+  // If --every doesn't divide the angles, nothing is saved or printed, and no warning is given.
+  claim if (old measured).angles % reading.stride != 0 {
+    fails and io.save_or_print never called and io.write_stdout never called and warn never called
+  }
+
+  // What's reconstructed is the thinned scan.
+  claim before reconstruct(given, _) { given == (old measured).thinned(reading.stride) }
+
   refuse_same_file(reading.volume, reading.page)
   all_angles = measured.angles
   used = measured.thinned(reading.stride)

@@ -1,5 +1,7 @@
 // A scan, with each slab's readings kept together. A step of the reconstruction then reads them in
 // order, and they can be dropped as soon as their slab is finished.
+part thinning_proof
+
 import ./geometry { Extent, detector_count }
 import ./passes { Sums }
 import ./scan { Scan }
@@ -13,6 +15,8 @@ pub data Sinograms { size: Extent, slices: Extent, angles: Extent, by_slab: List
   where by_slab.size == depth(slices)
 
 pub fn Sinogram.view(self, size: Extent, angle: Int) -> [Sums] {
+  claim @has_view(size, angle, result)
+
   @pieces[angle / @views_per_piece].chunk(angle % @views_per_piece, detector_count(size))
 }
 
@@ -56,21 +60,56 @@ pub data Uneven { angles: Int }
 // The scan that has only the first angle and every `stride`th after it. Each slab's other readings
 // are dropped before the next slab's are copied.
 pub fn Sinograms.thinned(take self, stride: Stride) -> Sinograms {
+  claim fails == (old @angles % stride != 0)
+  claim if stride == 1 { succeeds and result == old self }
+  claim if succeeds {
+    result.size == old @size
+      and result.slices == old @slices
+      and result.angles * stride == old @angles
+  }
+
+  claim if succeeds and stride > 1 {
+    every number, sinogram in result.by_slab {
+      sinogram.is_every_nth((old self).by_slab[number], result.size, result.angles, stride)
+    }
+  }
+
   if @angles % stride != 0 { fail Uneven { angles: @angles } }
   if stride == 1 { return self }
 
   Sinograms { size, slices, angles: all_angles, by_slab: whole } = take self
   angles = all_angles / stride
   var by_slab = List<Sinogram>()
-  for sinogram in take whole { by_slab.push(sinogram.thinned(size, angles, stride)) }
+  for number, sinogram in take whole {
+    invariant by_slab.size == number and every k, kept in by_slab {
+      kept.is_every_nth((old self).by_slab[k], size, angles, stride)
+    }
+
+    by_slab.push(sinogram.thinned(size, angles, stride))
+  }
+
   Sinograms { size, slices, angles, by_slab }
 }
 
 // Keeps `angles` views, in one piece.
 fn Sinogram.thinned(self, size: Extent, angles: Extent, stride: Stride) -> Sinogram {
+  claim result.is_every_nth(self, size, angles, stride)
+
   var readings = List<Sums>()
   readings.reserve(angles * detector_count(size))
-  for angle in 0..angles { readings.extend(@view(size, angle * stride)) }
+  for angle in 0..angles {
+    invariant readings.size == angle * detector_count(size)
+    invariant every done in 0..angle {
+      @has_view(
+        size,
+        done * stride,
+        readings[done * detector_count(size)..(done + 1) * detector_count(size)],
+      )
+    }
+
+    readings.extend(@view(size, angle * stride))
+  }
+
   Sinogram { views_per_piece: angles, pieces: [readings] }
 }
 
