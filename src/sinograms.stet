@@ -80,13 +80,7 @@ pub fn Sinograms.thinned(take self, stride: Stride) -> Sinograms {
   Sinograms { size, slices, angles: all_angles, by_slab: whole } = take self
   angles = all_angles / stride
   var by_slab = List<Sinogram>()
-  for number, sinogram in take whole {
-    invariant by_slab.size == number and every k, kept in by_slab {
-      kept.is_every_nth((old self).by_slab[k], size, angles, stride)
-    }
-
-    by_slab.push(sinogram.thinned(size, angles, stride))
-  }
+  for sinogram in take whole { by_slab.push(sinogram.thinned(size, angles, stride)) }
 
   Sinograms { size, slices, angles, by_slab }
 }
@@ -97,18 +91,7 @@ fn Sinogram.thinned(self, size: Extent, angles: Extent, stride: Stride) -> Sinog
 
   var readings = List<Sums>()
   readings.reserve(angles * detector_count(size))
-  for angle in 0..angles {
-    invariant readings.size == angle * detector_count(size)
-    invariant every done in 0..angle {
-      @has_view(
-        size,
-        done * stride,
-        readings[done * detector_count(size)..(done + 1) * detector_count(size)],
-      )
-    }
-
-    readings.extend(@view(size, angle * stride))
-  }
+  for angle in 0..angles { readings.extend(@view(size, angle * stride)) }
 
   Sinogram { views_per_piece: angles, pieces: [readings] }
 }

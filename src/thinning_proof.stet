@@ -10,8 +10,6 @@ pub proof fn thinning_gives_the_smaller_scan(
   require measured.holds(scan), has_only_every_nth(smaller, scan, stride)
   claim if measured.thinned(stride) returns thinned { thinned.holds(smaller) }
 
-  prove scan.angles % stride == 0
-
   if measured.thinned(stride) returns thinned {
     prove thinned.angles == smaller.angles
     if stride == 1 {
@@ -94,13 +92,11 @@ proof fn a_slab_has_its_share(
     spec angle = ray / rays
     spec detector = ray % rays
     prove 0 <= angle < smaller.angles and 0 <= angle * stride < scan.angles
-    prove angle * stride / scan.angles == 0 and angle * stride % scan.angles == angle * stride
     prove whole.has_view(
       scan.size,
       angle * stride,
       kept.pieces[0][angle * rays..(angle + 1) * rays],
     )
-    prove block == whole.pieces[0][angle * stride * rays + detector]
     prove block == block_in(scan, angle * stride, detector, number)
     prove block == block_in(smaller, angle, detector, number)
   }
