@@ -35,7 +35,8 @@ file.
 
 ## Citing and testing a reading
 `demo` and `read` take `--edition` and `--try`. With either, the usual output is followed by the
-count of rounds and any warnings, then any edition, and then any verdicts.
+count of rounds, the angles if `--every` left some out, and any warnings, then any edition, and then
+any verdicts.
 
     $ tmp/scroll demo --size 88 --angles 64 --photons 17000 --seed 9 \
         --text "Death is nothing to us" --edition --try 1.1.1=Death --try 1.1.1=DEITY
@@ -71,13 +72,29 @@ verdict is the first of these that applies.
 | `possible` | Each sign is a candidate. |
 
 The written sign is nearly always a candidate, but needn't be. Places can shift in a very noisy scan,
-since the cells are found from the ink, so cite a place with its scan and rounds.
+since the cells are found from the ink, so cite a place with its scan, rounds and angles.
+
+## Would fewer angles have done?
+`demo` and `read` take `--every N`, which uses only the scan's first angle and every Nth after it. N
+has to divide the scan's count of angles. A saved scan isn't changed.
+
+    $ tmp/scroll scan tmp/a.scan --size 64 --slices 30 --angles 192 --photons 12000 --text Herculaneum
+    $ tmp/scroll read tmp/a.scan --every 4 --try 1.1.1=Herculaneum
+    …
+    text: ?E????????M ? ???
+    …
+    rounds: 15
+    angles: 48 of 192
+    try 1.1.1=HERCULANEUM: best fit
+
+The result is that of a scan that has only those 48 angles, with their readings as they were measured.
+A new scan with `--angles 48` has the same views, but draws other noise.
 
 ## How far to trust a reading
 With too few angles or rounds, a letter can be wrong or missing with no `?` to show it. So `demo` and
-`read` warn on standard error if twice the angles is less than the size, and if there are fewer than
-5 rounds. A warning changes nothing else. A reading with no warning is likely to be right, but isn't
-guaranteed.
+`read` warn on standard error if twice the angles that were used is less than the size, and if there
+are fewer than 5 rounds. A warning changes nothing else. A reading with no warning is likely to be
+right, but isn't guaranteed.
 
 A saved scan has a checksum, and `read` refuses one that's damaged. That guards against accidents,
 and not forgers. Scans that earlier versions saved still open, but have no checksum, so damage to one
@@ -101,7 +118,7 @@ The reconstruction uses at most one thread for every 16 slices.
 | Invent and scan | scroll, scanner | A bent, blotchy spiral, with ink that's 12% denser. The noise is that of counting photons. Quick series estimate each voxel and reading, and the exact formula decides those that are too close to call. |
 | Save a scan | scan, scan_file, envelope, loader | It's written as it's measured, and read in pieces. The file is `SCROLL 2` and a newline, the scan as earlier versions saved it, and xz's CRC-64 of both, low byte first. |
 | The two passes | geometry, slab, passes | A parallel beam, with Joseph's weights as integers. Each weight is worked out when it's needed, and applied to 32 voxels at a time: a slab of 16 slices, folded in half. |
-| Reconstruct | sinograms, reconstruction | Projects and corrects four angles at a time, in 12-bit densities that can't go negative. Each slab is reconstructed by itself. |
+| Reconstruct | sinograms, reconstruction | Drops the angles that `--every` leaves out. Projects and corrects four angles at a time, in 12-bit densities that can't go negative. Each slab is reconstructed by itself. |
 | Unroll | sheet, page | Walks along the sheet in the middle slices, and tracks it up and down from there. |
 | Read | ink, transcript, picture, warning | Subtracts the bare sheet, and matches the letters A to Z. |
 | Cite and test | place, edition, proposal | A cell keeps only its candidates. The words, the edition and the verdicts are all worked out from those. |
@@ -148,6 +165,15 @@ refused, and one that's cut short never passes for an old scan. Only tested: tha
 short is refused even if it happens to end in a right checksum, since std/bytes doesn't claim what it
 refuses. Zeroed stretches and added bytes are only tested too, and could match the checksum by a
 chance of about 1 in 2^64.
+
+**Every Nth angle** (`Sinograms.thinned`, thinning_proof.stet and `read_scroll` in main.stet). Thinning
+a scan keeps just its first angle and every Nth after it, in order, with their readings as they were.
+For a loaded scan, that gives exactly what loading a scan of only those angles would. It's the thinned
+scan that's reconstructed, and whose angles the warning counts. An N of 1 changes nothing. Thinning is
+refused just when N doesn't divide the angles, and then no picture is saved, and no words or warnings
+are printed. Only tested: that the kept angles point exactly as the smaller scan's do (for every count
+and every N), that the demo gives what `read` does, how `--every` is read, the refusal's wording and
+exit code, and the line of angles.
 
 **The warnings** (warning.stet and `read_scroll` in main.stet). A reading's list of warnings has each
 one just when its rule applies, and is passed to `warn` before any words are printed. Only tested:
