@@ -128,75 +128,72 @@ how dense its ink is. The scan is simulated with the same weights that reconstru
 than a real one.
 
 ## What's proved
-Each proof is about calls that return, so none rules out a panic.
+The proofs are about the two passes, the files, and how a reading is reported. **None is about following
+the sheet or recognizing a letter,** so none says that the words are the ones that were written.
 
-**Projection** (`Shadow.add` and `project` in projection.stet). For any view and any tile, each ray
-gains exactly the sum over all of the tile's cells of `View.weight` times density. So the vector
-weights are exact, and no ray, line or cell that the pass skips has any. That needs the tile's
-border to be air, which is proved for the scanner and the reconstruction. A detector adds its own
-ray's fronts to the opposite ray's backs, and opposite voxels have the same weights for opposite
-rays. Only tested: that the tiles hold each voxel once, in its place, and nothing else, and that the
-reconstruction empties a shadow between views.
+Three more gaps are shared by the rules below.
+- A proof is about calls that return, so none rules out a panic.
+- Most are about one step of the command. That the command gives each step the right input, and uses
+  its answer, is only tested, except where a rule says otherwise.
+- How options are read, the wording and order of what's printed, and the exit codes are only tested.
 
-**Back-projection** (`hand_over`, `check_pairs` and `last_ray` in back_projection.stet). In one
-view, a voxel has no weight except for the two rays on either side of it. Each sum that the pass
-gives for a place is exactly `View.weight` for those two rays times the corrections that are stored
-for them, over the subset's views. Storing a view's corrections keeps them in order, covers both
-rays of every cell, and leaves the other views alone. Only tested: that each correction is the one
-for its own ray, that they're stored for the views that are then back-projected, and that each cell
-gets its own place's sums, once.
+**Projection** (projection.stet). At any angle, each ray gets exactly the sum of weight times density
+over the voxels, so nothing that the fast pass skips would have counted. Only tested: that the pass's
+folded copy of the slices has each voxel once, in its place, and nothing else, and that the
+reconstruction starts each angle's sums from zero.
 
-**The schedule** (any_order.stet). For any count of threads, and any order in which turns begin and
-end, each slab gets exactly the rounds that were asked for, on its own readings, and the volume is
-the same. The proof is about `take_turns`, a loop that makes the real calls of `Agenda` and
-`Problem`. Only tested: that main makes the same calls, through `parallel.work_through`.
+**Back-projection** (back_projection.stet). At one angle, a voxel has weight only for the ray on each
+side of it. Each sum that the pass works out is exactly those weights times the corrections that are
+stored for those rays. Only tested: that each stored correction is the one for its own ray and angle,
+and that each voxel gets its own sum, once.
 
-**A saved scan** (scan_file.stet and loader.stet). What `encode` sends is the file of its pieces'
-readings, in order, with its checksum, however many it encodes at once. A `Loader` that's given such
-a file, or an old one, in pieces of any sizes, accepts it, says which kind it is, and gives each slab
-exactly its own readings. Only tested: that `encode` writes nothing except through `send`, that the
-scanner's pieces make up the scan that the demo reads, that main passes the bytes to and from the
-disk, and that a malformed file is refused. A pipe is read by `load_whole`. That's proved to undo
-`Scan.encode`, with a checksum or without, but it's only tested that `encode` writes the same bytes.
+**Threads** (any_order.stet). However many threads reconstruct a scan, and in whatever order they
+finish, the volume is the same. Each slab of 16 slices gets exactly the rounds that were asked for, on
+its own readings. The proof is about `take_turns`, a loop that stands in for the threads. Only tested:
+that the real threads make the same calls, and that the scan, the page and the words are the same on
+any number of them.
 
-**A damaged scan** (envelope.stet and loader.stet). Either way of loading accepts a file only if its
-checksum is right, or it starts as an old scan does. So a new file with any one byte changed is
-refused, and one that's cut short never passes for an old scan. Only tested: that one that's cut
-short is refused even if it happens to end in a right checksum, since std/bytes doesn't claim what it
-refuses. Zeroed stretches and added bytes are only tested too, and could match the checksum by a
-chance of about 1 in 2^64.
+**A saved scan** (scan_file.stet and loader.stet). A scan is written as exactly its readings and their
+checksum, on any number of threads. That file reads back as the same readings, in whatever pieces it
+arrives. So does one in the old layout, and the loader says which kind it was. Only tested: that the
+old layout is what earlier versions really saved, that nothing else is written to the file, that it has
+the readings that `demo` would use, that a saved file reads back from a pipe too, and that a malformed
+one is refused.
 
-**Every Nth angle** (`Sinograms.thinned`, thinning_proof.stet and `read_scroll` in main.stet). Thinning
-a scan keeps just its first angle and every Nth after it, in order, with their readings as they were.
-For a loaded scan, that gives exactly what loading a scan of only those angles would. It's the thinned
-scan that's reconstructed, and whose angles the warning counts. An N of 1 changes nothing. Thinning is
-refused just when N doesn't divide the angles, and then no picture is saved, and no words or warnings
-are printed. Only tested: that the kept angles point exactly as the smaller scan's do (for every count
-and every N), that the demo gives what `read` does, how `--every` is read, the refusal's wording and
-exit code, and the line of angles.
+**A damaged scan** (envelope.stet and loader.stet). A file or a pipe is accepted only if its checksum
+is right, or it starts as an old scan does. So a new scan with any one byte changed is refused, and one
+that's cut short never passes for an old scan. Only tested: that a cut scan is always refused, and so
+is one with zeroed stretches or added bytes. Those last two could match the checksum, by a chance of
+about 1 in 2^64.
 
-**The warnings** (warning.stet and `read_scroll` in main.stet). A reading's list of warnings has each
-one just when its rule applies, and is passed to `warn` before any words are printed. Only tested:
-their wording, numbers and order, that `warn` prints each once, that they come before a message that
-the sheet is lost, that main says which scans are old, and that a refused command gives none.
+**Every Nth angle** (sinograms.stet, thinning_proof.stet and main.stet). `--every N` keeps just the
+first angle and every Nth after it, in order, with their readings unchanged. For a saved scan, that's
+exactly what loading a scan of only those angles would give. The command reconstructs from those
+readings, and its warning counts those angles. An N of 1 keeps the scan as it is. An N is refused just
+when it doesn't divide the angles, and then no picture is saved, and no words or warnings are printed.
+Only tested: that the kept angles point in exactly the smaller scan's directions (for every count and
+every N), and that `demo` gives what `read` does.
 
-**The edition** (`Cell.symbol` in transcript.stet and `set_out` in edition.stet). A cell is `?` just
-when it has several candidates. A line is set out with each cell as it reads, and only the sure blanks
-at its end are dropped. Each `?` gets exactly one entry, with its own candidates, and no other cell
-gets any. Only tested: which signs are candidates and their order, that the words and the edition go
-through every line once and in order, how lines and entries are numbered and printed, and that the
-rounds and warnings come first.
+**The warnings** (warning.stet and main.stet). A reading gets each of the three warnings just when its
+rule applies, and the command hands them over to be printed before any words. Only tested: that each is
+then printed once, with the right numbers, that the command passes on whether the scan is old, that
+they come before a message that the sheet is lost, and that a refused command gives none.
 
-**A verdict** (place.stet, and `Proposal.places` and `judge` in proposal.stet). A proposal's signs take
-consecutive places in reading order, and each place names the right cell of its line, or none. The
-verdict on those signs and places is the first that applies, and names just the places that don't
-fit. It's `sure` just when the cells read as the proposal does, and never `best fit` or `possible` if
-one is sure of another sign. Only tested: how `--try` is read or refused, that `judge` is given the
-proposal's own signs and places, and how verdicts are printed.
+**The edition** (transcript.stet and edition.stet). A cell is `?` just when it has several candidates.
+A line shows each cell as it reads, and drops only the sure blanks at its end. Each `?` gets exactly one
+entry, with its own candidates, and no other cell gets one. Only tested: which signs are candidates and
+in what order, that the words and the edition have every line once and in order, and the numbers that
+are printed for lines and entries.
 
-**The margin of an estimate** (series.stet). If an estimate is within half of the margin of its
-exact value, and isn't too close to call, the two round to the same whole number. That the estimates
-are so close is only tested, since the prover can't follow `exp` or `sin`.
+**A verdict** (place.stet and proposal.stet). A proposal's signs take consecutive places in reading
+order, and each place names the right cell, or none. The verdict is the first in the table that
+applies, and names just the places that don't fit. It's `sure` just when the cells read as the proposal
+does. It's never `best fit` or `possible` if a cell is sure of another sign.
+
+**The simulation's shortcuts** (series.stet). The simulation estimates voxels and readings, and keeps a
+safety margin when it rounds them. If an estimate's error is under half of that margin, and it isn't
+too close to call, it rounds to the same whole number as the exact value. That the errors are so small
+is only tested, since the prover can't follow `exp` or `sin`.
 
 ## What the compiler enforces
 - No two threads write the same place.
@@ -216,8 +213,10 @@ are so close is only tested, since the prover can't follow `exp` or `sin`.
   results for the default scroll and for some awkward ones are still those of the first version, and
   so are those of its scans. test/old.scan is one that was saved before there were checksums.
 - Words come back as written, and a blank sheet gives none. With more noise or fainter ink, letters
-  become `?` and not other letters. That's a statistical judgment, and not a guarantee: at 8,000
-  photons, one small blank sheet in 6,000 was given a letter.
+  nearly always become `?` and not other letters. But in a reading with many `?`, even a sure sign can
+  be wrong, with no warning. At 3,000 or 8,000 photons, from few angles, about one reading in 30 had
+  such a sign, mostly after only 5 rounds. REVIEWS.md has an example. At 8,000 photons, one small blank
+  sheet in 6,000 was given a letter.
 - The projection matrix is never stored: test/memory.sh gives each command too little room for it.
   That takes GNU time, and is reported as skipped without it.
 - The size, the slices and the angles each work at their limit of 1,024. slow/widest.sh reads the
