@@ -308,6 +308,14 @@ test "one file that's named for both pictures is refused before it's replaced" w
   })
 }
 
+test "a new file that's named for both pictures isn't left behind" with scenarios {
+  with_tool(() => {
+    expect run_command("demo --size 64 --slices 30 --angles 48 --volume n --page ./n")
+      == refusal("the scan, --volume and --page have to be different files")
+    expect run_command("read n") == refusal("\"n\": no such file or folder")
+  })
+}
+
 test "a command that names a file twice is refused, and replaces nothing" with scenarios {
   (volume, page) = (each("saved", "earlier", "new"), each("saved", "earlier", "new"))
   source = each("read saved", "demo {small}")
