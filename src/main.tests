@@ -2,9 +2,11 @@
 // The scripts in test/ try the usual size, and real threads.
 import bytes
 import codec
+import file_details
+import io
 import random
 import sha256
-import server/scenarios { CommandResult, read_file_bytes, run_command, write_file }
+import server/scenarios { CommandResult, main_host, read_file_bytes, run_command, write_file }
 import ./plain_thinning { plain_thinned }
 import ./saved_files { Damage, damaged, unwrapped, wrapped }
 
@@ -331,6 +333,59 @@ test "a command that names a file twice is refused, and replaces nothing" with s
     } else {
       expect outcome.exit_code == 0
     }
+  })
+}
+
+// Makes links, and returns many names for the file d/n, which needn't exist.
+fn names_of_one_file() -> List<Text> {
+  io.make_folders("d/below")
+  file_details.make_symlink("d", "folder_link")
+  file_details.make_symlink("d/below", "below_link")
+  file_details.make_symlink("d/n", "link")
+  file_details.make_symlink("../link", "d/link_to_link")
+  file_details.make_symlink("/here/folder_link/n", "full_link")
+  "d/n ./d//n /here/d/n d/below/../n folder_link/n below_link/../n link d/link_to_link full_link".words()
+    .map(name => Text(name))
+}
+
+fn all_files() -> Map<Text, List<u8>> { main_host().edit_disk(disk => disk.files) }
+
+test "however one file is named for both pictures, the disk isn't touched" with scenarios {
+  (source, exists) = (each("read old", "demo --size 64 --slices 30 --angles 1"), each(false, true))
+  with_tool(() => {
+    write_file("old", old_scan)
+    names = names_of_one_file()
+    if exists { write_file("d/n", "an earlier page") }
+    changes = main_host().edit_disk(disk => disk.changes_tried)
+    for volume in names {
+      for page in names {
+        expect run_command("{source} --rounds 1 --volume {volume} --page {page}")
+          == refusal("the scan, --volume and --page have to be different files")
+        expect main_host().edit_disk(disk => disk.changes_tried) == changes
+      }
+    }
+  })
+}
+
+test "new files that only look alike are both saved" with scenarios {
+  page = each("n", "d/N", "d/below/n", "below_link/n", "d/n2")
+  with_tool(() => {
+    _ = names_of_one_file()
+    expect run_command("demo {small} --rounds 1 --volume link --page {page}").exit_code == 0
+    expect read_file_bytes("d/n") is not none
+  })
+}
+
+test "a disk that ignores case is left as it was, too" with scenarios {
+  volume = each("d/n", "link")
+  with_tool(() => {
+    main_host().edit_disk(disk => { disk.ignores_case = true })
+    _ = names_of_one_file()
+    before = all_files()
+    expect run_command("demo {small} --rounds 1 --volume {volume} --page d/N")
+      == refusal("the scan, --volume and --page have to be different files")
+    expect all_files() == before
+    expect io.exists("link")
   })
 }
 
