@@ -21,6 +21,7 @@
 11. The same scan, rounds and `--every` give the same edition and verdicts, on any number of threads.
 12. Reading every Nth angle gives exactly the volume, page and words of a scan that has only those
     angles.
+13. A command that's refused because two of its files are one creates and replaces nothing.
 
 ## Other rules
 - A text has only the letters A to Z and white space. It's written in capitals, with single spaces.
@@ -46,7 +47,8 @@
 - A proposal only runs on from cell 13, so one that passes the end of a shorter line is off the sheet.
 - Lines that are certainly blank are left out of the printed picture, but not out of `--page`.
 - `--volume` and `--page` replace existing files, but never the scan or each other. A command that
-  would is refused, and replaces nothing.
+  would is refused, however the names are spelled or linked. If only the saved volume can show that
+  two new names are one, as on a disk that ignores case, it's removed again.
 - The scan and the pictures can also be saved to a pipe.
 - A file is taken for an old scan only if it starts with the nine bytes that all of those do. An
   old scan that's cut short or malformed is refused, but an altered reading in it is taken as

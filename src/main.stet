@@ -1,6 +1,7 @@
 // Reconstructs a simulated burnt scroll from X-ray projections, and unrolls it into letters.
 import cli
 import cores
+import file_details
 import io
 import parallel
 import system
@@ -81,15 +82,19 @@ fn read_scroll(take measured: Sinograms, reading: Reading, is_old_scan: Bool) {
   refuse_same_file(reading.volume, reading.page)
   all_angles = measured.angles
   used = measured.thinned(reading.stride)
+  refuse_same_new_file(reading.volume, reading.page)
   warnings = warning.for_reading(is_old_scan, used.size, used.angles, reading.rounds)
   volume = reconstruct(used, reading.rounds).volume()
   if reading.volume is some(file) {
     io.save_or_print(file.path(), add => pgm.write_volume(volume, add))
+
+    // Some names only prove to be one once the file exists, as on a disk that ignores case.
+    refuse_same_file(file, reading.page) catch SameFile(same) {
+      io.remove(file_details.resolve_link(file.path()))
+      fail same
+    }
   }
 
-  // Only files that exist can be compared, so a new one has to be checked after that save. The
-  // warnings wait for that, since a command that's refused gives none.
-  refuse_same_file(reading.volume, reading.page)
   warn(warnings)
   (unrolled, fingerprint) =
     parallel.both_complete(() => page.unroll(volume), () => pgm.volume_fingerprint(volume))
@@ -151,6 +156,14 @@ fn refuse_same_file(first: cli.File?, second: cli.File?) {
   if first is some(a) and second is some(b) and io.is_same_file(a.path(), b.path()) {
     fail SameFile {}
   }
+}
+
+// Files that don't exist yet can only be compared by where their names lead.
+fn refuse_same_new_file(first: cli.File?, second: cli.File?) {
+  (some(a), some(b)) = (first, second) else return
+  if io.stat(a.path()) is not none or io.stat(b.path()) is not none { return }
+  (one, other) = (file_details.resolve_link(a.path()), file_details.resolve_link(b.path()))
+  if io.is_within(one, other) and io.is_within(other, one) { fail SameFile {} }
 }
 
 fn run(command: Command) {
