@@ -30,3 +30,6 @@ for volume in $names; do
     done
   done
 done
+
+words="--volume and --page can't replace the file that the words go to"
+expect_refused "$words" read scan --page work/n > work/n
