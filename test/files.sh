@@ -33,3 +33,31 @@ done
 
 words="--volume and --page can't replace the file that the words go to"
 expect_refused "$words" read scan --page work/n > work/n
+
+echo "earlier words" > work/n
+ln work/n hard_link
+for name in $names hard_link; do
+  for source in "read scan" "demo $small"; do
+    expect_refused "$words" $source --volume "$name" --page work/other >> work/n
+    expect_refused "$words" $source --volume work/other --page "$name" >> work/n
+  done
+done
+
+# By the stream's own name, a picture replaces nothing, and the words follow it.
+"$PROGRAM" read scan --volume volume --page page > printed
+ln -s /dev/stdout stream_link
+mkfifo pipe
+for picture in volume page; do
+  cat $picture printed > both
+  for name in /dev/stdout /dev/fd/1 /proc/self/fd/1 stream_link; do
+    "$PROGRAM" read scan --$picture $name > out
+    cmp out both
+  done
+
+  # Nor does one that goes to the same pipe or device as the words.
+  timeout 60 cat pipe > out &
+  "$PROGRAM" read scan --$picture pipe > pipe
+  wait $!
+  cmp out both
+  "$PROGRAM" read scan --$picture /dev/null > /dev/null
+done
