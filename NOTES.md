@@ -49,7 +49,10 @@
 - `--volume` and `--page` replace existing files, but never the scan or each other. A command that
   would is refused, however the names are spelled or linked. If only the saved volume can show that
   two new names are one, as on a disk that ignores case, it's removed again.
-- The scan and the pictures can also be saved to a pipe.
+- Nor do they replace the file that standard output goes to, and a hard link counts as that file.
+- The scan and the pictures can also be saved to a pipe, or to standard output by a name such as
+  /dev/stdout. A symbolic link to standard output's file is such a name, so the words follow the
+  picture there.
 - A file is taken for an old scan only if it starts with the nine bytes that all of those do. An
   old scan that's cut short or malformed is refused, but an altered reading in it is taken as
   measured.

@@ -48,6 +48,9 @@ Reading is cli.Cli { stride as "--every", proposals as "--try PLACE=TEXT" }
 // Two of the command's files are one, so saving would destroy the other.
 type SameFile {}
 
+// Saving a picture would replace the file that standard output goes to.
+type WordsFile {}
+
 // Gives each turn to the first thread that's free.
 fn reconstruct(take measured: Sinograms, rounds: reconstruction.Rounds) -> reconstruction.Agenda {
   problem = reconstruction.Problem(measured)
@@ -83,6 +86,8 @@ fn read_scroll(take measured: Sinograms, reading: Reading, is_old_scan: Bool) {
   all_angles = measured.angles
   used = measured.thinned(reading.stride)
   refuse_same_new_file(reading.volume, reading.page)
+  refuse_words_file(reading.volume)
+  refuse_words_file(reading.page)
   warnings = warning.for_reading(is_old_scan, used.size, used.angles, reading.rounds)
   volume = reconstruct(used, reading.rounds).volume()
   if reading.volume is some(file) {
@@ -158,12 +163,30 @@ fn refuse_same_file(first: cli.File?, second: cli.File?) {
   }
 }
 
-// Files that don't exist yet can only be compared by where their names lead.
+// Files that don't exist yet can only be compared by where their names lead. A name that can't be
+// followed can't be saved to either, and its save says why.
 fn refuse_same_new_file(first: cli.File?, second: cli.File?) {
   (some(a), some(b)) = (first, second) else return
-  if io.stat(a.path()) is not none or io.stat(b.path()) is not none { return }
-  (one, other) = (file_details.resolve_link(a.path()), file_details.resolve_link(b.path()))
-  if io.is_within(one, other) and io.is_within(other, one) { fail SameFile {} }
+  if is_same_new_file(a.path(), b.path()) catch io.Error(_) { false } { fail SameFile {} }
+}
+
+fn is_same_new_file(first: Path, second: Path) -> Bool {
+  if io.stat(first) is not none or io.stat(second) is not none { return false }
+  (one, other) = (file_details.resolve_link(first), file_details.resolve_link(second))
+  io.is_within(one, other) and io.is_within(other, one)
+}
+
+// A name that can't be looked up is left to its save here, too.
+fn refuse_words_file(picture: cli.File?) {
+  file = picture else return
+  if is_words_file(file.path()) catch io.Error(_) { false } { fail WordsFile {} }
+}
+
+// A link such as /dev/stdout doesn't count, since a save through it goes down the stream.
+fn is_words_file(path: Path) -> Bool {
+  io.stat_no_follow(path) is some(stat)
+    and stat.kind is :file
+    and io.is_same_file(path, "/dev/stdout")
 }
 
 fn run(command: Command) {
@@ -206,6 +229,7 @@ fn main() -> u8 {
       scan.NotAScan(_) => report(2, "that file isn't a scan, or it's damaged")
       Uneven(uneven) => report(2, "--every has to divide the scan's angles ({uneven.angles})")
       SameFile(_) => report(2, "the scan, --volume and --page have to be different files")
+      WordsFile(_) => report(2, "--volume and --page can't replace the file that the words go to")
       io.Error(reason) => report(2, "{reason}")
     }
   }

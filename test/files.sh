@@ -21,9 +21,10 @@ expect_refused() {
   [ "$(ls -liR --full-time work)" = "$before" ] || { echo "$*: changed a file" >&2; exit 1; }
 }
 
-names="work/n ./work//n $PWD/work/n work/below/../n folder_link/n link work/link_to_link"
-for volume in $names; do
-  for page in $names; do
+names="work/n ./work//n $PWD/work/n work/below/../n folder_link/n"
+links="link work/link_to_link"
+for volume in $names $links; do
+  for page in $names $links; do
     for source in "read scan" "demo $small"; do
       expect_refused "the scan, --volume and --page have to be different files" \
         $source --volume "$volume" --page "$page"
@@ -43,15 +44,17 @@ for name in $names hard_link; do
   done
 done
 
-# By the stream's own name, a picture replaces nothing, and the words follow it.
+# By the stream's own name or a symbolic link, a picture replaces nothing, and the words follow it.
 "$PROGRAM" read scan --volume volume --page page > printed
 ln -s /dev/stdout stream_link
 mkfifo pipe
 for picture in volume page; do
   cat $picture printed > both
-  for name in /dev/stdout /dev/fd/1 /proc/self/fd/1 stream_link; do
-    "$PROGRAM" read scan --$picture $name > out
-    cmp out both
+  for name in /dev/stdout /dev/fd/1 /proc/self/fd/1 stream_link $links; do
+    "$PROGRAM" read scan --$picture $name > work/n
+    cmp work/n both
+    "$PROGRAM" read scan --$picture $name >> work/n
+    cat both both | cmp - work/n
   done
 
   # Nor does one that goes to the same pipe or device as the words.
