@@ -190,6 +190,11 @@ fn is_words_file(path: Path) -> Bool {
 }
 
 fn run(command: Command) {
+  // The demo scans nothing if --every doesn't divide its angles.
+  claim if command is :demo(setup, reading) and setup.angles % reading.stride != 0 {
+    fails and Simulation.scan never called
+  }
+
   match command {
     :demo(setup, reading) => read_scroll(Simulation(setup).scan(), reading, is_old_scan: false)
     :scan(file, setup) => save_scan(file.path(), Simulation(setup))

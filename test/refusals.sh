@@ -14,3 +14,11 @@ expect_refused_at_once() {
 
 expect_refused_at_once "--every has to divide the scan's angles (1024)" --every 3
 expect_refused_at_once "--text can only have the letters A to Z, and spaces" --every 3 --text 79AD
+
+# Nothing that's wrong with its files needs the scan, either.
+different="the scan, --volume and --page have to be different files"
+: > earlier
+expect_refused_at_once "$different" --volume earlier --page ./earlier
+expect_refused_at_once "$different" --volume new --page ./new
+expect_refused_at_once "--volume and --page can't replace the file that the words go to" \
+  --page out > out
