@@ -34,8 +34,8 @@
   given, but `--volume` is still saved.
 - Warnings come once the volume is reconstructed and any `--volume` is saved. A command that fails
   before then gives none.
-- The whole scan is made or checked before `--every` is applied. So a text that can't be written, or
-  damage even to an angle that's left out, is refused before an N that doesn't divide the angles.
+- A text that can't be written, or damage even to an angle that's left out, is refused before an N
+  that doesn't divide the angles. `demo` refuses such an N, or a clash of files, before it scans.
 - A cell's candidates are the sign that fits best at the ink's usual strength, and each that's within
   a margin of it. If that best is a letter, so is each sign that's within the margin of the best fit
   at whatever strength suits it. If it's a blank, so is each letter with over about a third of the

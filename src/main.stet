@@ -6,6 +6,7 @@ import io
 import parallel
 import system
 import ./edition
+import ./geometry { Extent }
 import ./ink
 import ./page
 import ./pgm
@@ -82,12 +83,8 @@ fn read_scroll(take measured: Sinograms, reading: Reading, is_old_scan: Bool) {
   // What's reconstructed is the thinned scan.
   claim before reconstruct(given, _) { given == (old measured).thinned(reading.stride) }
 
-  refuse_same_file(reading.volume, reading.page)
   all_angles = measured.angles
   used = measured.thinned(reading.stride)
-  refuse_same_new_file(reading.volume, reading.page)
-  refuse_words_file(reading.volume)
-  refuse_words_file(reading.page)
   warnings = warning.for_reading(is_old_scan, used.size, used.angles, reading.rounds)
   volume = reconstruct(used, reading.rounds).volume()
   if reading.volume is some(file) {
@@ -157,6 +154,17 @@ fn load_in_pieces(path: Path) -> Loaded? {
   })
 }
 
+// Refuses what doesn't take a scan's readings to see, so that the demo needn't measure them first.
+fn check_reading(reading: Reading, angles: Extent) {
+  claim if angles % reading.stride != 0 { fails }
+
+  refuse_same_file(reading.volume, reading.page)
+  sinograms.refuse_uneven(angles, reading.stride)
+  refuse_same_new_file(reading.volume, reading.page)
+  refuse_words_file(reading.volume)
+  refuse_words_file(reading.page)
+}
+
 fn refuse_same_file(first: cli.File?, second: cli.File?) {
   if first is some(a) and second is some(b) and io.is_same_file(a.path(), b.path()) {
     fail SameFile {}
@@ -196,12 +204,17 @@ fn run(command: Command) {
   }
 
   match command {
-    :demo(setup, reading) => read_scroll(Simulation(setup).scan(), reading, is_old_scan: false)
+    :demo(setup, reading) => {
+      simulated = Simulation(setup)
+      check_reading(reading, setup.angles)
+      read_scroll(simulated.scan(), reading, is_old_scan: false)
+    }
     :scan(file, setup) => save_scan(file.path(), Simulation(setup))
     :read(file, reading) => {
       refuse_same_file(file, reading.volume)
       refuse_same_file(file, reading.page)
       Loaded { measured, has_checksum } = load_scan(file.path())
+      check_reading(reading, measured.angles)
       read_scroll(measured, reading, is_old_scan: not has_checksum)
     }
   }

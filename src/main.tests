@@ -628,6 +628,16 @@ test "an --every that doesn't divide the angles is refused, and saves nothing" w
   })
 }
 
+test "a text that can't be written is refused before an --every that doesn't divide"
+    with scenarios {
+  with_tool(() => {
+    for text in ["79AD", "Pneumonoultramicroscopic"] {
+      command = "demo {small} --text {text}"
+      expect run_command("{command} --every 3") == run_command(command)
+    }
+  })
+}
+
 test "a bad --every is refused as a bad --rounds is" with scenarios {
   source = each("demo", "read missing")
   with_tool(() => {

@@ -25,14 +25,19 @@ const sayings = "The gods are not to be feared and death is not to be dreaded "
   + "What is good is easy to get and what is terrible is easy to bear "
   + "Nothing is enough for one to whom enough is little"
 
-// A scroll in the scanner, which gives nothing but its scan.
-pub type Simulation { scanner: Scanner }
+// A scroll that has room for its text, and gives nothing but its scan. It's quick to make, since no
+// voxel is worked out until it's scanned.
+pub type Simulation { setup: Setup, roll: scroll.Roll, cells: List<Letter> }
 
-pub fn Simulation.scan(take self) -> Sinograms { @scanner.scan() }
+pub fn Simulation.scan(self) -> Sinograms { @scanner().scan() }
 
 // Passes `add` the bytes of the scan's file.
 pub fn Simulation.encode<E>(self, threads: Int, add: fn([u8]) fails E) {
-  @scanner.encode(threads, add)
+  @scanner().encode(threads, add)
+}
+
+fn Simulation.scanner(self) -> Scanner {
+  Scanner(@roll.written(@cells), @setup.angles, @setup.photons, @setup.seed)
 }
 
 pub fn Simulation.new(setup: Setup) -> Simulation {
@@ -47,7 +52,7 @@ pub fn Simulation.new(setup: Setup) -> Simulation {
     fail Unwritable.too_long(needed: cells.size, capacity: roll.capacity())
   }
 
-  Simulation { scanner: Scanner(roll.written(cells), setup.angles, setup.photons, setup.seed) }
+  Simulation { setup, roll, cells }
 }
 
 // As many whole words of the sayings as there's room for.

@@ -57,6 +57,12 @@ pub type Stride = Int where it >= 1
 // A stride doesn't divide this count of angles, so those that it picks wouldn't be evenly spaced.
 pub data Uneven { angles: Int }
 
+pub fn refuse_uneven(angles: Extent, stride: Stride) {
+  claim fails == (angles % stride != 0)
+
+  if angles % stride != 0 { fail Uneven { angles } }
+}
+
 // The scan that has only the first angle and every `stride`th after it. Each slab's other readings
 // are dropped before the next slab's are copied.
 pub fn Sinograms.thinned(take self, stride: Stride) -> Sinograms {
@@ -74,7 +80,7 @@ pub fn Sinograms.thinned(take self, stride: Stride) -> Sinograms {
     }
   }
 
-  if @angles % stride != 0 { fail Uneven { angles: @angles } }
+  refuse_uneven(@angles, stride)
   if stride == 1 { return self }
 
   Sinograms { size, slices, angles: all_angles, by_slab: whole } = take self
