@@ -22,6 +22,8 @@
 12. Reading every Nth angle gives exactly the volume, page and words of a scan that has only those
     angles.
 13. A command that's refused because two of its files are one creates and replaces nothing.
+14. A reading gets the warning of too many doubtful cells just when more than a tenth of its cells
+    are `?`.
 
 ## Other rules
 - A text has only the letters A to Z and white space. It's written in capitals, with single spaces.
@@ -33,7 +35,7 @@
 - If the sheet can't be followed from end to end, covering each part just once, no page or words are
   given, but `--volume` is still saved.
 - Warnings come once the volume is reconstructed and any `--volume` is saved. A command that fails
-  before then gives none.
+  before then gives none. The one about doubtful cells comes once any `--page` is saved too.
 - A text that can't be written, or damage even to an angle that's left out, is refused before an N
   that doesn't divide the angles. `demo` refuses such an N, or a clash of files, before it scans.
 - A cell's candidates are the sign that fits best at the ink's usual strength, and each that's within

@@ -42,6 +42,7 @@ any verdicts.
         --text "Death is nothing to us" --edition --try 1.1.1=Death --try 1.1.1=DEITY
     …
     rounds: 15
+    warning: too many doubtful cells (16 of 110), so a letter may be wrong or missing with no ? to show it
     line 1.1: D?ATH_IS
     doubt 1.1.2: E B
     …
@@ -85,6 +86,7 @@ has to divide the scan's count of angles. A saved scan isn't changed.
     …
     rounds: 15
     angles: 48 of 192
+    warning: too many doubtful cells (13 of 24), so a letter may be wrong or missing with no ? to show it
     try 1.1.1=HERCULANEUM: best fit
 
 The result is that of a scan that has only those 48 angles, with their readings as they were measured.
@@ -93,8 +95,12 @@ A new scan with `--angles 48` has the same views, but draws other noise.
 ## How far to trust a reading
 With too few angles or rounds, a letter can be wrong or missing with no `?` to show it. So `demo` and
 `read` warn on standard error if twice the angles that were used is less than the size, and if there
-are fewer than 5 rounds. A warning changes nothing else. A reading with no warning is likely to be
-right, but isn't guaranteed.
+are fewer than 5 rounds.
+
+Noise can do the same. So they also warn, last, if more than a tenth of all the sheet's cells are `?`,
+counting the blank ones. That rule has a limit: rarely, noise makes a letter wrong with few `?` or none.
+
+A warning changes nothing else. A reading with no warning is likely to be right, but isn't guaranteed.
 
 A saved scan has a checksum, and `read` refuses one that's damaged. That guards against accidents,
 and not forgers. Scans that earlier versions saved still open, but have no checksum, so damage to one
@@ -214,9 +220,9 @@ is only tested, since the prover can't follow `exp` or `sin`.
   so are those of its scans. test/old.scan is one that was saved before there were checksums.
 - Words come back as written, and a blank sheet gives none. With more noise or fainter ink, letters
   nearly always become `?` and not other letters. But in a reading with many `?`, even a sure sign can
-  be wrong, with no warning. At 3,000 or 8,000 photons, from few angles, about one reading in 30 had
-  such a sign, mostly after only 5 rounds. REVIEWS.md has an example. At 8,000 photons, one small blank
-  sheet in 6,000 was given a letter.
+  be wrong. At 3,000 or 8,000 photons, from few angles, about one reading in 30 had such a sign, mostly
+  after only 5 rounds. At 8,000 photons, one small blank sheet in 6,000 was given a letter, and so were
+  5 of 120 of the tallest. REVIEWS.md has examples, and one that has no `?` and so gets no warning.
 - The projection matrix is never stored: test/memory.sh gives each command too little room for it.
   That takes GNU time, and is reported as skipped without it.
 - The size, the slices and the angles each work at their limit of 1,024. slow/widest.sh reads the

@@ -75,6 +75,12 @@ fn read_scroll(take measured: Sinograms, reading: Reading, is_old_scan: Bool) {
     }
   }
 
+  claim before io.write_stdout(_) {
+    any transcript.read_cells(_) returned cells {
+      any warn(given) returned _ { given == warning.for_cells(cells) }
+    }
+  }
+
   // If --every doesn't divide the angles, nothing is saved or printed, and no warning is given.
   claim if (old measured).angles % reading.stride != 0 {
     fails and io.save_or_print never called and io.write_stdout never called and warn never called
@@ -106,12 +112,14 @@ fn read_scroll(take measured: Sinograms, reading: Reading, is_old_scan: Bool) {
 
   lines = ink.lines(unrolled)
   cells = transcript.read_cells(lines)
+  late_warnings = warning.for_cells(cells)
+  warn(late_warnings)
   io.write_stdout("""
     {picture.draw(lines, cells)}
     text: {transcript.words(cells)}
     volume: {fingerprint}
     page: {pgm.page_fingerprint(unrolled)}
-    {appendix(reading, all_angles, warnings, cells)}
+    {appendix(reading, all_angles, warnings + late_warnings, cells)}
     """)
 }
 

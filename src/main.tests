@@ -33,6 +33,11 @@ fn warning_of(too_few: Str) -> Text {
   "scroll: warning: too few {too_few}, so a letter may be wrong or missing with no ? to show it\n"
 }
 
+fn doubts_warning(counts: Str) -> Text {
+  "scroll: warning: too many doubtful cells ({counts}), "
+    + "so a letter may be wrong or missing with no ? to show it\n"
+}
+
 test "the demo prints the writing and its words" with scenarios {
   with_tool(() => {
     outcome = run_command("demo {small} --rounds 4 --text Herculaneum")
@@ -112,7 +117,18 @@ test "a reading from 13 angles, which puts letters on the wrong line, has a warn
     expect outcome.stderr
       == "scroll: warning: too few angles (13, under 41), "
         + "so a letter may be wrong or missing with no ? to show it\n"
+        + doubts_warning("13 of 89")
   })
+}
+
+// The warning of doubtful cells that's due, if any, on a sheet of one line and up to three columns.
+// It counts each ? in the words, and each place that a proposal finds on the sheet.
+fn doubts_warning_due(command: Str) -> Text {
+  options = List.filled_by(3 * 13, at => "--try {at / 13 + 1}.1.{at % 13 + 1}=_").join(" ")
+  printed = run_command("{command} {options}").stdout.lines().map(line => Text(line))
+  doubts = printed.filter(line => line.starts_with("text: ")).sum(line => line.count("?"))
+  cells = printed.count(line => line.starts_with("try ") and not line.ends_with("off the sheet"))
+  if doubts > cells / 10 { doubts_warning("{doubts} of {cells}") } else { "" }
 }
 
 test "every thin reading starts with its warnings, and no other has any" with scenarios {
@@ -134,7 +150,8 @@ test "every thin reading starts with its warnings, and no other has any" with sc
       expect outcome.exit_code == 1
       expect outcome.stderr == warnings + "scroll: only part of the sheet can be followed\n"
     } else {
-      expect (outcome.exit_code, outcome.stderr) == (0, warnings)
+      expect (outcome.exit_code, outcome.stderr)
+        == (0, warnings + doubts_warning_due("read saved --rounds {rounds}"))
     }
   })
 }
@@ -410,6 +427,7 @@ test "an edition numbers the lines, and says what each ? might be" with scenario
       "--edition",
       """
         rounds: 15
+        warning: too many doubtful cells (16 of 110), so a letter may be wrong or missing with no ? to show it
         line 1.1: D?ATH_IS
         doubt 1.1.2: E B
         line 1.2: N?THING?T???
@@ -457,6 +475,7 @@ test "each proposal gets its verdict, in the order given" with scenarios {
       + "--try 1.2.9=TO___US --try 4.2.6=A --try 4.2.6=W --try 5.1.3=_ --try 5.1.3=A_ --try 1.3.1=A"
     expect_added("read saved --threads 3", "0ada93a7badf66d9", options, """
       rounds: 15
+      warning: too many doubtful cells (16 of 110), so a letter may be wrong or missing with no ? to show it
       try 1.1.7=IS: sure
       try 1.1.1=DEATH_IS: best fit
       try 1.1.1=DBATH: possible
@@ -513,6 +532,7 @@ test "the warnings come first, then the edition, and then the verdicts" with sce
       rounds: 1
       warning: too few angles (30, under 32), so a letter may be wrong or missing with no ? to show it
       warning: too few rounds (1, under 5), so a letter may be wrong or missing with no ? to show it
+      warning: too many doubtful cells (3 of 23), so a letter may be wrong or missing with no ? to show it
       line 1.1: UNU???L
       doubt 1.1.4: S E
       doubt 1.1.5: U L
@@ -578,7 +598,7 @@ test "half of a scan's angles can be read, and its file stays as it was" with sc
   set_time_limit(120s)
   with_tool(() => {
     saved = saved_by(dense_setup)
-    expect_reading("read saved --every 2", "3017a36afa1dff0a", "")
+    expect_reading("read saved --every 2", "3017a36afa1dff0a", doubts_warning("7 of 24"))
     expect read_file_bytes("saved") == saved
   })
 }
@@ -670,6 +690,7 @@ test "an edition from every Nth angle says how many were used" with scenarios {
     expect_added("read saved --every 4 --threads 3", "a5505491cc64332f", options, """
       rounds: 15
       angles: 48 of 192
+      warning: too many doubtful cells (13 of 24), so a letter may be wrong or missing with no ? to show it
       line 1.1: ?E????????M
       doubt 1.1.1: H N A U
       doubt 1.1.3: R B E F
@@ -740,5 +761,70 @@ test "the line of angles comes before the warnings, and is all that sets an edit
     expect smaller.stdout.contains("\nrounds: 2\nwarning: this scan has no checksum")
     stdout = smaller.stdout.replace("\nrounds: 2\n", "\nrounds: 2\nangles: 30 of 60\n")
     expect run_command("read old --every 2 {options}") == CommandResult { ..smaller, stdout }
+  })
+}
+
+test "a noisy reading whose L is a sure U has a warning" with scenarios {
+  set_time_limit(120s)
+  with_tool(() => {
+    command = "demo {dense_setup} --every 6 --seed 1321"
+    expect run_command(command).stderr == doubts_warning("12 of 22")
+    expect_added(
+      command,
+      "0dea6fdba3429ea5",
+      "--try 1.1.6=U --try 1.1.6=L",
+      """
+        rounds: 15
+        angles: 32 of 192
+        warning: too many doubtful cells (12 of 22), so a letter may be wrong or missing with no ? to show it
+        try 1.1.6=U: sure
+        try 1.1.6=L: doesn't fit at 1.1.6
+
+        """,
+    )
+  })
+}
+
+const faint_demo = "demo --size 70 --slices 30 --angles 54 --photons 20000 --text 'Live unnoticed'"
+
+test "three doubtful cells in thirty get no warning" with scenarios {
+  with_tool(() => {
+    expect_reading("{faint_demo} --seed 21", "bbf3d81fbb6512cd", "")
+    expect_added(
+      "{faint_demo} --seed 21",
+      "bbf3d81fbb6512cd",
+      "--edition",
+      """
+        rounds: 15
+        line 1.1: LIV?
+        doubt 1.1.4: E F
+        line 2.1: UNN?TIC?D
+        doubt 2.1.4: O B Q U
+        doubt 2.1.8: E F
+
+        """,
+    )
+  })
+}
+
+test "four in thirty get one, with or without an edition" with scenarios {
+  with_tool(() => {
+    expect_reading("{faint_demo} --seed 13", "908ee47a0ce0c06c", doubts_warning("4 of 30"))
+    expect_added(
+      "{faint_demo} --seed 13",
+      "908ee47a0ce0c06c",
+      "--edition --threads 3",
+      """
+        rounds: 15
+        warning: too many doubtful cells (4 of 30), so a letter may be wrong or missing with no ? to show it
+        line 1.1: LIV?
+        doubt 1.1.4: E C
+        line 2.1: U?N?TICE?
+        doubt 2.1.2: N M
+        doubt 2.1.4: O Q
+        doubt 2.1.9: D L U C O Q +2
+
+        """,
+    )
   })
 }

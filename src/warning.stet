@@ -1,12 +1,19 @@
 // Why a reading may be wrong, though nothing in it shows that.
 import ./geometry { Extent }
 import ./reconstruction { Rounds }
+import ./transcript { Cell, doubtful }
 
 const min_rounds = 5
 
-pub type Warning = no_checksum | few_angles(angles: Int, least: Int) | few_rounds(rounds: Int)
+const may_be_wrong = "so a letter may be wrong or missing with no ? to show it"
 
-// Those that apply, in the order that they're given.
+pub type Warning =
+  | no_checksum
+  | few_angles(angles: Int, least: Int)
+  | few_rounds(rounds: Int)
+  | many_doubts(doubts: Int, cells: Int)
+
+// Those that apply before the sheet is read, in the order that they're given.
 pub fn for_reading(
   is_old_scan: Bool,
   size: Extent,
@@ -25,14 +32,27 @@ pub fn for_reading(
   warnings
 }
 
+// The one that follows those, if it applies. It takes the cells of each line along the whole sheet.
+pub fn for_cells(lines: [List<Cell>]) -> List<Warning> {
+  spec unsure = lines.sum(line => line.count(cell => cell.candidates.size > 1))
+  spec all = lines.sum(line => line.size)
+  claim result.size == Int(10 * unsure > all)
+  claim every warning in result { warning == :many_doubts(unsure, all) }
+
+  doubts = lines.sum(line => line.count(cell => cell.symbol() == doubtful))
+  cells = lines.sum(line => line.size)
+  if 10 * doubts > cells { [:many_doubts(doubts, cells)] } else { [] }
+}
+
 pub fn Warning.message(self) -> Text {
   match self {
     :no_checksum => "this scan has no checksum, so damage to it may go unseen"
     :few_angles(angles, least) => too_few("angles", angles, least)
     :few_rounds(rounds) => too_few("rounds", rounds, min_rounds)
+    :many_doubts(doubts, cells) => "too many doubtful cells ({doubts} of {cells}), {may_be_wrong}"
   }
 }
 
 fn too_few(what: Str, count: Int, least: Int) -> Text {
-  "too few {what} ({count}, under {least}), so a letter may be wrong or missing with no ? to show it"
+  "too few {what} ({count}, under {least}), {may_be_wrong}"
 }

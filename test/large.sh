@@ -35,3 +35,7 @@ code=0
 "$PROGRAM" read saved --rounds 1 --volume volume 2> err || code=$?
 [ $code = 1 ] || { echo "four angles shouldn't be readable, but the exit code was $code"; exit 1; }
 [ "$(wc -c < volume)" -gt $((2 * 1024 * 1024 * 30)) ]
+
+# Noise puts a sure J on this blank sheet, so it has to come with the warning.
+"$PROGRAM" demo --slices 1024 --photons 8000 --text "" --seed 22 > out 2> err
+grep -q "^scroll: warning: too many doubtful cells (2104 of 6819), " err
