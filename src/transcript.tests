@@ -90,6 +90,40 @@ test "a letter whose ink is a little weak or strong is still sure" {
   expect words(read_cells([faded_alphabet((_, _) => strength)])) == "ABCDEFGHIJKLMNOPQRSTUVWXYZ"
 }
 
+// A line with these signs, each this many columns from where it's expected.
+fn strayed_line(signs: [Letter], strays: [Int], strength: F64) -> InkLine {
+  var columns = List.filled(2 * end_margin - 1 + signs.size * cell_width, [0.0; glyph_height])
+  for at, sign in signs {
+    for x, column in template(sign, 0.0).columns {
+      edit inked = columns[end_margin - 1 + at * cell_width + strays[at] + x]
+      for dot in 0..glyph_height { inked[dot] += strength * column[dot] }
+    }
+  }
+
+  InkLine { columns }
+}
+
+test "a lone letter is never ruled out, wherever it is within half a cell of its place" {
+  (stray, strength) = (each(-5..=5), each(0.75, 1.0, 1.25))
+  for letter in letters {
+    // It's the line's first letter, one between two words, and its last.
+    pattern = "?           THE           ?           END           ?"
+    signs = pattern.bytes.map(sign => Letter(if sign == '?' { letter } else { sign }))
+    strays = pattern.bytes.map(sign => if sign == '?' { stray } else { 0 })
+    [cells] = read_cells([strayed_line(signs, strays, strength)]) else panic("there's one line")
+    expect cells.size == signs.size
+    for at, cell in cells { expect cell.candidates.has(signs[at]) }
+  }
+}
+
+test "a letter that's halfway between two places isn't read in both" {
+  strength = each(0.75, 1.0, 1.25)
+  for letter in letters[1..] {
+    line = strayed_line([' ', ' ', letter, ' ', ' ', ' '], [0, 0, 6, 0, 0, 0], strength)
+    expect words(read_cells([line])).bytes.count(symbol => symbol == letter) <= 1
+  }
+}
+
 test "a blank line of any length has no words" {
   line = InkLine { columns: List.filled(each(0..80), [0.0; glyph_height]) }
   expect words(read_cells([line, line])) == ""
