@@ -6,13 +6,14 @@
 2. Each fast pass gives exactly what I'd get by applying its weights one at a time.
 3. The letters come from the scan alone. The reader is never told the text or how the scroll is
    rolled.
-4. From an ordinary scan I get back the words that were written. A letter that's too faint to be
-   sure of is marked as doubtful, and a blank sheet isn't given words.
+4. From a clean scan, short or tall, each letter reads as written or is marked as doubtful, and a
+   blank sheet isn't given words.
 5. A scroll of a few dozen slices, about a hundred voxels across and seen from a hundred angles,
    takes seconds, and the projection matrix is never stored.
 6. A newly saved scan with any one byte changed, or cut short anywhere, is refused. It never passes
    for an old scan.
-7. Every scan that I saved before still gives the same volume, page and words.
+7. Every scan that I saved before still gives the same volume, page and words. The one exception is
+   a cell of a clean scan that lost its letter or gave another, which is corrected.
 8. A reading from too few angles or rounds always comes with its warning. With `--every`, it's the
    angles that were used that count.
 9. The words, the edition and the verdicts never disagree. A cell is `?` just when it has several
@@ -42,6 +43,10 @@
   a margin of it. If that best is a letter, so is each sign that's within the margin of the best fit
   at whatever strength suits it. If it's a blank, so is each letter with over about a third of the
   usual ink. They go by their fit at the usual strength, and ties go `_`, then A to Z.
+- A cell that has ruled out a letter moves onto it, and reads as it, if that letter is sure, clean and
+  fits clearly better within half a cell. The picture then shows the cell where it moved to. No other
+  cell changes. What's clean is judged by that letter's own ink, so rarely a noisier scan's cell is
+  corrected too.
 - An edition drops the sure blanks at a line's end, and leaves out a line with nothing else. The other
   lines keep their numbers.
 - A place's numbers are 1 to 9999, in digits with no leading zero, and its cell is at most 13. Any

@@ -21,6 +21,9 @@ const faint_ink = 0.35
 // should be. That has to improve the fit by this much.
 const slip_cost = 2.0
 
+// A letter in a clean scan leaves less variance than this, if its cell is in the right place.
+const clean_variance = 0.065
+
 // `left` is the page's column at which the cell starts. `candidates` are the signs that can't be
 // ruled out there, with the best fit first. A sign is a letter or a space.
 pub data Cell { left: Int, candidates: List<Letter> } where candidates.size > 0
@@ -84,16 +87,19 @@ inline fn ink_over_faint(cell_overlap: F64, energy: F64) -> F64 {
 
 // The cells of each line, from the sheet's outer end to its inner one.
 pub fn read_cells(lines: [InkLine]) -> List<List<Cell>> {
-  parallel.map(lines, line => read_line(line, find_cells(line)))
+  parallel.map(lines, line => {
+    best_fits = best_fits_along(line)
+    var cells = read_line(line, find_cells(line, best_fits))
+    move_onto_missed_letters(edit cells, line, best_fits)
+    cells
+  })
 }
 
 // Finds where the cells start, as the chain of places whose letters fit best in total.
-fn find_cells(line: InkLine) -> List<Int> {
+fn find_cells(line: InkLine, best_fits: [F64]) -> List<Int> {
   first = end_margin - 1 - (cell_width / 2 - 1)
   last = line.columns.size - end_margin / 2 - cell_width
   if last < end_margin { return [] }
-
-  best_fits = best_fits_along(line)
 
   // These are the total of the best chain that ends at each place, and that chain's place before.
   var totals = List.filled(last + 1, -F64.infinity()), previous = List<Int?>.filled(last + 1, none)
@@ -123,6 +129,41 @@ fn find_cells(line: InkLine) -> List<Int> {
   var chain: List<Int> = [end]
   while previous[chain[chain.size - 1]] is some(left) { chain.push(left) }
   chain.reversed()
+}
+
+// Far from the middle slices, a letter can be several columns from its place. If it has no
+// neighbors, it may not be worth the slips that the chain needs to reach it. Readings get cited, so
+// a cell only moves if it has ruled out a letter that's sure at a clearly better place.
+fn move_onto_missed_letters(edit cells: [Cell], line: InkLine, best_fits: [F64]) {
+  for at in 0..cells.size {
+    left = better_place(line, best_fits, cells[at].left) else continue
+
+    // The cell before may have moved onto the same letter.
+    if at > 0 and left - cells[at - 1].left < cell_width / 2 { continue }
+    moved = read_line(line, [left])[0]
+    if moved.candidates is [letter] and not cells[at].candidates.has(letter) { cells[at] = moved }
+  }
+}
+
+// The best place within half a cell of this one that fits better by the margin, and fits cleanly.
+// Noise doesn't, and nor does a place that takes in part of a neighbor.
+fn better_place(line: InkLine, best_fits: [F64], left: Int) -> Int? {
+  reach = cell_width / 2 - 1
+  var best = left
+  for other in left - reach..=left + reach {
+    if best_fits[other] <= best_fits[best] { continue }
+    variance = variance_left(line.columns[other..other + cell_width], best_fits[other])
+    if variance < clean_variance and best_fits[other] - best_fits[left] > sure_margin * variance {
+      best = other
+    }
+  }
+
+  if best == left { none } else { best }
+}
+
+// The variance of the ink that a template with this fit leaves unexplained.
+fn variance_left(cell: [[F64; glyph_height]], fitness: F64) -> F64 {
+  (overlap(cell, cell) - fitness) / F64(cell_width * glyph_height)
 }
 
 fn read_line(line: InkLine, lefts: [Int]) -> List<Cell> {
@@ -156,8 +197,7 @@ fn candidates_of(cell: [[F64; glyph_height]], matcher: Matcher, k: Int) -> List<
   usual = scores(matcher, k, fit)
   ranked = List.filled_by(letters.size, sign => sign).sorted_by(sign => -usual[sign])
   best = ranked[0]
-  variance = (overlap(cell, cell) - usual[best]) / F64(cell_width * glyph_height)
-  margin = sure_margin * variance
+  margin = sure_margin * variance_left(cell, usual[best])
   raises_doubt = if letters[best] == ' ' {
     scores(matcher, k, ink_over_faint).map(excess => excess > 0.0)
   } else {

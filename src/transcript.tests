@@ -124,6 +124,26 @@ test "a letter that's halfway between two places isn't read in both" {
   }
 }
 
+test "a cell only moves to a letter that it had ruled out, in a clean scan" {
+  (stray, noise) = (each(0, 1, 4), each(0.0, 0.3))
+  var line = strayed_line([' ', 'Y', ' '], [0, stray, 0], 1.0)
+  for x, edit column in line.columns {
+    for dot in 0..glyph_height {
+      column[dot] += if (x + dot) % 2 == 0 { noise } else { -noise }
+    }
+  }
+
+  before = read_line(line, [11, 23, 35])
+  var cells = copy before
+  move_onto_missed_letters(edit cells, line, best_fits_along(line))
+  expect before[1].candidates.has('Y') == (stray < 4)
+  if stray == 4 and noise == 0.0 {
+    expect cells == [before[0], Cell { left: 27, candidates: ['Y'] }, before[2]]
+  } else {
+    expect cells == before
+  }
+}
+
 test "a blank line of any length has no words" {
   line = InkLine { columns: List.filled(each(0..80), [0.0; glyph_height]) }
   expect words(read_cells([line, line])) == ""
