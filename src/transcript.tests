@@ -116,11 +116,13 @@ test "a lone letter is never ruled out, wherever it is within half a cell of its
   }
 }
 
-test "a letter that's halfway between two places isn't read in both" {
+test "a letter that's halfway between two places is read in just one, or is doubtful" {
   strength = each(0.75, 1.0, 1.25)
   for letter in letters[1..] {
     line = strayed_line([' ', ' ', letter, ' ', ' ', ' '], [0, 0, 6, 0, 0, 0], strength)
-    expect words(read_cells([line])).bytes.count(symbol => symbol == letter) <= 1
+    found = words(read_cells([line]))
+    sure = found.replace("?", "")
+    expect sure == "{Char(letter)}" or (sure == "" and found != "")
   }
 }
 
