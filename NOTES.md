@@ -1,13 +1,21 @@
 # Notes
 
+## Open question
+- Should a line that's blank for hundreds of columns take its places from the other lines? At about
+  1,024 across, the sheet's measured length drifts by over half a cell, so a letter after such a run
+  is cited one cell late. One that's exactly between two cells could be `?` or, rarely, lost, against
+  rule 4. It takes a text of little but 13-letter words. Mending it would move places in readings whose
+  words are right, so it's left as it was.
+
 ## Rules that must always hold
 1. The same scan gives me the same volume and the same page, bit for bit, on every run and with any
    number of threads.
 2. Each fast pass gives exactly what I'd get by applying its weights one at a time.
 3. The letters come from the scan alone. The reader is never told the text or how the scroll is
    rolled.
-4. From a clean scan, short or tall, each letter reads as written or is marked as doubtful, and a
-   blank sheet isn't given words.
+4. From an ordinary scan I get back the words that were written. From a clean one, short or tall, each
+   letter reads as written or is marked as doubtful. A letter that's too faint to be sure of is marked
+   as doubtful, and a blank sheet isn't given words.
 5. A scroll of a few dozen slices, about a hundred voxels across and seen from a hundred angles,
    takes seconds, and the projection matrix is never stored.
 6. A newly saved scan with any one byte changed, or cut short anywhere, is refused. It never passes

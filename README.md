@@ -31,7 +31,11 @@ volume and of the page, as `--volume` and `--page` would save them.
 
 A wider scroll needs more angles, about three for every four voxels across, and a much wider one
 needs more photons too. The exit code is 1 if the sheet can't be followed, and 2 for a bad option or
-file.
+file. A lost sheet still saves `--volume`, but leaves an earlier `--page` file alone, so don't take that
+for this scan's page.
+
+`--volume` and `--page` can't replace the scan, each other or the file that standard output goes to. A
+command that would is refused, and saves nothing. Either can go to a pipe, or to /dev/stdout.
 
 ## Citing and testing a reading
 `demo` and `read` take `--edition` and `--try`. With either, the usual output is followed by the
@@ -73,7 +77,8 @@ verdict is the first of these that applies.
 | `possible` | Each sign is a candidate. |
 
 The written sign is nearly always a candidate, but needn't be. Places can shift in a very noisy scan,
-since the cells are found from the ink, so cite a place with its scan, rounds and angles.
+since the cells are found from the ink, so cite a place with its scan, rounds and angles. They can
+also shift by a cell on the widest scrolls, after a line has been blank for hundreds of columns.
 
 ## Would fewer angles have done?
 `demo` and `read` take `--every N`, which uses only the scan's first angle and every Nth after it. N
@@ -126,7 +131,7 @@ The reconstruction uses at most one thread for every 16 slices.
 | The two passes | geometry, slab, passes | A parallel beam, with Joseph's weights as integers. Each weight is worked out when it's needed, and applied to 32 voxels at a time: a slab of 16 slices, folded in half. |
 | Reconstruct | sinograms, reconstruction | Drops the angles that `--every` leaves out. Projects and corrects four angles at a time, in 12-bit densities that can't go negative. Each slab is reconstructed by itself. |
 | Unroll | sheet, page | Walks along the sheet in the middle slices, and tracks it up and down from there. |
-| Read | ink, transcript, picture, warning | Subtracts the bare sheet, and matches the letters A to Z. |
+| Read | ink, transcript, picture, warning | Subtracts the bare sheet, and matches the letters A to Z. A cell that missed a clean letter a few columns away is moved onto it. |
 | Cite and test | place, edition, proposal | A cell keeps only its candidates. The words, the edition and the verdicts are all worked out from those. |
 
 The reader knows the alphabet, the size and spacing of the letters, and roughly how thick a sheet and
@@ -176,14 +181,16 @@ about 1 in 2^64.
 first angle and every Nth after it, in order, with their readings unchanged. For a saved scan, that's
 exactly what loading a scan of only those angles would give. The command reconstructs from those
 readings, and its warning counts those angles. An N of 1 keeps the scan as it is. An N is refused just
-when it doesn't divide the angles, and then no picture is saved, and no words or warnings are printed.
-Only tested: that the kept angles point in exactly the smaller scan's directions (for every count and
-every N), and that `demo` gives what `read` does.
+when it doesn't divide the angles, and then no picture is saved, no words or warnings are printed, and
+`demo` scans nothing. Only tested: that this refusal is quick, that the kept angles point in exactly the
+smaller scan's directions (for every count and every N), and that `demo` gives what `read` does.
 
-**The warnings** (warning.stet and main.stet). A reading gets each of the three warnings just when its
-rule applies, and the command hands them over to be printed before any words. Only tested: that each is
-then printed once, with the right numbers, that the command passes on whether the scan is old, that
-they come before a message that the sheet is lost, and that a refused command gives none.
+**The warnings** (warning.stet and main.stet). A reading gets each of the four warnings just when its
+rule applies, and the command hands them over to be printed before any words. The one about doubtful
+cells counts exactly the cells that were read, and those with several candidates. Only tested: that each
+is then printed once, in order, with the right numbers, and again before an edition or verdicts, that
+the command passes on whether the scan is old, that the other three come before a message that the sheet
+is lost, and that a refused command gives none.
 
 **The edition** (transcript.stet and edition.stet). A cell is `?` just when it has several candidates.
 A line shows each cell as it reads, and drops only the sure blanks at its end. Each `?` gets exactly one
@@ -223,6 +230,10 @@ is only tested, since the prover can't follow `exp` or `sin`.
   be wrong. At 3,000 or 8,000 photons, from few angles, about one reading in 30 had such a sign, mostly
   after only 5 rounds. At 8,000 photons, one small blank sheet in 6,000 was given a letter, and so were
   5 of 120 of the tallest. REVIEWS.md has examples, and one that has no `?` and so gets no warning.
+- A letter that's alone on its line is never ruled out, up to five columns from its place. slow/lone.sh
+  checks every cell of 900 tall scrolls that have such letters, in about four minutes.
+- A command that names one file for two things is refused and leaves the files as they were, under many
+  spellings and links, and on a disk that ignores case.
 - The projection matrix is never stored: test/memory.sh gives each command too little room for it.
   That takes GNU time, and is reported as skipped without it.
 - The size, the slices and the angles each work at their limit of 1,024. slow/widest.sh reads the
