@@ -29,10 +29,9 @@ volume and of the page, as `--volume` and `--page` would save them.
     tmp/scroll read tmp/a.scan --threads 1 --volume tmp/slices.pgm --page tmp/page.pgm
     tmp/scroll demo --help
 
-A wider scroll needs more angles, about three for every four voxels across, and a much wider one
-needs more photons too. The exit code is 1 if the sheet can't be followed, and 2 for a bad option or
-file. A lost sheet still saves `--volume`, but leaves an earlier `--page` file alone, so don't take that
-for this scan's page.
+The exit code is 2 for a bad option or file. It's 1 if the sheet can't be followed from end to end,
+covering each part just once, and then there's no page and there are no words. A lost sheet still saves
+`--volume`, but leaves an earlier `--page` file alone, so don't take that for this scan's page.
 
 `--volume` and `--page` can't replace the scan, each other or the file that standard output goes to. A
 command that would is refused, and saves nothing. Either can go to a pipe, or to /dev/stdout.
@@ -76,10 +75,6 @@ verdict is the first of these that applies.
 | `best fit` | Each sign is its cell's first candidate. |
 | `possible` | Each sign is a candidate. |
 
-The written sign is nearly always a candidate, but needn't be. Places can shift in a very noisy scan,
-since the cells are found from the ink, so cite a place with its scan, rounds and angles. They can
-also shift by a cell on the widest scrolls, after a line has been blank for hundreds of columns.
-
 ## Would fewer angles have done?
 `demo` and `read` take `--every N`, which uses only the scan's first angle and every Nth after it. N
 has to divide the scan's count of angles. A saved scan isn't changed.
@@ -98,18 +93,44 @@ The result is that of a scan that has only those 48 angles, with their readings 
 A new scan with `--angles 48` has the same views, but draws other noise.
 
 ## How far to trust a reading
-With too few angles or rounds, a letter can be wrong or missing with no `?` to show it. So `demo` and
-`read` warn on standard error if twice the angles that were used is less than the size, and if there
-are fewer than 5 rounds.
+A reading with no warning is likely to be right, but isn't guaranteed. Warnings go to standard error,
+and change nothing else.
 
-Noise can do the same. So they also warn, last, if more than a tenth of all the sheet's cells are `?`,
-counting the blank ones. That rule has a limit: rarely, noise makes a letter wrong with few `?` or none.
+**Too few angles or rounds** can leave a letter wrong or missing with no `?` to show it. So `demo` and
+`read` warn if twice the angles that were used is less than the size, and if there are fewer than 5
+rounds. A scroll needs about three angles for every four voxels across, and a very wide one needs more
+photons too.
 
-A warning changes nothing else. A reading with no warning is likely to be right, but isn't guaranteed.
+**Noise** or faint ink nearly always turns a letter into a `?` that has it as a candidate. But the
+written sign needn't be a candidate, and even a sure sign can be wrong. At 3,000 or 8,000 photons, from
+few angles, about one reading in 30 had such a sign, mostly after only 5 rounds. At 8,000 photons, one
+small blank sheet in 6,000 was given a letter, and so were 5 of 120 of the tallest.
 
-A saved scan has a checksum, and `read` refuses one that's damaged. That guards against accidents,
-and not forgers. Scans that earlier versions saved still open, but have no checksum, so damage to one
-may go unseen. `read` warns of that too.
+So the last warning is given if more than a tenth of all the sheet's cells are `?`, counting the blank
+ones. Rarely, noise makes a letter wrong with few `?` or none. Here an L is read as a sure U, with no `?`
+and no warning:
+
+    $ tmp/scroll demo --size 66 --slices 43 --angles 36 --rounds 5 --photons 50000 \
+        --seed 47804835317501817 --text QHGSUAVLHJCXD
+    …
+    text: QHGSUAVUHJCXD
+    …
+
+**Places can shift** in a very noisy scan, since the cells are found from the ink. So cite a place with
+its scan, rounds and angles.
+
+**On the widest scrolls,** at about 1,024 voxels across, the sheet's measured length drifts by over half
+a cell along a line that's blank for hundreds of columns. A letter after such a run is cited one cell
+late, even in a clean scan. One that falls exactly between two cells could be `?` or, rarely, lost. It
+takes a text of little but 13-letter words to leave such a run.
+
+**A damaged scan** is refused by `read`, since a saved scan has a checksum. That guards against
+accidents, and not forgers. Scans that earlier versions saved still open, but have no checksum, so
+damage to one may go unseen. `read` warns of that too.
+
+**The simulation is kinder than a real scan,** since it uses the same weights that reconstruct it. The
+reader also knows the alphabet, the size and spacing of the letters, and roughly how thick a sheet and
+how dense its ink is.
 
 ## Speed
 These are for a 2.3 GHz processor with AVX-512. With only AVX2, it takes about 1.6 times as long.
@@ -133,10 +154,6 @@ The reconstruction uses at most one thread for every 16 slices.
 | Unroll | sheet, page | Walks along the sheet in the middle slices, and tracks it up and down from there. |
 | Read | ink, transcript, picture, warning | Subtracts the bare sheet, and matches the letters A to Z. A cell that missed a clean letter a few columns away is moved onto it. |
 | Cite and test | place, edition, proposal | A cell keeps only its candidates. The words, the edition and the verdicts are all worked out from those. |
-
-The reader knows the alphabet, the size and spacing of the letters, and roughly how thick a sheet and
-how dense its ink is. The scan is simulated with the same weights that reconstruct it, so it's kinder
-than a real one.
 
 ## What's proved
 The proofs are about the two passes, the files, and how a reading is reported. **None is about following
@@ -225,11 +242,7 @@ is only tested, since the prover can't follow `exp` or `sin`.
   scheduled for 1 to 7, 16, 63, 64 or 65 threads, on scrolls of up to 64 slabs or six tiles. The
   results for the default scroll and for some awkward ones are still those of the first version, and
   so are those of its scans. test/old.scan is one that was saved before there were checksums.
-- Words come back as written, and a blank sheet gives none. With more noise or fainter ink, letters
-  nearly always become `?` and not other letters. But in a reading with many `?`, even a sure sign can
-  be wrong. At 3,000 or 8,000 photons, from few angles, about one reading in 30 had such a sign, mostly
-  after only 5 rounds. At 8,000 photons, one small blank sheet in 6,000 was given a letter, and so were
-  5 of 120 of the tallest. REVIEWS.md has examples, and one that has no `?` and so gets no warning.
+- Words come back as written, a blank sheet gives none, and noise or fainter ink makes letters doubtful.
 - A letter that's alone on its line is never ruled out, up to five columns from its place. slow/lone.sh
   checks every cell of 900 tall scrolls that have such letters, in about four minutes.
 - A command that names one file for two things is refused and leaves the files as they were, under many
