@@ -73,6 +73,15 @@ test "a scan that's too poor to follow gives no words" with scenarios {
   })
 }
 
+test "a lost sheet still saves its volume, which can't be read as a scan" with scenarios {
+  with_tool(() => {
+    outcome = run_command("demo --size 64 --slices 30 --angles 1 --volume v")
+    stderr = warning_of("angles (1, under 32)") + "scroll: only part of the sheet can be followed\n"
+    expect outcome == CommandResult { exit_code: 1, stderr }
+    expect run_command("read v") == refusal("that file isn't a scan, or it's damaged")
+  })
+}
+
 // The words that a command prints.
 fn words_from(command: Str) -> Text {
   printed = run_command(command).stdout
@@ -303,6 +312,28 @@ test "the fingerprints are those of the saved pictures" with scenarios {
   })
 }
 
+test "a command with several faults is refused for the first of them" with scenarios {
+  with_tool(() => {
+    write_file("notes.scan", "This is not a scan.\n")
+    write_file("earlier", "an earlier page")
+    (demo, uneven) = ("demo --size 64 --slices 30 --angles 48", "--every 5")
+    (one_file, one_new_file) = ("--volume earlier --page ./earlier", "--volume new --page ./new")
+    before = all_files()
+
+    expect run_command("read notes.scan --page ./notes.scan")
+      == refusal("the scan, --volume and --page have to be different files")
+    expect run_command("read notes.scan {one_file}")
+      == refusal("that file isn't a scan, or it's damaged")
+    expect run_command("{demo} --text AD79 {one_file}")
+      == refusal("--text can only have the letters A to Z, and spaces")
+    expect run_command("{demo} {uneven} {one_file}")
+      == refusal("the scan, --volume and --page have to be different files")
+    expect run_command("{demo} {uneven} {one_new_file}")
+      == refusal("--every has to divide the scan's angles (48)")
+    expect all_files() == before
+  })
+}
+
 test "a picture never replaces the scan, or the other picture" with scenarios {
   with_tool(() => {
     write_file("saved", "a scan")
@@ -507,6 +538,12 @@ test "a proposal runs on to the next line, and to the next column" with scenario
       try 1.3.9=NOT__TO: sure
 
       """)
+  })
+}
+
+test "a small scroll's edition has as much of the default text as fits" with scenarios {
+  with_tool(() => {
+    expect_reading("demo --size 64 --slices 30 --angles 48 --edition", "f4374be70a59b401", "")
   })
 }
 

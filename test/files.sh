@@ -44,6 +44,10 @@ for name in $names hard_link; do
   done
 done
 
+# That's the last fault to be looked for.
+expect_refused "--every has to divide the scan's angles (48)" \
+  read scan --every 5 --page work/n >> work/n
+
 # By the stream's own name or a symbolic link, a picture replaces nothing, and the words follow it.
 "$PROGRAM" read scan --volume volume --page page > printed
 ln -s /dev/stdout stream_link

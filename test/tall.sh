@@ -16,6 +16,8 @@ expect_read_back() {
 alone() { yes "$1 NEVERTHELESS" | head -n 20 | paste -s -d ' ' -; }
 
 expect_read_back "$(alone Y)" --seed 76
-expect_read_back "$(alone I)" --seed 50
+expect_read_back "$(alone I)" --seed 50 --try 2.1.1=I --try 2.1.1=J
+grep -qxF "try 2.1.1=I: sure" out
+grep -qxF "try 2.1.1=J: doesn't fit at 2.1.1" out
 expect_read_back "$(alone L)" --seed 10
 expect_read_back "$(yes J | head -n 390 | tr -d '\n')" --size 77 --seed 575
