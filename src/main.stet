@@ -1,4 +1,6 @@
 // Reconstructs a simulated burnt scroll from X-ray projections, and unrolls it into letters.
+part refusals
+
 import cli
 import cores
 import file_details
@@ -46,12 +48,6 @@ type Threads = Int where it >= 1
 Options is cli.Cli { command as "COMMAND" }
 Reading is cli.Cli { stride as "--every", proposals as "--try PLACE=TEXT" }
 
-// Two of the command's files are one, so saving would destroy the other.
-type SameFile {}
-
-// Saving a picture would replace the file that standard output goes to.
-type WordsFile {}
-
 // Gives each turn to the first thread that's free.
 fn reconstruct(take measured: Sinograms, rounds: reconstruction.Rounds) -> reconstruction.Agenda {
   problem = reconstruction.Problem(measured)
@@ -95,12 +91,7 @@ fn read_scroll(take measured: Sinograms, reading: Reading, is_old_scan: Bool) {
   volume = reconstruct(used, reading.rounds).volume()
   if reading.volume is some(file) {
     io.save_or_print(file.path(), add => pgm.write_volume(volume, add))
-
-    // Some names only prove to be one once the file exists, as on a disk that ignores case.
-    refuse_same_file(file, reading.page) catch SameFile(same) {
-      io.remove(file_details.resolve_link(file.path()))
-      fail same
-    }
+    undo_save_if_one_file(file, reading.page)
   }
 
   warn(warnings)
@@ -162,49 +153,6 @@ fn load_in_pieces(path: Path) -> Loaded? {
   })
 }
 
-// Refuses what doesn't take a scan's readings to see, so that the demo needn't measure them first.
-fn check_reading(reading: Reading, angles: Extent) {
-  claim if angles % reading.stride != 0 { fails }
-
-  refuse_same_file(reading.volume, reading.page)
-  sinograms.refuse_uneven(angles, reading.stride)
-  refuse_same_new_file(reading.volume, reading.page)
-  refuse_words_file(reading.volume)
-  refuse_words_file(reading.page)
-}
-
-fn refuse_same_file(first: cli.File?, second: cli.File?) {
-  if first is some(a) and second is some(b) and io.is_same_file(a.path(), b.path()) {
-    fail SameFile {}
-  }
-}
-
-// Files that don't exist yet can only be compared by where their names lead. A name that can't be
-// followed can't be saved to either, and its save says why.
-fn refuse_same_new_file(first: cli.File?, second: cli.File?) {
-  (some(a), some(b)) = (first, second) else return
-  if is_same_new_file(a.path(), b.path()) catch io.Error(_) { false } { fail SameFile {} }
-}
-
-fn is_same_new_file(first: Path, second: Path) -> Bool {
-  if io.stat(first) is not none or io.stat(second) is not none { return false }
-  (one, other) = (file_details.resolve_link(first), file_details.resolve_link(second))
-  io.is_within(one, other) and io.is_within(other, one)
-}
-
-// A name that can't be looked up is left to its save here, too.
-fn refuse_words_file(picture: cli.File?) {
-  file = picture else return
-  if is_words_file(file.path()) catch io.Error(_) { false } { fail WordsFile {} }
-}
-
-// A link such as /dev/stdout doesn't count, since a save through it goes down the stream.
-fn is_words_file(path: Path) -> Bool {
-  io.stat_no_follow(path) is some(stat)
-    and stat.kind is :file
-    and io.is_same_file(path, "/dev/stdout")
-}
-
 fn run(command: Command) {
   // The demo scans nothing if --every doesn't divide its angles.
   claim if command is :demo(setup, reading) and setup.angles % reading.stride != 0 {
@@ -213,16 +161,12 @@ fn run(command: Command) {
 
   match command {
     :demo(setup, reading) => {
-      simulated = Simulation(setup)
-      check_reading(reading, setup.angles)
-      read_scroll(simulated.scan(), reading, is_old_scan: false)
+      Loaded { measured, .. } = scan_or_refuse(:invented(setup), reading)
+      read_scroll(measured, reading, is_old_scan: false)
     }
     :scan(file, setup) => save_scan(file.path(), Simulation(setup))
     :read(file, reading) => {
-      refuse_same_file(file, reading.volume)
-      refuse_same_file(file, reading.page)
-      Loaded { measured, has_checksum } = load_scan(file.path())
-      check_reading(reading, measured.angles)
+      Loaded { measured, has_checksum } = scan_or_refuse(:saved(file), reading)
       read_scroll(measured, reading, is_old_scan: not has_checksum)
     }
   }
@@ -254,8 +198,9 @@ fn main() -> u8 {
       }
       scan.NotAScan(_) => report(2, "that file isn't a scan, or it's damaged")
       Uneven(uneven) => report(2, "--every has to divide the scan's angles ({uneven.angles})")
-      SameFile(_) => report(2, "the scan, --volume and --page have to be different files")
-      WordsFile(_) => report(2, "--volume and --page can't replace the file that the words go to")
+      Clash(:same_file) => report(2, "the scan, --volume and --page have to be different files")
+      Clash(:words_file) =>
+        report(2, "--volume and --page can't replace the file that the words go to")
       io.Error(reason) => report(2, "{reason}")
     }
   }

@@ -29,6 +29,8 @@ const sayings = "The gods are not to be feared and death is not to be dreaded "
 // voxel is worked out until it's scanned.
 pub type Simulation { setup: Setup, roll: scroll.Roll, cells: List<Letter> }
 
+pub fn Simulation.angles(self) -> Extent { @setup.angles }
+
 pub fn Simulation.scan(self) -> Sinograms { @scanner().scan() }
 
 // Passes `add` the bytes of the scan's file.
