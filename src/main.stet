@@ -10,7 +10,7 @@ import system
 import ./edition
 import ./geometry { Extent }
 import ./ink
-import ./page
+import ./page { Page }
 import ./pgm
 import ./picture
 import ./proposal { Proposal }
@@ -21,6 +21,7 @@ import ./sheet
 import ./simulation { Setup, Simulation, Unwritable }
 import ./sinograms { Sinograms, Stride, Uneven }
 import ./transcript { Cell }
+import ./volume { Volume }
 import ./warning { Warning }
 
 // Reads a charred scroll from X-ray projections. With no command, it runs the demo.
@@ -48,6 +49,50 @@ type Threads = Int where it >= 1
 Options is cli.Cli { command as "COMMAND" }
 Reading is cli.Cli { stride as "--every", proposals as "--try PLACE=TEXT" }
 
+// The volume is saved first, since it's what shows why a sheet couldn't be followed.
+fn read_scroll(take loaded: Loaded, reading: Reading) {
+  spec whole = (old loaded).measured
+  spec has_checksum = (old loaded).has_checksum
+
+  // No words are printed until this reading's own warnings have been given.
+  spec angles = whole.angles / reading.stride
+  claim before io.write_stdout(_) {
+    any warn(given) returned _ {
+      given == warning.for_reconstruction(has_checksum, whole.size, angles, reading.rounds)
+    }
+  }
+
+  claim before io.write_stdout(_) {
+    any transcript.read_cells(_) returned cells {
+      any warn(given) returned _ { given == warning.for_cells(cells) }
+    }
+  }
+
+  // If --every doesn't divide the angles, nothing is saved or printed, and no warning is given.
+  claim if whole.angles % reading.stride != 0 {
+    fails and io.save_or_print never called and io.write_stdout never called and warn never called
+  }
+
+  // What's reconstructed is the thinned scan.
+  claim before reconstruct(given, _) { given == whole.thinned(reading.stride) }
+
+  recovered = recover_volume(loaded, reading)
+  save_volume(recovered.volume, reading)
+  warn(recovered.warnings)
+  print_writing(recovered, reading)
+}
+
+// A reconstructed volume, with how many angles its scan had before any were left out.
+data Recovered { volume: Volume, all_angles: Extent, warnings: List<Warning> }
+
+fn recover_volume(take loaded: Loaded, reading: Reading) -> Recovered {
+  Loaded { measured, has_checksum } = take loaded
+  all_angles = measured.angles
+  used = measured.thinned(reading.stride)
+  warnings = warning.for_reconstruction(has_checksum, used.size, used.angles, reading.rounds)
+  Recovered { volume: reconstruct(used, reading.rounds).volume(), all_angles, warnings }
+}
+
 // Gives each turn to the first thread that's free.
 fn reconstruct(take measured: Sinograms, rounds: reconstruction.Rounds) -> reconstruction.Agenda {
   problem = reconstruction.Problem(measured)
@@ -60,46 +105,23 @@ fn reconstruct(take measured: Sinograms, rounds: reconstruction.Rounds) -> recon
   )
 }
 
-// The volume is saved first, since it's what shows why a sheet couldn't be followed.
-fn read_scroll(take measured: Sinograms, reading: Reading, is_old_scan: Bool) {
-  // No words are printed until this reading's own warnings have been given.
-  spec size = (old measured).size
-  spec angles = (old measured).angles / reading.stride
-  claim before io.write_stdout(_) {
-    any warn(given) returned _ {
-      given == warning.for_reading(is_old_scan, size, angles, reading.rounds)
-    }
-  }
+fn save_volume(volume: Volume, reading: Reading) {
+  file = reading.volume else return
+  io.save_or_print(file.path(), add => pgm.write_volume(volume, add))
+  undo_save_if_one_file(file, reading.page)
+}
 
-  claim before io.write_stdout(_) {
-    any transcript.read_cells(_) returned cells {
-      any warn(given) returned _ { given == warning.for_cells(cells) }
-    }
-  }
+fn save_page(unrolled: Page, reading: Reading) {
+  file = reading.page else return
+  io.save_or_print(file.path(), add => add(pgm.page_file(unrolled)))
+}
 
-  // If --every doesn't divide the angles, nothing is saved or printed, and no warning is given.
-  claim if (old measured).angles % reading.stride != 0 {
-    fails and io.save_or_print never called and io.write_stdout never called and warn never called
-  }
-
-  // What's reconstructed is the thinned scan.
-  claim before reconstruct(given, _) { given == (old measured).thinned(reading.stride) }
-
-  all_angles = measured.angles
-  used = measured.thinned(reading.stride)
-  warnings = warning.for_reading(is_old_scan, used.size, used.angles, reading.rounds)
-  volume = reconstruct(used, reading.rounds).volume()
-  if reading.volume is some(file) {
-    io.save_or_print(file.path(), add => pgm.write_volume(volume, add))
-    undo_save_if_one_file(file, reading.page)
-  }
-
-  warn(warnings)
+// Unrolls the sheet, and prints what's written on it.
+fn print_writing(recovered: Recovered, reading: Reading) {
+  volume = recovered.volume
   (unrolled, fingerprint) =
     parallel.both_complete(() => page.unroll(volume), () => pgm.volume_fingerprint(volume))
-  if reading.page is some(file) {
-    io.save_or_print(file.path(), add => add(pgm.page_file(unrolled)))
-  }
+  save_page(unrolled, reading)
 
   lines = ink.lines(unrolled)
   cells = transcript.read_cells(lines)
@@ -110,7 +132,7 @@ fn read_scroll(take measured: Sinograms, reading: Reading, is_old_scan: Bool) {
     text: {transcript.words(cells)}
     volume: {fingerprint}
     page: {pgm.page_fingerprint(unrolled)}
-    {appendix(reading, all_angles, warnings + late_warnings, cells)}
+    {appendix(reading, recovered.all_angles, recovered.warnings + late_warnings, cells)}
     """)
 }
 
@@ -160,15 +182,9 @@ fn run(command: Command) {
   }
 
   match command {
-    :demo(setup, reading) => {
-      Loaded { measured, .. } = scan_or_refuse(:invented(setup), reading)
-      read_scroll(measured, reading, is_old_scan: false)
-    }
+    :demo(setup, reading) => read_scroll(scan_or_refuse(:invented(setup), reading), reading)
     :scan(file, setup) => save_scan(file.path(), Simulation(setup))
-    :read(file, reading) => {
-      Loaded { measured, has_checksum } = scan_or_refuse(:saved(file), reading)
-      read_scroll(measured, reading, is_old_scan: not has_checksum)
-    }
+    :read(file, reading) => read_scroll(scan_or_refuse(:saved(file), reading), reading)
   }
 }
 

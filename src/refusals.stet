@@ -14,6 +14,10 @@ type Opened = unscanned(Simulation) | loaded(Loaded)
 // Returns the scan to read, unless the command is refused for the first of these faults. They all
 // come before the demo's scan, which can take a minute.
 fn scan_or_refuse(source: Source, reading: Reading) -> Loaded {
+  claim if succeeds {
+    any open(_) returned opened { opened.angles() % reading.stride == 0 }
+  }
+
   (volume, page) = (reading.volume, reading.page)
   if source is :saved(file) and (are_one_file(file, volume) or are_one_file(file, page)) {
     fail Clash.same_file
@@ -79,9 +83,10 @@ fn are_one_new_file(first: cli.File?, second: cli.File?) -> Bool {
 // A name that can't be looked up is left to its save.
 fn is_words_file(picture: cli.File?) -> Bool {
   file = picture else return false
-  (io.stat_no_follow(file.path()) is some(stat)
-      and stat.kind is :file
-      and io.is_same_file(file.path(), "/dev/stdout")) catch io.Error(_) {
+  {
+    stat = io.stat_no_follow(file.path()) else return false
+    stat.kind is :file and io.is_same_file(file.path(), "/dev/stdout")
+  } catch io.Error(_) {
     false
   }
 }

@@ -14,19 +14,19 @@ pub type Warning =
   | many_doubts(doubts: Int, cells: Int)
 
 // Those that apply before the sheet is read, in the order that they're given.
-pub fn for_reading(
-  is_old_scan: Bool,
+pub fn for_reconstruction(
+  has_checksum: Bool,
   size: Extent,
   angles: Extent,
   rounds: Rounds,
 ) -> List<Warning> {
-  claim result.has(:no_checksum) == is_old_scan
+  claim result.has(:no_checksum) == not has_checksum
   claim result.any(warning => warning is :few_angles(_, _)) == (2 * angles < size)
   claim result.any(warning => warning is :few_rounds(_)) == (rounds < 5)
 
   least_angles = size.ceil_div(2)
   var warnings = List<Warning>()
-  if is_old_scan { warnings.push(:no_checksum) }
+  if not has_checksum { warnings.push(:no_checksum) }
   if angles < least_angles { warnings.push(:few_angles(angles, least: least_angles)) }
   if rounds < min_rounds { warnings.push(:few_rounds(rounds)) }
   warnings
