@@ -21,6 +21,10 @@ fn refusal(message: Str) -> CommandResult {
   CommandResult { exit_code: 2, stderr: "scroll: {message}\n" }
 }
 
+const same_file = "the scan, --volume and --page have to be different files"
+const not_a_scan = "that file isn't a scan, or it's damaged"
+const not_letters = "--text can only have the letters A to Z, and spaces"
+
 // The file that `scan` saves with these options.
 fn saved_by(options: Str) -> List<u8> {
   expect run_command("scan saved {options}") == CommandResult {}
@@ -49,8 +53,7 @@ test "the demo prints the writing and its words" with scenarios {
 
 test "a text that can't be written is refused" with scenarios {
   with_tool(() => {
-    expect run_command("demo {small} --text AD79")
-      == refusal("--text can only have the letters A to Z, and spaces")
+    expect run_command("demo {small} --text AD79") == refusal(not_letters)
     expect run_command("demo {small} --text Pneumonoultramicroscopic")
       == refusal("--text takes 24 cells, and this scroll has 13")
   })
@@ -78,7 +81,7 @@ test "a lost sheet still saves its volume, which can't be read as a scan" with s
     outcome = run_command("demo --size 64 --slices 30 --angles 1 --volume v")
     stderr = warning_of("angles (1, under 32)") + "scroll: only part of the sheet can be followed\n"
     expect outcome == CommandResult { exit_code: 1, stderr }
-    expect run_command("read v") == refusal("that file isn't a scan, or it's damaged")
+    expect run_command("read v") == refusal(not_a_scan)
   })
 }
 
@@ -193,16 +196,13 @@ test "a warning leaves what's printed as it was" with scenarios {
 test "a command that's refused gives no warning" with scenarios {
   with_tool(() => {
     thin = "demo --size 64 --slices 30 --angles 4 --rounds 1"
-    expect run_command("{thin} --text AD79")
-      == refusal("--text can only have the letters A to Z, and spaces")
-    expect run_command("{thin} --volume new --page ./new")
-      == refusal("the scan, --volume and --page have to be different files")
+    expect run_command("{thin} --text AD79") == refusal(not_letters)
+    expect run_command("{thin} --volume new --page ./new") == refusal(same_file)
 
     write_file("notes.scan", "This is not a scan.\n")
     write_file("short", old_scan[..old_scan.size - 1])
     for name in ["notes.scan", "short"] {
-      expect run_command("read {name} --rounds 1")
-        == refusal("that file isn't a scan, or it's damaged")
+      expect run_command("read {name} --rounds 1") == refusal(not_a_scan)
     }
   })
 }
@@ -272,7 +272,7 @@ test "a scan that's laid out in another way reads the same" with scenarios {
 test "a file that's missing, or isn't a scan, is refused" with scenarios {
   with_tool(() => {
     write_file("letter", "Dear Pliny")
-    expect run_command("read letter") == refusal("that file isn't a scan, or it's damaged")
+    expect run_command("read letter") == refusal(not_a_scan)
     expect run_command("read missing") == refusal("\"missing\": no such file or folder")
   })
 }
@@ -283,7 +283,7 @@ test "a scan with a bit flipped in its slices, or in a reading, is refused" with
     var saved = saved_by("--size 64 --slices 30 --angles 48 --text HERCULANEUM")
     saved[at] ^= 2
     write_file("saved", saved)
-    expect run_command("read saved") == refusal("that file isn't a scan, or it's damaged")
+    expect run_command("read saved") == refusal(not_a_scan)
   })
 }
 
@@ -294,8 +294,7 @@ test "however a scan is damaged, it's refused, and no picture is saved" (seed: u
     write_file("earlier", "an earlier page")
     for damage in Damage.all {
       write_file("bad", damaged(saved, damage, edit rng))
-      expect run_command("read bad --rounds 1 --volume new --page earlier")
-        == refusal("that file isn't a scan, or it's damaged")
+      expect run_command("read bad --rounds 1 --volume new --page earlier") == refusal(not_a_scan)
       expect read_file_bytes("new") is none
       expect read_file_bytes("earlier") == "an earlier page".bytes
     }
@@ -320,64 +319,32 @@ test "a command with several faults is refused for the first of them" with scena
     (one_file, one_new_file) = ("--volume earlier --page ./earlier", "--volume new --page ./new")
     before = all_files()
 
-    expect run_command("read notes.scan --page ./notes.scan")
-      == refusal("the scan, --volume and --page have to be different files")
-    expect run_command("read notes.scan {one_file}")
-      == refusal("that file isn't a scan, or it's damaged")
-    expect run_command("{demo} --text AD79 {one_file}")
-      == refusal("--text can only have the letters A to Z, and spaces")
-    expect run_command("{demo} {uneven} {one_file}")
-      == refusal("the scan, --volume and --page have to be different files")
+    for picture in ["--page ./notes.scan", "--volume notes.scan"] {
+      expect run_command("read notes.scan {picture}") == refusal(same_file)
+    }
+
+    expect run_command("read notes.scan {one_file}") == refusal(not_a_scan)
+    expect run_command("{demo} --text AD79 {one_file}") == refusal(not_letters)
+    expect run_command("{demo} {uneven} {one_file}") == refusal(same_file)
     expect run_command("{demo} {uneven} {one_new_file}")
       == refusal("--every has to divide the scan's angles (48)")
     expect all_files() == before
   })
 }
 
-test "a picture never replaces the scan, or the other picture" with scenarios {
-  with_tool(() => {
-    write_file("saved", "a scan")
-    for command in [
-      "read saved --page ./saved",
-      "read saved --volume saved",
-      "demo {small} --page new --volume ./new",
-    ] {
-      expect run_command(command)
-        == refusal("the scan, --volume and --page have to be different files")
-    }
-
-    expect read_file_bytes("saved") == "a scan".bytes
-  })
-}
-
-test "one file that's named for both pictures is refused before it's replaced" with scenarios {
-  with_tool(() => {
-    write_file("earlier", "an earlier page")
-    expect run_command("demo {small} --rounds 2 --volume earlier --page earlier").exit_code == 2
-    expect read_file_bytes("earlier") == "an earlier page".bytes
-  })
-}
-
-test "a new file that's named for both pictures isn't left behind" with scenarios {
-  with_tool(() => {
-    expect run_command("demo --size 64 --slices 30 --angles 48 --volume n --page ./n")
-      == refusal("the scan, --volume and --page have to be different files")
-    expect run_command("read n") == refusal("\"n\": no such file or folder")
-  })
-}
-
-test "a command that names a file twice is refused, and replaces nothing" with scenarios {
+test "a command is refused just when two of its files are one, and then changes none"
+    with scenarios {
   (volume, page) = (each("saved", "earlier", "new"), each("saved", "earlier", "new"))
   source = each("read saved", "demo {small}")
   with_tool(() => {
-    expect run_command("scan saved {small}") == CommandResult {}
+    _ = saved_by(small)
     write_file("earlier", "an earlier page")
-    before = (read_file_bytes("saved"), read_file_bytes("earlier"))
+    before = all_files()
 
     outcome = run_command("{source} --rounds 2 --volume {volume} --page ./{page}")
     if volume == page or (source == "read saved" and (volume == "saved" or page == "saved")) {
-      expect outcome == refusal("the scan, --volume and --page have to be different files")
-      expect (read_file_bytes("saved"), read_file_bytes("earlier")) == before
+      expect outcome == refusal(same_file)
+      expect all_files() == before
     } else {
       expect outcome.exit_code == 0
     }
@@ -408,7 +375,7 @@ test "however one file is named for both pictures, the disk isn't touched" with 
     for volume in names {
       for page in names {
         expect run_command("{source} --rounds 1 --volume {volume} --page {page}")
-          == refusal("the scan, --volume and --page have to be different files")
+          == refusal(same_file)
         expect main_host().edit_disk(disk => disk.changes_tried) == changes
       }
     }
@@ -430,8 +397,7 @@ test "a disk that ignores case is left as it was, too" with scenarios {
     main_host().edit_disk(disk => { disk.ignores_case = true })
     _ = names_of_one_file()
     before = all_files()
-    expect run_command("demo {small} --rounds 1 --volume {volume} --page d/N")
-      == refusal("the scan, --volume and --page have to be different files")
+    expect run_command("demo {small} --rounds 1 --volume {volume} --page d/N") == refusal(same_file)
     expect all_files() == before
     expect io.exists("link")
   })
@@ -713,8 +679,7 @@ test "damage to an angle that's left out is refused, whatever --every is" with s
     saved[saved.size - 200] ^= 2  // This is in the last angle.
     write_file("saved", saved)
     for stride in [2, 3] {
-      expect run_command("read saved --every {stride}")
-        == refusal("that file isn't a scan, or it's damaged")
+      expect run_command("read saved --every {stride}") == refusal(not_a_scan)
     }
   })
 }
