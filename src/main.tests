@@ -120,16 +120,14 @@ test "a scan whose layers run together doesn't give its word five times" with sc
 test "a reading from 13 angles, which puts letters on the wrong line, has a warning"
     with scenarios {
   with_tool(() => {
-    outcome = run_command("demo --size 81 --slices 55 --angles 13 --seed 430066")
-    expect outcome.exit_code == 0
-    expect codec.hex(sha256.sha256(outcome.stdout))[..16] == "162b9d272291d61a"
-    expect outcome.stdout.contains(
+    printed = expect_reading(
+      "demo --size 81 --slices 55 --angles 13 --seed 430066",
+      stdout_hash: "162b9d272291d61a",
+      stderr: warning_of("angles (13, under 41)") + doubts_warning("13 of 89"),
+    )
+    expect printed.outcome.stdout.contains(
       "\ntext: ??E ??DS ARE ?T T? BE DFE?RED AN? E?TH IS N?T DT? BE READED W??T\n"
     )
-    expect outcome.stderr
-      == "scroll: warning: too few angles (13, under 41), "
-        + "so a letter may be wrong or missing with no ? to show it\n"
-        + doubts_warning("13 of 89")
   })
 }
 
@@ -168,27 +166,45 @@ test "every thin reading starts with its warnings, and no other has any" with sc
   })
 }
 
-// Takes the start of the SHA-256 of what the command printed before there were any warnings.
-fn expect_reading(command: Str, printed: Str, stderr: Str) {
+// A command that gave a reading, and what it printed.
+type Printed { command: Text, outcome: CommandResult }
+
+// A reading is too long to write out, so `stdout_hash` is the first 16 digits of its SHA-256.
+fn expect_reading(command: Str, stdout_hash: Str, stderr: Str = "") -> Printed {
   outcome = run_command(command)
   expect (outcome.exit_code, outcome.stderr) == (0, stderr)
-  expect codec.hex(sha256.sha256(outcome.stdout))[..16] == printed
+  expect codec.hex(sha256.sha256(outcome.stdout))[..16] == stdout_hash
+  Printed { command, outcome }
+}
+
+// Expects `options` to add just these lines to what the command printed without them.
+fn Printed.expect_added(self, options: Str, added: Str) {
+  expect run_command("{@command} {options}")
+    == CommandResult { ..@outcome, stdout: @outcome.stdout + added }
 }
 
 test "a warning leaves what's printed as it was" with scenarios {
   with_tool(() => {
     demo = "demo --size 64 --slices 30 --text HERCULANEUM"
     few_rounds = warning_of("rounds (4, under 5)")
-    expect_reading("{demo} --angles 48 --rounds 4", "482c334ce434d9c5", few_rounds)
-    expect_reading("{demo} --angles 32 --rounds 5", "051c3063021c4355", "")
+    _ = expect_reading(
+      "{demo} --angles 48 --rounds 4",
+      stdout_hash: "482c334ce434d9c5",
+      stderr: few_rounds,
+    )
+    _ = expect_reading("{demo} --angles 32 --rounds 5", stdout_hash: "051c3063021c4355")
     both = warning_of("angles (31, under 32)") + few_rounds
-    expect_reading("{demo} --angles 31 --rounds 4", "d2e5d6540e892266", both)
+    _ = expect_reading(
+      "{demo} --angles 31 --rounds 4",
+      stdout_hash: "d2e5d6540e892266",
+      stderr: both,
+    )
 
     _ = saved_by("--size 65 --angles 32 --slices 30 --text HERCULANEUM")
-    expect_reading(
+    _ = expect_reading(
       "read saved --threads 3",
-      "e04fee3302ce7738",
-      warning_of("angles (32, under 33)"),
+      stdout_hash: "e04fee3302ce7738",
+      stderr: warning_of("angles (32, under 33)"),
     )
   })
 }
@@ -403,24 +419,17 @@ test "a disk that ignores case is left as it was, too" with scenarios {
   })
 }
 
-// Expects `options` to add just these lines to what the command prints without them. `printed`
-// is the start of the SHA-256 of that.
-fn expect_added(command: Str, printed: Str, options: Str, added: Str) {
-  plain = run_command(command)
-  expect plain.exit_code == 0
-  expect codec.hex(sha256.sha256(plain.stdout))[..16] == printed
-  expect run_command("{command} {options}")
-    == CommandResult { ..plain, stdout: plain.stdout + added }
-}
-
 const noisy_setup = "--size 88 --angles 64 --photons 17000 --seed 9 --text 'Death is nothing to us'"
 
 test "an edition numbers the lines, and says what each ? might be" with scenarios {
   set_time_limit(120s)
   with_tool(() => {
-    expect_added(
+    plain = expect_reading(
       "demo {noisy_setup}",
-      "0ada93a7badf66d9",
+      stdout_hash: "0ada93a7badf66d9",
+      stderr: doubts_warning("16 of 110"),
+    )
+    plain.expect_added(
       "--edition",
       """
         rounds: 15
@@ -470,7 +479,12 @@ test "each proposal gets its verdict, in the order given" with scenarios {
     _ = saved_by(noisy_setup)
     options = "--try 1.1.7=is --try '1.1.1=Death is' --try 1.1.1=DBATH --try 1.1.1=DEITY "
       + "--try 1.2.9=TO___US --try 4.2.6=A --try 4.2.6=W --try 5.1.3=_ --try 5.1.3=A_ --try 1.3.1=A"
-    expect_added("read saved --threads 3", "0ada93a7badf66d9", options, """
+    plain = expect_reading(
+      "read saved --threads 3",
+      stdout_hash: "0ada93a7badf66d9",
+      stderr: doubts_warning("16 of 110"),
+    )
+    plain.expect_added(options, """
       rounds: 15
       warning: too many doubtful cells (16 of 110), so a letter may be wrong or missing with no ? to show it
       try 1.1.7=IS: sure
@@ -494,7 +508,8 @@ test "a proposal runs on to the next line, and to the next column" with scenario
     command = "demo --size 88 --slices 66 --angles 64 "
       + "--text 'Pneumonoultramicroscopic dust is not to be feared'"
     options = "--edition --try 1.1.9=ultramicro --try '1.3.9=not  to'"
-    expect_added(command, "1a33852cb8b4fb37", options, """
+    plain = expect_reading(command, stdout_hash: "1a33852cb8b4fb37")
+    plain.expect_added(options, """
       rounds: 15
       line 1.1: PNEUMONOULTRA
       line 1.2: MICROSCOPIC
@@ -509,7 +524,10 @@ test "a proposal runs on to the next line, and to the next column" with scenario
 
 test "a small scroll's edition has as much of the default text as fits" with scenarios {
   with_tool(() => {
-    expect_reading("demo --size 64 --slices 30 --angles 48 --edition", "f4374be70a59b401", "")
+    _ = expect_reading(
+      "demo --size 64 --slices 30 --angles 48 --edition",
+      stdout_hash: "f4374be70a59b401",
+    )
   })
 }
 
@@ -517,7 +535,8 @@ test "a blank sheet has no lines, and only blanks fit it" with scenarios {
   with_tool(() => {
     command = "demo --size 64 --slices 30 --angles 48 --text ''"
     options = "--edition --try 1.1.1=GOD --try 1.1.1=___"
-    expect_added(command, "a24f9ecbf97fc9f6", options, """
+    plain = expect_reading(command, stdout_hash: "a24f9ecbf97fc9f6")
+    plain.expect_added(options, """
       rounds: 15
       try 1.1.1=GOD: doesn't fit at 1.1.1 1.1.2 1.1.3
       try 1.1.1=___: sure
@@ -531,7 +550,11 @@ const thin_demo = "demo --size 64 --slices 30 --angles 30 --rounds 1 --seed 6 --
 test "the warnings come first, then the edition, and then the verdicts" with scenarios {
   with_tool(() => {
     options = "--edition --try 1.1.1=UNUSUAL --try 1.1.5=L"
-    expect_added(thin_demo, "2230a190ec5e0ae0", options, """
+    warnings = warning_of("angles (30, under 32)")
+      + warning_of("rounds (1, under 5)")
+      + doubts_warning("3 of 23")
+    plain = expect_reading(thin_demo, stdout_hash: "2230a190ec5e0ae0", stderr: warnings)
+    plain.expect_added(options, """
       rounds: 1
       warning: too few angles (30, under 32), so a letter may be wrong or missing with no ? to show it
       warning: too few rounds (1, under 5), so a letter may be wrong or missing with no ? to show it
@@ -601,7 +624,11 @@ test "half of a scan's angles can be read, and its file stays as it was" with sc
   set_time_limit(120s)
   with_tool(() => {
     saved = saved_by(dense_setup)
-    expect_reading("read saved --every 2", "3017a36afa1dff0a", doubts_warning("7 of 24"))
+    _ = expect_reading(
+      "read saved --every 2",
+      stdout_hash: "3017a36afa1dff0a",
+      stderr: doubts_warning("7 of 24"),
+    )
     expect read_file_bytes("saved") == saved
   })
 }
@@ -689,7 +716,12 @@ test "an edition from every Nth angle says how many were used" with scenarios {
   with_tool(() => {
     _ = saved_by(dense_setup)
     options = "--edition --try 1.1.1=HERCULANEUM"
-    expect_added("read saved --every 4 --threads 3", "a5505491cc64332f", options, """
+    plain = expect_reading(
+      "read saved --every 4 --threads 3",
+      stdout_hash: "a5505491cc64332f",
+      stderr: doubts_warning("13 of 24"),
+    )
+    plain.expect_added(options, """
       rounds: 15
       angles: 48 of 192
       warning: too many doubtful cells (13 of 24), so a letter may be wrong or missing with no ? to show it
@@ -718,9 +750,8 @@ test "so does a verdict" with scenarios {
   set_time_limit(120s)
   with_tool(() => {
     setup = "--size 75 --slices 49 --angles 165 --seed 5 --text 'Live unnoticed'"
-    expect_added(
-      "demo {setup} --every 3 --rounds 8",
-      "bd09594b68e36dcb",
+    plain = expect_reading("demo {setup} --every 3 --rounds 8", stdout_hash: "bd09594b68e36dcb")
+    plain.expect_added(
       "--try 1.1.1=live",
       """
         rounds: 8
@@ -736,9 +767,8 @@ test "--every 1 adds no line of angles" with scenarios {
   set_time_limit(120s)
   with_tool(() => {
     _ = saved_by(dense_setup)
-    expect_added(
-      "read saved",
-      "2e570d034676db2b",
+    plain = expect_reading("read saved", stdout_hash: "2e570d034676db2b")
+    plain.expect_added(
       "--every 1 --edition",
       """
         rounds: 15
@@ -770,10 +800,9 @@ test "a noisy reading whose L is a sure U has a warning" with scenarios {
   set_time_limit(120s)
   with_tool(() => {
     command = "demo {dense_setup} --every 6 --seed 1321"
-    expect run_command(command).stderr == doubts_warning("12 of 22")
-    expect_added(
-      command,
-      "0dea6fdba3429ea5",
+    plain =
+      expect_reading(command, stdout_hash: "0dea6fdba3429ea5", stderr: doubts_warning("12 of 22"))
+    plain.expect_added(
       "--try 1.1.6=U --try 1.1.6=L",
       """
         rounds: 15
@@ -791,10 +820,8 @@ const faint_demo = "demo --size 70 --slices 30 --angles 54 --photons 20000 --tex
 
 test "three doubtful cells in thirty get no warning" with scenarios {
   with_tool(() => {
-    expect_reading("{faint_demo} --seed 21", "bbf3d81fbb6512cd", "")
-    expect_added(
-      "{faint_demo} --seed 21",
-      "bbf3d81fbb6512cd",
+    plain = expect_reading("{faint_demo} --seed 21", stdout_hash: "bbf3d81fbb6512cd")
+    plain.expect_added(
       "--edition",
       """
         rounds: 15
@@ -811,10 +838,12 @@ test "three doubtful cells in thirty get no warning" with scenarios {
 
 test "four in thirty get one, with or without an edition" with scenarios {
   with_tool(() => {
-    expect_reading("{faint_demo} --seed 13", "908ee47a0ce0c06c", doubts_warning("4 of 30"))
-    expect_added(
+    plain = expect_reading(
       "{faint_demo} --seed 13",
-      "908ee47a0ce0c06c",
+      stdout_hash: "908ee47a0ce0c06c",
+      stderr: doubts_warning("4 of 30"),
+    )
+    plain.expect_added(
       "--edition --threads 3",
       """
         rounds: 15
