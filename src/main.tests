@@ -12,10 +12,22 @@ import ./saved_files { Damage, damaged, unwrapped, wrapped }
 
 const small = "--size 64 --slices 30 --angles 40"
 
+const noisy_setup = "--size 88 --angles 64 --photons 17000 --seed 9 --text 'Death is nothing to us'"
+
+const dense_setup = "--size 64 --slices 30 --angles 192 --photons 12000 --text HERCULANEUM"
+
 // From before scans had checksums: `scan --size 64 --slices 30 --angles 14 --text HERCULANEUM`.
 const old_scan: [u8] = embed "../test/old.scan"
 
 fn with_tool(scene: fn()) { scenarios.run(main, autostart: false, scene) }
+
+// The file that `scan` saves with these options.
+fn saved_by(options: Str) -> List<u8> {
+  expect run_command("scan saved {options}") == CommandResult {}
+  read_file_bytes("saved") else panic("the scan was saved")
+}
+
+fn all_files() -> Map<Text, List<u8>> { main_host().edit_disk(disk => disk.files) }
 
 fn refusal(message: Str) -> CommandResult {
   CommandResult { exit_code: 2, stderr: "scroll: {message}\n" }
@@ -24,12 +36,6 @@ fn refusal(message: Str) -> CommandResult {
 const same_file = "the scan, --volume and --page have to be different files"
 const not_a_scan = "that file isn't a scan, or it's damaged"
 const not_letters = "--text can only have the letters A to Z, and spaces"
-
-// The file that `scan` saves with these options.
-fn saved_by(options: Str) -> List<u8> {
-  expect run_command("scan saved {options}") == CommandResult {}
-  read_file_bytes("saved") else panic("the scan was saved")
-}
 
 const no_checksum = "scroll: warning: this scan has no checksum, so damage to it may go unseen\n"
 
@@ -42,6 +48,25 @@ fn doubts_warning(counts: Str) -> Text {
     + "so a letter may be wrong or missing with no ? to show it\n"
 }
 
+// A command that gave a reading, and what it printed.
+type Printed { command: Text, outcome: CommandResult }
+
+// A reading is too long to write out, so `stdout_hash` is the first 16 digits of its SHA-256.
+fn expect_reading(command: Str, stdout_hash: Str, stderr: Str = "") -> Printed {
+  outcome = run_command(command)
+  expect (outcome.exit_code, outcome.stderr) == (0, stderr)
+  expect codec.hex(sha256.sha256(outcome.stdout))[..16] == stdout_hash
+  Printed { command, outcome }
+}
+
+// Expects `options` to add just these lines to what the command printed without them.
+fn Printed.expect_added(self, options: Str, added: Str) {
+  expect run_command("{@command} {options}")
+    == CommandResult { ..@outcome, stdout: @outcome.stdout + added }
+}
+
+// ---- Reading a scroll ----
+
 test "the demo prints the writing and its words" with scenarios {
   with_tool(() => {
     outcome = run_command("demo {small} --rounds 4 --text Herculaneum")
@@ -51,37 +76,13 @@ test "the demo prints the writing and its words" with scenarios {
   })
 }
 
-test "a text that can't be written is refused" with scenarios {
+test "the fingerprints are those of the saved pictures" with scenarios {
   with_tool(() => {
-    expect run_command("demo {small} --text AD79") == refusal(not_letters)
-    expect run_command("demo {small} --text Pneumonoultramicroscopic")
-      == refusal("--text takes 24 cells, and this scroll has 13")
-  })
-}
-
-test "a number that's out of range is refused" with scenarios {
-  with_tool(() => {
-    for option in ["size 63", "size 1025", "slices 29", "angles 0", "photons 0", "rounds 0"] {
-      expect run_command("demo --{option}").exit_code == 2
+    printed = run_command("demo {small} --rounds 2 --volume volume --page page").stdout
+    for name in ["volume", "page"] {
+      saved = read_file_bytes(name) else panic("the picture was saved")
+      expect printed.contains("\n{name}: {codec.hex(sha256.sha256(saved))}\n")
     }
-
-    expect run_command("--threads 0").exit_code == 2
-  })
-}
-
-test "a scan that's too poor to follow gives no words" with scenarios {
-  with_tool(() => {
-    outcome = run_command("demo --size 64 --slices 30 --angles 4 --rounds 2")
-    expect (outcome.exit_code, outcome.stdout) == (1, "")
-  })
-}
-
-test "a lost sheet still saves its volume, which can't be read as a scan" with scenarios {
-  with_tool(() => {
-    outcome = run_command("demo --size 64 --slices 30 --angles 1 --volume v")
-    stderr = warning_of("angles (1, under 32)") + "scroll: only part of the sheet can be followed\n"
-    expect outcome == CommandResult { exit_code: 1, stderr }
-    expect run_command("read v") == refusal(not_a_scan)
   })
 }
 
@@ -108,6 +109,13 @@ test "noise on a blank sheet isn't read as a letter" with scenarios {
   })
 }
 
+test "a scan that's too poor to follow gives no words" with scenarios {
+  with_tool(() => {
+    outcome = run_command("demo --size 64 --slices 30 --angles 4 --rounds 2")
+    expect (outcome.exit_code, outcome.stdout) == (1, "")
+  })
+}
+
 test "a scan whose layers run together doesn't give its word five times" with scenarios {
   with_tool(() => {
     outcome = run_command("demo --size 64 --slices 30 --angles 10 --seed 139 --text HERCULANEUM")
@@ -117,111 +125,16 @@ test "a scan whose layers run together doesn't give its word five times" with sc
   })
 }
 
-test "a reading from 13 angles, which puts letters on the wrong line, has a warning"
-    with scenarios {
+test "a lost sheet still saves its volume, which can't be read as a scan" with scenarios {
   with_tool(() => {
-    printed = expect_reading(
-      "demo --size 81 --slices 55 --angles 13 --seed 430066",
-      stdout_hash: "162b9d272291d61a",
-      stderr: warning_of("angles (13, under 41)") + doubts_warning("13 of 89"),
-    )
-    expect printed.outcome.stdout.contains(
-      "\ntext: ??E ??DS ARE ?T T? BE DFE?RED AN? E?TH IS N?T DT? BE READED W??T\n"
-    )
+    outcome = run_command("demo --size 64 --slices 30 --angles 1 --volume v")
+    stderr = warning_of("angles (1, under 32)") + "scroll: only part of the sheet can be followed\n"
+    expect outcome == CommandResult { exit_code: 1, stderr }
+    expect run_command("read v") == refusal(not_a_scan)
   })
 }
 
-// The warning of doubtful cells that's due, if any, on a sheet of one line and up to three columns.
-// It counts each ? in the words, and each place that a proposal finds on the sheet.
-fn doubts_warning_due(command: Str) -> Text {
-  options = List.filled_by(3 * 13, at => "--try {at / 13 + 1}.1.{at % 13 + 1}=_").join(" ")
-  printed = run_command("{command} {options}").stdout.lines().map(line => Text(line))
-  doubts = printed.filter(line => line.starts_with("text: ")).sum(line => line.count("?"))
-  cells = printed.count(line => line.starts_with("try ") and not line.ends_with("off the sheet"))
-  if doubts > cells / 10 { doubts_warning("{doubts} of {cells}") } else { "" }
-}
-
-test "every thin reading starts with its warnings, and no other has any" with scenarios {
-  (size, least_angles) = each((64, 32), (65, 33))
-  (angles, rounds) = (each(1, least_angles - 1, least_angles), each(1, 4, 5))
-  var warnings = ""
-  if angles != least_angles {
-    warnings += warning_of("angles ({angles}, under {least_angles})")
-  }
-
-  if rounds != 5 { warnings += warning_of("rounds ({rounds}, under 5)") }
-
-  with_tool(() => {
-    setup = "--size {size} --slices 30 --angles {angles}"
-    _ = saved_by(setup)
-    outcome = run_command("read saved --rounds {rounds}")
-    expect outcome == run_command("demo {setup} --rounds {rounds}")
-    if angles == 1 {
-      expect outcome.exit_code == 1
-      expect outcome.stderr == warnings + "scroll: only part of the sheet can be followed\n"
-    } else {
-      expect (outcome.exit_code, outcome.stderr)
-        == (0, warnings + doubts_warning_due("read saved --rounds {rounds}"))
-    }
-  })
-}
-
-// A command that gave a reading, and what it printed.
-type Printed { command: Text, outcome: CommandResult }
-
-// A reading is too long to write out, so `stdout_hash` is the first 16 digits of its SHA-256.
-fn expect_reading(command: Str, stdout_hash: Str, stderr: Str = "") -> Printed {
-  outcome = run_command(command)
-  expect (outcome.exit_code, outcome.stderr) == (0, stderr)
-  expect codec.hex(sha256.sha256(outcome.stdout))[..16] == stdout_hash
-  Printed { command, outcome }
-}
-
-// Expects `options` to add just these lines to what the command printed without them.
-fn Printed.expect_added(self, options: Str, added: Str) {
-  expect run_command("{@command} {options}")
-    == CommandResult { ..@outcome, stdout: @outcome.stdout + added }
-}
-
-test "a warning leaves what's printed as it was" with scenarios {
-  with_tool(() => {
-    demo = "demo --size 64 --slices 30 --text HERCULANEUM"
-    few_rounds = warning_of("rounds (4, under 5)")
-    _ = expect_reading(
-      "{demo} --angles 48 --rounds 4",
-      stdout_hash: "482c334ce434d9c5",
-      stderr: few_rounds,
-    )
-    _ = expect_reading("{demo} --angles 32 --rounds 5", stdout_hash: "051c3063021c4355")
-    both = warning_of("angles (31, under 32)") + few_rounds
-    _ = expect_reading(
-      "{demo} --angles 31 --rounds 4",
-      stdout_hash: "d2e5d6540e892266",
-      stderr: both,
-    )
-
-    _ = saved_by("--size 65 --angles 32 --slices 30 --text HERCULANEUM")
-    _ = expect_reading(
-      "read saved --threads 3",
-      stdout_hash: "e04fee3302ce7738",
-      stderr: warning_of("angles (32, under 33)"),
-    )
-  })
-}
-
-test "a command that's refused gives no warning" with scenarios {
-  with_tool(() => {
-    thin = "demo --size 64 --slices 30 --angles 4 --rounds 1"
-    expect run_command("{thin} --text AD79") == refusal(not_letters)
-    expect run_command("{thin} --volume new --page ./new") == refusal(same_file)
-
-    write_file("notes.scan", "This is not a scan.\n")
-    write_file("short", old_scan[..old_scan.size - 1])
-    for name in ["notes.scan", "short"] {
-      expect run_command("read {name} --rounds 1") == refusal(not_a_scan)
-    }
-  })
-}
+// ---- Saved scans ----
 
 test "a saved scan reads just as the demo does, and doesn't hold the text" with scenarios {
   with_tool(() => {
@@ -252,17 +165,6 @@ test "a scan that an earlier version saved gives what it gave then" with scenari
       page: a0ef9574b283f6b0eee17fd206f0c48fe32bdd48e8156f672786e687b5a044da
 
       """
-  })
-}
-
-test "an old scan's warning comes first, and is all that sets it apart" with scenarios {
-  (angles, rounds) = each((1, 1), (31, 4), (32, 5))
-  with_tool(() => {
-    saved = saved_by("--size 64 --slices 30 --angles {angles}")
-    write_file("old", unwrapped(saved))
-    outcome = run_command("read saved --rounds {rounds}")
-    expect run_command("read old --rounds {rounds}")
-      == CommandResult { ..outcome, stderr: no_checksum + outcome.stderr }
   })
 }
 
@@ -317,13 +219,85 @@ test "however a scan is damaged, it's refused, and no picture is saved" (seed: u
   })
 }
 
-test "the fingerprints are those of the saved pictures" with scenarios {
+test "damage to an angle that's left out is refused, whatever --every is" with scenarios {
   with_tool(() => {
-    printed = run_command("demo {small} --rounds 2 --volume volume --page page").stdout
-    for name in ["volume", "page"] {
-      saved = read_file_bytes(name) else panic("the picture was saved")
-      expect printed.contains("\n{name}: {codec.hex(sha256.sha256(saved))}\n")
+    var saved = saved_by(small)
+    saved[saved.size - 200] ^= 2  // This is in the last angle.
+    write_file("saved", saved)
+    for stride in [2, 3] {
+      expect run_command("read saved --every {stride}") == refusal(not_a_scan)
     }
+  })
+}
+
+// ---- Refused options, and the order of refusals ----
+
+test "a text that can't be written is refused" with scenarios {
+  with_tool(() => {
+    expect run_command("demo {small} --text AD79") == refusal(not_letters)
+    expect run_command("demo {small} --text Pneumonoultramicroscopic")
+      == refusal("--text takes 24 cells, and this scroll has 13")
+  })
+}
+
+test "a number that's out of range is refused" with scenarios {
+  with_tool(() => {
+    for option in ["size 63", "size 1025", "slices 29", "angles 0", "photons 0", "rounds 0"] {
+      expect run_command("demo --{option}").exit_code == 2
+    }
+
+    expect run_command("--threads 0").exit_code == 2
+  })
+}
+
+test "a malformed --try is refused before anything is read or saved" with scenarios {
+  source = each("demo --size 64 --slices 30", "read missing", "read old --rounds 1")
+  with_tool(() => {
+    write_file("old", old_scan)
+    for value in ["1.1.14=A", "1.1.1=", "''", "-1.1.1=A", "--edition", ""] {
+      expect run_command("{source} --volume volume --page page --try 1.1.1=THE --try {value}")
+        == refusal("--try takes a place and letters, as in 1.2.5=GODS")
+      expect read_file_bytes("volume") is none and read_file_bytes("page") is none
+    }
+  })
+}
+
+test "a bad --every is refused as a bad --rounds is" with scenarios {
+  source = each("demo", "read missing")
+  with_tool(() => {
+    expect run_command("{source} --every 0") == refusal("--every must be at least 1 (see --help)")
+    for value in ["0", "-2", "1.5", "two", "''", "99999999999999999999", "--edition", ""] {
+      of_rounds = run_command("{source} --rounds {value}").stderr
+      expect run_command("{source} --every {value}")
+        == CommandResult { exit_code: 2, stderr: of_rounds.replace("--rounds", "--every") }
+    }
+  })
+}
+
+test "an --every that doesn't divide the angles is refused, and saves nothing" with scenarios {
+  (command, angles) = each(
+    ("read saved --every 5", 192),
+    ("demo --every 200", 100),
+    ("read old --every 4", 14),
+    ("read old --every {Int.max_value()}", 14),
+  )
+
+  with_tool(() => {
+    if command.contains("saved") { _ = saved_by(dense_setup) }
+    write_file("old", old_scan)
+    write_file("earlier", "an earlier page")
+    expect run_command("{command} --rounds 1 --edition --volume new --page earlier")
+      == refusal("--every has to divide the scan's angles ({angles})")
+    expect read_file_bytes("new") is none
+    expect read_file_bytes("earlier") == "an earlier page".bytes
+  })
+}
+
+test "scan takes no option that's for reading" with scenarios {
+  with_tool(() => {
+    expect run_command("scan saved --edition") == refusal("unknown option --edition (see --help)")
+    expect run_command("scan saved --try 1.1.1=A") == refusal("unknown option --try (see --help)")
+    expect run_command("scan saved --every 2") == refusal("unknown option --every (see --help)")
   })
 }
 
@@ -347,6 +321,18 @@ test "a command with several faults is refused for the first of them" with scena
     expect all_files() == before
   })
 }
+
+test "a text that can't be written is refused before an --every that doesn't divide"
+    with scenarios {
+  with_tool(() => {
+    for text in ["79AD", "Pneumonoultramicroscopic"] {
+      command = "demo {small} --text {text}"
+      expect run_command("{command} --every 3") == run_command(command)
+    }
+  })
+}
+
+// ---- One file with two names ----
 
 test "a command is refused just when two of its files are one, and then changes none"
     with scenarios {
@@ -378,8 +364,6 @@ fn names_of_one_file() -> List<Text> {
   "d/n ./d//n /here/d/n d/below/../n folder_link/n below_link/../n link d/link_to_link full_link".words()
     .map(name => Text(name))
 }
-
-fn all_files() -> Map<Text, List<u8>> { main_host().edit_disk(disk => disk.files) }
 
 test "however one file is named for both pictures, the disk isn't touched" with scenarios {
   (source, exists) = (each("read old", "demo --size 64 --slices 30 --angles 1"), each(false, true))
@@ -419,7 +403,181 @@ test "a disk that ignores case is left as it was, too" with scenarios {
   })
 }
 
-const noisy_setup = "--size 88 --angles 64 --photons 17000 --seed 9 --text 'Death is nothing to us'"
+// ---- Warnings ----
+
+// The warning of doubtful cells that's due, if any, on a sheet of one line and up to three columns.
+// It counts each ? in the words, and each place that a proposal finds on the sheet.
+fn doubts_warning_due(command: Str) -> Text {
+  options = List.filled_by(3 * 13, at => "--try {at / 13 + 1}.1.{at % 13 + 1}=_").join(" ")
+  printed = run_command("{command} {options}").stdout.lines().map(line => Text(line))
+  doubts = printed.filter(line => line.starts_with("text: ")).sum(line => line.count("?"))
+  cells = printed.count(line => line.starts_with("try ") and not line.ends_with("off the sheet"))
+  if doubts > cells / 10 { doubts_warning("{doubts} of {cells}") } else { "" }
+}
+
+test "every thin reading starts with its warnings, and no other has any" with scenarios {
+  (size, least_angles) = each((64, 32), (65, 33))
+  (angles, rounds) = (each(1, least_angles - 1, least_angles), each(1, 4, 5))
+  var warnings = ""
+  if angles != least_angles {
+    warnings += warning_of("angles ({angles}, under {least_angles})")
+  }
+
+  if rounds != 5 { warnings += warning_of("rounds ({rounds}, under 5)") }
+
+  with_tool(() => {
+    setup = "--size {size} --slices 30 --angles {angles}"
+    _ = saved_by(setup)
+    outcome = run_command("read saved --rounds {rounds}")
+    expect outcome == run_command("demo {setup} --rounds {rounds}")
+    if angles == 1 {
+      expect outcome.exit_code == 1
+      expect outcome.stderr == warnings + "scroll: only part of the sheet can be followed\n"
+    } else {
+      expect (outcome.exit_code, outcome.stderr)
+        == (0, warnings + doubts_warning_due("read saved --rounds {rounds}"))
+    }
+  })
+}
+
+test "a warning leaves what's printed as it was" with scenarios {
+  with_tool(() => {
+    demo = "demo --size 64 --slices 30 --text HERCULANEUM"
+    few_rounds = warning_of("rounds (4, under 5)")
+    _ = expect_reading(
+      "{demo} --angles 48 --rounds 4",
+      stdout_hash: "482c334ce434d9c5",
+      stderr: few_rounds,
+    )
+    _ = expect_reading("{demo} --angles 32 --rounds 5", stdout_hash: "051c3063021c4355")
+    both = warning_of("angles (31, under 32)") + few_rounds
+    _ = expect_reading(
+      "{demo} --angles 31 --rounds 4",
+      stdout_hash: "d2e5d6540e892266",
+      stderr: both,
+    )
+
+    _ = saved_by("--size 65 --angles 32 --slices 30 --text HERCULANEUM")
+    _ = expect_reading(
+      "read saved --threads 3",
+      stdout_hash: "e04fee3302ce7738",
+      stderr: warning_of("angles (32, under 33)"),
+    )
+  })
+}
+
+test "a reading from 13 angles, which puts letters on the wrong line, has a warning"
+    with scenarios {
+  with_tool(() => {
+    printed = expect_reading(
+      "demo --size 81 --slices 55 --angles 13 --seed 430066",
+      stdout_hash: "162b9d272291d61a",
+      stderr: warning_of("angles (13, under 41)") + doubts_warning("13 of 89"),
+    )
+    expect printed.outcome.stdout.contains(
+      "\ntext: ??E ??DS ARE ?T T? BE DFE?RED AN? E?TH IS N?T DT? BE READED W??T\n"
+    )
+  })
+}
+
+test "the warning of too few angles counts those that are used" with scenarios {
+  (size, stderr) = each((64, ""), (65, warning_of("angles (32, under 33)")))
+  with_tool(() => {
+    outcome = run_command("demo --size {size} --slices 30 --angles 64 --every 2 --rounds 5")
+    expect (outcome.exit_code, outcome.stderr) == (0, stderr)
+  })
+}
+
+test "an old scan's warning comes first, and is all that sets it apart" with scenarios {
+  (angles, rounds) = each((1, 1), (31, 4), (32, 5))
+  with_tool(() => {
+    saved = saved_by("--size 64 --slices 30 --angles {angles}")
+    write_file("old", unwrapped(saved))
+    outcome = run_command("read saved --rounds {rounds}")
+    expect run_command("read old --rounds {rounds}")
+      == CommandResult { ..outcome, stderr: no_checksum + outcome.stderr }
+  })
+}
+
+test "a noisy reading whose L is a sure U has a warning" with scenarios {
+  set_time_limit(120s)
+  with_tool(() => {
+    command = "demo {dense_setup} --every 6 --seed 1321"
+    plain =
+      expect_reading(command, stdout_hash: "0dea6fdba3429ea5", stderr: doubts_warning("12 of 22"))
+    plain.expect_added(
+      "--try 1.1.6=U --try 1.1.6=L",
+      """
+        rounds: 15
+        angles: 32 of 192
+        warning: too many doubtful cells (12 of 22), so a letter may be wrong or missing with no ? to show it
+        try 1.1.6=U: sure
+        try 1.1.6=L: doesn't fit at 1.1.6
+
+        """,
+    )
+  })
+}
+
+const faint_demo = "demo --size 70 --slices 30 --angles 54 --photons 20000 --text 'Live unnoticed'"
+
+test "three doubtful cells in thirty get no warning" with scenarios {
+  with_tool(() => {
+    plain = expect_reading("{faint_demo} --seed 21", stdout_hash: "bbf3d81fbb6512cd")
+    plain.expect_added(
+      "--edition",
+      """
+        rounds: 15
+        line 1.1: LIV?
+        doubt 1.1.4: E F
+        line 2.1: UNN?TIC?D
+        doubt 2.1.4: O B Q U
+        doubt 2.1.8: E F
+
+        """,
+    )
+  })
+}
+
+test "four in thirty get one, with or without an edition" with scenarios {
+  with_tool(() => {
+    plain = expect_reading(
+      "{faint_demo} --seed 13",
+      stdout_hash: "908ee47a0ce0c06c",
+      stderr: doubts_warning("4 of 30"),
+    )
+    plain.expect_added(
+      "--edition --threads 3",
+      """
+        rounds: 15
+        warning: too many doubtful cells (4 of 30), so a letter may be wrong or missing with no ? to show it
+        line 1.1: LIV?
+        doubt 1.1.4: E C
+        line 2.1: U?N?TICE?
+        doubt 2.1.2: N M
+        doubt 2.1.4: O Q
+        doubt 2.1.9: D L U C O Q +2
+
+        """,
+    )
+  })
+}
+
+test "a command that's refused gives no warning" with scenarios {
+  with_tool(() => {
+    thin = "demo --size 64 --slices 30 --angles 4 --rounds 1"
+    expect run_command("{thin} --text AD79") == refusal(not_letters)
+    expect run_command("{thin} --volume new --page ./new") == refusal(same_file)
+
+    write_file("notes.scan", "This is not a scan.\n")
+    write_file("short", old_scan[..old_scan.size - 1])
+    for name in ["notes.scan", "short"] {
+      expect run_command("read {name} --rounds 1") == refusal(not_a_scan)
+    }
+  })
+}
+
+// ---- Editions and verdicts ----
 
 test "an edition numbers the lines, and says what each ? might be" with scenarios {
   set_time_limit(120s)
@@ -459,6 +617,15 @@ test "an edition numbers the lines, and says what each ? might be" with scenario
         doubt 4.2.7: H U M N _ X +13
 
         """,
+    )
+  })
+}
+
+test "a small scroll's edition has as much of the default text as fits" with scenarios {
+  with_tool(() => {
+    _ = expect_reading(
+      "demo --size 64 --slices 30 --angles 48 --edition",
+      stdout_hash: "f4374be70a59b401",
     )
   })
 }
@@ -519,15 +686,6 @@ test "a proposal runs on to the next line, and to the next column" with scenario
       try 1.3.9=NOT__TO: sure
 
       """)
-  })
-}
-
-test "a small scroll's edition has as much of the default text as fits" with scenarios {
-  with_tool(() => {
-    _ = expect_reading(
-      "demo --size 64 --slices 30 --angles 48 --edition",
-      stdout_hash: "f4374be70a59b401",
-    )
   })
 }
 
@@ -598,27 +756,7 @@ test "a lost sheet gives no edition and no verdict" with scenarios {
   })
 }
 
-test "a malformed --try is refused before anything is read or saved" with scenarios {
-  source = each("demo --size 64 --slices 30", "read missing", "read old --rounds 1")
-  with_tool(() => {
-    write_file("old", old_scan)
-    for value in ["1.1.14=A", "1.1.1=", "''", "-1.1.1=A", "--edition", ""] {
-      expect run_command("{source} --volume volume --page page --try 1.1.1=THE --try {value}")
-        == refusal("--try takes a place and letters, as in 1.2.5=GODS")
-      expect read_file_bytes("volume") is none and read_file_bytes("page") is none
-    }
-  })
-}
-
-test "scan takes no option that's for reading" with scenarios {
-  with_tool(() => {
-    expect run_command("scan saved --edition") == refusal("unknown option --edition (see --help)")
-    expect run_command("scan saved --try 1.1.1=A") == refusal("unknown option --try (see --help)")
-    expect run_command("scan saved --every 2") == refusal("unknown option --every (see --help)")
-  })
-}
-
-const dense_setup = "--size 64 --slices 30 --angles 192 --photons 12000 --text HERCULANEUM"
+// ---- Every Nth angle ----
 
 test "half of a scan's angles can be read, and its file stays as it was" with scenarios {
   set_time_limit(120s)
@@ -647,66 +785,6 @@ test "every Nth angle reads just as a scan that has only those angles does" with
       for name in ["volume", "page"] {
         expect read_file_bytes("{name}{number}") == read_file_bytes(name)
       }
-    }
-  })
-}
-
-test "the warning of too few angles counts those that are used" with scenarios {
-  (size, stderr) = each((64, ""), (65, warning_of("angles (32, under 33)")))
-  with_tool(() => {
-    outcome = run_command("demo --size {size} --slices 30 --angles 64 --every 2 --rounds 5")
-    expect (outcome.exit_code, outcome.stderr) == (0, stderr)
-  })
-}
-
-test "an --every that doesn't divide the angles is refused, and saves nothing" with scenarios {
-  (command, angles) = each(
-    ("read saved --every 5", 192),
-    ("demo --every 200", 100),
-    ("read old --every 4", 14),
-    ("read old --every {Int.max_value()}", 14),
-  )
-
-  with_tool(() => {
-    if command.contains("saved") { _ = saved_by(dense_setup) }
-    write_file("old", old_scan)
-    write_file("earlier", "an earlier page")
-    expect run_command("{command} --rounds 1 --edition --volume new --page earlier")
-      == refusal("--every has to divide the scan's angles ({angles})")
-    expect read_file_bytes("new") is none
-    expect read_file_bytes("earlier") == "an earlier page".bytes
-  })
-}
-
-test "a text that can't be written is refused before an --every that doesn't divide"
-    with scenarios {
-  with_tool(() => {
-    for text in ["79AD", "Pneumonoultramicroscopic"] {
-      command = "demo {small} --text {text}"
-      expect run_command("{command} --every 3") == run_command(command)
-    }
-  })
-}
-
-test "a bad --every is refused as a bad --rounds is" with scenarios {
-  source = each("demo", "read missing")
-  with_tool(() => {
-    expect run_command("{source} --every 0") == refusal("--every must be at least 1 (see --help)")
-    for value in ["0", "-2", "1.5", "two", "''", "99999999999999999999", "--edition", ""] {
-      of_rounds = run_command("{source} --rounds {value}").stderr
-      expect run_command("{source} --every {value}")
-        == CommandResult { exit_code: 2, stderr: of_rounds.replace("--rounds", "--every") }
-    }
-  })
-}
-
-test "damage to an angle that's left out is refused, whatever --every is" with scenarios {
-  with_tool(() => {
-    var saved = saved_by(small)
-    saved[saved.size - 200] ^= 2  // This is in the last angle.
-    write_file("saved", saved)
-    for stride in [2, 3] {
-      expect run_command("read saved --every {stride}") == refusal(not_a_scan)
     }
   })
 }
@@ -793,69 +871,5 @@ test "the line of angles comes before the warnings, and is all that sets an edit
     expect smaller.stdout.contains("\nrounds: 2\nwarning: this scan has no checksum")
     stdout = smaller.stdout.replace("\nrounds: 2\n", "\nrounds: 2\nangles: 30 of 60\n")
     expect run_command("read old --every 2 {options}") == CommandResult { ..smaller, stdout }
-  })
-}
-
-test "a noisy reading whose L is a sure U has a warning" with scenarios {
-  set_time_limit(120s)
-  with_tool(() => {
-    command = "demo {dense_setup} --every 6 --seed 1321"
-    plain =
-      expect_reading(command, stdout_hash: "0dea6fdba3429ea5", stderr: doubts_warning("12 of 22"))
-    plain.expect_added(
-      "--try 1.1.6=U --try 1.1.6=L",
-      """
-        rounds: 15
-        angles: 32 of 192
-        warning: too many doubtful cells (12 of 22), so a letter may be wrong or missing with no ? to show it
-        try 1.1.6=U: sure
-        try 1.1.6=L: doesn't fit at 1.1.6
-
-        """,
-    )
-  })
-}
-
-const faint_demo = "demo --size 70 --slices 30 --angles 54 --photons 20000 --text 'Live unnoticed'"
-
-test "three doubtful cells in thirty get no warning" with scenarios {
-  with_tool(() => {
-    plain = expect_reading("{faint_demo} --seed 21", stdout_hash: "bbf3d81fbb6512cd")
-    plain.expect_added(
-      "--edition",
-      """
-        rounds: 15
-        line 1.1: LIV?
-        doubt 1.1.4: E F
-        line 2.1: UNN?TIC?D
-        doubt 2.1.4: O B Q U
-        doubt 2.1.8: E F
-
-        """,
-    )
-  })
-}
-
-test "four in thirty get one, with or without an edition" with scenarios {
-  with_tool(() => {
-    plain = expect_reading(
-      "{faint_demo} --seed 13",
-      stdout_hash: "908ee47a0ce0c06c",
-      stderr: doubts_warning("4 of 30"),
-    )
-    plain.expect_added(
-      "--edition --threads 3",
-      """
-        rounds: 15
-        warning: too many doubtful cells (4 of 30), so a letter may be wrong or missing with no ? to show it
-        line 1.1: LIV?
-        doubt 1.1.4: E C
-        line 2.1: U?N?TICE?
-        doubt 2.1.2: N M
-        doubt 2.1.4: O Q
-        doubt 2.1.9: D L U C O Q +2
-
-        """,
-    )
   })
 }
