@@ -36,7 +36,7 @@ test "a file that has lost either end is refused" {
   for lost in 1..mark.size { expect opened(saved[lost..], 7) fails NotAScan {} }
 }
 
-test "other damage is refused too" (seed: u64, damage: Damage) {
+test "a file with bytes changed, zeroed, cut off or added is refused" (seed: u64, damage: Damage) {
   var rng = random.new(seed)
   expect opened(damaged(wrapped(bare), damage, edit rng), 1 + rng.below(200)) fails NotAScan {}
 }

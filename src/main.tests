@@ -391,7 +391,7 @@ test "new files that only look alike are both saved" with scenarios {
   })
 }
 
-test "a disk that ignores case is left as it was, too" with scenarios {
+test "two names that differ only in case are refused on a disk that ignores it" with scenarios {
   volume = each("d/n", "link")
   with_tool(() => {
     main_host().edit_disk(disk => { disk.ignores_case = true })
@@ -539,7 +539,7 @@ test "three doubtful cells in thirty get no warning" with scenarios {
   })
 }
 
-test "four in thirty get one, with or without an edition" with scenarios {
+test "four doubtful cells in thirty get a warning, with or without an edition" with scenarios {
   with_tool(() => {
     plain = expect_reading(
       "{faint_demo} --seed 13",
@@ -824,7 +824,7 @@ test "an edition from every Nth angle says how many were used" with scenarios {
   })
 }
 
-test "so does a verdict" with scenarios {
+test "a verdict from every Nth angle says how many were used" with scenarios {
   set_time_limit(120s)
   with_tool(() => {
     setup = "--size 75 --slices 49 --angles 165 --seed 5 --text 'Live unnoticed'"

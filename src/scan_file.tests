@@ -54,7 +54,7 @@ test "a scan is saved and read in pieces just as it is whole" (seed: u64, piece_
   for saved in both_files_of(scan) { expect load_in_pieces(saved, uneven) == load_whole(saved) }
 }
 
-test "a scan of several pieces is too, with numbers of two bytes" {
+test "a scan of 1,024 angles, which takes numbers of two bytes, is saved and read in pieces" {
   scan = Scan { size: 1, slices: 1, angles: 1024, readings: List.filled(5 * 1024, [70_000; 16]) }
   expect encoded_in_pieces(scan, 7) == wrapped(scan.encode())
   for saved in both_files_of(scan) { expect decoded_in_pieces(saved, 1 << 16) == scan }

@@ -135,7 +135,7 @@ test "an estimated voxel is far within its margin" (
 }
 
 // The errors grow with the radius, and with the distance along the sheet.
-test "so are those of the widest scroll, at its burnt edges and in its ink" {
+test "the widest scroll's estimates are far within their margin, at its edges and in its ink" {
   set_time_limit(120s)
   (roll, z) = (Roll(max_extent, 30, each(1, 2)), each(0, 12, 28))
   cells = full_sheet(roll)

@@ -10,7 +10,7 @@ test "each series is accurate over its whole range" {
   }
 }
 
-test "the sine is as accurate at the end of the longest sheet, and where its half turns meet" {
+test "the sine is accurate at the end of the longest sheet, and where its half turns meet" {
   for whole in [-2000.0, 0.0, 1.0, 2000.0] {
     for quarter in -4..=4 {
       for nudge in [-1e-12, 0.0, 1e-12, 0.1] {
@@ -21,7 +21,7 @@ test "the sine is as accurate at the end of the longest sheet, and where its hal
   }
 }
 
-test "the angle is as accurate where its eighths meet" {
+test "the angle is accurate where its eighths meet" {
   for eighth in -4..=4 {
     for nudge in [-1e-9, -1e-15, 0.0, 1e-15, 1e-9] {
       angle = tau * F64(eighth) / 8.0 + nudge

@@ -29,7 +29,7 @@ test "a thinned scan is the one that has only those angles" (
   expect Sinograms.of(scan).thinned(stride) == Sinograms.of(plain_thinned(scan, stride))
 }
 
-test "so is one that's in the scanner's pieces" (
+test "a scan that's in the scanner's pieces thins just as the plain version says" (
   slices: FewSlices,
   kept: FewAngles,
   stride: FewAngles,

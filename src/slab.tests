@@ -47,7 +47,7 @@ test "a slab unfolds to the slices that were folded" {
   expect unfolded == volume
 }
 
-test "a slab of several tiles does too" {
+test "a slab of several tiles unfolds to the slices that were folded" {
   size = each(130, 131, 516, 517)
   volume = Volume.filled_by(size, 2, (x, y, z) => i16(1 + (x + 613 * y + 150 * z) % 4093))
   var unfolded = Volume.empty(size, 2)
