@@ -14,6 +14,7 @@ import ./page { Page }
 import ./pgm
 import ./picture
 import ./proposal { Proposal }
+import ./recognition
 import ./reconstruction
 import ./scan
 import ./scan_file { Loaded }
@@ -63,7 +64,7 @@ fn read_scroll(take loaded: Loaded, reading: Reading) {
   }
 
   claim before io.write_stdout(_) {
-    any transcript.read_cells(_) returned cells {
+    any recognition.read_cells(_) returned cells {
       any warn(given) returned _ { given == warning.for_cells(cells) }
     }
   }
@@ -124,7 +125,7 @@ fn print_writing(recovered: Recovered, reading: Reading) {
   save_page(unrolled, reading)
 
   lines = ink.lines(unrolled)
-  cells = transcript.read_cells(lines)
+  cells = recognition.read_cells(lines)
   late_warnings = warning.for_cells(cells)
   warn(late_warnings)
   io.write_stdout("""

@@ -1,5 +1,5 @@
 // Works out `overlap` for every template and a vector of cells, with its sums in the same order.
-part of transcript
+part of recognition
 
 const run = 32
 type Run = [F64; run]

@@ -3,6 +3,7 @@ import ./page
 import ./reconstruction
 import ./scanner
 import ./scroll { Roll }
+import ./transcript { doubtful, words }
 
 fn spelled(text: Str) -> List<Letter> {
   layout.spell(text) else panic("the tests only use letters")

@@ -1,0 +1,20 @@
+// Reads the letters on a page, by comparing its ink with each letter of the alphabet. Each line's
+// cells are placed, and then judged.
+part templates, matching, placing, judging
+
+import parallel
+import cpu/simd512
+import ./alphabet { Letter, glyph_height, has_ink, letters }
+import ./ink { InkLine }
+import ./layout { cell_width, end_margin, stroke }
+import ./transcript { Cell }
+
+// The cells of each line, from the sheet's outer end to its inner one.
+pub fn read_cells(lines: [InkLine]) -> List<List<Cell>> {
+  parallel.map(lines, line => {
+    best_fits = best_fits_along(line)
+    var cells = read_line(line, find_cells(line, best_fits))
+    move_onto_missed_letters(edit cells, line, best_fits)
+    cells
+  })
+}
