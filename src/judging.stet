@@ -8,7 +8,8 @@ const sure_margin = 30.0
 // A letter at under half its strength fits a space best. Above this share, that's still in doubt.
 const faint_ink = 0.35
 
-fn read_line(line: InkLine, lefts: [Int]) -> List<Cell> {
+// The cells that start at these columns. Each is judged by its own ink alone.
+fn judge_cells(line: InkLine, lefts: [Int]) -> List<Cell> {
   var cells = List<Cell>(), matcher = Matcher()
   for some_lefts in lefts.chunks(run) {
     matcher.match_cells(line, some_lefts)

@@ -11,10 +11,5 @@ import ./transcript { Cell }
 
 // The cells of each line, from the sheet's outer end to its inner one.
 pub fn read_cells(lines: [InkLine]) -> List<List<Cell>> {
-  parallel.map(lines, line => {
-    best_fits = best_fits_along(line)
-    var cells = read_line(line, find_cells(line, best_fits))
-    move_onto_missed_letters(edit cells, line, best_fits)
-    cells
-  })
+  parallel.map(lines, line => judge_cells(line, place_cells(line)))
 }

@@ -136,9 +136,10 @@ test "a cell only moves to a letter that it had ruled out, in a clean scan" {
     }
   }
 
-  before = read_line(line, [11, 23, 35])
-  var cells = copy before
-  move_onto_missed_letters(edit cells, line, best_fits_along(line))
+  var lefts: List<Int> = [11, 23, 35]
+  before = judge_cells(line, lefts)
+  move_onto_missed_letters(edit lefts, line, best_fits_along(line))
+  cells = judge_cells(line, lefts)
   expect before[1].candidates.has('Y') == (stray < 4)
   if stray == 4 and noise == 0.0 {
     expect cells == [before[0], Cell { left: 27, candidates: ['Y'] }, before[2]]
@@ -270,7 +271,7 @@ test "matching agrees with the plain version" (seed: u64, noise: u8) {
 
   lefts = List.filled_by(line.columns.size - cell_width + 1, left => left)
   best_fits = best_fits_along(line)
-  for cell in read_line(line, lefts) {
+  for cell in judge_cells(line, lefts) {
     expect fits(line, cell.left).max() == best_fits[cell.left]
     expect cell.symbol() == symbol_at(line, cell.left)
     expect cell.candidates == candidates_at(line, cell.left)
