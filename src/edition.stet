@@ -1,6 +1,6 @@
 // Sets a reading out line by line, so that any letter can be cited and any `?` looked into.
 import ./alphabet { Letter, sign_text }
-import ./transcript { Cell, doubtful }
+import ./transcript { Cell, Transcript, doubtful }
 
 // An entry only counts any candidates after these.
 const max_listed = 6
@@ -11,10 +11,9 @@ data Line { symbols: List<u8>, entries: List<Entry> }
 // What a `?` might be. Its cell is counted from 1.
 data Entry { cell: Int, candidates: List<Letter> }
 
-// Takes the cells of each line along the whole sheet.
-pub fn text(lines: [List<Cell>]) -> Text {
+pub fn text(transcript: Transcript) -> Text {
   var edition = ""
-  transcript.each_column_line(lines, (column, number, cells) => {
+  transcript.each_column_line((column, number, cells) => {
     line = set_out(cells)
     if line.symbols.is_empty() { return }
     name = "{column + 1}.{number + 1}"

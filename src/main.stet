@@ -21,7 +21,7 @@ import ./scan_file { Loaded }
 import ./sheet
 import ./simulation { Setup, Simulation, Unwritable }
 import ./sinograms { Sinograms, Stride, Uneven }
-import ./transcript { Cell }
+import ./transcript { Transcript }
 import ./volume { Volume }
 import ./warning { Warning }
 
@@ -64,8 +64,8 @@ fn read_scroll(take loaded: Loaded, reading: Reading) {
   }
 
   claim before io.write_stdout(_) {
-    any recognition.read_cells(_) returned cells {
-      any warn(given) returned _ { given == warning.for_cells(cells) }
+    any recognition.read_cells(_) returned transcript {
+      any warn(given) returned _ { given == warning.for_cells(transcript) }
     }
   }
 
@@ -124,21 +124,26 @@ fn print_writing(recovered: Recovered, reading: Reading) {
     parallel.both_complete(() => page.unroll(volume), () => pgm.volume_fingerprint(volume))
   save_page(unrolled, reading)
 
-  lines = ink.lines(unrolled)
-  cells = recognition.read_cells(lines)
-  late_warnings = warning.for_cells(cells)
+  ink_lines = ink.lines(unrolled)
+  transcript = recognition.read_cells(ink_lines)
+  late_warnings = warning.for_cells(transcript)
   warn(late_warnings)
   io.write_stdout("""
-    {picture.draw(lines, cells)}
-    text: {transcript.words(cells)}
+    {picture.draw(ink_lines, transcript)}
+    text: {transcript.words()}
     volume: {fingerprint}
     page: {pgm.page_fingerprint(unrolled)}
-    {appendix(reading, recovered.all_angles, recovered.warnings + late_warnings, cells)}
+    {appendix(reading, recovered.all_angles, recovered.warnings + late_warnings, transcript)}
     """)
 }
 
 // An edition gets passed around without standard error, so it says how far to trust it.
-fn appendix(reading: Reading, all_angles: Int, warnings: [Warning], cells: [List<Cell>]) -> Text {
+fn appendix(
+  reading: Reading,
+  all_angles: Int,
+  warnings: [Warning],
+  transcript: Transcript,
+) -> Text {
   if not reading.edition and reading.proposals.is_empty() { return "" }
   var text = "rounds: {reading.rounds}\n"
   if reading.stride > 1 {
@@ -146,8 +151,11 @@ fn appendix(reading: Reading, all_angles: Int, warnings: [Warning], cells: [List
   }
 
   for each in warnings { text.add("warning: {each.message()}\n") }
-  if reading.edition { text.add(edition.text(cells)) }
-  for each in reading.proposals { text.add("try {each}: {each.verdict(cells).message()}\n") }
+  if reading.edition { text.add(edition.text(transcript)) }
+  for each in reading.proposals {
+    text.add("try {each}: {each.verdict(transcript).message()}\n")
+  }
+
   text
 }
 

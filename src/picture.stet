@@ -3,7 +3,7 @@
 import ./alphabet { glyph_height }
 import ./ink { InkLine }
 import ./layout { cell_width, stroke }
-import ./transcript { Cell }
+import ./transcript { Cell, Transcript }
 
 // A character shows two dots, one above the other. Its index has a bit for each.
 const half_blocks: List<Char> = " ▀▄█".char_list()
@@ -12,15 +12,15 @@ const half_blocks: List<Char> = " ▀▄█".char_list()
 const ink_threshold = 0.5
 
 // The columns of writing, one below another. Lines that are certainly blank are left out.
-pub fn draw(lines: [InkLine], cells: [List<Cell>]) -> Text {
-  require lines.size == cells.size
+pub fn draw(ink_lines: [InkLine], transcript: Transcript) -> Text {
+  require ink_lines.size == transcript.by_line.size
 
   var picture = ""
-  transcript.each_column_line(cells, (_, number, run) => {
-    if run.all(cell => cell.symbol() == ' ') { return }
+  transcript.each_column_line((_, number, cells) => {
+    if cells.all(cell => cell.symbol() == ' ') { return }
     if number == 0 and not picture.is_empty() { picture.add("\n") }
     for top in 0..glyph_height by 2 {
-      picture.add("{text_row(lines[number], run, top).trim_end()}\n")
+      picture.add("{text_row(ink_lines[number], cells, top).trim_end()}\n")
     }
   })
 
@@ -55,6 +55,6 @@ test "ink is drawn where it is, whatever the letter was taken for" {
     Cell { left: 0, candidates: ['X'] },
     Cell { left: cell_width, candidates: [' '] },
   ]
-  expect draw([line], [cells]) == "█ ▄\n█\n█\n▀▀▀▀\n"
-  expect draw([line], [[cells[1]]]) == ""
+  expect draw([line], Transcript { by_line: [cells] }) == "█ ▄\n█\n█\n▀▀▀▀\n"
+  expect draw([line], Transcript { by_line: [[cells[1]]] }) == ""
 }

@@ -1,6 +1,6 @@
 // How a scholar cites a cell.
 import ./layout { cells_per_line }
-import ./transcript { Cell }
+import ./transcript { Cell, Transcript, in_column }
 
 const max_cited = 9999
 
@@ -42,11 +42,11 @@ pub fn Place.next(self, lines_per_column: Size) -> Place {
   Place { column: @column + 1, line: 1, cell: 1 }
 }
 
-// Takes the cells of each line along the whole sheet.
-pub fn Place.cell_in(self, lines: [List<Cell>]) -> read Cell? {
+pub fn Place.cell_in(self, transcript: Transcript) -> read Cell? {
+  spec by_line = transcript.by_line
   spec along = 13 * (@column - 1) + @cell - 1
-  claim (result is not none) == (@line <= lines.size and along < lines[@line - 1].size)
-  claim if result is some(cell) { cell == lines[@line - 1][along] }
+  claim (result is not none) == (@line <= by_line.size and along < by_line[@line - 1].size)
+  claim if result is some(cell) { cell == by_line[@line - 1][along] }
 
-  transcript.in_column(try lines.get(@line - 1), @column - 1).get(@cell - 1)
+  in_column(try transcript.by_line.get(@line - 1), @column - 1).get(@cell - 1)
 }

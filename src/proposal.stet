@@ -1,7 +1,7 @@
 // Tests a scholar's reading against the candidates of its cells.
 import ./alphabet { Letter, sign_text }
 import ./place { Place }
-import ./transcript { Cell }
+import ./transcript { Transcript }
 
 // Each sign takes one cell, in reading order.
 pub data Proposal { start: Place, signs: List<Letter> } where signs.size > 0
@@ -40,22 +40,24 @@ fn Proposal.places(self, lines_per_column: Size) -> List<Place> {
   places
 }
 
-// Takes the cells of each line along the whole sheet.
-pub fn Proposal.verdict(self, lines: [List<Cell>]) -> Verdict {
-  judge(@signs, @places(lines.size), lines)
+pub fn Proposal.verdict(self, transcript: Transcript) -> Verdict {
+  judge(@signs, @places(transcript.by_line.size), transcript)
 }
 
-spec fn candidates_at(place: Place, lines: [List<Cell>]) -> [Letter] {
-  if place.cell_in(lines) is some(cell) { cell.candidates } else { [] }
+spec fn candidates_at(place: Place, transcript: Transcript) -> [Letter] {
+  if place.cell_in(transcript) is some(cell) { cell.candidates } else { [] }
 }
 
-fn judge(signs: [Letter], places: [Place], lines: [List<Cell>]) -> Verdict {
+fn judge(signs: [Letter], places: [Place], transcript: Transcript) -> Verdict {
   require signs.size == places.size
 
-  spec is_on_sheet = every place in places { place.cell_in(lines) is not none }
-  spec all_fit = every at, place in places { candidates_at(place, lines).has(signs[at]) }
-  spec all_first = every at, place in places { candidates_at(place, lines).first() == signs[at] }
-  spec all_only = every at, place in places { candidates_at(place, lines) == [signs[at]] }
+  spec is_on_sheet = every place in places { place.cell_in(transcript) is not none }
+  spec all_fit = every at, place in places { candidates_at(place, transcript).has(signs[at]) }
+  spec all_first = every at, place in places {
+    candidates_at(place, transcript).first() == signs[at]
+  }
+
+  spec all_only = every at, place in places { candidates_at(place, transcript) == [signs[at]] }
   claim match result {
     :off_the_sheet => not is_on_sheet
     :misfit(_) => is_on_sheet and not all_fit
@@ -67,25 +69,26 @@ fn judge(signs: [Letter], places: [Place], lines: [List<Cell>]) -> Verdict {
   claim if result is :misfit(misfits) {
     misfits
       == range_list(0, places.size)
-        .filter(at => not candidates_at(places[at], lines).has(signs[at]))
+        .filter(at => not candidates_at(places[at], transcript).has(signs[at]))
         .map(at => places[at])
   }
 
   // Nobody is told that a reading is sure unless the words have it, or that it's open where they
   // have another sign.
   claim (result is :sure) == every at, place in places {
-    place.cell_in(lines) is some(cell) and cell.symbol() == signs[at]
+    place.cell_in(transcript) is some(cell) and cell.symbol() == signs[at]
   }
 
   claim if result is :best_fit | :possible {
     every at, place in places {
-      place.cell_in(lines) is some(cell) and (cell.symbol() == signs[at] or cell.symbol() == '?')
+      place.cell_in(transcript) is some(cell)
+        and (cell.symbol() == signs[at] or cell.symbol() == '?')
     }
   }
 
   var misfits = List<Place>(), is_sure = true, is_best = true
   for at, place in places {
-    cell = place.cell_in(lines) else return :off_the_sheet
+    cell = place.cell_in(transcript) else return :off_the_sheet
     if not cell.candidates.has(signs[at]) { misfits.push(place) }
     if cell.symbol() != signs[at] { is_sure = false }
     if cell.candidates[0] != signs[at] { is_best = false }

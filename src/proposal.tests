@@ -1,9 +1,10 @@
 import random
-import ./sample_cells { cells_of, cited, random_sheet }
+import ./sample_cells { cited, random_transcript, transcript_of }
+import ./transcript { Cell }
 
 // Two lines to a column. In the second column, the first has three cells and the second has one.
-fn sheet() -> List<List<Cell>> {
-  [cells_of("A EB _ _YXVKLMN _ _ _ _ _ _ _ _ C   G H I"), cells_of("D _ _ _ _ _ _ _ _ _ _ E F   J")]
+fn sheet() -> Transcript {
+  transcript_of(["A EB _ _YXVKLMN _ _ _ _ _ _ _ _ C   G H I", "D _ _ _ _ _ _ _ _ _ _ E F   J"])
 }
 
 fn verdict_at(column: Int, line: Int, cell: Int, text: Str) -> Text {
@@ -77,8 +78,8 @@ fn plain_verdict(places: [(Text, Cell?)], signs: [Letter]) -> Text {
 
 test "a verdict from any place agrees with the plain version" (seed: u64) {
   var rng = random.new(seed)
-  lines = random_sheet(edit rng)
-  all_places = cited(lines)
+  transcript = random_transcript(edit rng)
+  all_places = cited(transcript)
   for start, (name, _) in all_places {
     places = all_places[start..].first_items(1 + rng.below([2, 30][rng.below(2)]))
     signs: List<Letter> = places.map(((_, found)) => {
@@ -89,6 +90,6 @@ test "a verdict from any place agrees with the plain version" (seed: u64) {
 
     typed = "{name}={signs.map(sign => "{Char(sign)}").join("")}"
     proposal = Proposal.read(typed) else panic("that's well formed")
-    expect proposal.verdict(lines).message() == plain_verdict(places, signs)
+    expect proposal.verdict(transcript).message() == plain_verdict(places, signs)
   }
 }

@@ -7,9 +7,8 @@ import cpu/simd512
 import ./alphabet { Letter, glyph_height, has_ink, letters }
 import ./ink { InkLine }
 import ./layout { cell_width, end_margin, stroke }
-import ./transcript { Cell }
+import ./transcript { Cell, Transcript }
 
-// The cells of each line, from the sheet's outer end to its inner one.
-pub fn read_cells(lines: [InkLine]) -> List<List<Cell>> {
-  parallel.map(lines, line => judge_cells(line, place_cells(line)))
+pub fn read_cells(ink_lines: [InkLine]) -> Transcript {
+  Transcript { by_line: parallel.map(ink_lines, line => judge_cells(line, place_cells(line))) }
 }

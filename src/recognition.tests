@@ -3,7 +3,7 @@ import ./page
 import ./reconstruction
 import ./scanner
 import ./scroll { Roll }
-import ./transcript { doubtful, words }
+import ./transcript { doubtful }
 
 fn spelled(text: Str) -> List<Letter> {
   layout.spell(text) else panic("the tests only use letters")
@@ -23,7 +23,7 @@ fn line_of(text: Str, width: Int) -> InkLine {
 
 test "every letter is read, even from a sheet that has stretched or shrunk" {
   text = "PACK MY BOX WITH FIVE DOZEN LIQUOR JUGS"
-  expect words(read_cells([line_of(text, each(11, 12, 13))])) == text
+  expect read_cells([line_of(text, each(11, 12, 13))]).words() == text
 }
 
 test "a letter that's halfway between two others is doubtful" {
@@ -33,8 +33,8 @@ test "a letter that's halfway between two others is doubtful" {
     for dot in 0..glyph_height { column[dot] = (column[dot] + other.columns[x][dot]) / 2.0 }
   }
 
-  expect words(read_cells([line])) == "T?E"
-  expect read_cells([line])[0][1].candidates.sorted() == spelled("EF")
+  expect read_cells([line]).words() == "T?E"
+  expect read_cells([line]).by_line[0][1].candidates.sorted() == spelled("EF")
 }
 
 test "a faded letter isn't taken for a space" {
@@ -43,8 +43,8 @@ test "a faded letter isn't taken for a space" {
     for edit ink in column { ink *= 0.4 }
   }
 
-  expect words(read_cells([line])) == "T?N"
-  candidates = read_cells([line])[0][1].candidates
+  expect read_cells([line]).words() == "T?N"
+  candidates = read_cells([line]).by_line[0][1].candidates
   expect candidates[0] == ' ' and candidates.has('E')
 }
 
@@ -78,7 +78,7 @@ test "a letter that fades toward any side is never read as another, or as a spac
     weakest * (1.0 + rise * [across, 1.0 - across, down, 1.0 - down][side])
   })
 
-  [cells] = read_cells([line]) else panic("there's one line")
+  [cells] = read_cells([line]).by_line else panic("there's one line")
   expect cells.size == 26
   for at, cell in cells {
     expect cell.symbol() == 'A' + at or cell.symbol() == doubtful
@@ -88,7 +88,7 @@ test "a letter that fades toward any side is never read as another, or as a spac
 
 test "a letter whose ink is a little weak or strong is still sure" {
   strength = each(0.75, 1.4)
-  expect words(read_cells([faded_alphabet((_, _) => strength)])) == "ABCDEFGHIJKLMNOPQRSTUVWXYZ"
+  expect read_cells([faded_alphabet((_, _) => strength)]).words() == "ABCDEFGHIJKLMNOPQRSTUVWXYZ"
 }
 
 // A line with these signs, each this many columns from where it's expected.
@@ -111,7 +111,8 @@ test "a lone letter is never ruled out, wherever it is within half a cell of its
     pattern = "?           THE           ?           END           ?"
     signs = pattern.bytes.map(sign => Letter(if sign == '?' { letter } else { sign }))
     strays = pattern.bytes.map(sign => if sign == '?' { stray } else { 0 })
-    [cells] = read_cells([strayed_line(signs, strays, strength)]) else panic("there's one line")
+    [cells] =
+      read_cells([strayed_line(signs, strays, strength)]).by_line else panic("there's one line")
     expect cells.size == signs.size
     for at, cell in cells { expect cell.candidates.has(signs[at]) }
   }
@@ -121,7 +122,7 @@ test "a letter that's halfway between two places is read in just one, or is doub
   strength = each(0.75, 1.0, 1.25)
   for letter in letters[1..] {
     line = strayed_line([' ', ' ', letter, ' ', ' ', ' '], [0, 0, 6, 0, 0, 0], strength)
-    found = words(read_cells([line]))
+    found = read_cells([line]).words()
     sure = found.replace("?", "")
     expect sure == "{Char(letter)}" or (sure == "" and found != "")
   }
@@ -150,14 +151,14 @@ test "a cell only moves to a letter that it had ruled out, in a clean scan" {
 
 test "a blank line of any length has no words" {
   line = InkLine { columns: List.filled(each(0..80), [0.0; glyph_height]) }
-  expect words(read_cells([line, line])) == ""
-  expect words([]) == ""
+  expect read_cells([line, line]).words() == ""
+  expect read_cells([]).words() == ""
 }
 
 test "the columns of a scroll are read in order" {
   text = "THE QUICK BROWN FOX JUMPS OVER THE LAZY DOG"
   volume = Roll(80, 48, each(1, 2, 3)).written(layout.wrap(spelled(text)))
-  expect words(read_cells(ink.lines(page.unroll(volume)))) == text
+  expect read_cells(ink.lines(page.unroll(volume))).words() == text
 }
 
 // This rule is statistical, so the seeds are fixed. The scans run from clear to hopeless.
@@ -168,7 +169,7 @@ test "noise makes a letter doubtful, and never a different letter or a space" {
   volume = roll.written(cells)
   doubts = [1_000_000, 20_000, 8000, 1500].map(photons => {
     estimate = reconstruction.reconstruct(scanner.Scanner(volume, 50, photons, seed).scan(), 5)
-    [line] = read_cells(ink.lines(page.unroll(estimate))) else panic("there's one line")
+    [line] = read_cells(ink.lines(page.unroll(estimate))).by_line else panic("there's one line")
     for at, cell in line {
       expect cell.symbol() == doubtful or cell.symbol() == (cells.get(at) else ' ')
 

@@ -5,6 +5,10 @@ import ./layout { cells_per_line }
 // This stands for a cell that can't be read for sure.
 pub const doubtful: u8 = '?'
 
+// Every cell of a sheet. A line here runs through all of the columns, from the sheet's outer end to
+// its inner one.
+pub data Transcript { by_line: List<List<Cell>> }
+
 // `left` is the page's column at which the cell starts. `candidates` are the signs that can't be
 // ruled out there, with the best fit first. A sign is a letter or a space.
 pub data Cell { left: Int, candidates: List<Letter> } where candidates.size > 0
@@ -28,15 +32,15 @@ pub fn in_column(line: [Cell], column: Size) -> [Cell] {
 
 // Calls `visit` with each line of each column, in reading order, as the column's number, the line's
 // and its cells. Both numbers are counted from 0.
-pub fn each_column_line(lines: [List<Cell>], visit: fn(Int, Int, [Cell])) {
-  longest = lines.map(cells => cells.size).max() else return
+pub fn Transcript.each_column_line(self, visit: fn(Int, Int, [Cell])) {
+  longest = @by_line.map(cells => cells.size).max() else return
   for column in 0..longest.ceil_div(cells_per_line) {
-    for number, cells in lines { visit(column, number, in_column(cells, column)) }
+    for number, cells in @by_line { visit(column, number, in_column(cells, column)) }
   }
 }
 
-pub fn words(lines: [List<Cell>]) -> Text {
+pub fn Transcript.words(self) -> Text {
   var symbols = List<u8>()
-  each_column_line(lines, (_, _, cells) => symbols.extend(cells.map(cell => cell.symbol())))
+  @each_column_line((_, _, cells) => symbols.extend(cells.map(cell => cell.symbol())))
   layout.unwrap(symbols)
 }

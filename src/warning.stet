@@ -1,7 +1,7 @@
 // Why a reading may be wrong, though nothing in it shows that.
 import ./geometry { Extent }
 import ./reconstruction { Rounds }
-import ./transcript { Cell, doubtful }
+import ./transcript { Transcript, doubtful }
 
 const min_rounds = 5
 
@@ -32,15 +32,15 @@ pub fn for_reconstruction(
   warnings
 }
 
-// The one that follows those, if it applies. It takes the cells of each line along the whole sheet.
-pub fn for_cells(lines: [List<Cell>]) -> List<Warning> {
-  spec unsure = lines.sum(line => line.count(cell => cell.candidates.size > 1))
-  spec all = lines.sum(line => line.size)
+// The one that follows those, if it applies.
+pub fn for_cells(transcript: Transcript) -> List<Warning> {
+  spec unsure = transcript.by_line.sum(line => line.count(cell => cell.candidates.size > 1))
+  spec all = transcript.by_line.sum(line => line.size)
   claim result.size == Int(10 * unsure > all)
   claim every warning in result { warning == :many_doubts(unsure, all) }
 
-  doubts = lines.sum(line => line.count(cell => cell.symbol() == doubtful))
-  cells = lines.sum(line => line.size)
+  doubts = transcript.by_line.sum(line => line.count(cell => cell.symbol() == doubtful))
+  cells = transcript.by_line.sum(line => line.size)
   if 10 * doubts > cells { [:many_doubts(doubts, cells)] } else { [] }
 }
 
