@@ -3,6 +3,7 @@
 # end: twenty of the usual shape, and a larger one that's saved. Everything that it prints or saves
 # has to be just what the first version of the program gave.
 set -eu
+. "$(dirname "$0")/../test/helpers.sh"
 
 work=$(mktemp -d)
 trap 'rm -r "$work"' EXIT
@@ -33,9 +34,9 @@ for threads in "$(nproc)" 1; do
   echo "--threads $threads: twenty in $((middle - start)) ms," \
     "and the larger in $(($(milliseconds) - middle)) ms"
 
-  # The first version saved just what's now between the scan's mark and its checksum.
-  tail -c +10 "$work/scan" | head -c $(($(wc -c < "$work/scan") - 17)) > "$work/bare"
+  # The first version saved its scans bare.
+  without_envelope "$work/scan" > "$work/bare"
   fingerprint=$(cd "$work" && cat printed bare volume page | sha256sum | cut -c 1-64)
   [ "$fingerprint" = 5062420e5b6f7929af9d1812af372f348f58b61325319dbc90d5b523728a1f7a ] \
-    || { echo "the results have changed, to $fingerprint"; exit 1; }
+    || fail "the results have changed, to $fingerprint"
 done

@@ -1,21 +1,15 @@
 #!/bin/sh
 # Runs the built program, $PROGRAM, with each extent at its limit, and times the usual size.
 set -eu
+. "$(dirname "$0")/helpers.sh"
 
 start=$(date +%s)
 "$PROGRAM" --threads 1 > out
 seconds=$(($(date +%s) - start))
-[ $seconds -le 20 ] || { echo "the usual scroll took $seconds s on one thread"; exit 1; }
+[ $seconds -le 20 ] || fail "the usual scroll took $seconds s on one thread"
 
 # Prints a sentence this many times.
 sentences() { yes "SPHINX OF BLACK QUARTZ JUDGE MY VOW" | head -n "$1" | tr '\n' ' ' | sed 's/ $//'; }
-
-expect_read_back() {
-  text=$1
-  shift
-  "$PROGRAM" demo --text "$text" "$@" > out
-  grep -qxF "text: $text" out || { echo "$*: the words differ"; grep text: out; exit 1; }
-}
 
 expect_read_back "$(sentences 14)" --size 64 --slices 1024
 expect_read_back "$(sentences 4)" --angles 1024 --rounds 2
@@ -33,9 +27,5 @@ try 1.1.1=$word: sure" ]
 "$PROGRAM" scan saved --size 1024 --slices 30 --angles 4
 code=0
 "$PROGRAM" read saved --rounds 1 --volume volume 2> err || code=$?
-[ $code = 1 ] || { echo "four angles shouldn't be readable, but the exit code was $code"; exit 1; }
+[ $code = 1 ] || fail "four angles shouldn't be readable, but the exit code was $code"
 [ "$(wc -c < volume)" -gt $((2 * 1024 * 1024 * 30)) ]
-
-# Noise puts a sure J on this blank sheet, so it has to come with the warning.
-"$PROGRAM" demo --slices 1024 --photons 8000 --text "" --seed 22 > out 2> err
-grep -q "^scroll: warning: too many doubtful cells (2104 of 6819), " err

@@ -2,10 +2,11 @@
 # The built program, $PROGRAM, repeats what its first version printed and saved, for scrolls of
 # awkward shapes and scans of every quality.
 set -eu
+. "$(dirname "$0")/helpers.sh"
 
-# The first version saved just what's now between a scan's mark and its checksum, and didn't warn.
+# The first version saved its scans bare, and didn't warn.
 fingerprint() {
-  sed '/^scroll: warning: /d' printed | cat old volume page - | sha256sum | cut -c 1-16
+  sed '/^scroll: warning: /d' printed | cat bare volume page - | sha256sum | cut -c 1-16
 }
 
 # Takes the start of a SHA-256 of all of the results, and then the options of `scan`.
@@ -16,13 +17,13 @@ expect_results() {
   "$PROGRAM" scan scan "$@"
   "$PROGRAM" read scan --rounds 3 --volume volume --page page > printed 2>&1 || : > page
   "$PROGRAM" demo --rounds 3 "$@" 2>&1 | cmp - printed
-  tail -c +10 scan | head -c $(($(wc -c < scan) - 17)) > old
+  without_envelope scan > bare
   found=$(fingerprint)
-  [ "$found" = "$expected" ] || { echo "$*: the results have changed, to $found"; exit 1; }
+  [ "$found" = "$expected" ] || fail "$*: the results have changed, to $found"
 
   rm volume page
-  "$PROGRAM" read old --rounds 3 --volume volume --page page > printed 2>&1 || : > page
-  [ "$(fingerprint)" = "$expected" ] || { echo "$*: the old scan's results have changed"; exit 1; }
+  "$PROGRAM" read bare --rounds 3 --volume volume --page page > printed 2>&1 || : > page
+  [ "$(fingerprint)" = "$expected" ] || fail "$*: the bare scan's results have changed"
 }
 
 expect_results 4e4e8775457c7830 --size 64 --slices 30 --angles 1

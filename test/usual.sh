@@ -1,13 +1,7 @@
 #!/bin/sh
 # Reads scrolls of the usual size with the built program, $PROGRAM.
 set -eu
-
-expect_words() {
-  expected=$1
-  shift
-  "$PROGRAM" "$@" > out
-  grep -qxF "text: $expected" out || { echo "$*: expected '$expected'"; grep text: out; exit 1; }
-}
+. "$(dirname "$0")/helpers.sh"
 
 expect_words "THE GODS ARE NOT TO BE FEARED AND DEATH IS NOT TO BE DREADED \
 WHAT IS GOOD IS EASY TO GET AND WHAT IS TERRIBLE IS EASY TO BEAR \
@@ -21,8 +15,8 @@ grep -xF "page: 53c16472199bebe1eadca042bd00f09846285f4d48fd84c8d8c5483042f6ac86
 pangrams="THE QUICK BROWN FOX JUMPS OVER THE LAZY DOG PACK MY BOX WITH FIVE DOZEN LIQUOR JUGS \
 SPHINX OF BLACK QUARTZ JUDGE MY VOW HOW VEXINGLY QUICK DAFT ZEBRAS JUMP"
 for seed in 1 2 3 4 5 6 7 8; do
-  expect_words "$pangrams" demo --seed $seed --text "$pangrams"
+  expect_read_back "$pangrams" --seed $seed
 done
 
 # A blank sheet isn't given words.
-expect_words "" demo --text ""
+expect_read_back ""
