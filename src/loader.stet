@@ -44,8 +44,9 @@ pub fn Loader.finish(take self) -> Loaded {
   Loaded { measured: decoder.finish(), has_checksum }
 }
 
-// Reads a file as the command does, in pieces of these sizes and then the rest.
-pub fn load_in_pieces(saved: [u8], piece_sizes: [Size]) -> Loaded {
+// Stands in for main's `load_in_pieces` in the proofs, and the command never runs it. It makes the
+// same calls of a `Loader`, with pieces of these sizes and then the rest.
+pub fn feed_loader(saved: [u8], piece_sizes: [Size]) -> Loaded {
   // A damaged file is refused, and only an old one goes without a checksum.
   claim if succeeds {
     if result.has_checksum { is_sound(saved) } else { is_old(saved) }

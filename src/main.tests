@@ -7,7 +7,7 @@ import io
 import random
 import sha256
 import server/scenarios { CommandResult, main_host, read_file_bytes, run_command, write_file }
-import ./plain_thinning { plain_thinned }
+import ./plain_scans { plain_thinned }
 import ./saved_files { Damage, damaged, unwrapped, wrapped }
 
 const small = "--size 64 --slices 30 --angles 40"

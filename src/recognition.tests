@@ -1,6 +1,6 @@
 import random
+import ./one_thread { reconstruct_on_one_thread }
 import ./page
-import ./reconstruction
 import ./scanner
 import ./scroll { Roll }
 import ./transcript { doubtful }
@@ -168,7 +168,7 @@ test "noise makes a letter doubtful, and never a different letter or a space" {
   cells = spelled("PERFORM BC QG")  // These are the letters that are most alike.
   volume = roll.written(cells)
   doubts = [1_000_000, 20_000, 8000, 1500].map(photons => {
-    estimate = reconstruction.reconstruct(scanner.Scanner(volume, 50, photons, seed).scan(), 5)
+    estimate = reconstruct_on_one_thread(scanner.Scanner(volume, 50, photons, seed).scan(), 5)
     [line] = read_cells(ink.lines(page.unroll(estimate))).by_line else panic("there's one line")
     for at, cell in line {
       expect cell.symbol() == doubtful or cell.symbol() == (cells.get(at) else ' ')

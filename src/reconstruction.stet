@@ -132,14 +132,6 @@ fn stacked(size: Extent, height: Extent, slabs: [Slab?]) -> Volume {
   volume
 }
 
-// Takes all of the turns in order, on this thread.
-pub fn reconstruct(take scan: Sinograms, rounds: Rounds) -> Volume {
-  problem = Problem(scan)
-  var agenda = Agenda(scan, rounds, 1)
-  while agenda.next() is some(turn) { agenda.finish(problem.work(turn)) }
-  agenda.volume()
-}
-
 // Deals the angles into subsets, each of which is spread over the half turn. Similar views repeat
 // each other's corrections, so the subsets are visited in strides of about the golden section.
 fn subsets(angles: Extent) -> List<List<Int>> {

@@ -1,5 +1,6 @@
 import random
 import ./geometry { View, detector_count, one }
+import ./one_thread { reconstruct_on_one_thread }
 import ./scan { Scan }
 import ./scanner
 import ./volume { depth }
@@ -70,12 +71,12 @@ test "a reconstruction agrees with the plain version" (
   seed: u32,
 ) {
   measured = random_scan(size, slices, angles, 16 + seed % 16, seed)
-  expect reconstruct(Sinograms.of(measured), 2) == plain_reconstruct(measured, 2)
+  expect reconstruct_on_one_thread(Sinograms.of(measured), 2) == plain_reconstruct(measured, 2)
 }
 
 test "a reconstruction of several tiles agrees with the plain version" {
   measured = random_scan(258, 1, 5, each(25, 31), 1)
-  expect reconstruct(Sinograms.of(measured), 1) == plain_reconstruct(measured, 1)
+  expect reconstruct_on_one_thread(Sinograms.of(measured), 1) == plain_reconstruct(measured, 1)
 }
 
 // Eight angles include the axes and the diagonals. The second round starts from the shadows that
@@ -83,7 +84,7 @@ test "a reconstruction of several tiles agrees with the plain version" {
 test "two rounds on an odd slice of several tiles agree with the plain version" {
   set_time_limit(120s)
   measured = random_scan(each(131, 259), 1, 8, 25, 1)
-  expect reconstruct(Sinograms.of(measured), 2) == plain_reconstruct(measured, 2)
+  expect reconstruct_on_one_thread(Sinograms.of(measured), 2) == plain_reconstruct(measured, 2)
 }
 
 // A disc of papyrus, which has a denser spot in a different place in each slice.
@@ -106,14 +107,15 @@ fn largest_error(estimate: Volume, truth: Volume) -> Int {
 test "more rounds bring the estimate closer, until ink stands out" {
   truth = spotted_disc()
   measured = scanner.Scanner(truth, 30, Int.max_value(), 1).scan()
-  errors = [1, 10, 100].map(rounds => largest_error(reconstruct(measured, rounds), truth))
+  errors =
+    [1, 10, 100].map(rounds => largest_error(reconstruct_on_one_thread(measured, rounds), truth))
   expect errors[0] > errors[1] > errors[2]
   expect errors[2] < (2240 - 2000) / 2  // Every voxel is on the right side of halfway.
 }
 
 test "a scan of nothing gives an empty volume" {
   empty = Volume.empty(9, 2)
-  expect reconstruct(scanner.Scanner(empty, 5, Int.max_value(), 1).scan(), 3) == empty
+  expect reconstruct_on_one_thread(scanner.Scanner(empty, 5, Int.max_value(), 1).scan(), 3) == empty
 }
 
 test "a round uses each angle once" {
@@ -128,7 +130,8 @@ test "readings that no volume could explain drive the estimate to its limits" {
   size = each(1, 6)
   (reading, density) = each((i32.min_value(), 0), (i32.max_value(), max_density))
   readings = List.filled(5 * detector_count(size), [reading; lanes])
-  estimate = reconstruct(Sinograms.of(Scan { size, slices: 1, angles: 5, readings }), 2)
+  estimate =
+    reconstruct_on_one_thread(Sinograms.of(Scan { size, slices: 1, angles: 5, readings }), 2)
   expect estimate.densities.all(found => found == density)
 }
 
@@ -146,7 +149,7 @@ test "turns give the same volume, however they overlap" (seed: u32, threads: u8)
     }
   }
 
-  expect agenda.volume() == reconstruct(measured, 3)
+  expect agenda.volume() == reconstruct_on_one_thread(measured, 3)
 }
 
 test "every schedule that the proof is about comes to an end" (

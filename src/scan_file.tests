@@ -1,4 +1,5 @@
 import random
+import ./plain_scans { joined }
 import ./saved_files { wrapped }
 import ./scan { NotAScan }
 
@@ -34,7 +35,7 @@ fn encoded_in_pieces(scan: Scan, at_once: Int) -> List<u8> {
 fn decoded_in_pieces(saved: [u8], piece_size: Int) -> Scan {
   var loader = Loader(saved.size)
   for piece in saved.chunks(piece_size) { loader.add(piece) }
-  loader.finish().measured.joined()
+  joined(loader.finish().measured)
 }
 
 // As it's saved now, and as earlier versions saved it.
@@ -51,7 +52,7 @@ test "a scan is saved and read in pieces just as it is whole" (seed: u64, piece_
   }
 
   uneven = List.filled_by(rng.below(20), _ => Size(rng.below(3) * rng.below(150)))
-  for saved in both_files_of(scan) { expect load_in_pieces(saved, uneven) == load_whole(saved) }
+  for saved in both_files_of(scan) { expect feed_loader(saved, uneven) == load_whole(saved) }
 }
 
 test "a scan of 1,024 angles, which takes numbers of two bytes, is saved and read in pieces" {

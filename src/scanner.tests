@@ -1,3 +1,4 @@
+import ./plain_scans { joined }
 import ./saved_files { wrapped }
 
 fn scan(take volume: Volume, angles: Extent, photons: Photons, seed: u64) -> Sinograms {
@@ -8,13 +9,13 @@ fn cube() -> Volume { Volume.filled_by(8, 32, (_, _, _) => 2000) }
 
 // The spread of the readings of an empty scanner.
 fn noise(photons: Photons) -> F64 {
-  readings = scan(Volume.empty(8, 32), 10, photons, 1).joined().readings
+  readings = joined(scan(Volume.empty(8, 32), 10, photons, 1)).readings
   squares = readings.sum(block => block.sum(reading => F64(reading) * F64(reading)))
   (squares / F64(readings.size * lanes)).sqrt()
 }
 
 test "with enough light, a reading is the sum along its ray" {
-  readings = scan(cube(), 4, Int.max_value(), 1).joined().readings
+  readings = joined(scan(cube(), 4, Int.max_value(), 1)).readings
   central_ray_along_the_grid = detector_count(8) + detector_count(8) / 2
   expect readings[central_ray_along_the_grid * depth(32)] == [8 * 2000 * 128; lanes]
 }
@@ -33,7 +34,7 @@ test "a scan that's saved as it's measured is the same scan" {
   scanner = Scanner(cube(), each(1, 5, 12), 1000, 1)
   var saved = List<u8>()
   scanner.encode(each(1, 2, 64), piece => saved.extend(piece))
-  expect saved == wrapped(scanner.scan().joined().encode())
+  expect saved == wrapped(joined(scanner.scan()).encode())
 }
 
 test "the darkest and brightest readings fit" {

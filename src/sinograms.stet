@@ -101,22 +101,3 @@ fn Sinogram.thinned(self, size: Extent, angles: Extent, stride: Stride) -> Sinog
 
   Sinogram { views_per_piece: angles, pieces: [readings] }
 }
-
-// The reverse of `of`, for tests to compare with.
-pub fn Sinograms.joined(self) -> Scan {
-  var readings = List<Sums>()
-  for angle in 0..@angles {
-    for detector in 0..detector_count(@size) {
-      for sinogram in @by_slab { readings.push(sinogram.view(@size, angle)[detector]) }
-    }
-  }
-
-  Scan { size: @size, slices: @slices, angles: @angles, readings }
-}
-
-test "each slab gets its own readings, and they join up again" {
-  readings = List.filled_by(3 * 5 * 2, block => [i32(block); 16])
-  scan = Scan { size: 1, slices: 17, angles: 3, readings }
-  expect Sinograms.of(scan).by_slab[1].view(1, 2).map(sums => sums[0]) == [21, 23, 25, 27, 29]
-  expect Sinograms.of(scan).joined() == scan
-}

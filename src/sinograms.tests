@@ -1,4 +1,4 @@
-import ./plain_thinning { plain_thinned }
+import ./plain_scans { joined, plain_thinned }
 import ./scanner { Scanner }
 import ./volume { Volume }
 
@@ -12,8 +12,15 @@ fn numbered_scan(size: Int, slices: Int, angles: Int) -> Scan {
   Scan { size, slices, angles, readings: List.filled_by(blocks, block => [i32(block); 16]) }
 }
 
+test "each slab gets its own readings, and they join up again" {
+  readings = List.filled_by(3 * 5 * 2, block => [i32(block); 16])
+  scan = Scan { size: 1, slices: 17, angles: 3, readings }
+  expect Sinograms.of(scan).by_slab[1].view(1, 2).map(sums => sums[0]) == [21, 23, 25, 27, 29]
+  expect joined(Sinograms.of(scan)) == scan
+}
+
 test "every 4th of 12 angles is the 1st, the 5th and the 9th" {
-  thinned = Sinograms.of(numbered_scan(1, 1, 12)).thinned(4).joined()
+  thinned = joined(Sinograms.of(numbered_scan(1, 1, 12)).thinned(4))
   expect thinned.angles == 3
   expect thinned.readings.map(sums => sums[0])
     == [0, 1, 2, 3, 4, 20, 21, 22, 23, 24, 40, 41, 42, 43, 44]
@@ -36,7 +43,7 @@ test "a scan that's in the scanner's pieces thins just as the plain version says
   seed: u64,
 ) {
   measured = Scanner(Volume.empty(2, slices), kept * stride, 1000, seed).scan()
-  expect measured.thinned(stride).joined() == plain_thinned(measured.joined(), stride)
+  expect joined(measured.thinned(stride)) == plain_thinned(joined(measured), stride)
 }
 
 test "a stride that doesn't divide the angles is refused" {
