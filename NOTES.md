@@ -13,7 +13,7 @@
 5. A scroll of a few dozen slices, about a hundred voxels across and seen from a hundred angles,
    takes seconds, and the projection matrix is never stored.
 6. A newly saved scan with any one byte changed, or cut short anywhere, is refused. It never passes
-   for an old scan.
+   for a bare scan, which is one that an earlier version saved without a checksum.
 7. A scan that an earlier version saved gives the volume and page that it gave then, and the words too,
    except where a letter had been lost or misread.
 8. A reading gets a warning just when its rule applies: too few angles used, too few rounds, no
@@ -56,6 +56,6 @@
   symbolic link to the words' file counts as that stream, so the words follow the picture there, but a
   hard link counts as the file. If only the saved volume can show that two new names are one, as on a
   disk that ignores case, it's removed again.
-- A file is taken for an old scan only if it starts with the nine bytes that all of those do. An
-  old scan that's cut short or malformed is refused, but an altered reading in it is taken as
+- A file is taken for a bare scan only if it starts with the nine bytes that all of those do. A
+  bare scan that's cut short or malformed is refused, but an altered reading in it is taken as
   measured.

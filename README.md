@@ -125,7 +125,7 @@ late, even in a clean scan. One that falls exactly between two cells could be `?
 takes a text of little but 13-letter words to leave such a run.
 
 **A damaged scan** is refused by `read`, since a saved scan has a checksum. That guards against
-accidents, and not forgers. Scans that earlier versions saved still open, but have no checksum, so
+accidents, and not forgers. Earlier versions saved their scans bare, with no checksum. Those still open, but
 damage to one may go unseen. `read` warns of that too.
 
 **The simulation is kinder than a real scan,** since it uses the same weights that reconstruct it. The
@@ -183,14 +183,14 @@ any number of them.
 
 **A saved scan** (scan_file.stet and loader.stet). A scan is written as exactly its readings and their
 checksum, on any number of threads. That file reads back as the same readings, in whatever pieces it
-arrives. So does one in the old layout, and the loader says which kind it was. Only tested: that the
-old layout is what earlier versions really saved, that nothing else is written to the file, that it has
+arrives. So does a bare one, and the loader says which kind it was. Only tested: that the
+bare layout is what earlier versions really saved, that nothing else is written to the file, that it has
 the readings that `demo` would use, that a saved file reads back from a pipe too, and that a malformed
 one is refused.
 
 **A damaged scan** (envelope.stet and loader.stet). A file or a pipe is accepted only if its checksum
-is right, or it starts as an old scan does. So a new scan with any one byte changed is refused, and one
-that's cut short never passes for an old scan. Only tested: that a cut scan is always refused, and so
+is right, or it starts as a bare scan does. So a new scan with any one byte changed is refused, and one
+that's cut short never passes for a bare scan. Only tested: that a cut scan is always refused, and so
 is one with zeroed stretches or added bytes. Those last two could match the checksum, by a chance of
 about 1 in 2^64.
 
@@ -206,7 +206,7 @@ smaller scan's directions (for every count and every N), and that `demo` gives w
 rule applies, and the command hands them over to be printed before any words. The one about doubtful
 cells counts exactly the cells that were read, and those with several candidates. Only tested: that each
 is then printed once, in order, with the right numbers, and again before an edition or verdicts, that
-the command passes on whether the scan is old, that the other three come before a message that the sheet
+the command passes on whether the scan has a checksum, that the other three come before a message that the sheet
 is lost, and that a refused command gives none.
 
 **The edition** (transcript.stet and edition.stet). A cell is `?` just when it has several candidates.
@@ -241,7 +241,7 @@ is only tested, since the prover can't follow `exp` or `sin`.
 - The scan, the volume, the page, the edition and the verdicts are the same bytes when they're
   scheduled for 1 to 7, 16, 63, 64 or 65 threads, on scrolls of up to 64 slabs or six tiles. The
   results for the default scroll and for some awkward ones are still those of the first version, and
-  so are those of its scans. test/old.scan is one that was saved before there were checksums.
+  so are those of its scans. test/bare.scan is one that was saved before there were checksums.
 - Words come back as written, a blank sheet gives none, and noise or fainter ink makes letters doubtful.
 - A letter that's alone on its line is never ruled out, up to five columns from its place. slow/lone.sh
   checks every cell of 900 tall scrolls that have such letters, in about four minutes.

@@ -1,5 +1,5 @@
 // What goes around a saved scan, so that damage shows: a mark before it, and a CRC-64 of both
-// after it. Earlier versions saved the scan bare.
+// after it. A scan without its envelope is bare, which is how earlier versions saved them.
 part envelope_proof
 
 import crc
@@ -17,7 +17,7 @@ pub spec fn is_sound(saved: [u8]) -> Bool {
   saved.first_items(mark.size) == mark and saved[end..] == crc.crc64_of(0, saved[..end]).le_bytes()
 }
 
-pub spec fn is_old(saved: [u8]) -> Bool { saved.first_items(record_start.size) == record_start }
+pub spec fn is_bare(saved: [u8]) -> Bool { saved.first_items(record_start.size) == record_start }
 
 // Checks a file of `file_size` bytes as they come. `at` counts them, `start` keeps the first few,
 // and `stated` keeps those of the checksum.
@@ -61,7 +61,7 @@ pub fn Opener.add(edit self, piece: [u8]) -> [u8] {
 pub fn Opener.finish(self) -> Bool {
   claim every saved: List<u8> {
     if @has_read(saved, saved.size) {
-      succeeds == (is_sound(saved) or is_old(saved)) and if succeeds { result == is_sound(saved) }
+      succeeds == (is_sound(saved) or is_bare(saved)) and if succeeds { result == is_sound(saved) }
     }
   }
 
@@ -75,18 +75,18 @@ pub proof fn opens(bare: [u8]) {
   claim is_sound(around(bare)) and contents_from(around(bare), 0) == bare
 }
 
-// A file with any one byte changed is neither sound nor old, so `finish` refuses it.
+// A file with any one byte changed is neither sound nor bare, so `finish` refuses it.
 pub proof fn a_changed_byte_shows(bare: [u8], at: Int, byte: u8) {
   require 0 <= at < around(bare).size, byte != around(bare)[at]
 
   spec bad = around(bare).with_item_at(at, byte)
-  claim not is_sound(bad) and not is_old(bad)
+  claim not is_sound(bad) and not is_bare(bad)
 
   // The byte is either one of those that are summed, or one of the checksum's own.
   if at < mark.size + bare.size { crc.crc64_shows_change(0, mark + bare, at, byte) }
 }
 
-pub proof fn a_cut_file_is_never_old(bare: [u8], size: Int) {
+pub proof fn a_cut_file_is_never_bare(bare: [u8], size: Int) {
   require 0 <= size <= around(bare).size
-  claim not is_old(around(bare)[..size])
+  claim not is_bare(around(bare)[..size])
 }

@@ -1,5 +1,5 @@
 import random
-import ./saved_files { Damage, damaged, wrapped }
+import ./saved_files { Damage, damaged, in_envelope }
 import ./scan { Scan }
 
 const bare: List<u8> =
@@ -13,14 +13,14 @@ fn opened(saved: [u8], piece_size: Int) -> (List<u8>, Bool) {
 }
 
 test "a scan comes out whole, with an envelope or without, wherever its pieces end" {
-  for piece_size in 1..=wrapped(bare).size {
-    expect opened(wrapped(bare), piece_size) == (bare, true)
+  for piece_size in 1..=in_envelope(bare).size {
+    expect opened(in_envelope(bare), piece_size) == (bare, true)
     expect opened(bare, piece_size) == (bare, false)
   }
 }
 
 test "any change to any byte is refused" {
-  saved = wrapped(bare)
+  saved = in_envelope(bare)
   for at in 0..saved.size {
     for flipped in 1..=255 {
       var bad = copy saved
@@ -31,14 +31,14 @@ test "any change to any byte is refused" {
 }
 
 test "a file that has lost either end is refused" {
-  saved = wrapped(bare)
+  saved = in_envelope(bare)
   for size in 0..saved.size { expect opened(saved[..size], 7) fails NotAScan {} }
   for lost in 1..mark.size { expect opened(saved[lost..], 7) fails NotAScan {} }
 }
 
 test "a file with bytes changed, zeroed, cut off or added is refused" (seed: u64, damage: Damage) {
   var rng = random.new(seed)
-  expect opened(damaged(wrapped(bare), damage, edit rng), 1 + rng.below(200)) fails NotAScan {}
+  expect opened(damaged(in_envelope(bare), damage, edit rng), 1 + rng.below(200)) fails NotAScan {}
 }
 
 test "another version's mark is refused, even with the right checksum" {

@@ -1,4 +1,4 @@
-// Reads a saved file of either kind: a scan in its envelope, or an old scan that has none.
+// Reads a saved file of either kind: a scan in its envelope, or a bare one that has none.
 part of scan_file
 
 pub data Loaded { measured: Sinograms, has_checksum: Bool }
@@ -47,9 +47,9 @@ pub fn Loader.finish(take self) -> Loaded {
 // Stands in for main's `load_in_pieces` in the proofs, and the command never runs it. It makes the
 // same calls of a `Loader`, with pieces of these sizes and then the rest.
 pub fn feed_loader(saved: [u8], piece_sizes: [Size]) -> Loaded {
-  // A damaged file is refused, and only an old one goes without a checksum.
+  // A damaged file is refused, and only a bare one goes without a checksum.
   claim if succeeds {
-    if result.has_checksum { is_sound(saved) } else { is_old(saved) }
+    if result.has_checksum { is_sound(saved) } else { is_bare(saved) }
   }
 
   // What `encode` wrote reads back as exactly the same scan, wherever its pieces end.
@@ -61,7 +61,7 @@ pub fn feed_loader(saved: [u8], piece_sizes: [Size]) -> Loaded {
 
   // So does what earlier versions wrote.
   claim every scan: Scan {
-    if is_old_file_of(saved, scan) {
+    if is_bare_file_of(saved, scan) {
       succeeds and result.measured.holds(scan) and not result.has_checksum
     }
   }
@@ -89,7 +89,7 @@ pub fn feed_loader(saved: [u8], piece_sizes: [Size]) -> Loaded {
   prove loader.decoder.unread + contents_from(saved, saved.size) == loader.decoder.unread
   prove every scan: Scan {
     if is_either_file_of(saved, scan) {
-      is_sound(saved) == is_file_of(saved, scan) and is_old(saved) == is_old_file_of(saved, scan)
+      is_sound(saved) == is_file_of(saved, scan) and is_bare(saved) == is_bare_file_of(saved, scan)
     }
   } by {
     holds_the_bare_file(saved, scan)
@@ -112,9 +112,9 @@ fn Loader.add_part(edit self, saved: [u8], start: Size, end: Size) {
 // Unlike a `Loader`, this takes any layout that `scan.decode` does. It takes the bytes, so that
 // they're dropped before the readings are copied to their slabs.
 pub fn load_whole(take saved: List<u8>) -> Loaded {
-  // A damaged file is refused, and only an old one goes without a checksum.
+  // A damaged file is refused, and only a bare one goes without a checksum.
   claim if succeeds {
-    if result.has_checksum { is_sound(old saved) } else { is_old(old saved) }
+    if result.has_checksum { is_sound(old saved) } else { is_bare(old saved) }
   }
 
   claim every scan: Scan {
@@ -130,7 +130,7 @@ pub fn load_whole(take saved: List<u8>) -> Loaded {
   }
 
   prove every scan: Scan {
-    if saved == bytes.written(scan) { is_old(saved) }
+    if saved == bytes.written(scan) { is_bare(saved) }
   }
 
   var opener = Opener(saved.size)

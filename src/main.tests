@@ -8,7 +8,7 @@ import random
 import sha256
 import server/scenarios { CommandResult, main_host, read_file_bytes, run_command, write_file }
 import ./plain_scans { plain_thinned }
-import ./saved_files { Damage, damaged, unwrapped, wrapped }
+import ./saved_files { Damage, damaged, in_envelope, without_envelope }
 
 const small = "--size 64 --slices 30 --angles 40"
 
@@ -17,7 +17,7 @@ const noisy_setup = "--size 88 --angles 64 --photons 17000 --seed 9 --text 'Deat
 const dense_setup = "--size 64 --slices 30 --angles 192 --photons 12000 --text HERCULANEUM"
 
 // From before scans had checksums: `scan --size 64 --slices 30 --angles 14 --text HERCULANEUM`.
-const old_scan: [u8] = embed "../test/old.scan"
+const bare_scan: [u8] = embed "../test/bare.scan"
 
 fn with_tool(scene: fn()) { scenarios.run(main, autostart: false, scene) }
 
@@ -150,8 +150,8 @@ test "a saved scan reads just as the demo does, and doesn't hold the text" with 
 
 test "a scan that an earlier version saved gives what it gave then" with scenarios {
   with_tool(() => {
-    write_file("old", old_scan)
-    outcome = run_command("read old")
+    write_file("bare", bare_scan)
+    outcome = run_command("read bare")
     expect outcome.exit_code == 0
     expect outcome.stderr == no_checksum + warning_of("angles (14, under 32)")
     expect outcome.stdout == """
@@ -170,7 +170,7 @@ test "a scan that an earlier version saved gives what it gave then" with scenari
 
 test "a scan that's laid out in another way reads the same" with scenarios {
   with_tool(() => {
-    bare = unwrapped(saved_by(small))
+    bare = without_envelope(saved_by(small))
 
     // The first block of readings is at 14. As a list of 8-byte numbers, it's longer than any
     // other.
@@ -178,12 +178,12 @@ test "a scan that's laid out in another way reads the same" with scenarios {
     block = bytes.try_decode_at<[i32; 16]>(bare, edit at) else panic("that's a block")
     for reading in block { wide.put_le64(u64.wrap(reading)) }
     widened = concat([bare[..14], wide, bare[at..]])
-    write_file("wide", wrapped(widened))
+    write_file("wide", in_envelope(widened))
     expect run_command("read wide --rounds 2") == run_command("read saved --rounds 2")
 
-    write_file("old_wide", widened)
-    write_file("old", bare)
-    expect run_command("read old_wide --rounds 2") == run_command("read old --rounds 2")
+    write_file("bare_wide", widened)
+    write_file("bare", bare)
+    expect run_command("read bare_wide --rounds 2") == run_command("read bare --rounds 2")
   })
 }
 
@@ -251,9 +251,9 @@ test "a number that's out of range is refused" with scenarios {
 }
 
 test "a malformed --try is refused before anything is read or saved" with scenarios {
-  source = each("demo --size 64 --slices 30", "read missing", "read old --rounds 1")
+  source = each("demo --size 64 --slices 30", "read missing", "read bare --rounds 1")
   with_tool(() => {
-    write_file("old", old_scan)
+    write_file("bare", bare_scan)
     for value in ["1.1.14=A", "1.1.1=", "''", "-1.1.1=A", "--edition", ""] {
       expect run_command("{source} --volume volume --page page --try 1.1.1=THE --try {value}")
         == refusal("--try takes a place and letters, as in 1.2.5=GODS")
@@ -278,13 +278,13 @@ test "an --every that doesn't divide the angles is refused, and saves nothing" w
   (command, angles) = each(
     ("read saved --every 5", 192),
     ("demo --every 200", 100),
-    ("read old --every 4", 14),
-    ("read old --every {Int.max_value()}", 14),
+    ("read bare --every 4", 14),
+    ("read bare --every {Int.max_value()}", 14),
   )
 
   with_tool(() => {
     if command.contains("saved") { _ = saved_by(dense_setup) }
-    write_file("old", old_scan)
+    write_file("bare", bare_scan)
     write_file("earlier", "an earlier page")
     expect run_command("{command} --rounds 1 --edition --volume new --page earlier")
       == refusal("--every has to divide the scan's angles ({angles})")
@@ -366,9 +366,9 @@ fn names_of_one_file() -> List<Text> {
 }
 
 test "however one file is named for both pictures, the disk isn't touched" with scenarios {
-  (source, exists) = (each("read old", "demo --size 64 --slices 30 --angles 1"), each(false, true))
+  (source, exists) = (each("read bare", "demo --size 64 --slices 30 --angles 1"), each(false, true))
   with_tool(() => {
-    write_file("old", old_scan)
+    write_file("bare", bare_scan)
     names = names_of_one_file()
     if exists { write_file("d/n", "an earlier page") }
     changes = main_host().edit_disk(disk => disk.changes_tried)
@@ -488,13 +488,13 @@ test "the warning of too few angles counts those that are used" with scenarios {
   })
 }
 
-test "an old scan's warning comes first, and is all that sets it apart" with scenarios {
+test "a bare scan's warning comes first, and is all that sets it apart" with scenarios {
   (angles, rounds) = each((1, 1), (31, 4), (32, 5))
   with_tool(() => {
     saved = saved_by("--size 64 --slices 30 --angles {angles}")
-    write_file("old", unwrapped(saved))
+    write_file("bare", without_envelope(saved))
     outcome = run_command("read saved --rounds {rounds}")
-    expect run_command("read old --rounds {rounds}")
+    expect run_command("read bare --rounds {rounds}")
       == CommandResult { ..outcome, stderr: no_checksum + outcome.stderr }
   })
 }
@@ -570,7 +570,7 @@ test "a command that's refused gives no warning" with scenarios {
     expect run_command("{thin} --volume new --page ./new") == refusal(same_file)
 
     write_file("notes.scan", "This is not a scan.\n")
-    write_file("short", old_scan[..old_scan.size - 1])
+    write_file("short", bare_scan[..bare_scan.size - 1])
     for name in ["notes.scan", "short"] {
       expect run_command("read {name} --rounds 1") == refusal(not_a_scan)
     }
@@ -632,8 +632,8 @@ test "a small scroll's edition has as much of the default text as fits" with sce
 
 test "an edition repeats every warning" with scenarios {
   with_tool(() => {
-    write_file("old", old_scan)
-    outcome = run_command("read old --rounds 4 --edition")
+    write_file("bare", bare_scan)
+    outcome = run_command("read bare --rounds 4 --edition")
     warnings = no_checksum + warning_of("angles (14, under 32)") + warning_of("rounds (4, under 5)")
     expect (outcome.exit_code, outcome.stderr) == (0, warnings)
     expect outcome.stdout.contains("\nrounds: 4\n{warnings.replace("scroll: ", "")}line 1.1: ")
@@ -776,8 +776,8 @@ test "every Nth angle reads just as a scan that has only those angles does" with
   stride = each(1, 2, 3, 6, 60)
   with_tool(() => {
     setup = "--size 64 --slices 33 --angles 60 --seed 139 --text HERCULANEUM"
-    whole = scan.decode(unwrapped(saved_by(setup)))
-    write_file("smaller", wrapped(plain_thinned(whole, stride).encode()))
+    whole = scan.decode(without_envelope(saved_by(setup)))
+    write_file("smaller", in_envelope(plain_thinned(whole, stride).encode()))
     expected = run_command("read smaller --rounds 3 --volume volume --page page")
     for number, source in ["read saved", "demo {setup}"] {
       pictures = "--volume volume{number} --page page{number}"
@@ -863,13 +863,14 @@ test "--every 1 adds no line of angles" with scenarios {
 test "the line of angles comes before the warnings, and is all that sets an edition apart"
     with scenarios {
   with_tool(() => {
-    whole = scan.decode(unwrapped(saved_by("--size 64 --slices 30 --angles 60 --text UNUSUAL")))
-    write_file("old", whole.encode())
+    whole =
+      scan.decode(without_envelope(saved_by("--size 64 --slices 30 --angles 60 --text UNUSUAL")))
+    write_file("bare", whole.encode())
     write_file("smaller", plain_thinned(whole, 2).encode())
     options = "--rounds 2 --edition --try 1.1.1=UNUSUAL"
     smaller = run_command("read smaller {options}")
     expect smaller.stdout.contains("\nrounds: 2\nwarning: this scan has no checksum")
     stdout = smaller.stdout.replace("\nrounds: 2\n", "\nrounds: 2\nangles: 30 of 60\n")
-    expect run_command("read old --every 2 {options}") == CommandResult { ..smaller, stdout }
+    expect run_command("read bare --every 2 {options}") == CommandResult { ..smaller, stdout }
   })
 }

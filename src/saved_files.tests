@@ -3,13 +3,13 @@ import crc
 import random
 
 // The file that holds these bytes of a scan.
-pub fn wrapped(bare: [u8]) -> List<u8> {
+pub fn in_envelope(bare: [u8]) -> List<u8> {
   marked = concat(["SCROLL 2\n", bare])
   concat([marked, crc.crc64(0, marked).le_bytes()])
 }
 
 // The file that an earlier version would have saved.
-pub fn unwrapped(saved: [u8]) -> List<u8> { copy saved[9..saved.size - 8] }
+pub fn without_envelope(saved: [u8]) -> List<u8> { copy saved[9..saved.size - 8] }
 
 pub type Damage = changed_byte | zeroed_stretch | cut_short | added_bytes
 

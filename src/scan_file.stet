@@ -5,7 +5,7 @@ part loader, scan_file_proof
 import bytes
 import crc
 import parallel
-import ./envelope { Opener, contents_from, is_old, is_sound }
+import ./envelope { Opener, contents_from, is_bare, is_sound }
 import ./geometry { Extent, detector_count }
 import ./passes { Sums }
 import ./scan { Scan, decode, record_start }
@@ -31,7 +31,7 @@ pub spec fn is_usual(shape: Shape, readings: [Sums]) -> Bool {
   has_usual_ends(shape) and every block in readings { is_usual_block(block) }
 }
 
-pub spec fn is_old_file_of(saved: [u8], scan: Scan) -> Bool {
+pub spec fn is_bare_file_of(saved: [u8], scan: Scan) -> Bool {
   saved == bare_file_of(shape_of(scan), scan.readings) and is_usual(shape_of(scan), scan.readings)
 }
 

@@ -1,6 +1,6 @@
 import random
 import ./plain_scans { joined }
-import ./saved_files { wrapped }
+import ./saved_files { in_envelope }
 import ./scan { NotAScan }
 
 // Each block's readings have a width of their own, since that decides how it's packed.
@@ -39,12 +39,12 @@ fn decoded_in_pieces(saved: [u8], piece_size: Int) -> Scan {
 }
 
 // As it's saved now, and as earlier versions saved it.
-fn both_files_of(scan: Scan) -> List<List<u8>> { [wrapped(scan.encode()), scan.encode()] }
+fn both_files_of(scan: Scan) -> List<List<u8>> { [in_envelope(scan.encode()), scan.encode()] }
 
 test "a scan is saved and read in pieces just as it is whole" (seed: u64, piece_size: u8) {
   var rng = random.new(seed)
   scan = random_scan(edit rng)
-  expect encoded_in_pieces(scan, 1 + rng.below(4)) == wrapped(scan.encode())
+  expect encoded_in_pieces(scan, 1 + rng.below(4)) == in_envelope(scan.encode())
   for saved in both_files_of(scan) {
     expect decoded_in_pieces(saved, 1 + Int(piece_size)) == scan
     expect load_whole(saved)
@@ -57,7 +57,7 @@ test "a scan is saved and read in pieces just as it is whole" (seed: u64, piece_
 
 test "a scan of 1,024 angles, which takes numbers of two bytes, is saved and read in pieces" {
   scan = Scan { size: 1, slices: 1, angles: 1024, readings: List.filled(5 * 1024, [70_000; 16]) }
-  expect encoded_in_pieces(scan, 7) == wrapped(scan.encode())
+  expect encoded_in_pieces(scan, 7) == in_envelope(scan.encode())
   for saved in both_files_of(scan) { expect decoded_in_pieces(saved, 1 << 16) == scan }
 }
 
@@ -65,7 +65,7 @@ test "a scan of 1,024 angles, which takes numbers of two bytes, is saved and rea
 test "the smallest and the largest blocks are saved and read, wherever the file is cut" {
   reading = each(i32(0), -1, 255, 256, i32.min_value(), i32.max_value())
   scan = Scan { size: 1, slices: 17, angles: 1, readings: List.filled(10, [reading; 16]) }
-  expect encoded_in_pieces(scan, 1) == wrapped(scan.encode())
+  expect encoded_in_pieces(scan, 1) == in_envelope(scan.encode())
   for saved in both_files_of(scan) {
     for piece_size in 1..=saved.size { expect decoded_in_pieces(saved, piece_size) == scan }
   }
@@ -104,7 +104,7 @@ test "a scan that's cut short is refused, even if it happens to end in its check
   bare = random_scan(edit rng).encode()
   for size in 0..bare.size {
     if size > 100 and size < bare.size - 100 and not rng.chance(0.01) { continue }
-    saved = wrapped(bare[..size])
+    saved = in_envelope(bare[..size])
     expect decoded_in_pieces(saved, 1 + rng.below(300)) fails Unusual {}
     expect load_whole(saved) fails NotAScan {}
   }

@@ -149,7 +149,7 @@ proof fn only_the_trailer_is_left(decoder: Decoder, scan: Scan) {
 }
 
 spec fn is_either_file_of(saved: [u8], scan: Scan) -> Bool {
-  is_file_of(saved, scan) or is_old_file_of(saved, scan)
+  is_file_of(saved, scan) or is_bare_file_of(saved, scan)
 }
 
 // Whether the scan's bytes from `at` in this file on are all that the loader lacks.
@@ -162,7 +162,8 @@ proof fn holds_the_bare_file(saved: [u8], scan: Scan) {
 
   spec bare = bare_file_of(shape_of(scan), scan.readings)
   claim contents_from(saved, 0) == bare and bare.size <= saved.size
-  claim is_sound(saved) == is_file_of(saved, scan) and is_old(saved) == is_old_file_of(saved, scan)
+  claim is_sound(saved) == is_file_of(saved, scan)
+    and is_bare(saved) == is_bare_file_of(saved, scan)
 
-  envelope.opens(bare)  // This is the reason for a new file. An old one is bare already.
+  envelope.opens(bare)  // This is the reason if the file has an envelope.
 }

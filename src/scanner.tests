@@ -1,5 +1,5 @@
 import ./plain_scans { joined }
-import ./saved_files { wrapped }
+import ./saved_files { in_envelope }
 
 fn scan(take volume: Volume, angles: Extent, photons: Photons, seed: u64) -> Sinograms {
   Scanner(volume, angles, photons, seed).scan()
@@ -34,7 +34,7 @@ test "a scan that's saved as it's measured is the same scan" {
   scanner = Scanner(cube(), each(1, 5, 12), 1000, 1)
   var saved = List<u8>()
   scanner.encode(each(1, 2, 64), piece => saved.extend(piece))
-  expect saved == wrapped(joined(scanner.scan()).encode())
+  expect saved == in_envelope(joined(scanner.scan()).encode())
 }
 
 test "the darkest and brightest readings fit" {
