@@ -39,9 +39,9 @@ test "every corner falls between two detectors" (size: Extent, angles: Extent) {
 test "every Nth view of any scan is exactly that of a scan with fewer angles" {
   for angles in 1..=max_extent {
     views = all_views(8, angles)
-    for stride in 2..=angles {
-      if angles % stride != 0 { continue }
-      expect all_views(8, angles / stride) == views.chunks(stride).map(run => run[0])
+    for interval in 2..=angles {
+      if angles % interval != 0 { continue }
+      expect all_views(8, angles / interval) == views.chunks(interval).map(run => run[0])
     }
   }
 }

@@ -20,7 +20,7 @@ import ./scan
 import ./scan_file { Loaded }
 import ./sheet
 import ./simulation { Setup, Simulation, Unwritable }
-import ./sinograms { Sinograms, Stride, Uneven }
+import ./sinograms { Interval, Sinograms, Uneven }
 import ./transcript { Transcript }
 import ./volume { Volume }
 import ./warning { Warning }
@@ -38,7 +38,7 @@ type Command =
 
 data Reading {
   rounds: reconstruction.Rounds = 15,  // times to correct the estimate against the whole scan
-  stride: Stride = 1,                  // use only the first angle and every Nth after it
+  interval: Interval = 1,              // use only the first angle and every Nth after it
   volume: cli.File?,                   // save the slices as a PGM picture
   page: cli.File?,                     // save the unrolled page as a PGM picture
   edition: Bool = false,               // number the lines, and list what each ? might be
@@ -48,7 +48,7 @@ data Reading {
 type Threads = Int where it >= 1
 
 Options is cli.Cli { command as "COMMAND" }
-Reading is cli.Cli { stride as "--every", proposals as "--try PLACE=TEXT" }
+Reading is cli.Cli { interval as "--every", proposals as "--try PLACE=TEXT" }
 
 // The volume is saved first, since it's what shows why a sheet couldn't be followed.
 fn read_scroll(take loaded: Loaded, reading: Reading) {
@@ -56,7 +56,7 @@ fn read_scroll(take loaded: Loaded, reading: Reading) {
   spec has_checksum = (old loaded).has_checksum
 
   // No words are printed until this reading's own warnings have been given.
-  spec angles = whole.angles / reading.stride
+  spec angles = whole.angles / reading.interval
   claim before io.write_stdout(_) {
     any warn(given) returned _ {
       given == warning.for_reconstruction(has_checksum, whole.size, angles, reading.rounds)
@@ -70,12 +70,12 @@ fn read_scroll(take loaded: Loaded, reading: Reading) {
   }
 
   // If --every doesn't divide the angles, nothing is saved or printed, and no warning is given.
-  claim if whole.angles % reading.stride != 0 {
+  claim if whole.angles % reading.interval != 0 {
     fails and io.save_or_print never called and io.write_stdout never called and warn never called
   }
 
   // What's reconstructed is the thinned scan.
-  claim before reconstruct(given, _) { given == whole.thinned(reading.stride) }
+  claim before reconstruct(given, _) { given == whole.thinned(reading.interval) }
 
   recovered = recover_volume(loaded, reading)
   save_volume(recovered.volume, reading)
@@ -89,7 +89,7 @@ data Recovered { volume: Volume, all_angles: Extent, warnings: List<Warning> }
 fn recover_volume(take loaded: Loaded, reading: Reading) -> Recovered {
   Loaded { measured, has_checksum } = take loaded
   all_angles = measured.angles
-  used = measured.thinned(reading.stride)
+  used = measured.thinned(reading.interval)
   warnings = warning.for_reconstruction(has_checksum, used.size, used.angles, reading.rounds)
   Recovered { volume: reconstruct(used, reading.rounds).volume(), all_angles, warnings }
 }
@@ -146,8 +146,8 @@ fn appendix(
 ) -> Text {
   if not reading.edition and reading.proposals.is_empty() { return "" }
   var text = "rounds: {reading.rounds}\n"
-  if reading.stride > 1 {
-    text.add("angles: {all_angles / reading.stride} of {all_angles}\n")
+  if reading.interval > 1 {
+    text.add("angles: {all_angles / reading.interval} of {all_angles}\n")
   }
 
   for each in warnings { text.add("warning: {each.message()}\n") }
@@ -186,7 +186,7 @@ fn load_in_pieces(path: Path) -> Loaded? {
 
 fn run(command: Command) {
   // The demo scans nothing if --every doesn't divide its angles.
-  claim if command is :demo(setup, reading) and setup.angles % reading.stride != 0 {
+  claim if command is :demo(setup, reading) and setup.angles % reading.interval != 0 {
     fails and Simulation.scan never called
   }
 

@@ -224,8 +224,8 @@ test "damage to an angle that's left out is refused, whatever --every is" with s
     var saved = saved_by(small)
     saved[saved.size - 200] ^= 2  // This is in the last angle.
     write_file("saved", saved)
-    for stride in [2, 3] {
-      expect run_command("read saved --every {stride}") == refusal(not_a_scan)
+    for interval in [2, 3] {
+      expect run_command("read saved --every {interval}") == refusal(not_a_scan)
     }
   })
 }
@@ -773,15 +773,15 @@ test "half of a scan's angles can be read, and its file stays as it was" with sc
 
 // The fewer angles get a warning that the whole scan doesn't, and the fewest lose the sheet.
 test "every Nth angle reads just as a scan that has only those angles does" with scenarios {
-  stride = each(1, 2, 3, 6, 60)
+  interval = each(1, 2, 3, 6, 60)
   with_tool(() => {
     setup = "--size 64 --slices 33 --angles 60 --seed 139 --text HERCULANEUM"
     whole = scan.decode(without_envelope(saved_by(setup)))
-    write_file("smaller", in_envelope(plain_thinned(whole, stride).encode()))
+    write_file("smaller", in_envelope(plain_thinned(whole, interval).encode()))
     expected = run_command("read smaller --rounds 3 --volume volume --page page")
     for number, source in ["read saved", "demo {setup}"] {
       pictures = "--volume volume{number} --page page{number}"
-      expect run_command("{source} --every {stride} --rounds 3 {pictures}") == expected
+      expect run_command("{source} --every {interval} --rounds 3 {pictures}") == expected
       for name in ["volume", "page"] {
         expect read_file_bytes("{name}{number}") == read_file_bytes(name)
       }

@@ -20,9 +20,9 @@ pub fn joined(measured: Sinograms) -> Scan {
 
 // What `--every` has to give: the first angle and every Nth after it, with their readings as they
 // were measured.
-pub fn plain_thinned(scan: Scan, stride: Int) -> Scan {
+pub fn plain_thinned(scan: Scan, interval: Int) -> Scan {
   var readings = List<Sums>(), angles = 0
-  for angle in 0..scan.angles by stride {
+  for angle in 0..scan.angles by interval {
     readings.extend(scan.readings.chunk(angle, scan.readings.size / scan.angles))
     angles += 1
   }

@@ -133,13 +133,13 @@ fn stacked(size: Extent, height: Extent, slabs: [Slab?]) -> Volume {
 }
 
 // Deals the angles into subsets, each of which is spread over the half turn. Similar views repeat
-// each other's corrections, so the subsets are visited in strides of about the golden section.
+// each other's corrections, so the subsets are visited in jumps of about the golden section.
 fn subsets(angles: Extent) -> List<List<Int>> {
   count = angles.ceil_div(max_views)
-  var stride = count * 382 / 1000 + 1
-  while stride.gcd(count) != 1 { stride += 1 }
+  var jump = count * 382 / 1000 + 1
+  while jump.gcd(count) != 1 { jump += 1 }
   List.filled_by(count, step => {
-    first = step * stride % count
+    first = step * jump % count
     List.filled_by((angles - first).ceil_div(count), k => first + k * count)
   })
 }

@@ -15,7 +15,7 @@ type Opened = unscanned(Simulation) | loaded(Loaded)
 // come before the demo's scan, which can take a minute.
 fn scan_or_refuse(source: Source, reading: Reading) -> Loaded {
   claim if succeeds {
-    any open(_) returned opened { opened.angles() % reading.stride == 0 }
+    any open(_) returned opened { opened.angles() % reading.interval == 0 }
   }
 
   (volume, page) = (reading.volume, reading.page)
@@ -29,7 +29,7 @@ fn scan_or_refuse(source: Source, reading: Reading) -> Loaded {
   // Any order would keep the files safe. But two new names were once only compared after a save,
   // and so after --every. This order gives a command with two faults the message it has always had.
   if are_one_file(volume, page) { fail Clash.same_file }
-  sinograms.refuse_uneven(opened.angles(), reading.stride)
+  sinograms.refuse_uneven(opened.angles(), reading.interval)
   if are_one_new_file(volume, page) { fail Clash.same_file }
   if is_words_file(volume) or is_words_file(page) { fail Clash.words_file }
 

@@ -51,53 +51,54 @@ pub fn Sinograms.of(scan: Scan) -> Sinograms {
   Sinograms { size: scan.size, slices: scan.slices, angles: scan.angles, by_slab }
 }
 
-// The step from one angle that's used to the next.
-pub type Stride = Int where it >= 1
+// The N of `--every`: how far it is from one angle that's used to the next.
+pub type Interval = Int where it >= 1
 
-// A stride doesn't divide this count of angles, so those that it picks wouldn't be evenly spaced.
+// An interval doesn't divide this count of angles, so those that it picks wouldn't be evenly
+// spaced.
 pub data Uneven { angles: Int }
 
-pub fn refuse_uneven(angles: Extent, stride: Stride) {
-  claim fails == (angles % stride != 0)
+pub fn refuse_uneven(angles: Extent, interval: Interval) {
+  claim fails == (angles % interval != 0)
 
-  if angles % stride != 0 { fail Uneven { angles } }
+  if angles % interval != 0 { fail Uneven { angles } }
 }
 
-// The scan that has only the first angle and every `stride`th after it. Each slab's other readings
+// The scan that has only the first angle and every Nth after it. Each slab's other readings
 // are dropped before the next slab's are copied.
-pub fn Sinograms.thinned(take self, stride: Stride) -> Sinograms {
-  claim fails == (old @angles % stride != 0)
-  claim if stride == 1 { succeeds and result == old self }
+pub fn Sinograms.thinned(take self, interval: Interval) -> Sinograms {
+  claim fails == (old @angles % interval != 0)
+  claim if interval == 1 { succeeds and result == old self }
   claim if succeeds {
     result.size == old @size
       and result.slices == old @slices
-      and result.angles * stride == old @angles
+      and result.angles * interval == old @angles
   }
 
-  claim if succeeds and stride > 1 {
+  claim if succeeds and interval > 1 {
     every number, sinogram in result.by_slab {
-      sinogram.is_every_nth((old self).by_slab[number], result.size, result.angles, stride)
+      sinogram.is_every_nth((old self).by_slab[number], result.size, result.angles, interval)
     }
   }
 
-  refuse_uneven(@angles, stride)
-  if stride == 1 { return self }
+  refuse_uneven(@angles, interval)
+  if interval == 1 { return self }
 
   Sinograms { size, slices, angles: all_angles, by_slab: whole } = take self
-  angles = all_angles / stride
+  angles = all_angles / interval
   var by_slab = List<Sinogram>()
-  for sinogram in take whole { by_slab.push(sinogram.thinned(size, angles, stride)) }
+  for sinogram in take whole { by_slab.push(sinogram.thinned(size, angles, interval)) }
 
   Sinograms { size, slices, angles, by_slab }
 }
 
 // Keeps `angles` views, in one piece.
-fn Sinogram.thinned(self, size: Extent, angles: Extent, stride: Stride) -> Sinogram {
-  claim result.is_every_nth(self, size, angles, stride)
+fn Sinogram.thinned(self, size: Extent, angles: Extent, interval: Interval) -> Sinogram {
+  claim result.is_every_nth(self, size, angles, interval)
 
   var readings = List<Sums>()
   readings.reserve(angles * detector_count(size))
-  for angle in 0..angles { readings.extend(@view(size, angle * stride)) }
+  for angle in 0..angles { readings.extend(@view(size, angle * interval)) }
 
   Sinogram { views_per_piece: angles, pieces: [readings] }
 }

@@ -30,23 +30,23 @@ test "a thinned scan is the one that has only those angles" (
   size: SmallSize,
   slices: FewSlices,
   kept: FewAngles,
-  stride: FewAngles,
+  interval: FewAngles,
 ) {
-  scan = numbered_scan(size, slices, kept * stride)
-  expect Sinograms.of(scan).thinned(stride) == Sinograms.of(plain_thinned(scan, stride))
+  scan = numbered_scan(size, slices, kept * interval)
+  expect Sinograms.of(scan).thinned(interval) == Sinograms.of(plain_thinned(scan, interval))
 }
 
 test "a scan that's in the scanner's pieces thins just as the plain version says" (
   slices: FewSlices,
   kept: FewAngles,
-  stride: FewAngles,
+  interval: FewAngles,
   seed: u64,
 ) {
-  measured = Scanner(Volume.empty(2, slices), kept * stride, 1000, seed).scan()
-  expect joined(measured.thinned(stride)) == plain_thinned(joined(measured), stride)
+  measured = Scanner(Volume.empty(2, slices), kept * interval, 1000, seed).scan()
+  expect joined(measured.thinned(interval)) == plain_thinned(joined(measured), interval)
 }
 
-test "a stride that doesn't divide the angles is refused" {
-  stride = each(5, 8, 11, 13, 24, Int.max_value())
-  expect Sinograms.of(numbered_scan(1, 1, 12)).thinned(stride) fails Uneven { angles: 12 }
+test "an interval that doesn't divide the angles is refused" {
+  interval = each(5, 8, 11, 13, 24, Int.max_value())
+  expect Sinograms.of(numbered_scan(1, 1, 12)).thinned(interval) fails Uneven { angles: 12 }
 }
