@@ -75,6 +75,9 @@ pub inline fn Corrections.set(
   check_pairs(pairs, opposite(@size, last), last, proof_only(given))
 }
 
+// This states what `set` guarantees, and does nothing when it runs. A claim of `set` can't name the
+// corrections that it was given along the way, so `set` has to prove these conditions at its call.
+//
 // `given` has the corrections of the rays from `first` to `last`. After each ray, a cell's front
 // finds that ray's and the next one's, and its back finds those of their opposites.
 inline fn check_pairs(pairs: [i16], first: Int, last: Int, given: ProofOnly<List<Correction>>) {

@@ -34,6 +34,33 @@ const mottling = 0.06
 // The sheet's length is measured at this many points in each turn.
 const steps_per_turn = 360
 
+// Where each wave of the fire's damage starts, in radians. The blotches are the product of two
+// waves, one shorter along the sheet than the other.
+data Phases {
+  squash: F64,
+  dent: F64,
+  east_sway: F64,
+  north_sway: F64,
+  top_burn: F64,
+  bottom_burn: F64,
+  short_blotch: F64,
+  long_blotch: F64,
+}
+
+// Drawing these in another order would change the scroll that each seed gives.
+fn Phases.random(edit rng: random.Rng) -> Phases {
+  Phases {
+    squash: tau * rng.float(),
+    dent: tau * rng.float(),
+    east_sway: tau * rng.float(),
+    north_sway: tau * rng.float(),
+    top_burn: tau * rng.float(),
+    bottom_burn: tau * rng.float(),
+    short_blotch: tau * rng.float(),
+    long_blotch: tau * rng.float(),
+  }
+}
+
 // A spiral that's `pitch` wider with each turn, before it's bent. `lengths` has the sheet's length
 // from its inner end to each step.
 pub type Roll {
@@ -42,7 +69,7 @@ pub type Roll {
   pitch: F64,
   is_mirrored: Bool,
   start_angle: F64,
-  phases: List<F64>,
+  phases: Phases,
   lengths: List<F64> = [],
 }
 
@@ -54,7 +81,7 @@ pub fn Roll.new(size: Width, slices: Height, seed: u64) -> Roll {
     pitch: 5.8 + 0.5 * rng.float(),
     is_mirrored: rng.chance(0.5),
     start_angle: tau * rng.float(),
-    phases: List.filled_by(8, _ => tau * rng.float()),
+    phases: Phases.random(edit rng),
   }
 
   outer_radius = (F64(size) / 2.0 - 4.0) / (1.0 + squash + dent)
@@ -112,15 +139,18 @@ fn Roll.twist(self, z: Int) -> F64 { 0.1 * (F64(z - @slices / 2) / 60.0).sin() }
 
 // How far east and north the fire has moved this slice.
 fn Roll.drift(self, z: Int) -> (F64, F64) {
-  (sway * (F64(z) / 30.0 + @phases[2]).sin(), sway * (F64(z) / 37.0 + @phases[3]).sin())
+  (
+    sway * (F64(z) / 30.0 + @phases.east_sway).sin(),
+    sway * (F64(z) / 37.0 + @phases.north_sway).sin(),
+  )
 }
 
 // How much the radius is stretched at this fraction of a turn.
 fn Roll.stretch(self, turns: F64, z: Int) -> F64 {
   twist = @twist(z)
   1.0
-    + squash * (2.0 * tau * turns + @phases[0] + twist).cos()
-    + dent * (3.0 * tau * turns + @phases[1] - twist).cos()
+    + squash * (2.0 * tau * turns + @phases.squash + twist).cos()
+    + dent * (3.0 * tau * turns + @phases.dent - twist).cos()
 }
 
 // The point of the middle slice that's this many turns from the inner end, relative to the core.
@@ -168,10 +198,10 @@ fn covered_share(depth: F64, angle: F64) -> F64 {
 // The fire has left the sheet blotchy, and its top and bottom edges ragged.
 fn Roll.charred_density(self, along: F64, z: Int) -> F64 {
   from_edge = F64(min(z, @slices - 1 - z))
-  edge_phase = if 2 * z < @slices { @phases[4] } else { @phases[5] }
+  edge_phase = if 2 * z < @slices { @phases.top_burn } else { @phases.bottom_burn }
   burn = max_burn * ((along / 7.0 + edge_phase).sin() * (along / 23.0 - edge_phase).sin()).abs()
-  blotch = (along / 19.0 + F64(z) / 17.0 + @phases[6]).sin()
-    * (along / 43.0 - F64(z) / 13.0 + @phases[7]).sin()
+  blotch = (along / 19.0 + F64(z) / 17.0 + @phases.short_blotch).sin()
+    * (along / 43.0 - F64(z) / 13.0 + @phases.long_blotch).sin()
   papyrus_density * (1.0 + mottling * blotch) * (from_edge + 1.0 - burn).clamp(0.0, 1.0)
 }
 

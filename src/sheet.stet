@@ -16,6 +16,10 @@ const end_share = 0.4
 // A ridge that's shorter than this is a speck or a streak.
 const min_length = 32
 
+// A voxel away from the path only counts as missed sheet at this many times the density where the
+// sheet ends. Without that margin, a faded end or a faint streak could count too.
+const stray_factor = 1.25
+
 // This many dense voxels away from the path are enough sheet to hold a letter.
 const max_stray_voxels = 24
 
@@ -34,7 +38,9 @@ pub fn follow(section: Section) -> List<Point> {
   if points.size < min_length { fail Lost.no_sheet }
 
   // A walk that stopped early or skipped a layer would otherwise give a page with words missing.
-  if stray_voxels(section, points, 1.25 * threshold) > max_stray_voxels { fail Lost.incomplete }
+  if stray_voxels(section, points, stray_factor * threshold) > max_stray_voxels {
+    fail Lost.incomplete
+  }
 
   // One that crossed onto a layer that it had already followed would give some words twice.
   if meets_itself(points) { fail Lost.tangled }

@@ -27,8 +27,8 @@ data Sketch {
 }
 
 fn Roll.sketch(self, cells: [Letter], tops: [Int], z: Int) -> Sketch {
-  squash_phase = @phases[0] + @twist(z) - 2.0 * @start_angle
-  dent_phase = @phases[1] - @twist(z) - 3.0 * @start_angle
+  squash_phase = @phases.squash + @twist(z) - 2.0 * @start_angle
+  dent_phase = @phases.dent - @twist(z) - 3.0 * @start_angle
   var ink = List.filled(round(@length()) + 4, 0.0)
   if line_at(tops, z) is some(line) {
     for x in 0..ink.size - end_margin - 1 - stroke by stroke {
@@ -44,8 +44,11 @@ fn Roll.sketch(self, cells: [Letter], tops: [Int], z: Int) -> Sketch {
     dented: (dent * dent_phase.cos(), dent * dent_phase.sin()),
     middle_step: F64(@lengths.size - 1) / 2.0,
     from_edge: F64(min(z, @slices - 1 - z)),
-    edge_phase: (if 2 * z < @slices { @phases[4] } else { @phases[5] }) / tau,
-    blotch_phases: ((F64(z) / 17.0 + @phases[6]) / tau, (@phases[7] - F64(z) / 13.0) / tau),
+    edge_phase: (if 2 * z < @slices { @phases.top_burn } else { @phases.bottom_burn }) / tau,
+    blotch_phases: (
+      (F64(z) / 17.0 + @phases.short_blotch) / tau,
+      (@phases.long_blotch - F64(z) / 13.0) / tau,
+    ),
     ink,
   }
 }
