@@ -1,11 +1,21 @@
 # Reading a charred scroll
 
-This command invents a rolled, burnt scroll, simulates a noisy X-ray scan of it, reconstructs the
-volume from that scan, and unrolls the sheet into letters. The result is the same, bit for bit, on
-any number of threads.
+This command reads the writing inside a rolled, burnt scroll from an X-ray scan, without opening the
+scroll. It's for scholars who are arguing over a faint letter, and need a reconstruction that anyone
+can repeat exactly. The same scan gives the same result, bit for bit, on every run and on any number of
+threads.
+
+The scrolls are simulated. The command invents one with a text of your choice, and makes a noisy scan of
+it. From that scan alone, it reconstructs the volume, follows the rolled sheet through it, and prints
+the writing.
+
+## Saving a scan and reading it
+Run these from the top of the project. The first builds the command, the second saves a scan, and the
+third reads it.
 
     $ stet build -o tmp/scroll
-    $ tmp/scroll demo --text "Live unnoticed"
+    $ tmp/scroll scan tmp/a.scan --text "Live unnoticed"
+    $ tmp/scroll read tmp/a.scan
     █      ▀█▀  █   █ █▀▀▀▀
     █       █   ▀▄ ▄▀ █▄▄▄
     ▄       █    ▀▄▀  █
@@ -23,11 +33,13 @@ The picture is the ink as the scan shows it, a column of writing at a time. `tex
 as, with `?` for a cell that's too faint to be sure of. The last two lines are the SHA-256 of the
 volume and of the page, as `--volume` and `--page` would save them.
 
-    tmp/scroll                              # 48 slices, 128 voxels across, from 100 angles
+A saved scan holds only the measurements, and nothing else about the scroll. `demo` scans and reads in one
+step, without a file, and it's what runs if you name no command. The default scroll has 48 slices, is
+128 voxels across and is seen from 100 angles.
+
     tmp/scroll demo --photons 15000         # a noisier scan, with doubtful letters
-    tmp/scroll scan tmp/a.scan --seed 7     # save a scan, and nothing about the scroll
     tmp/scroll read tmp/a.scan --threads 1 --volume tmp/slices.pgm --page tmp/page.pgm
-    tmp/scroll demo --help
+    tmp/scroll demo --help                  # lists the options
 
 The exit code is 2 for a bad option or file. It's 1 if the sheet can't be followed from end to end,
 covering each part just once, and then there's no page and there are no words. A lost sheet still saves
@@ -79,8 +91,8 @@ verdict is the first of these that applies.
 `demo` and `read` take `--every N`, which uses only the scan's first angle and every Nth after it. N
 has to divide the scan's count of angles. A saved scan isn't changed.
 
-    $ tmp/scroll scan tmp/a.scan --size 64 --slices 30 --angles 192 --photons 12000 --text Herculaneum
-    $ tmp/scroll read tmp/a.scan --every 4 --try 1.1.1=Herculaneum
+    $ tmp/scroll scan tmp/b.scan --size 64 --slices 30 --angles 192 --photons 12000 --text Herculaneum
+    $ tmp/scroll read tmp/b.scan --every 4 --try 1.1.1=Herculaneum
     …
     text: ?E????????M ? ???
     …
@@ -125,8 +137,8 @@ late, even in a clean scan. One that falls exactly between two cells could be `?
 takes a text of little but 13-letter words to leave such a run.
 
 **A damaged scan** is refused by `read`, since a saved scan has a checksum. That guards against
-accidents, and not forgers. Earlier versions saved their scans bare, with no checksum. Those still open, but
-damage to one may go unseen. `read` warns of that too.
+accidents, and not forgers. Earlier versions saved their scans bare, with no checksum. Those still
+open, but damage to one may go unseen, so `read` warns of that too.
 
 **The simulation is kinder than a real scan,** since it uses the same weights that reconstruct it. The
 reader also knows the alphabet, the size and spacing of the letters, and roughly how thick a sheet and
@@ -145,21 +157,32 @@ slow/batch.sh times a batch of both shapes.
 The reconstruction uses at most one thread for every 16 slices.
 
 ## How it works
-| Step | In src/ | |
+| Step | In src/ | What it does |
 |-|-|-|
-| Invent and scan | scroll, scanner | A bent, blotchy spiral, with ink that's 12% denser. The noise is that of counting photons. Quick series estimate each voxel and reading, and the exact formula decides those that are too close to call. |
-| Save a scan | scan, scan_file, envelope, loader | It's written as it's measured, and read in pieces. The file is `SCROLL 2` and a newline, the scan as earlier versions saved it, and xz's CRC-64 of both, low byte first. |
-| The two passes | geometry, slab, passes | A parallel beam, with Joseph's weights as integers. Each weight is worked out when it's needed, and applied to 32 voxels at a time: a slab of 16 slices, folded in half. |
-| Reconstruct | sinograms, reconstruction | Drops the angles that `--every` leaves out. Projects and corrects four angles at a time, in 12-bit densities that can't go negative. Each slab is reconstructed by itself. |
-| Unroll | sheet, page | Walks along the sheet in the middle slices, and tracks it up and down from there. |
-| Read | ink, transcript, picture, warning | Subtracts the bare sheet, and matches the letters A to Z. A cell that missed a clean letter a few columns away is moved onto it. |
-| Cite and test | place, edition, proposal | A cell keeps only its candidates. The words, the edition and the verdicts are all worked out from those. |
+| Check the command | main, refusals | One function lists all that `demo` and `read` refuse before they start, in order. |
+| Invent and scan | scroll, scanner | The scroll is a bent, blotchy spiral, with ink that's 12% denser. The noise is that of counting photons. Quick series estimate each voxel and reading, and the exact formula decides those that are too close to call. |
+| Save a scan | scan, scan_file, envelope, loader | A scan is written as it's measured, and read in pieces. The file is `SCROLL 2` and a newline, the bare scan, and xz's CRC-64 of both, low byte first. |
+| The two passes | geometry, slab, passes | Projection sums the voxels along each ray, and back-projection sums the rays that saw each voxel. The beam is parallel, with Joseph's weights as integers. Each weight is worked out when it's needed, and applied to 32 voxels at a time: a slab of 16 slices, folded in half. |
+| Reconstruct | sinograms, reconstruction | This drops the angles that `--every` leaves out. It projects and corrects four angles at a time, in 12-bit densities that can't go negative. Each slab is reconstructed by itself. |
+| Unroll | sheet, page | This walks along the sheet in the middle slices, and tracks it up and down from there. |
+| Read | ink, recognition | This subtracts the sheet from under the ink, places each line's cells where the letters A to Z fit best, and judges which signs each cell could be. |
+| Report | transcript, picture, warning, place, edition, proposal | A cell keeps only its place and its candidates. The words, the edition and the verdicts are all worked out from those. |
 
-## What's proved
-The proofs are about the two passes, the files, and how a reading is reported. **None is about following
-the sheet or recognizing a letter,** so none says that the words are the ones that were written.
+## What's proved, in short
+A proof covers every input, and a test only covers those that it tries. These are proved:
+- The two passes work out exactly the sums that their weights define.
+- The number of threads, and the order in which they finish, can't change the volume.
+- A saved scan reads back as the same readings, and a newly saved one with any byte changed is refused.
+- `--every` keeps exactly the angles that it should.
+- Each warning, entry of an edition and verdict follows its rule, given the cells that were read.
 
-Three more gaps are shared by the rules below.
+**No proof is about following the sheet or recognizing a letter,** so none says that the words are the
+ones that were written. That's only tested. So are the guarding of your files, the speed and the use of
+memory, and that the page and the words are the same on any number of threads. Each proof also has gaps
+of its own, which the next section gives.
+
+## The proofs in detail
+Three gaps are shared by all of the rules below.
 - A proof is about calls that return, so none rules out a panic.
 - Most are about one step of the command. That the command gives each step the right input, and uses
   its answer, is only tested, except where a rule says otherwise.
@@ -183,10 +206,11 @@ any number of them.
 
 **A saved scan** (scan_file.stet and loader.stet). A scan is written as exactly its readings and their
 checksum, on any number of threads. That file reads back as the same readings, in whatever pieces it
-arrives. So does a bare one, and the loader says which kind it was. Only tested: that the
-bare layout is what earlier versions really saved, that nothing else is written to the file, that it has
-the readings that `demo` would use, that a saved file reads back from a pipe too, and that a malformed
-one is refused.
+arrives. So does a bare one, and the loader says which kind it was. The proof of reading in pieces is
+about `feed_loader`, which stands in for the command's loop over a file. Only tested: that the command
+makes the same calls, that the bare layout is what earlier versions really saved, that nothing else is
+written to the file, that it has the readings that `demo` would use, that a saved file reads back from
+a pipe too, and that a malformed one is refused.
 
 **A damaged scan** (envelope.stet and loader.stet). A file or a pipe is accepted only if its checksum
 is right, or it starts as a bare scan does. So a new scan with any one byte changed is refused, and one
@@ -206,8 +230,8 @@ smaller scan's directions (for every count and every N), and that `demo` gives w
 rule applies, and the command hands them over to be printed before any words. The one about doubtful
 cells counts exactly the cells that were read, and those with several candidates. Only tested: that each
 is then printed once, in order, with the right numbers, and again before an edition or verdicts, that
-the command passes on whether the scan has a checksum, that the other three come before a message that the sheet
-is lost, and that a refused command gives none.
+the command passes on whether the scan has a checksum, that the other three come before a message that
+the sheet is lost, and that a refused command gives none.
 
 **The edition** (transcript.stet and edition.stet). A cell is `?` just when it has several candidates.
 A line shows each cell as it reads, and drops only the sure blanks at its end. Each `?` gets exactly one
@@ -246,7 +270,8 @@ is only tested, since the prover can't follow `exp` or `sin`.
 - A letter that's alone on its line is never ruled out, up to five columns from its place. slow/lone.sh
   checks every cell of 900 tall scrolls that have such letters, in about four minutes.
 - A command that names one file for two things is refused and leaves the files as they were, under many
-  spellings and links, and on a disk that ignores case.
+  spellings and links, and on a disk that ignores case. One with several faults is refused for the first
+  of them, in the order that NOTES.md gives.
 - The projection matrix is never stored: test/memory.sh gives each command too little room for it.
   That takes GNU time, and is reported as skipped without it.
 - The size, the slices and the angles each work at their limit of 1,024. slow/widest.sh reads the
