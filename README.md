@@ -136,6 +136,9 @@ a cell along a line that's blank for hundreds of columns. A letter after such a 
 late, even in a clean scan. One that falls exactly between two cells could be `?` or, rarely, lost. It
 takes a text of little but 13-letter words to leave such a run.
 
+**A page can lack about a letter's width at an end of the sheet.** The command checks that the page covers
+the whole sheet, but only that closely, and only in the middle slices.
+
 **A damaged scan** is refused by `read`, since a saved scan has a checksum. That guards against
 accidents, and not forgers. Earlier versions saved their scans bare, with no checksum. Those still
 open, but damage to one may go unseen, so `read` warns of that too.
@@ -159,7 +162,7 @@ The reconstruction uses at most one thread for every 16 slices.
 ## How it works
 | Step | In src/ | What it does |
 |-|-|-|
-| Check the command | main, refusals | One function lists all that `demo` and `read` refuse before they start, in order. |
+| Check the command | main, refusals | One function lists all that `demo` and `read` refuse once their options are read, in order. |
 | Invent and scan | scroll, scanner | The scroll is a bent, blotchy spiral, with ink that's 12% denser. The noise is that of counting photons. Quick series estimate each voxel and reading, and the exact formula decides those that are too close to call. |
 | Save a scan | scan, scan_file, envelope, loader | A scan is written as it's measured, and read in pieces. The file is `SCROLL 2` and a newline, the bare scan, and xz's CRC-64 of both, low byte first. |
 | The two passes | geometry, slab, passes | Projection sums the voxels along each ray, and back-projection sums the rays that saw each voxel. The beam is parallel, with Joseph's weights as integers. Each weight is worked out when it's needed, and applied to 32 voxels at a time: a slab of 16 slices, folded in half. |
@@ -178,8 +181,8 @@ A proof covers every input, and a test only covers those that it tries. These ar
 
 **No proof is about following the sheet or recognizing a letter,** so none says that the words are the
 ones that were written. That's only tested. So are the guarding of your files, the speed and the use of
-memory, and that the page and the words are the same on any number of threads. Each proof also has gaps
-of its own, which the next section gives.
+memory, and that the page and the words are the same on any number of threads. The proofs also have
+gaps, such as a loop that stands in for the real threads, and the next section gives them all.
 
 ## The proofs in detail
 Three gaps are shared by all of the rules below.
@@ -285,5 +288,5 @@ build, which does vector code a lane at a time, and may be too slow for them.
 - Indexes and overflow, wherever the compiler hasn't ruled them out.
 - Each part of a scan that's being saved has a size that the decoder allows for. The proof that it
   reads back rests on that check, since std/bytes doesn't claim how long its encodings are.
-- A page covers the whole sheet, and no part of it twice. That's judged in the middle slices, and may
-  miss about a letter's width at an end.
+- A page covers the whole sheet, and no part of it twice, within the limit that "How far to trust a
+  reading" gives.
